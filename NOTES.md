@@ -1,0 +1,53 @@
+# Notes
+
+## Open questions about the spec
+- **May the author see paths before closing?** The brief only hides them from volunteers. Here she
+  can't either. She sees how many have come in, so she can't coach anyone, or drop a volunteer or
+  change a label because of an answer.
+- **Which turn is wrong if a species keys out in two places?** Here a turn is wrong once the true
+  species can't be reached any more. A question whose leads both still reach it is never blamed.
+- **Is the "most misleading" question the one with the highest rate, or the most wrong turns?** Here
+  it's the highest rate, and then the most wrong turns. A rate from under five attempts is marked.
+- **What do volunteers see after closing?** Here they see all the results, but only the author sees
+  whose path is whose.
+
+## Rules that must always hold
+Anyone who has an account can start a trial, and is its *author*. Whoever follows its invitation
+link is one of its *volunteers*. A trial is a draft, then in testing, and then closed.
+
+Who may see and do what:
+- Only its author changes a trial, its key, its beetles or its loans.
+- A volunteer sees the key and the beetles' numbers once testing starts.
+- Anyone else, even an admin, can't see a trial or tell that it exists. Its invitation link shows
+  just its title, instructions, stage and author.
+- Before closing, nobody but the author learns a beetle's true species.
+- Before closing, nobody sees a path but the volunteer who took it.
+- Nobody joins or answers in someone else's name, and an author can't volunteer in her own trial.
+
+The trial:
+- A trial never goes back a stage, and never skips one.
+- Once testing starts, the key never changes.
+- Testing only starts with a finished key, which can reach every beetle's true species.
+- A path is only taken during testing, for one of the trial's beetles. It starts at question 1,
+  follows the key, and ends at a species.
+- A volunteer has at most one path for each beetle, and nobody can alter it.
+- A beetle that someone has identified isn't removed.
+- After closing, the true species and the paths never change, so the results don't either.
+
+The results:
+- An attempt has failed if it ends at a species other than the true one.
+- Each failed attempt is blamed on exactly one question, where it took its first wrong turn. A
+  correct attempt is blamed on none.
+- A question's error rate counts only the attempts that reached it still on track.
+
+## Other rules that a user would notice
+- A lead can only go to a later question, so a key can't loop. Two leads may go to the same one.
+- A key has up to 300 questions, and a trial has up to 500 beetles.
+- A key that spells one species in two ways, by capitals alone, isn't finished.
+- The author can add beetles and correct a true species until closing.
+- A loan is only a record of who has a beetle. A volunteer may identify any beetle in the trial.
+- A volunteer can withdraw a path until closing, and then try that beetle again.
+- Until closing, the author can remove a volunteer, which discards their paths. They can come back
+  by the invitation link unless she replaces it.
+- Only a draft can be deleted.
+- A trial's next draft copies its key, but not its beetles, whose numbers are no longer blind.
