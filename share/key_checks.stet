@@ -1,0 +1,86 @@
+// What stands between a draft key and a finished one.
+import unicode
+import ./keys { Key, Question, Side, Species, Target }
+
+pub type Problem =
+  | no_questions
+  | no_wording(number: Int, side: Side)
+  | goes_nowhere(number: Int, side: Side)
+  | missing_question(number: Int, side: Side, missing: Int)
+  | leads_agree(number: Int)
+  | never_reached(number: Int)
+  | two_spellings(first: Species, second: Species)
+
+pub fn Problem.message(self) -> Text {
+  match self {
+    :no_questions => "The key has no questions yet."
+    :no_wording(number, side) => "Lead {number}{side.name} has no wording."
+    :goes_nowhere(number, side) => "Lead {number}{side.name} doesn't go anywhere yet."
+    :missing_question(number, side, missing) =>
+      "Lead {number}{side.name} goes to question {missing}, which hasn't been written."
+    :leads_agree(number) => "Both leads of question {number} go to the same place."
+    :never_reached(number) => "No lead goes to question {number}."
+    :two_spellings(first, second) => "“{first}” is also spelled “{second}”."
+  }
+}
+
+pub fn is_finished(key: Key) -> Bool { problems(key).is_empty() }
+
+pub fn problems(key: Key) -> List<Problem> {
+  // A key with no problems strands nobody. It has a first question, and every lead goes somewhere.
+  claim if result.is_empty() {
+    key.questions.size > 0 and every question in key.questions {
+      exists(key, question.a.target) and exists(key, question.b.target)
+    }
+  }
+
+  if key.questions.is_empty() { return [:no_questions] }
+  var found = List<Problem>()
+  for index, question in key.questions { found.append(question_problems(key, index + 1, question)) }
+
+  found + spelling_problems(key.species())
+}
+
+spec fn exists(key: Key, target: Target) -> Bool {
+  match target {
+    :undecided => false
+    :question(number) => number <= key.questions.size
+    :species(_) => true
+  }
+}
+
+pub fn question_problems(key: Key, number: Int, question: Question) -> List<Problem> {
+  var found = lead_problems(key, number, :a, question) + lead_problems(key, number, :b, question)
+  if question.a.target == question.b.target and question.a.target is not :undecided {
+    found.push(:leads_agree(number))
+  }
+
+  if number > 1 and key.questions_leading_to(:question(number)).is_empty() {
+    found.push(:never_reached(number))
+  }
+
+  found
+}
+
+fn lead_problems(key: Key, number: Int, side: Side, question: Question) -> List<Problem> {
+  lead = question.lead(side)
+  var found = List<Problem>()
+  if lead.wording.is_blank() { found.push(:no_wording(number, side)) }
+  if lead.target is :undecided { found.push(:goes_nowhere(number, side)) }
+  if lead.target is :question(next) and next > key.questions.size {
+    found.push(:missing_question(number, side, next))
+  }
+
+  found
+}
+
+// Two spellings would count as two species, and a right answer would then be marked wrong.
+fn spelling_problems(names: [Species]) -> List<Problem> {
+  var found = List<Problem>(), first_spellings = Map<Text, Species>()
+  for name in names {
+    first = copy first_spellings.get_or_insert(unicode.name_key(name), name)
+    if first != name { found.push(:two_spellings(first, name)) }
+  }
+
+  found
+}

@@ -1,0 +1,35 @@
+import ./keys { Lead, forked_key, question_to }
+
+fn messages(questions: List<Question>) -> List<Text> {
+  problems(Key { questions }).map(problem => problem.message())
+}
+
+expect is_finished(forked_key())
+expect messages([]) == ["The key has no questions yet."]
+
+test "each gap in a draft is reported" {
+  expect messages([Question { b: Lead { wording: "Plain", target: :question(2) } }]) == [
+    "Lead 1a has no wording.",
+    "Lead 1a doesn't go anywhere yet.",
+    "Lead 1b goes to question 2, which hasn't been written.",
+  ]
+}
+
+test "a question that nobody reaches, or that decides nothing, is reported" {
+  questions = [question_to(:species("A"), :species("B")), question_to(:species("C"), :species("C"))]
+  expect messages(questions)
+    == ["Both leads of question 2 go to the same place.", "No lead goes to question 2."]
+}
+
+test "a species that's spelled in two ways is reported" {
+  expect messages([question_to(:species("Carabus nitens"), :species("Carabus Nitens"))])
+    == ["“Carabus Nitens” is also spelled “Carabus nitens”."]
+}
+
+test "two leads may go to the same later question" {
+  expect messages([
+    question_to(:question(2), :question(3)),
+    question_to(:species("A"), :question(3)),
+    question_to(:species("B"), :species("C")),
+  ]).is_empty()
+}

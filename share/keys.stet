@@ -1,0 +1,69 @@
+// An identification key, laid out as it is in print. Its questions are numbered from 1, and each
+// has two leads. A lead goes to a later question, or ends at a species.
+import unicode
+
+pub const max_questions = 300
+
+pub type Wording = Text where it.char_count() <= 500, "Keep a lead to 500 characters."
+
+pub type Species = Text
+  where not it.is_blank() and it.char_count() <= 120, "Name a species, in up to 120 characters."
+
+pub type Side = a | b
+
+// In a draft, a lead can go nowhere yet, or to a question that hasn't been written.
+pub type Target = undecided | question(Int) | species(Species)
+
+pub data Lead { wording: Wording = "", target: Target = :undecided }
+pub data Question { a: Lead = Lead {}, b: Lead = Lead {} }
+
+pub data Key { questions: List<Question> = [] }
+  where questions.size <= max_questions,
+    every index, question in questions { question.goes_on_from(index + 1) }
+
+pub table Side.other(self) -> Side {
+  :a => :b
+  :b => :a
+}
+
+pub fn Question.lead(self, side: Side) -> read Lead {
+  if side is :a { @a } else { @b }
+}
+
+// Whether this could be the question with that number. Leads that only go forward can't loop.
+pub fn Question.goes_on_from(self, number: Int) -> Bool {
+  @a.target.is_after(number) and @b.target.is_after(number)
+}
+
+pub fn Target.is_after(self, number: Int) -> Bool {
+  if self is :question(next) { next > number } else { true }
+}
+
+pub fn Key.question(self, number: Int) -> read Question? {
+  if 1 <= number <= @questions.size { @questions[number - 1] } else { none }
+}
+
+// Every species that a lead ends at, once each, in alphabetical order.
+pub fn Key.species(self) -> List<Species> {
+  var names = List<Species>()
+  for question in @questions {
+    for side in Side.all {
+      if question.lead(side).target is :species(name) and not names.has(name) { names.push(name) }
+    }
+  }
+
+  names.sorted()
+}
+
+// The numbers of the questions that have a lead to `target`.
+pub fn Key.questions_leading_to(self, target: Target) -> List<Int> {
+  var numbers = List<Int>()
+  for index, question in @questions {
+    if question.a.target == target or question.b.target == target { numbers.push(index + 1) }
+  }
+
+  numbers
+}
+
+// Evens out spaces and accents, so that names which look the same are the same.
+pub fn tidy(text: Str) -> Text { unicode.words(unicode.nfc(text)).join(" ") }
