@@ -1,0 +1,54 @@
+import ./key_checks
+import ./keys { forked_key }
+
+fn reason(text: Str) -> Text {
+  _ = parse(text) catch error { return error.message() }
+  "It was read."
+}
+
+test "the usual ways to print a question are all read" {
+  text = each(
+    "1a. Hairy, 5 mm ..... 2\n1b. Smooth ..... Amara sp.",
+    "1. Hairy, 5 mm . . . . 2.\r\n\r\n– Smooth…Amara sp.\r\n",
+    "1\tHairy, 5 mm\t2\n-\tSmooth\tAmara  sp.",
+    "  1(0). Hairy, 5 mm -> 2\n1'. Smooth → Amara sp.",
+    "1A) Hairy, 5 mm.. 2\n1 Smooth ……. Amara sp.",
+  )
+
+  expect parse(text).questions == [
+    Question {
+      a: Lead { wording: "Hairy, 5 mm", target: :question(2) },
+      b: Lead { wording: "Smooth", target: :species("Amara sp.") },
+    },
+  ]
+}
+
+test "a mistake is reported with its line" {
+  first = "1a. Hairy ... 2\n"
+  expect reason("\n{first}") == "Line 2 starts a question that has no second lead."
+  expect reason("{first}2a. Red ... A") == "Line 2 should be lead 1b, and begin with its number."
+  expect reason("{first}1a. Red ... A") == "Line 2 should be lead 1b, and begin with its number."
+  expect reason("- Hairy ... 2") == "Line 1 should be lead 1a, and begin with its number."
+  expect reason("{first}1b. Smooth") == "Line 2 needs dots or an arrow before where it leads."
+  expect reason("{first}1b. Smooth ... 1") == "Line 2 has to go to a question after 1."
+  expect reason("1a. {"x".repeat(501)} ... 2") == "Line 1 has over 500 characters of wording."
+  expect reason("1a. Hairy ... {"x".repeat(121)}").contains("too long for a species")
+}
+
+test "a key can have 300 questions, and no more" {
+  lines = List.filled_by(301, i => "{i + 1}. Hairy ... A\n- Smooth ... {i + 2}\n")
+  expect parse(lines[..300].join("")).questions.size == 300
+  expect reason(lines.join("")) == "Line 601 is past the limit of 300 questions."
+}
+
+test "a key that's written as text reads back the same, even if it's unfinished" {
+  odd_lead = Lead { wording: "Pale → dark ... or 5 mm.", target: :species("Amara sp.") }
+  key = each(forked_key(), Key {}, Key { questions: [Question { b: odd_lead }] })
+  expect parse(write(key)) == key
+}
+
+test "any text is either read or refused" (start: Text, middle: Text, end: Text) {
+  expect not reason("1a. {start}...{middle}\n1b{end}").is_empty()
+}
+
+expect key_checks.is_finished(parse(example)) and parse(example).species().size == 10
