@@ -8,6 +8,9 @@
   --font-heading: var(--serif);
 }
 
+/* Text that someone typed, with their line breaks. */
+.written { max-width: 44rem; white-space: pre-line; overflow-wrap: anywhere }
+
 .sign-in { width: 100%; max-width: 24rem; margin-inline: auto }
 .signed-out { visibility: hidden }
 .sign-in-again { width: 26rem; border: 0; background: none; box-shadow: none }

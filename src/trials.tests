@@ -1,6 +1,7 @@
 import test_tabs { css, open_tab }
 import server/scenarios { anonymous, kill, start }
-import ./account { join_by_form, joined }
+import ./account { join_by_form, joined, signed_in }
+import ./helpers { new_trial, no_such_trial, refusal }
 import ./main { play }
 
 with scenarios
@@ -31,5 +32,35 @@ test "a trial is created once, even if it's sent again after the server is kille
     start([])
     expect same_call.send(Server.trials.create(Details { title: "Ladybirds" })) == id
     expect ann.send(Server.trials.mine()).size == 1
+  })
+}
+
+test "an author writes instructions, and later deletes her draft" with test_tabs {
+  play(() => {
+    ann = joined("ann")
+    tab = ann.open_tab("/trials/{new_trial(ann)}")
+    tab.click("Edit title and instructions")
+    tab.type("Title", "British ladybirds")
+    tab.type("Instructions", "Use a hand lens.")
+    tab.click("Save")
+    expect tab.texts(css("h1")) == ["British ladybirds"] and tab.is_visible("Use a hand lens.")
+
+    tab.click("Delete this draft")
+    tab.click("Delete")
+    expect tab.address() == "/" and ann.send(Server.trials.mine()).is_empty()
+  })
+}
+
+test "a stranger, or even an admin, can't tell a trial from one that doesn't exist" {
+  play(() => {
+    ann = joined("ann")
+    trial = ann.send(Server.trials.one(new_trial(ann)))
+    change = Edit.of(trial.details, Details { title: "Mine now" })
+    for stranger in [joined("mal"), signed_in("admin")] {
+      expect refusal(stranger, Server.trials.one("no-such-id")) == no_such_trial
+      expect refusal(stranger, Server.trials.one(trial.id)) == no_such_trial
+      expect refusal(stranger, Server.trials.describe(trial.id, change)) == no_such_trial
+      expect refusal(stranger, Server.trials.delete(Seen.of(trial))) == no_such_trial
+    }
   })
 }

@@ -5,3 +5,11 @@
   padding: 0;
   list-style: none;
 }
+
+.trial-card { position: relative }
+.trial-card:hover { border-color: var(--primary) }
+.trial-card h3 { font-size: 1.2rem }
+.trial-card a { color: inherit; text-decoration: none }
+
+/* The title's link covers the whole card. */
+.trial-card a::after { content: ""; position: absolute; inset: 0 }

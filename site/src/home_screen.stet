@@ -1,5 +1,6 @@
 // The first screen, which lists the user's trials.
 import icons { Icon }
+import router
 import widgets/dialog
 import ../../src/trials { Summary }
 import ./layout { Field, Shell }
@@ -29,7 +30,9 @@ view HomeScreen() at "/" in Shell {
 }
 
 view TrialCard(trial: Summary) {
-  <li class="trial-card card stack"><h3>{trial.details.title}</h3></li>
+  <li class="trial-card card stack">
+    <h3><a href="/trials/{trial.id}">{trial.details.title}</a></h3>
+  </li>
 }
 
 view NewTrialDialog(on.close) {
@@ -37,8 +40,8 @@ view NewTrialDialog(on.close) {
     <h2>"Start a trial"</h2>
     <form
       on.submit={
-        _ = await Server.trials.create(form)
-        await on.close()
+        id = await Server.trials.create(form)
+        router.push("/trials/{id}")
       }
     >
       <Field label="Title" name="title" placeholder="Carabus of the Pennines" required autofocus/>

@@ -1,0 +1,81 @@
+// A trial's first screen.
+import calls
+import editing { Draft }
+import router
+import widgets/dialog
+import ../../src/trials { Summary }
+import ./layout { Field, Shell }
+import ./trial_page { TrialPage }
+
+view OverviewScreen(id: Text) at "/trials/{id}" in Shell {
+  live trial = await Server.trials.one(id)
+
+  <TrialPage trial={@trial} section={:overview}>
+    <Instructions trial={@trial}/>
+    <DeleteDraft trial={@trial}/>
+  </TrialPage>
+}
+
+view Instructions(trial: Summary) {
+  var is_editing = false
+
+  <section>
+    <header>
+      <h2>"Instructions for volunteers"</h2>
+      if not @is_editing {
+        <button aria-label="Edit title and instructions" on.click={@is_editing = true}>
+          "Edit"
+        </button>
+      }
+    </header>
+    if @is_editing {
+      <DetailsForm trial={trial} on.close={@is_editing = false}/>
+    } else if trial.details.instructions.is_blank() {
+      <p class="muted">
+        "Say what magnification they'll need, and when you'd like the beetles back."
+      </p>
+    } else {
+      <p class="written">{trial.details.instructions}</p>
+    }
+  </section>
+}
+
+view DetailsForm(trial: Summary, on.close) {
+  var draft = Draft.of(trial.details)
+
+  <form
+    edits={edit @draft}
+    key={trial.id}
+    on.submit={
+      await Server.trials.describe(trial.id, form)
+      on.close()
+    }
+  >
+    <Field label="Title" value={edit @draft.title} required/>
+    <div>
+      <label>
+        "Instructions" <textarea rows="4" value={edit @draft.instructions} autofocus></textarea>
+      </label>
+    </div>
+    <footer>
+      <button type="button" on.click={on.close()}>"Cancel"</button>
+      <button class="primary">"Save"</button>
+    </footer>
+  </form>
+}
+
+view DeleteDraft(trial: Summary) {
+  live decision = calls.deciding_on(trial)
+
+  action delete() {
+    skip if running
+
+    detail = "Its key and its list of beetles will be gone for good."
+    if await dialog.confirm("Delete this draft?", detail, accept: "Delete", is_destructive: true) {
+      await Server.trials.delete(@decision.seen)
+      router.replace("/")
+    }
+  }
+
+  <p><button class="link danger" on.click={delete()}>"Delete this draft"</button></p>
+}
