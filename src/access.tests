@@ -1,9 +1,13 @@
+import calls { Edit, Seen }
 import server/access_test { Customer }
-import server/scenarios { anonymous }
+import server/scenarios { TestClient, anonymous }
 import server/two_worlds
+import ../share/question_fields { LeadFields, QuestionFields }
 import ./account { joined, signed_in }
+import ./helpers { new_trial }
 import ./main { play }
 import ./people { invited }
+import ./key_edits
 
 // This fails if a user can see or change what's another's, or use what's only for staff. It finds
 // each export by itself. What the app is meant to share is listed here.
@@ -44,6 +48,7 @@ fn set_up_users(name: Str) -> Customer {
   expect signed_out.post("/_calls/sign_out", "").status() == 204
   ((clerk, _), (leaver, leaver_id)) =
     (invited("clerk-{name}", :staff), invited("left-{name}", :staff))
+  write_key(user, name)
   Customer {
     people: [user],
     staff: [copy admin, copy clerk],  // They may see every user's data.
@@ -51,4 +56,18 @@ fn set_up_users(name: Str) -> Customer {
     refused: [(signed_out, "/_calls/account/my_name"), (clerk, only_for_admins)],
     leavers: [(leaver, admin.new_call(Server.people.set_disabled(leaver_id, true)))],
   }
+}
+
+// Sends each call that edits a key, with the user's name in what's saved.
+fn write_key(author: TestClient, name: Str) {
+  id = new_trial(author, "{name}'s draft")
+  text = "1a. Like {name} ... {name} major\n1b. Plain ... {name} minor"
+  _ = author.send(Server.key_edits.set_text(id, Edit.of("", text)))
+  author.send(Server.key_edits.add_question(id, 2, QuestionFields {}))
+  typed = QuestionFields { a: LeadFields { wording: "Like {name}" } }
+  _ = author.send(Server.key_edits.update_question(id, 2, Edit.of(QuestionFields {}, typed)))
+  seen = Seen.of(author.send(Server.key_edits.current(id)))
+  author.send(Server.key_edits.insert_question(id, seen, 2))
+  seen_again = Seen.of(author.send(Server.key_edits.current(id)))
+  author.send(Server.key_edits.remove_question(id, seen_again, 2))
 }

@@ -1,7 +1,10 @@
 // What the scenes share.
-import calls { ExportCall }
+import calls { Edit, ExportCall }
 import server/scenarios { TestClient }
+import ../share/key_text
+import ../share/keys { Key, forked_key }
 import ./trials { Details }
+import ./key_edits
 
 // Returns what the person is told, or "allowed" if the call succeeds.
 pub fn refusal<T: Owned>(person: TestClient, call: ExportCall<T>) -> Text {
@@ -13,4 +16,10 @@ pub const no_such_trial = "There's no such trial, or you aren't part of it."
 
 pub fn new_trial(author: TestClient, title: Str = "Ladybirds") -> Text {
   author.send(Server.trials.create(Details { title }))
+}
+
+pub fn trial_with_key(author: TestClient, key: Key = forked_key()) -> Text {
+  id = new_trial(author)
+  _ = author.send(Server.key_edits.set_text(id, Edit.of("", key_text.write(key))))
+  id
 }

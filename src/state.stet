@@ -3,6 +3,7 @@
 import server/members
 import server/saved_state
 import server/store
+import ../share/keys { Key }
 import ./roles { Role }
 
 // A form shows the message that follows each `where`.
@@ -15,7 +16,7 @@ pub type Title = Text
 pub type Instructions = Text
   where it.char_count() <= 2_000, "Keep the instructions to 2,000 characters."
 
-pub data Trial { author_id: Text, title: Title, instructions: Instructions }
+pub data Trial { author_id: Text, title: Title, instructions: Instructions, key: Key = Key {} }
 
 pub data TrialIndexes { author: store.Index<Text> }
 

@@ -1,0 +1,104 @@
+// Reading a trial's key, and writing it, either a question at a time or all at once as text.
+import calls { Edit, Seen }
+import server/backend { User }
+import ../share/key_text
+import ../share/keys { Key, Lead, Question, Side, Wording, max_questions, tidy }
+import ../share/question_fields { LeadFields, QuestionFields }
+import ./access
+import ./renumbering
+import ./state { State, Trial }
+
+export query current(user: User, db: State, id: Text) -> Key { access.trial(db, user, id).key }
+
+export mutation set_text(user: User, edit db: State, id: Text, text: Edit<Text>) -> Text {
+  trial = access.trial(db, user, id)
+  typed = text.over(key_text.write(trial.key))
+  key = key_text.parse(typed) catch error { fail calls.invalid(error.message()) }
+  db.trials.put(id, Trial { ..trial, key })
+  key_text.write(key)
+}
+
+// `number` is the one that the author was shown for the new question, which her leads rely on.
+export mutation add_question(
+  user: User,
+  edit db: State,
+  id: Text,
+  number: Int,
+  fields: QuestionFields,
+) {
+  trial = access.trial(db, user, id)
+  check_has_room(trial.key)
+  if number != trial.key.questions.size + 1 { fail key_has_changed() }
+  var questions = copy trial.key.questions
+  questions.push(read_question(number, fields))
+  db.trials.put(id, Trial { ..trial, key: Key { questions } })
+}
+
+export mutation update_question(
+  user: User,
+  edit db: State,
+  id: Text,
+  number: Int,
+  change: Edit<QuestionFields>,
+) -> QuestionFields {
+  trial = access.trial(db, user, id)
+  saved = trial.key.question(number) else fail key_has_changed()
+  question = read_question(number, change.over(QuestionFields(saved)))
+  var questions = copy trial.key.questions
+  questions[number - 1] = question
+  db.trials.put(id, Trial { ..trial, key: Key { questions } })
+  QuestionFields(question)
+}
+
+export mutation insert_question(
+  user: User,
+  edit db: State,
+  id: Text,
+  seen: Seen<Key>,
+  number: Int,
+) {
+  trial = access.trial(db, user, id)
+  seen.check_unchanged(trial.key)
+  check_has_room(trial.key)
+  if trial.key.question(number) is none { fail key_has_changed() }
+  db.trials.put(id, Trial { ..trial, key: renumbering.with_blank_question(trial.key, number) })
+}
+
+export mutation remove_question(
+  user: User,
+  edit db: State,
+  id: Text,
+  seen: Seen<Key>,
+  number: Int,
+) {
+  trial = access.trial(db, user, id)
+  seen.check_unchanged(trial.key)
+  if trial.key.question(number) is none { fail key_has_changed() }
+  db.trials.put(id, Trial { ..trial, key: renumbering.without_question(trial.key, number) })
+}
+
+fn key_has_changed() -> calls.CallError {
+  calls.invalid("The key's numbering has changed. Check the numbers, and try again.")
+}
+
+fn check_has_room(key: Key) {
+  if key.questions.size >= max_questions {
+    fail calls.invalid("A key can have up to {max_questions} questions.")
+  }
+}
+
+fn read_question(number: Int, fields: QuestionFields) -> Question {
+  Question { a: read_lead(number, :a, fields.a), b: read_lead(number, :b, fields.b) }
+}
+
+fn read_lead(number: Int, side: Side, fields: LeadFields) -> Lead {
+  label = "Lead {number}{side.name}"
+  wording = Wording.of(tidy(fields.wording)) else fail calls.invalid("{label} is too long.")
+  target = key_text.read_target(fields.target)
+    else fail calls.invalid("{label} ends with a name that's too long for a species.")
+  if not target.is_after(number) {
+    fail calls.invalid("{label} has to go to a question after {number}, or to a species.")
+  }
+
+  Lead { wording, target }
+}
