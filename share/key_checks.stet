@@ -24,6 +24,15 @@ pub fn Problem.message(self) -> Text {
   }
 }
 
+// The number of the question that has this problem, unless it's one of the whole key.
+pub fn Problem.question(self) -> Int? {
+  match self {
+    :no_wording(number, _) | :goes_nowhere(number, _) | :missing_question(number, _, _) => number
+    :leads_agree(number) | :never_reached(number) => number
+    :no_questions | :two_spellings(_, _) => none
+  }
+}
+
 pub fn is_finished(key: Key) -> Bool { problems(key).is_empty() }
 
 pub fn problems(key: Key) -> List<Problem> {
@@ -49,7 +58,7 @@ spec fn exists(key: Key, target: Target) -> Bool {
   }
 }
 
-pub fn question_problems(key: Key, number: Int, question: Question) -> List<Problem> {
+fn question_problems(key: Key, number: Int, question: Question) -> List<Problem> {
   var found = lead_problems(key, number, :a, question) + lead_problems(key, number, :b, question)
   if question.a.target == question.b.target and question.a.target is not :undecided {
     found.push(:leads_agree(number))

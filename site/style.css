@@ -8,6 +8,8 @@
   --font-heading: var(--serif);
 }
 
+.species { font-family: var(--serif); font-size: 1.08em; overflow-wrap: anywhere }
+
 /* Text that someone typed, with their line breaks. */
 .written { max-width: 44rem; white-space: pre-line; overflow-wrap: anywhere }
 

@@ -3,6 +3,7 @@ import ../../src/trials { Summary }
 
 pub table Section | label: Str {
   overview        | "Overview"
+  key             | "Key"
 }
 
 pub view TrialPage(trial: Summary, section: Section, children: view()) {

@@ -1,0 +1,74 @@
+import test_tabs { css }
+import server/scenarios
+import ./account { joined }
+import ./helpers { new_trial, trial_with_key }
+import ./main { play }
+
+with scenarios, test_tabs
+
+test "an author types a question, and is shown what's still missing" {
+  play(() => {
+    ann = joined("ann")
+    tab = ann.open_tab("/trials/{new_trial(ann)}/key")
+    tab.type("Lead 1a", "Hairy")
+    tab.type("Where 1a goes", "1")
+    tab.type("Lead 1b", "Smooth")
+    tab.type("Where 1b goes", "Amara aenea")
+    tab.click("Add question 1")
+    expect tab.is_visible("Lead 1a has to go to a question after 1, or to a species.")
+    tab.type("Where 1a goes", "2")
+    tab.click("Add question 1")
+    expect tab.texts(css(".wording")) == ["Hairy", "Smooth"] and tab.value("Lead 2a") == ""
+    expect tab.texts(css(".problem")) == ["Lead 1a goes to question 2, which hasn't been written."]
+
+    tab.click("Edit question 1")
+    tab.type("Where 1a goes", "Amara Aenea")
+    tab.click("Save")
+    expect tab.texts(css(".problem")) == ["“Amara Aenea” is also spelled “Amara aenea”."]
+  })
+}
+
+test "an author pastes a key, and a mistake in it is pointed out" {
+  play(() => {
+    ann = joined("ann")
+    tab = ann.open_tab("/trials/{new_trial(ann)}/key")
+    tab.click("Paste a key")
+    tab.type("Key", "1. Hairy ... 2\n- Smooth")
+    tab.click("Save key")
+    expect tab.is_visible("Line 2 needs dots or an arrow before where it leads.")
+    tab.click("Use an example")
+    tab.click("Save key")
+    expect tab.is_visible("9 questions, 10 species") and tab.count(css(".problem")) == 0
+  })
+}
+
+test "inserting and removing a question renumbers the rest" {
+  play(() => {
+    ann = joined("ann")
+    tab = ann.open_tab("/trials/{trial_with_key(ann)}/key")
+    tab.click("Insert a question before 3")
+    expect tab.is_focused("Lead 3a")
+    tab.click("Cancel")
+    expect tab.texts(css(".target")) == ["2", "4", "A", "B", "?", "?", "C", "5", "D", "A"]
+    tab.click("Remove question 2")
+    tab.click("Remove")
+    expect tab.texts(css(".target")) == ["?", "3", "?", "?", "C", "4", "D", "A"]
+  })
+}
+
+test "an edit doesn't overwrite one from another device until the author says so" {
+  play(() => {
+    ann = joined("ann")
+    address = "/trials/{trial_with_key(ann)}/key"
+    (laptop, phone) = (ann.open_tab(address), ann.open_tab(address, browser: "phone"))
+    for (tab, wording) in [(laptop, "Striped"), (phone, "Banded")] {
+      tab.click("Edit question 2")
+      tab.type("Lead 2a", wording)
+    }
+
+    laptop.click("Save")
+    phone.click("Save")
+    expect phone.has_text(css("body"), "This changed to “Striped” while you were editing")
+    expect laptop.texts(css(".wording"))[2] == "Striped"
+  })
+}
