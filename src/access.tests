@@ -8,6 +8,7 @@ import ./helpers { new_trial }
 import ./main { play }
 import ./people { invited }
 import ./key_edits
+import ./beetles
 
 // This fails if a user can see or change what's another's, or use what's only for staff. It finds
 // each export by itself. What the app is meant to share is listed here.
@@ -48,7 +49,7 @@ fn set_up_users(name: Str) -> Customer {
   expect signed_out.post("/_calls/sign_out", "").status() == 204
   ((clerk, _), (leaver, leaver_id)) =
     (invited("clerk-{name}", :staff), invited("left-{name}", :staff))
-  write_key(user, name)
+  write_draft(user, name)
   Customer {
     people: [user],
     staff: [copy admin, copy clerk],  // They may see every user's data.
@@ -58,8 +59,8 @@ fn set_up_users(name: Str) -> Customer {
   }
 }
 
-// Sends each call that edits a key, with the user's name in what's saved.
-fn write_key(author: TestClient, name: Str) {
+// Sends each call that edits a draft, with the user's name in what's saved.
+fn write_draft(author: TestClient, name: Str) {
   id = new_trial(author, "{name}'s draft")
   text = "1a. Like {name} ... {name} major\n1b. Plain ... {name} minor"
   _ = author.send(Server.key_edits.set_text(id, Edit.of("", text)))
@@ -70,4 +71,7 @@ fn write_key(author: TestClient, name: Str) {
   author.send(Server.key_edits.insert_question(id, seen, 2))
   seen_again = Seen.of(author.send(Server.key_edits.current(id)))
   author.send(Server.key_edits.remove_question(id, seen_again, 2))
+  for number in [1, 2] { author.send(Server.beetles.add(id, number, "{name} major")) }
+  _ = author.send(Server.beetles.correct(id, 1, Edit.of("{name} major", "{name} minor")))
+  author.send(Server.beetles.remove(id, Seen.of(author.send(Server.beetles.list(id))[1])))
 }

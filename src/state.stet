@@ -1,9 +1,10 @@
 // What the server saves, and the rules that it follows. Rows are held in memory, and each change is
 // synced to a log on disk before the reply is sent.
 import server/members
+import server/private_rows { Private }
 import server/saved_state
 import server/store
-import ../share/keys { Key }
+import ../share/keys { Key, Species }
 import ./roles { Role }
 
 // A form shows the message that follows each `where`.
@@ -15,6 +16,8 @@ pub type Title = Text
 
 pub type Instructions = Text
   where it.char_count() <= 2_000, "Keep the instructions to 2,000 characters."
+
+pub type BeetleNumber = Int where 1 <= it <= 999_999_999, "Enter a whole number, from 1 up."
 
 pub data Trial { author_id: Text, title: Title, instructions: Instructions, key: Key = Key {} }
 
@@ -28,6 +31,9 @@ pub type State {
   // By user id. Show these to others, and not email addresses.
   pub names: store.Table<Text, UserName> = store.Table(),
   pub trials: store.Table<Text, Trial, store.InMemory, TrialIndexes> = store.Table(),  // by id
+
+  // Each beetle's true species, by trial and number. A row's owner is its trial.
+  pub beetles: store.Table<(Text, Int), Private<Species>> = store.Table(),
 }
 
 pub State is store.Tables
@@ -54,7 +60,7 @@ pub State is saved_state.Stored {
   // nothing is saved. state.tests breaks each one on purpose.
   fn rules(before: State, after: State, edit tx: saved_state.Tx) {
     // A new table won't compile until it's listed here.
-    State { names, trials } = after
+    State { names, trials, beetles } = after
 
     only_own_name = names.all_changes(before.names, (member_id, _, _) => member_id == tx.user_id)
     tx.guard_rule(
@@ -66,5 +72,14 @@ pub State is saved_state.Stored {
       and trials.all_new_values(before.trials, trial => trial.author_id, id => id == tx.user_id)
     kept_only_author = tx.keeps_rule("only its author changes a trial", only_author)
     proved require kept_only_author
+
+    own_beetles =
+      beetles.all_changes(before.beetles, ((id, _), _, _) => before.is_author(tx.user_id, id))
+    kept_own_beetles = tx.keeps_rule("only a trial's author changes its beetles", own_beetles)
+    proved require kept_own_beetles
   }
+}
+
+pub fn State.is_author(self, user_id: Str, id: Str) -> Bool {
+  @trials.get(id)?.author_id == user_id
 }

@@ -25,3 +25,8 @@ test "only its author changes a trial" {
   expect not is_allowed(each("ann", "bo"), current => current.trials.put("t", trial_by("bo")))
   expect not is_allowed("bo", current => current.trials.put("new", trial_by("ann")))
 }
+
+test "only a trial's author changes its beetles" {
+  expect is_allowed("ann", current => current.beetles.put(("t", 1), Private("t", "A")))
+  expect not is_allowed("bo", current => current.beetles.put(("t", 1), Private("t", "A")))
+}

@@ -43,5 +43,6 @@ export mutation describe(user: User, edit db: State, id: Text, change: Edit<Deta
 export mutation delete(user: User, edit db: State, seen: Seen<Summary>) {
   id = seen.value.id
   seen.check_unchanged(summarize(db, id, access.trial(db, user, id)))
+  _ = db.beetles.remove_range(:under(id))
   db.trials.remove(id)
 }

@@ -4,6 +4,7 @@ import ../../src/trials { Summary }
 pub table Section | label: Str {
   overview        | "Overview"
   key             | "Key"
+  beetles         | "Beetles"
 }
 
 pub view TrialPage(trial: Summary, section: Section, children: view()) {

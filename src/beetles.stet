@@ -1,0 +1,66 @@
+// The author's list of beetles, with the true species of each.
+import calls { Edit, Seen }
+import fields
+import server/backend { User }
+import server/private_rows { Private }
+import ../share/keys { Species }
+import ./access
+import ./state { BeetleNumber, State, Trial }
+
+pub data Beetle { key number: Int, species: Species }
+
+pub Beetle is fields.Fields
+
+const max_beetles = 500
+
+export query list(user: User, db: State, id: Text) -> List<Beetle> {
+  access.true_species(db, user, id).map((number, species) => Beetle { number, species })
+}
+
+export mutation add(user: User, edit db: State, id: Text, number: BeetleNumber, species: Species) {
+  check_is_in_key(access.trial(db, user, id), species)
+  if db.beetles.has((id, number)) {
+    fail calls.invalid("There's already a beetle {number}.", field: "number")
+  }
+
+  if db.beetles.count_under(id) >= max_beetles {
+    fail calls.invalid("A trial can have up to {max_beetles} beetles.")
+  }
+
+  db.beetles.insert((id, number), Private(id, species))
+}
+
+export mutation correct(
+  user: User,
+  edit db: State,
+  id: Text,
+  number: Int,
+  change: Edit<Species>,
+) -> Species {
+  trial = access.trial(db, user, id)
+  species = change.over(saved_beetle(db, user, id, number).species)
+  check_is_in_key(trial, species)
+  db.beetles.put((id, number), Private(id, species))
+  species
+}
+
+export mutation remove(user: User, edit db: State, id: Text, seen: Seen<Beetle>) {
+  _ = access.trial(db, user, id)
+  number = seen.value.number
+  seen.check_unchanged(saved_beetle(db, user, id, number))
+  db.beetles.remove((id, number))
+}
+
+fn saved_beetle(db: State, user: User, id: Str, number: Int) -> Beetle {
+  all_species = access.true_species(db, user, id)
+  species =
+    all_species.get(number) else fail calls.not_found("There's no beetle {number} in this trial.")
+  Beetle { number, species }
+}
+
+// With a species that the key can't reach, there would be no right path to compare with.
+fn check_is_in_key(trial: Trial, species: Species) {
+  if not trial.key.species().has(species) {
+    fail calls.invalid("The key doesn't lead to {species}.")
+  }
+}
