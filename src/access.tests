@@ -17,6 +17,9 @@ test "each route keeps users apart" with scenarios {
   access_test.run(play, set_up_users, [
     :shared("/_calls/account/join"),
     :shared("/_calls/reset/*"),
+    // An invitation link works for whoever has it.
+    :shared_input("/_calls/volunteers/invitation", "code"),
+    :shared_input("/_calls/volunteers/join", "code"),
   ])
 }
 

@@ -18,7 +18,7 @@ export query list(user: User, db: State, id: Text) -> List<Beetle> {
 }
 
 export mutation add(user: User, edit db: State, id: Text, number: BeetleNumber, species: Species) {
-  check_is_in_key(access.trial(db, user, id), species)
+  check_is_in_key(access.trial(db, user, id, :manage), species)
   if db.beetles.has((id, number)) {
     fail calls.invalid("There's already a beetle {number}.", field: "number")
   }
@@ -37,7 +37,7 @@ export mutation correct(
   number: Int,
   change: Edit<Species>,
 ) -> Species {
-  trial = access.trial(db, user, id)
+  trial = access.trial(db, user, id, :manage)
   species = change.over(saved_beetle(db, user, id, number).species)
   check_is_in_key(trial, species)
   db.beetles.put((id, number), Private(id, species))
@@ -45,7 +45,7 @@ export mutation correct(
 }
 
 export mutation remove(user: User, edit db: State, id: Text, seen: Seen<Beetle>) {
-  _ = access.trial(db, user, id)
+  _ = access.trial(db, user, id, :manage)
   number = seen.value.number
   seen.check_unchanged(saved_beetle(db, user, id, number))
   db.beetles.remove((id, number))

@@ -4,6 +4,8 @@ import server/scenarios { TestClient }
 import ../share/key_text
 import ../share/keys { Key, forked_key }
 import ./trials { Details }
+import ./account { joined }
+import ./volunteers
 import ./key_edits
 
 // Returns what the person is told, or "allowed" if the call succeeds.
@@ -22,4 +24,12 @@ pub fn trial_with_key(author: TestClient, key: Key = forked_key()) -> Text {
   id = new_trial(author)
   _ = author.send(Server.key_edits.set_text(id, Edit.of("", key_text.write(key))))
   id
+}
+
+// Has someone create an account, and join the trial by its link.
+pub fn volunteer_in(author: TestClient, id: Str, name: Str) -> TestClient {
+  volunteer = joined(name)
+  code = author.send(Server.volunteers.roster(id)).invitation_code
+  _ = volunteer.send(Server.volunteers.join(code))
+  volunteer
 }

@@ -8,10 +8,12 @@ import ./access
 import ./renumbering
 import ./state { State, Trial }
 
-export query current(user: User, db: State, id: Text) -> Key { access.trial(db, user, id).key }
+export query current(user: User, db: State, id: Text) -> Key {
+  access.trial(db, user, id, :see_key).key
+}
 
 export mutation set_text(user: User, edit db: State, id: Text, text: Edit<Text>) -> Text {
-  trial = access.trial(db, user, id)
+  trial = access.trial(db, user, id, :manage)
   typed = text.over(key_text.write(trial.key))
   key = key_text.parse(typed) catch error { fail calls.invalid(error.message()) }
   db.trials.put(id, Trial { ..trial, key })
@@ -26,7 +28,7 @@ export mutation add_question(
   number: Int,
   fields: QuestionFields,
 ) {
-  trial = access.trial(db, user, id)
+  trial = access.trial(db, user, id, :manage)
   check_has_room(trial.key)
   if number != trial.key.questions.size + 1 { fail key_has_changed() }
   var questions = copy trial.key.questions
@@ -41,7 +43,7 @@ export mutation update_question(
   number: Int,
   change: Edit<QuestionFields>,
 ) -> QuestionFields {
-  trial = access.trial(db, user, id)
+  trial = access.trial(db, user, id, :manage)
   saved = trial.key.question(number) else fail key_has_changed()
   question = read_question(number, change.over(QuestionFields(saved)))
   var questions = copy trial.key.questions
@@ -57,7 +59,7 @@ export mutation insert_question(
   seen: Seen<Key>,
   number: Int,
 ) {
-  trial = access.trial(db, user, id)
+  trial = access.trial(db, user, id, :manage)
   seen.check_unchanged(trial.key)
   check_has_room(trial.key)
   if trial.key.question(number) is none { fail key_has_changed() }
@@ -71,7 +73,7 @@ export mutation remove_question(
   seen: Seen<Key>,
   number: Int,
 ) {
-  trial = access.trial(db, user, id)
+  trial = access.trial(db, user, id, :manage)
   seen.check_unchanged(trial.key)
   if trial.key.question(number) is none { fail key_has_changed() }
   db.trials.put(id, Trial { ..trial, key: renumbering.without_question(trial.key, number) })

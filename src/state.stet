@@ -19,12 +19,27 @@ pub type Instructions = Text
 
 pub type BeetleNumber = Int where 1 <= it <= 999_999_999, "Enter a whole number, from 1 up."
 
-pub data Trial { author_id: Text, title: Title, instructions: Instructions, key: Key = Key {} }
+pub data Trial {
+  author_id: Text,
+  title: Title,
+  instructions: Instructions,
+  invitation_code: Text,
+  key: Key = Key {},
+}
 
-pub data TrialIndexes { author: store.Index<Text> }
+pub data TrialIndexes { author: store.Index<Text>, invitation: store.Index<Text> }
 
 pub TrialIndexes is store.Indexes<Text, Trial> {
-  fn add_keys(edit self, _id: Text, trial: Trial) { @author.add(trial.author_id) }
+  fn add_keys(edit self, _id: Text, trial: Trial) {
+    @author.add(trial.author_id)
+    @invitation.add_unique(trial.invitation_code)
+  }
+}
+
+pub data VolunteerIndexes { person: store.Index<Text> }
+
+pub VolunteerIndexes is store.Indexes<(Text, Text), Moment> {
+  fn add_keys(edit self, ids: (Text, Text), _joined_at: Moment) { @person.add(ids.1) }
 }
 
 pub type State {
@@ -34,6 +49,10 @@ pub type State {
 
   // Each beetle's true species, by trial and number. A row's owner is its trial.
   pub beetles: store.Table<(Text, Int), Private<Species>> = store.Table(),
+
+  // When each volunteer joined, by trial and user id.
+  pub volunteers: store.Table<(Text, Text), Moment, store.InMemory, VolunteerIndexes> =
+    store.Table(),
 }
 
 pub State is store.Tables
@@ -60,7 +79,7 @@ pub State is saved_state.Stored {
   // nothing is saved. state.tests breaks each one on purpose.
   fn rules(before: State, after: State, edit tx: saved_state.Tx) {
     // A new table won't compile until it's listed here.
-    State { names, trials, beetles } = after
+    State { names, trials, beetles, volunteers } = after
 
     only_own_name = names.all_changes(before.names, (member_id, _, _) => member_id == tx.user_id)
     tx.guard_rule(
@@ -77,6 +96,17 @@ pub State is saved_state.Stored {
       beetles.all_changes(before.beetles, ((id, _), _, _) => before.is_author(tx.user_id, id))
     kept_own_beetles = tx.keeps_rule("only a trial's author changes its beetles", own_beetles)
     proved require kept_own_beetles
+
+    joins_freely = volunteers.all_changes(before.volunteers, ((id, person), _, joined_at) => {
+      is_author = before.is_author(tx.user_id, id)
+      if joined_at is none { is_author } else { person == tx.user_id and not is_author }
+    })
+
+    kept_joins_freely = tx.keeps_rule(
+      "volunteers join by themselves, and only the author, who isn't one, removes them",
+      joins_freely,
+    )
+    proved require kept_joins_freely
   }
 }
 

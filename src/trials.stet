@@ -7,34 +7,44 @@ import ./state { Instructions, State, Title, Trial }
 
 pub data Details { title: Title, instructions: Instructions = "" }
 
-pub data Summary { key id: Text, details: Details, author: Text }
+pub data Summary { key id: Text, details: Details, author: Text, is_author: Bool }
 
 fn details_of(trial: Trial) -> Details {
   Details { title: trial.title, instructions: trial.instructions }
 }
 
-fn summarize(db: State, id: Str, trial: Trial) -> Summary {
-  Summary { id, details: details_of(trial), author: account.name_of(db, trial.author_id) }
+fn summarize(db: State, user: User, id: Str) -> Summary {
+  trial = access.trial(db, user, id, :see_trial)
+  Summary {
+    id,
+    details: details_of(trial),
+    author: account.name_of(db, trial.author_id),
+    is_author: access.part_in(db, user, id) == :author,
+  }
 }
 
 export query mine(user: User, db: State) -> List<Summary> {
-  access.authored_trials(db, user).map(((id, trial)) => summarize(db, id, trial))
+  access.trial_ids(db, user).map(id => summarize(db, user, id))
 }
 
-export query one(user: User, db: State, id: Text) -> Summary {
-  summarize(db, id, access.trial(db, user, id))
-}
+export query one(user: User, db: State, id: Text) -> Summary { summarize(db, user, id) }
 
 // Returns the new trial's id.
 export mutation create(user: User, edit db: State, edit tx: Tx, details: Details) -> Text {
   id = tx.new_id()
   Details { title, instructions } = details
-  db.trials.insert(id, Trial { author_id: user.id, title, instructions })
+  db.trials.insert(id, Trial {
+    author_id: user.id,
+    title,
+    instructions,
+    invitation_code: tx.new_id(),
+  })
+
   id
 }
 
 export mutation describe(user: User, edit db: State, id: Text, change: Edit<Details>) -> Details {
-  trial = access.trial(db, user, id)
+  trial = access.trial(db, user, id, :manage)
   details = change.over(details_of(trial))
   db.trials.put(id, Trial { ..trial, title: details.title, instructions: details.instructions })
   details
@@ -42,7 +52,9 @@ export mutation describe(user: User, edit db: State, id: Text, change: Edit<Deta
 
 export mutation delete(user: User, edit db: State, seen: Seen<Summary>) {
   id = seen.value.id
-  seen.check_unchanged(summarize(db, id, access.trial(db, user, id)))
+  _ = access.trial(db, user, id, :manage)
+  seen.check_unchanged(summarize(db, user, id))
+  _ = db.volunteers.remove_range(:under(id))
   _ = db.beetles.remove_range(:under(id))
   db.trials.remove(id)
 }

@@ -6,10 +6,12 @@ import ./layout { Layout }
 import ./account_screen
 import ./beetles_screen
 import ./home_screen
+import ./join_screen
 import ./key_screen
 import ./overview_screen
 import ./people_screen
 import ./reset_screens
+import ./volunteers_screen
 import ./welcome { Welcome }
 
 // The page's settings, which an ordinary app leaves as they are.

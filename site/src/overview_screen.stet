@@ -11,8 +11,12 @@ view OverviewScreen(id: Text) at "/trials/{id}" in Shell {
   live trial = await Server.trials.one(id)
 
   <TrialPage trial={@trial} section={:overview}>
-    <Instructions trial={@trial}/>
-    <DeleteDraft trial={@trial}/>
+    if @trial.is_author {
+      <Instructions trial={@trial}/>
+      <DeleteDraft trial={@trial}/>
+    } else {
+      <p class="written">{@trial.details.instructions}</p>
+    }
   </TrialPage>
 }
 

@@ -5,6 +5,7 @@ pub table Section | label: Str {
   overview        | "Overview"
   key             | "Key"
   beetles         | "Beetles"
+  volunteers      | "Volunteers"
 }
 
 pub view TrialPage(trial: Summary, section: Section, children: view()) {
@@ -17,7 +18,7 @@ pub view TrialPage(trial: Summary, section: Section, children: view()) {
       </hgroup>
     </header>
     <nav class="sections" aria-label="This trial">
-      for item in Section.all {
+      for item in sections_for(trial) {
         <a href={address(trial.id, item)} aria-current={if item == section { "page" }}>
           {item.label}
         </a>
@@ -25,6 +26,10 @@ pub view TrialPage(trial: Summary, section: Section, children: view()) {
     </nav>
     children()
   </main>
+}
+
+fn sections_for(trial: Summary) -> List<Section> {
+  if trial.is_author { Section.all } else { [:overview] }
 }
 
 fn address(id: Str, section: Section) -> Href {

@@ -1,0 +1,62 @@
+// Inviting volunteers by a link, and the author's list of those who came.
+import calls { Seen }
+import fields
+import server/backend { Tx, User }
+import ./access
+import ./account
+import ./state { State, Trial }
+
+// What the holder of a link may see. `trial_id` is only there if they're already part of the trial.
+pub data Invitation { title: Text, instructions: Text, author: Text, trial_id: Text? }
+
+pub data Volunteer { key id: Text, name: Text, joined_at: Moment }
+
+pub Volunteer is fields.Fields
+
+pub data Roster { invitation_code: Text, volunteers: List<Volunteer> }
+
+export query invitation(user: User, db: State, code: Text) -> Invitation {
+  (id, trial) = access.invited_to(db, code)
+  Invitation {
+    title: trial.title,
+    instructions: trial.instructions,
+    author: account.name_of(db, trial.author_id),
+    trial_id: if access.part_in(db, user, id) is none { none } else { id },
+  }
+}
+
+// Returns the trial's id.
+export mutation join(user: User, edit db: State, edit tx: Tx, code: Text) -> Text {
+  (id, _) = access.invited_to(db, code)
+  match access.part_in(db, user, id) {
+    none => db.volunteers.insert((id, user.id), tx.now)
+    some(:volunteer) => {}
+    some(:author) => fail calls.forbidden("You know the answers, so you can't be a volunteer.")
+  }
+
+  id
+}
+
+export query roster(user: User, db: State, id: Text) -> Roster {
+  trial = access.trial(db, user, id, :see_roster)
+  volunteers = db.volunteers.all().under(id).map(row => describe(db, row.key().1, row.value()))
+  Roster { invitation_code: trial.invitation_code, volunteers }
+}
+
+export mutation replace_link(user: User, edit db: State, edit tx: Tx, id: Text) {
+  trial = access.trial(db, user, id, :manage)
+  db.trials.put(id, Trial { ..trial, invitation_code: tx.new_id() })
+}
+
+export mutation remove(user: User, edit db: State, id: Text, seen: Seen<Volunteer>) {
+  _ = access.trial(db, user, id, :manage)
+  volunteer_id = seen.value.id
+  joined_at = db.volunteers.get((id, volunteer_id))
+    else fail calls.not_found("They aren't one of this trial's volunteers.")
+  seen.check_unchanged(describe(db, volunteer_id, joined_at))
+  db.volunteers.remove((id, volunteer_id))
+}
+
+fn describe(db: State, volunteer_id: Str, joined_at: Moment) -> Volunteer {
+  Volunteer { id: volunteer_id, name: account.name_of(db, volunteer_id), joined_at }
+}
