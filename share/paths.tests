@@ -1,0 +1,20 @@
+import unicode
+import ./keys { forked_key }
+
+// Reads steps such as "1b 3a? 4b", where a question mark means that the volunteer was unsure.
+pub fn steps_of(labels: Str) -> List<Step> {
+  unicode.words(labels).map(label => Step {
+    question: unicode.split_prefix_where(label, c => c.is_digit()).0.to_int()
+      else panic("no number"),
+    side: if label.has('a') { :a } else { :b },
+    is_unsure: label.has('?'),
+  })
+}
+
+expect is_path(forked_key(), steps_of(each("1a 2a", "1b 3a", "1b 3b? 4b")))
+expect ending(forked_key(), steps_of("1b 3b 4a")) == "D"
+
+test "steps that start late, jump, stop early or run on aren't a path" {
+  labels = each("", "2a", "1a 3a", "1b 4a", "1b 3b", "1a 2a 2b", "1a 2a 3a", "1a 9a", "0a")
+  expect not is_path(forked_key(), steps_of(labels))
+}
