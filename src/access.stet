@@ -4,19 +4,38 @@ import calls
 import server/backend { User }
 import server/private_rows
 import ../share/keys { Species }
-import ./state { State, Trial }
+import ./state { Stage, State, Trial, read_species }
 
 pub type Part = author | volunteer
 
-pub type Action = see_trial | see_key | see_species | see_roster | manage
+pub type Action =
+  | see_trial
+  | see_key
+  | see_species
+  | supervise  // This is the author's own desk, such as the title and the list of volunteers.
+  | edit_key
+  | delete
+  | change_lineup  // This covers the beetles and the volunteers, which the results depend on.
+  | start_testing
+  | close
+
+pub const has_closed = "This trial has closed."
 
 // Why someone may not do this, or none if they may. The first row that matches wins.
-table refusal(action: Action, part: Part) -> Str? {
-  _            | :author    => none
-  :see_trial   | :volunteer => none
-  :see_key     | :volunteer => "You'll see the key once testing starts."
-  :see_species | :volunteer => "The true species are hidden until the trial closes."
-  _            | :volunteer => "Only the key's author can do that."
+table refusal(action: Action, part: Part, stage: Stage) -> Str? {
+  :see_trial     | _          | _                   => none
+  :see_key       | :volunteer | :draft              => "You'll see the key once testing starts."
+  :see_key       | _          | _                   => none
+  :see_species   | :volunteer | :draft or :testing  => "The true species are hidden until closing."
+  :see_species   | _          | _                   => none
+  _              | :volunteer | _                   => "Only the key's author can do that."
+  :supervise     | :author    | _                   => none
+  :edit_key      | :author    | :testing or :closed => "The key is frozen, since testing has started."
+  :delete        | :author    | :testing or :closed => "Only a draft can be deleted."
+  :start_testing | :author    | :testing            => "Testing has already started."
+  :close         | :author    | :draft              => "Testing hasn't started yet."
+  _              | :author    | :closed             => has_closed
+  _              | :author    | _                   => none
 }
 
 // It's none for a stranger.
@@ -30,7 +49,7 @@ pub fn part_in(db: State, user: User, id: Str) -> Part? {
 pub fn trial(db: State, user: User, id: Str, action: Action) -> Trial {
   (some(saved), some(part)) = (db.trials.get(id), part_in(db, user, id))
     else fail calls.not_found("There's no such trial, or you aren't part of it.")
-  if refusal(action, part) is some(reason) { fail calls.forbidden(reason) }
+  if refusal(action, part, saved.stage) is some(reason) { fail calls.forbidden(reason) }
   saved
 }
 
@@ -50,11 +69,14 @@ pub fn invited_to(db: State, code: Str) -> (Text, Trial) {
 
 // Each of a trial's beetles' true species, by number.
 pub fn true_species(db: State, user: User, id: Str) -> Map<Int, Species> {
-  claim if succeeds { db.is_author(user.id, id) }
+  claim if succeeds { db.is_author(user.id, id) or is_revealed_to(db, user, id) }
 
   _ = trial(db, user, id, :see_species)
-  reader = private_rows.read_as(id)
-  Map.of(db.beetles.all().under(id).to_list(), (((_, number), stored)) => {
-    (number, stored.read(reader) else panic("a beetle's owner is its trial"))
-  })
+  read_species(db.beetles, private_rows.read_as(id))
+}
+
+spec fn is_revealed_to(db: State, user: User, id: Str) -> Bool {
+  db.trials.row(id) is some(saved)
+    and saved.stage is :closed
+    and (saved.author_id == user.id or db.volunteers.row((id, user.id)) is not none)
 }

@@ -6,6 +6,7 @@ import server/private_rows { Private }
 import ../share/keys { Species }
 import ./access
 import ./state { BeetleNumber, State, Trial }
+import ./wrong_turns { can_key_out }
 
 pub data Beetle { key number: Int, species: Species }
 
@@ -14,11 +15,12 @@ pub Beetle is fields.Fields
 const max_beetles = 500
 
 export query list(user: User, db: State, id: Text) -> List<Beetle> {
+  _ = access.trial(db, user, id, :supervise)
   access.true_species(db, user, id).map((number, species) => Beetle { number, species })
 }
 
 export mutation add(user: User, edit db: State, id: Text, number: BeetleNumber, species: Species) {
-  check_is_in_key(access.trial(db, user, id, :manage), species)
+  check_is_in_key(access.trial(db, user, id, :change_lineup), species)
   if db.beetles.has((id, number)) {
     fail calls.invalid("There's already a beetle {number}.", field: "number")
   }
@@ -37,7 +39,7 @@ export mutation correct(
   number: Int,
   change: Edit<Species>,
 ) -> Species {
-  trial = access.trial(db, user, id, :manage)
+  trial = access.trial(db, user, id, :change_lineup)
   species = change.over(saved_beetle(db, user, id, number).species)
   check_is_in_key(trial, species)
   db.beetles.put((id, number), Private(id, species))
@@ -45,7 +47,7 @@ export mutation correct(
 }
 
 export mutation remove(user: User, edit db: State, id: Text, seen: Seen<Beetle>) {
-  _ = access.trial(db, user, id, :manage)
+  _ = access.trial(db, user, id, :change_lineup)
   number = seen.value.number
   seen.check_unchanged(saved_beetle(db, user, id, number))
   db.beetles.remove((id, number))
@@ -58,9 +60,14 @@ fn saved_beetle(db: State, user: User, id: Str, number: Int) -> Beetle {
   Beetle { number, species }
 }
 
-// With a species that the key can't reach, there would be no right path to compare with.
+// With a species that the key can't reach, there would be no right path to compare with. A draft
+// only has to name it, since the leads to it may not be written yet.
 fn check_is_in_key(trial: Trial, species: Species) {
-  if not trial.key.species().has(species) {
-    fail calls.invalid("The key doesn't lead to {species}.")
+  is_in_key = if trial.stage is :draft {
+    trial.key.species().has(species)
+  } else {
+    can_key_out(trial.key, species)
   }
+
+  if not is_in_key { fail calls.invalid("The key doesn't lead to {species}.") }
 }

@@ -1,11 +1,13 @@
 // What the scenes share.
-import calls { Edit, ExportCall }
+import calls { Edit, ExportCall, Seen }
 import server/scenarios { TestClient }
 import ../share/key_text
 import ../share/keys { Key, forked_key }
 import ./trials { Details }
 import ./account { joined }
 import ./volunteers
+import ./beetles
+import ./stages
 import ./key_edits
 
 // Returns what the person is told, or "allowed" if the call succeeds.
@@ -32,4 +34,19 @@ pub fn volunteer_in(author: TestClient, id: Str, name: Str) -> TestClient {
   code = author.send(Server.volunteers.roster(id)).invitation_code
   _ = volunteer.send(Server.volunteers.join(code))
   volunteer
+}
+
+pub fn start_testing_now(author: TestClient, id: Str) {
+  author.send(Server.stages.start_testing(id, Seen.of(author.send(Server.key_edits.current(id)))))
+}
+
+// The key is `forked_key`, and beetles 11, 12, 13 and 14 are species A, B, C and D.
+pub fn trial_in_testing(author: TestClient) -> Text {
+  id = trial_with_key(author)
+  for index, species in forked_key().species() {
+    author.send(Server.beetles.add(id, 11 + index, species))
+  }
+
+  start_testing_now(author, id)
+  id
 }

@@ -13,7 +13,7 @@ export query current(user: User, db: State, id: Text) -> Key {
 }
 
 export mutation set_text(user: User, edit db: State, id: Text, text: Edit<Text>) -> Text {
-  trial = access.trial(db, user, id, :manage)
+  trial = access.trial(db, user, id, :edit_key)
   typed = text.over(key_text.write(trial.key))
   key = key_text.parse(typed) catch error { fail calls.invalid(error.message()) }
   db.trials.put(id, Trial { ..trial, key })
@@ -28,7 +28,7 @@ export mutation add_question(
   number: Int,
   fields: QuestionFields,
 ) {
-  trial = access.trial(db, user, id, :manage)
+  trial = access.trial(db, user, id, :edit_key)
   check_has_room(trial.key)
   if number != trial.key.questions.size + 1 { fail key_has_changed() }
   var questions = copy trial.key.questions
@@ -43,7 +43,7 @@ export mutation update_question(
   number: Int,
   change: Edit<QuestionFields>,
 ) -> QuestionFields {
-  trial = access.trial(db, user, id, :manage)
+  trial = access.trial(db, user, id, :edit_key)
   saved = trial.key.question(number) else fail key_has_changed()
   question = read_question(number, change.over(QuestionFields(saved)))
   var questions = copy trial.key.questions
@@ -59,7 +59,7 @@ export mutation insert_question(
   seen: Seen<Key>,
   number: Int,
 ) {
-  trial = access.trial(db, user, id, :manage)
+  trial = access.trial(db, user, id, :edit_key)
   seen.check_unchanged(trial.key)
   check_has_room(trial.key)
   if trial.key.question(number) is none { fail key_has_changed() }
@@ -73,7 +73,7 @@ export mutation remove_question(
   seen: Seen<Key>,
   number: Int,
 ) {
-  trial = access.trial(db, user, id, :manage)
+  trial = access.trial(db, user, id, :edit_key)
   seen.check_unchanged(trial.key)
   if trial.key.question(number) is none { fail key_has_changed() }
   db.trials.put(id, Trial { ..trial, key: renumbering.without_question(trial.key, number) })

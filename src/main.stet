@@ -17,8 +17,9 @@ import ./people
 import ./routes
 import ./state { database }
 
-// Only this function can look inside a private row, and it claims whom it does that for.
-claim never uses private_rows.read_as except [access.true_species]
+// Only these can look inside a private row. Each of those in access.stet claims whom it does that
+// for, and the rules show nothing to anyone.
+claim never uses private_rows.read_as except [access.true_species, state.State.rules]
 
 fn main() {
   system.private_file_modes()  // so that this machine's other users can't read what it saves

@@ -7,6 +7,7 @@ import ./beetles
 import ./key_edits
 import ./people
 import ./reset
+import ./stages
 import ./state { database }
 import ./trials
 import ./volunteers
@@ -25,6 +26,7 @@ pub fn add(edit router: backend.Router) {
   key_edits.add_routes(edit router)
   people.add_routes(edit router)
   reset.add_routes(edit router)
+  stages.add_routes(edit router)
   trials.add_routes(edit router)
   volunteers.add_routes(edit router)
   backend.add_sign_out(edit router, database)

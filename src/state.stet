@@ -1,11 +1,12 @@
 // What the server saves, and the rules that it follows. Rows are held in memory, and each change is
 // synced to a log on disk before the reply is sent.
 import server/members
-import server/private_rows { Private }
+import server/private_rows { Private, Reader }
 import server/saved_state
 import server/store
 import ../share/keys { Key, Species }
 import ./roles { Role }
+import ./rules
 
 // A form shows the message that follows each `where`.
 pub type UserName = Text
@@ -19,12 +20,15 @@ pub type Instructions = Text
 
 pub type BeetleNumber = Int where 1 <= it <= 999_999_999, "Enter a whole number, from 1 up."
 
+pub type Stage = draft | testing | closed
+
 pub data Trial {
   author_id: Text,
   title: Title,
   instructions: Instructions,
   invitation_code: Text,
   key: Key = Key {},
+  stage: Stage = :draft,
 }
 
 pub data TrialIndexes { author: store.Index<Text>, invitation: store.Index<Text> }
@@ -79,7 +83,7 @@ pub State is saved_state.Stored {
   // nothing is saved. state.tests breaks each one on purpose.
   fn rules(before: State, after: State, edit tx: saved_state.Tx) {
     // A new table won't compile until it's listed here.
-    State { names, trials, beetles, volunteers } = after
+    State { names, trials: _, beetles: _, volunteers: _ } = after
 
     only_own_name = names.all_changes(before.names, (member_id, _, _) => member_id == tx.user_id)
     tx.guard_rule(
@@ -87,29 +91,63 @@ pub State is saved_state.Stored {
       only_own_name or tx.role >= Role.staff.rank(),
     )
 
-    only_author = trials.all_old_rows(before.trials, trial => trial.author_id == tx.user_id)
-      and trials.all_new_values(before.trials, trial => trial.author_id, id => id == tx.user_id)
-    kept_only_author = tx.keeps_rule("only its author changes a trial", only_author)
-    proved require kept_only_author
-
-    own_beetles =
-      beetles.all_changes(before.beetles, ((id, _), _, _) => before.is_author(tx.user_id, id))
-    kept_own_beetles = tx.keeps_rule("only a trial's author changes its beetles", own_beetles)
-    proved require kept_own_beetles
-
-    joins_freely = volunteers.all_changes(before.volunteers, ((id, person), _, joined_at) => {
-      is_author = before.is_author(tx.user_id, id)
-      if joined_at is none { is_author } else { person == tx.user_id and not is_author }
-    })
-
-    kept_joins_freely = tx.keeps_rule(
-      "volunteers join by themselves, and only the author, who isn't one, removes them",
-      joins_freely,
+    kept_author = tx.keeps_rule(
+      "only its author changes a trial",
+      rules.only_author_changes_trial(before, after, tx.user_id),
     )
-    proved require kept_joins_freely
+    proved require kept_author
+
+    kept_stages = tx.keeps_rule(
+      "a trial goes from draft to testing to closed",
+      rules.stages_go_in_order(before, after),
+    )
+    proved require kept_stages
+
+    kept_key =
+      tx.keeps_rule("the key never changes once testing starts", rules.key_is_frozen(before, after))
+    proved require kept_key
+
+    kept_start = tx.keeps_rule(
+      "testing starts with a finished key that reaches every beetle",
+      rules.starts_ready(before, after),
+    )
+    proved require kept_start
+
+    kept_beetles = tx.keeps_rule(
+      "only the author changes beetles, and only until closing",
+      rules.only_author_changes_beetles(before, after, tx.user_id),
+    )
+    proved require kept_beetles
+
+    kept_species = tx.keeps_rule(
+      "a beetle that's added or corrected during testing can be keyed out",
+      rules.beetles_can_be_keyed_out(before, after),
+    )
+    proved require kept_species
+
+    kept_volunteers = tx.keeps_rule(
+      "until closing, volunteers join by themselves, and only the author removes them",
+      rules.volunteers_join_themselves(before, after, tx.user_id),
+    )
+    proved require kept_volunteers
   }
 }
 
 pub fn State.is_author(self, user_id: Str, id: Str) -> Bool {
   @trials.get(id)?.author_id == user_id
+}
+
+pub fn State.stage_of(self, id: Str) -> Stage? { @trials.get(id)?.stage }
+
+// The true species in the trial that `reader` is for, by beetle number.
+pub fn read_species(
+  beetles: store.Table<(Text, Int), Private<Species>>,
+  reader: Reader,
+) -> Map<Int, Species> {
+  var found = Map<Int, Species>()
+  for row in beetles.all().under(reader.owner) {
+    found[row.key().1] = row.value().read(reader) else panic("a beetle's owner is its trial")
+  }
+
+  found
 }

@@ -1,46 +1,96 @@
 // These tests break each rule in `State.rules` on purpose. The mutations never do, so nothing else
 // would notice if a rule were weakened or removed.
+import ../share/keys { forked_key }
 
-fn trial_by(author_id: Str) -> Trial {
-  Trial { author_id, title: "Ladybirds", instructions: "", invitation_code: "code-{author_id}" }
+fn trial_by(author_id: Str, stage: Stage = :draft) -> Trial {
+  invitation_code = "code-{author_id}"
+  Trial { author_id, title: "Test", instructions: "", invitation_code, key: forked_key(), stage }
 }
 
-// Returns whether the rules let `user_id` make this edit, when Ann has a trial that Bo has joined.
-fn is_allowed(user_id: Str, role: Int = 0, make_edit: fn(edit State)) -> Bool {
-  var before = State {}
-  before.trials.insert("t", trial_by("ann"))
-  before.volunteers.insert(("t", "bo"), Moment.epoch())
-  var after = copy before, tx = saved_state.fake_tx(user_id, Moment.epoch(), role)
+// Ann has a trial with two beetles, and Bo has joined it.
+fn sample_state(stage: Stage) -> State {
+  var sample = State {}
+  sample.trials.insert("t", trial_by("ann", stage))
+  for number in [1, 2] { set_species(edit sample, number, "A") }
+  join(edit sample, "bo")
+  sample
+}
+
+fn set_species(edit db: State, number: Int, species: Species) {
+  db.beetles.put(("t", number), Private("t", species))
+}
+
+fn set_stage(edit db: State, stage: Stage) {
+  _ = db.trials.update("t", it => { it.stage = stage })
+}
+
+fn erase_key(edit db: State) {
+  _ = db.trials.update("t", it => { it.key = Key {} })
+}
+
+fn join(edit db: State, person: Str) { db.volunteers.put(("t", person), Moment.epoch()) }
+
+fn is_allowed(user_id: Str, stage: Stage, make_edit: fn(edit State)) -> Bool {
+  is_allowed_from(sample_state(stage), user_id, make_edit)
+}
+
+fn is_allowed_from(before: State, user_id: Str, make_edit: fn(edit State)) -> Bool {
+  role = if user_id == "staff" { Role.staff } else { Role.member }
+  var after = copy before, tx = saved_state.fake_tx(user_id, Moment.epoch(), role.rank())
   make_edit(edit after)
   saved_state.run_rules(before, after, edit tx)
   tx.broken_rule is none
 }
 
 test "only staff can set someone else's name" {
-  expect is_allowed("ann", current => current.names.put("ann", "Ann"))
-  expect not is_allowed("bo", current => current.names.put("ann", "Ann"))
-  expect is_allowed("bo", Role.staff.rank(), current => current.names.put("ann", "Ann"))
+  expect is_allowed(each("ann", "staff"), :draft, db => db.names.put("ann", "Ann"))
+  expect not is_allowed("bo", :draft, db => db.names.put("ann", "Ann"))
 }
 
 test "only its author changes a trial" {
-  expect is_allowed("ann", current => current.trials.remove("t"))
-  expect not is_allowed("bo", current => current.trials.remove("t"))
-  expect not is_allowed(each("ann", "bo"), current => current.trials.put("t", trial_by("bo")))
-  expect not is_allowed("bo", current => current.trials.put("new", trial_by("cy")))
+  expect is_allowed("ann", :draft, db => db.trials.remove("t"))
+  expect not is_allowed("bo", :draft, db => db.trials.remove("t"))
+  expect not is_allowed(each("ann", "bo"), :draft, db => db.trials.put("t", trial_by("bo")))
+  expect not is_allowed("bo", :draft, db => db.trials.put("new", trial_by("cy")))
 }
 
-test "only a trial's author changes its beetles" {
-  expect is_allowed("ann", current => current.beetles.put(("t", 1), Private("t", "A")))
-  expect not is_allowed("bo", current => current.beetles.put(("t", 1), Private("t", "A")))
+test "a trial goes from draft to testing to closed" {
+  (from, to) = (Stage.all[each(0..3)], Stage.all[each(0..3)])
+  expect is_allowed("ann", from, db => set_stage(edit db, to)) == (Int(to) - Int(from) is 0 | 1)
+  expect is_allowed("ann", from, db => db.trials.remove("t")) == (from is :draft)
+  expect is_allowed("cy", from, db => db.trials.put("new", trial_by("cy", to))) == (to is :draft)
 }
 
-test "volunteers join by themselves, and only the author, who isn't one, removes them" {
-  expect is_allowed("cy", current => current.volunteers.put(("t", "cy"), Moment.epoch()))
-  expect not is_allowed(
-    each("ann", "bo"),
-    current => current.volunteers.put(("t", "cy"), Moment.epoch()),
-  )
-  expect not is_allowed("ann", current => current.volunteers.put(("t", "ann"), Moment.epoch()))
-  expect is_allowed("ann", current => current.volunteers.remove(("t", "bo")))
-  expect not is_allowed("cy", current => current.volunteers.remove(("t", "bo")))
+test "the key never changes once testing starts" {
+  stage = Stage.all[each(0..3)]
+  expect is_allowed("ann", stage, db => erase_key(edit db)) == (stage is :draft)
+}
+
+test "testing starts with a finished key that reaches every beetle" {
+  var unreachable = sample_state(:draft), unfinished = sample_state(:draft)
+  set_species(edit unreachable, 2, "Z")
+  _ = unfinished.trials.update("t", it => { it.key.questions[0].a.wording = "" })
+  for before in [unreachable, unfinished] {
+    expect not is_allowed_from(before, "ann", db => set_stage(edit db, :testing))
+  }
+}
+
+test "only the author changes beetles, and only until closing" {
+  expect is_allowed("ann", each(Stage.draft, Stage.testing), db => set_species(edit db, 1, "B"))
+  expect not is_allowed("bo", :testing, db => set_species(edit db, 1, "B"))
+  expect not is_allowed("ann", :closed, db => set_species(edit db, each(1, 3), "B"))
+  expect not is_allowed("ann", :closed, db => db.beetles.remove(("t", 2)))
+}
+
+test "a beetle that's added or corrected during testing can be keyed out" {
+  expect not is_allowed("ann", :testing, db => set_species(edit db, each(1, 3), "Z"))
+}
+
+test "until closing, volunteers join by themselves, and only the author removes them" {
+  expect is_allowed("cy", :testing, db => join(edit db, "cy"))
+  expect not is_allowed("cy", :closed, db => join(edit db, "cy"))
+  expect not is_allowed(each("ann", "bo"), :testing, db => join(edit db, "cy"))
+  expect not is_allowed("ann", :testing, db => join(edit db, "ann"))
+  expect is_allowed("ann", :testing, db => db.volunteers.remove(("t", "bo")))
+  expect not is_allowed("cy", :testing, db => db.volunteers.remove(("t", "bo")))
 }

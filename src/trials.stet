@@ -3,11 +3,11 @@ import calls { Edit, Seen }
 import server/backend { Tx, User }
 import ./access
 import ./account
-import ./state { Instructions, State, Title, Trial }
+import ./state { Instructions, Stage, State, Title, Trial }
 
 pub data Details { title: Title, instructions: Instructions = "" }
 
-pub data Summary { key id: Text, details: Details, author: Text, is_author: Bool }
+pub data Summary { key id: Text, details: Details, author: Text, is_author: Bool, stage: Stage }
 
 fn details_of(trial: Trial) -> Details {
   Details { title: trial.title, instructions: trial.instructions }
@@ -20,6 +20,7 @@ fn summarize(db: State, user: User, id: Str) -> Summary {
     details: details_of(trial),
     author: account.name_of(db, trial.author_id),
     is_author: access.part_in(db, user, id) == :author,
+    stage: trial.stage,
   }
 }
 
@@ -44,7 +45,7 @@ export mutation create(user: User, edit db: State, edit tx: Tx, details: Details
 }
 
 export mutation describe(user: User, edit db: State, id: Text, change: Edit<Details>) -> Details {
-  trial = access.trial(db, user, id, :manage)
+  trial = access.trial(db, user, id, :supervise)
   details = change.over(details_of(trial))
   db.trials.put(id, Trial { ..trial, title: details.title, instructions: details.instructions })
   details
@@ -52,7 +53,7 @@ export mutation describe(user: User, edit db: State, id: Text, change: Edit<Deta
 
 export mutation delete(user: User, edit db: State, seen: Seen<Summary>) {
   id = seen.value.id
-  _ = access.trial(db, user, id, :manage)
+  _ = access.trial(db, user, id, :delete)
   seen.check_unchanged(summarize(db, user, id))
   _ = db.volunteers.remove_range(:under(id))
   _ = db.beetles.remove_range(:under(id))

@@ -27,8 +27,9 @@ export query invitation(user: User, db: State, code: Text) -> Invitation {
 
 // Returns the trial's id.
 export mutation join(user: User, edit db: State, edit tx: Tx, code: Text) -> Text {
-  (id, _) = access.invited_to(db, code)
+  (id, trial) = access.invited_to(db, code)
   match access.part_in(db, user, id) {
+    none if trial.stage is :closed => fail calls.forbidden(access.has_closed)
     none => db.volunteers.insert((id, user.id), tx.now)
     some(:volunteer) => {}
     some(:author) => fail calls.forbidden("You know the answers, so you can't be a volunteer.")
@@ -38,18 +39,18 @@ export mutation join(user: User, edit db: State, edit tx: Tx, code: Text) -> Tex
 }
 
 export query roster(user: User, db: State, id: Text) -> Roster {
-  trial = access.trial(db, user, id, :see_roster)
+  trial = access.trial(db, user, id, :supervise)
   volunteers = db.volunteers.all().under(id).map(row => describe(db, row.key().1, row.value()))
   Roster { invitation_code: trial.invitation_code, volunteers }
 }
 
 export mutation replace_link(user: User, edit db: State, edit tx: Tx, id: Text) {
-  trial = access.trial(db, user, id, :manage)
+  trial = access.trial(db, user, id, :supervise)
   db.trials.put(id, Trial { ..trial, invitation_code: tx.new_id() })
 }
 
 export mutation remove(user: User, edit db: State, id: Text, seen: Seen<Volunteer>) {
-  _ = access.trial(db, user, id, :manage)
+  _ = access.trial(db, user, id, :change_lineup)
   volunteer_id = seen.value.id
   joined_at = db.volunteers.get((id, volunteer_id))
     else fail calls.not_found("They aren't one of this trial's volunteers.")

@@ -26,8 +26,11 @@ view VolunteersScreen(id: Text) at "/trials/{id}/volunteers" in Shell {
 }
 
 view InvitationLink(id: Str, code: Str) {
-  var origin = window.origin
+  var origin = ""
   live link = "{@origin}/join/{code}"
+
+  // The server draws this view too, and only the browser knows the site's address.
+  task find_origin { @origin = window.origin }
 
   action copy_link() {
     skip if running

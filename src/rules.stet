@@ -1,0 +1,62 @@
+// The rules about how saved data may change. `State.rules` runs them after every change. Each looks
+// only at the rows that changed, which are none before they're added and after they're removed.
+import server/private_rows
+import ../share/key_checks
+import ./state { Stage, State, read_species }
+import ./wrong_turns { can_key_out }
+
+pub fn only_author_changes_trial(before: State, after: State, user_id: Str) -> Bool {
+  after.trials.all_old_rows(before.trials, trial => trial.author_id == user_id)
+    and after.trials.all_new_values(before.trials, trial => trial.author_id, id => id == user_id)
+}
+
+pub fn stages_go_in_order(before: State, after: State) -> Bool {
+  after.trials.all_changes(before.trials, (_, was, now) => may_move(was?.stage, now?.stage))
+}
+
+fn may_move(from: Stage?, to: Stage?) -> Bool {
+  match (from, to) {
+    (none, some(:draft)) | (some(:draft), none) => true
+    (some(:draft), some(:testing)) | (some(:testing), some(:closed)) => true
+    else => from == to
+  }
+}
+
+pub fn key_is_frozen(before: State, after: State) -> Bool {
+  after.trials.all_changes(before.trials, (_, was, now) => {
+    previous = was else return true
+    previous.stage is :draft or now?.key == previous.key
+  })
+}
+
+pub fn starts_ready(before: State, after: State) -> Bool {
+  after.trials.all_changes(before.trials, (id, was, now) => {
+    trial = now else return true
+    if was?.stage != :draft or trial.stage is :draft { return true }
+    all_species = read_species(after.beetles, private_rows.read_as(id))
+    key_checks.is_finished(trial.key) and all_species.all((_, it) => can_key_out(trial.key, it))
+  })
+}
+
+pub fn only_author_changes_beetles(before: State, after: State, user_id: Str) -> Bool {
+  after.beetles.all_changes(before.beetles, ((id, _), _, _) => {
+    before.is_author(user_id, id) and before.stage_of(id) != :closed
+  })
+}
+
+pub fn beetles_can_be_keyed_out(before: State, after: State) -> Bool {
+  after.beetles.all_changes(before.beetles, ((id, _), _, now) => {
+    stored = now else return true
+    trial = after.trials.get(id) else return false
+    species = stored.read(private_rows.read_as(id)) else return false
+    trial.stage is :draft or can_key_out(trial.key, species)
+  })
+}
+
+pub fn volunteers_join_themselves(before: State, after: State, user_id: Str) -> Bool {
+  after.volunteers.all_changes(before.volunteers, ((id, person), _, now) => {
+    is_author = before.is_author(user_id, id)
+    before.stage_of(id) != :closed
+      and if now is none { is_author } else { person == user_id and not is_author }
+  })
+}

@@ -1,0 +1,72 @@
+import calls { Edit }
+import server/scenarios
+import ../share/key_text
+import ../share/keys { forked_key }
+import ../share/question_fields { QuestionFields }
+import ./account { joined }
+import ./beetles
+import ./helpers { new_trial, refusal, start_testing_now, trial_in_testing, trial_with_key }
+import ./key_edits
+import ./main { play }
+import ./trials
+import ./volunteers
+
+with scenarios
+
+test "testing can't start until the key is finished, and reaches every beetle" {
+  play(() => {
+    ann = joined("ann")
+    expect refusal(ann, Server.stages.start_testing(new_trial(ann), Seen.of(Key {})))
+      == "Testing can't start yet. The key has no questions yet."
+
+    id = trial_with_key(ann)
+    expect refusal(ann, Server.stages.start_testing(id, Seen.of(forked_key())))
+      == "Testing can't start yet. There are no beetles yet."
+
+    ann.send(Server.beetles.add(id, 7, "B"))
+    text = key_text.write(forked_key())
+    _ = ann.send(Server.key_edits.set_text(id, Edit.of(text, text.replace("B", "E"))))
+    expect refusal(ann, Server.stages.start_testing(id, Seen.of(forked_key()))).contains("changed")
+    expect start_testing_now(ann, id) fails e
+      and e.message == "Testing can't start yet. The key doesn't lead to B, which is beetle 7."
+  })
+}
+
+test "once testing starts, no call changes the key" {
+  play(() => {
+    ann = joined("ann")
+    id = trial_in_testing(ann)
+    if each(false, true) { ann.send(Server.stages.close(id)) }
+    (seen, blank) = (Seen.of(forked_key()), QuestionFields {})
+    erasing = Edit.of(key_text.write(forked_key()), "")
+    rewording = Edit.of(QuestionFields(forked_key().questions[0]), blank)
+    frozen = "The key is frozen, since testing has started."
+    expect refusal(ann, Server.key_edits.set_text(id, erasing)) == frozen
+    expect refusal(ann, Server.key_edits.add_question(id, 5, blank)) == frozen
+    expect refusal(ann, Server.key_edits.update_question(id, 1, rewording)) == frozen
+    expect refusal(ann, Server.key_edits.insert_question(id, seen, 1)) == frozen
+    expect refusal(ann, Server.key_edits.remove_question(id, seen, 1)) == frozen
+    expect refusal(ann, Server.trials.delete(Seen.of(ann.send(Server.trials.one(id)))))
+      == "Only a draft can be deleted."
+  })
+}
+
+test "a trial can't skip a stage or go back, and its beetles are fixed once it's closed" {
+  play(() => {
+    ann = joined("ann")
+    expect refusal(ann, Server.stages.close(new_trial(ann))) == "Testing hasn't started yet."
+
+    id = trial_in_testing(ann)
+    ann.send(Server.beetles.add(id, 50, "A"))
+    _ = ann.send(Server.beetles.correct(id, 50, Edit.of("A", "B")))
+    ann.send(Server.stages.close(id))
+    closed = "This trial has closed."
+    expect start_testing_now(ann, id) fails e and e.message == closed
+    expect refusal(ann, Server.beetles.add(id, 51, "A")) == closed
+    expect refusal(ann, Server.beetles.correct(id, 50, Edit.of("B", "C"))) == closed
+    beetle = copy ann.send(Server.beetles.list(id))[0]
+    expect refusal(ann, Server.beetles.remove(id, Seen.of(beetle))) == closed
+    code = ann.send(Server.volunteers.roster(id)).invitation_code
+    expect refusal(joined("bo"), Server.volunteers.join(code)) == closed
+  })
+}
