@@ -13,6 +13,10 @@
 /* Text that someone typed, with their line breaks. */
 .written { max-width: 44rem; white-space: pre-line; overflow-wrap: anywhere }
 
+@media print {
+  .screen-only { display: none !important }
+}
+
 .sign-in { width: 100%; max-width: 24rem; margin-inline: auto }
 .signed-out { visibility: hidden }
 .sign-in-again { width: 26rem; border: 0; background: none; box-shadow: none }

@@ -1,11 +1,14 @@
 import calls { Edit }
-import server/scenarios
+import test_tabs { css }
+import server/scenarios { becomes_true }
 import ../share/key_text
 import ../share/keys { forked_key }
 import ../share/question_fields { QuestionFields }
 import ./account { joined }
 import ./beetles
-import ./helpers { new_trial, refusal, start_testing_now, trial_in_testing, trial_with_key }
+import ./helpers {
+  new_trial, refusal, start_testing_now, trial_in_testing, trial_with_key, volunteer_in,
+}
 import ./key_edits
 import ./main { play }
 import ./trials
@@ -68,5 +71,47 @@ test "a trial can't skip a stage or go back, and its beetles are fixed once it's
     expect refusal(ann, Server.beetles.remove(id, Seen.of(beetle))) == closed
     code = ann.send(Server.volunteers.roster(id)).invitation_code
     expect refusal(joined("bo"), Server.volunteers.join(code)) == closed
+  })
+}
+
+test "an author works through her checklist, starts testing and closes" with test_tabs {
+  play(() => {
+    ann = joined("ann")
+    id = trial_with_key(ann)
+    phone = volunteer_in(ann, id, "bo").open_tab("/trials/{id}")
+    desk = ann.open_tab("/trials/{id}")
+    expect desk.texts(css(".checklist p"))
+      == ["4 questions", "There are no beetles yet.", "1 volunteer"]
+    expect desk.is_disabled("Start testing") and not phone.is_visible("Key")
+
+    ann.send(Server.beetles.add(id, 7, "B"))
+    expect becomes_true(15s, () => desk.is_enabled("Start testing"))
+    desk.click("Start testing")
+    desk.click("Freeze key and start")
+    expect becomes_true(15s, () => phone.is_visible("Key"))
+    phone.click("Key")
+    expect phone.texts(css(".target")) == ["2", "3", "A", "B", "C", "4", "D", "A"]
+    expect not phone.is_visible("Edit as text")
+
+    desk.click("Close the trial")
+    desk.click("Close and reveal")
+    desk.visit("/")
+    expect desk.texts(css(".trial-card .badge")) == ["Closed"]
+  })
+}
+
+test "an edit that arrives after testing has started is refused" with test_tabs {
+  play(() => {
+    ann = joined("ann")
+    id = trial_with_key(ann)
+    ann.send(Server.beetles.add(id, 7, "B"))
+    tab = ann.open_tab("/trials/{id}/key")
+    tab.click("Edit question 2")
+    tab.type("Lead 2a", "Striped")
+    tab.set_network(:late_request(2s))
+    tab.click("Save")
+    start_testing_now(ann, id)
+    expect becomes_true(15s, () => tab.has_text(css("body"), "The key is frozen, since testing"))
+    expect ann.send(Server.key_edits.current(id)) == forked_key()
   })
 }

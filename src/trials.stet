@@ -3,11 +3,21 @@ import calls { Edit, Seen }
 import server/backend { Tx, User }
 import ./access
 import ./account
-import ./state { Instructions, Stage, State, Title, Trial }
+import ./state { Instructions, State, Title, Trial }
+
+pub type Stage = state.Stage
 
 pub data Details { title: Title, instructions: Instructions = "" }
 
-pub data Summary { key id: Text, details: Details, author: Text, is_author: Bool, stage: Stage }
+pub data Summary {
+  key id: Text,
+  details: Details,
+  author: Text,
+  is_author: Bool,
+  stage: Stage,
+  beetle_count: Int,
+  volunteer_count: Int,
+}
 
 fn details_of(trial: Trial) -> Details {
   Details { title: trial.title, instructions: trial.instructions }
@@ -21,6 +31,8 @@ fn summarize(db: State, user: User, id: Str) -> Summary {
     author: account.name_of(db, trial.author_id),
     is_author: access.part_in(db, user, id) == :author,
     stage: trial.stage,
+    beetle_count: db.beetles.count_under(id),
+    volunteer_count: db.volunteers.count_under(id),
   }
 }
 

@@ -7,7 +7,13 @@ import ./account
 import ./state { State, Trial }
 
 // What the holder of a link may see. `trial_id` is only there if they're already part of the trial.
-pub data Invitation { title: Text, instructions: Text, author: Text, trial_id: Text? }
+pub data Invitation {
+  title: Text,
+  instructions: Text,
+  author: Text,
+  is_closed: Bool,
+  trial_id: Text?,
+}
 
 pub data Volunteer { key id: Text, name: Text, joined_at: Moment }
 
@@ -21,6 +27,7 @@ export query invitation(user: User, db: State, code: Text) -> Invitation {
     title: trial.title,
     instructions: trial.instructions,
     author: account.name_of(db, trial.author_id),
+    is_closed: trial.stage is :closed,
     trial_id: if access.part_in(db, user, id) is none { none } else { id },
   }
 }

@@ -7,7 +7,7 @@ import widgets/dialog
 import ../../share/keys { Species }
 import ../../src/beetles { Beetle }
 import ../../src/key_edits
-import ../../src/trials
+import ../../src/trials { Summary }
 import ./layout { Field, IconButton, Shell }
 import ./trial_page { TrialPage }
 
@@ -21,11 +21,11 @@ view BeetlesScreen(id: Text) at "/trials/{id}/beetles" in Shell {
   <TrialPage trial={@trial} section={:beetles}>
     if @names.is_empty() {
       <p class="empty">"Write the key first, so that there are species to choose from."</p>
-    } else {
+    } else if @trial.stage is not :closed {
       <NewBeetleForm id={id} names={@names}/>
     }
     if not @all_beetles.is_empty() {
-      <BeetleTable id={id} all_beetles={@all_beetles} names={@names}/>
+      <BeetleTable trial={@trial} all_beetles={@all_beetles} names={@names}/>
       if not @untested.is_empty() {
         <p class="untested muted">
           "No beetle yet for " <i class="species">{@untested.join(", ")}</i>
@@ -68,7 +68,7 @@ view NewBeetleForm(id: Str, names: [Species]) {
   </form>
 }
 
-view BeetleTable(id: Str, all_beetles: List<Beetle>, names: [Species]) {
+view BeetleTable(trial: Summary, all_beetles: List<Beetle>, names: [Species]) {
   live columns = [
     data_table.column("number", "Beetle", width: 110),
     data_table.column("species", "True species"),
@@ -86,7 +86,11 @@ view BeetleTable(id: Str, all_beetles: List<Beetle>, names: [Species]) {
             " " <span class="badge danger">"Not in the key"</span>
           }
         }
-        else => <BeetleButtons id={id} beetle={beetle} names={names}/>
+        else => {
+          if trial.stage is not :closed {
+            <BeetleButtons id={trial.id} beetle={beetle} names={names}/>
+          }
+        }
       }
     }
   </data_table.Table>

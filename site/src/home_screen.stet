@@ -4,6 +4,7 @@ import router
 import widgets/dialog
 import ../../src/trials { Summary }
 import ./layout { Field, Shell }
+import ./trial_page { StageBadge }
 
 view HomeScreen() at "/" in Shell {
   live my_trials = await Server.trials.mine()
@@ -22,17 +23,38 @@ view HomeScreen() at "/" in Shell {
         "To test a key of your own, start a new trial. To volunteer, open the invitation link that a key's author has sent you."
       </p>
     }
-    <ul class="trial-cards">
-      for trial in @my_trials { <TrialCard trial={trial}/> }
-    </ul>
+    <TrialGroup heading="Your keys" shown={@my_trials.filter(trial => trial.is_author)}/>
+    <TrialGroup
+      heading="Keys that you're testing"
+      shown={@my_trials.filter(trial => not trial.is_author)}
+    />
     if @is_creating { <NewTrialDialog on.close={@is_creating = false}/> }
   </main>
+}
+
+view TrialGroup(heading: Str, shown: [Summary]) {
+  if not shown.is_empty() {
+    <section>
+      <h2>{heading}</h2>
+      <ul class="trial-cards">
+        for trial in shown { <TrialCard trial={trial}/> }
+      </ul>
+    </section>
+  }
 }
 
 view TrialCard(trial: Summary) {
   <li class="trial-card card stack">
     <h3><a href="/trials/{trial.id}">{trial.details.title}</a></h3>
+    <p class="muted">{progress(trial)}</p>
+    <div><StageBadge stage={trial.stage}/></div>
   </li>
+}
+
+fn progress(trial: Summary) -> Text {
+  if not trial.is_author { return "By {trial.author}" }
+  beetles = trial.beetle_count.with_noun("beetle", "beetles")
+  "{beetles} · {trial.volunteer_count.with_noun("volunteer", "volunteers")}"
 }
 
 view NewTrialDialog(on.close) {

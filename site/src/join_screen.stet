@@ -19,6 +19,8 @@ view JoinScreen(code: Text) at "/join/{code}" in Shell {
       }
       if @invitation.trial_id is some(id) {
         <a class="button primary" href="/trials/{id}">"Open this trial"</a>
+      } else if @invitation.is_closed {
+        <p class="alert">"This trial has closed, so it takes no more volunteers."</p>
       } else {
         <button
           class="primary"

@@ -15,13 +15,36 @@ view KeyScreen(id: Text) at "/trials/{id}/key" in Shell {
   live trial = await Server.trials.one(id)
   live current = await Server.key_edits.current(id)
 
-  <TrialPage trial={@trial} section={:key}><DraftKey id={id} current={@current}/></TrialPage>
+  <TrialPage trial={@trial} section={:key}>
+    if @trial.stage is :draft {
+      <DraftKey id={id} current={@current}/>
+    } else {
+      <FrozenKey current={@current}/>
+    }
+  </TrialPage>
 }
 
 view KeySize(current: Key) {
   questions = current.questions.size.with_noun("question", "questions")
 
   <h2>"{questions}, {current.species().size} species"</h2>
+}
+
+view FrozenKey(current: Key) {
+  <header>
+    <hgroup>
+      <KeySize current={current}/>
+      <p>"The key was frozen when testing started."</p>
+    </hgroup>
+    <button class="screen-only" on.click={Window.print()}>
+      <Icon name={icons.printer}/>"Print"
+    </button>
+  </header>
+  <ol class="questions">
+    for index, question in current.questions key index {
+      <li><Couplet number={index + 1} question={question}/></li>
+    }
+  </ol>
 }
 
 view DraftKey(id: Str, current: Key) {

@@ -5,19 +5,42 @@ import router
 import widgets/dialog
 import ../../src/trials { Summary }
 import ./layout { Field, Shell }
+import ./next_step { Checklist, TestingCard }
 import ./trial_page { TrialPage }
+import ../../src/key_edits
+import ../../src/stages
 
 view OverviewScreen(id: Text) at "/trials/{id}" in Shell {
   live trial = await Server.trials.one(id)
 
   <TrialPage trial={@trial} section={:overview}>
     if @trial.is_author {
-      <Instructions trial={@trial}/>
-      <DeleteDraft trial={@trial}/>
+      <AuthorOverview trial={@trial}/>
     } else {
       <p class="written">{@trial.details.instructions}</p>
     }
   </TrialPage>
+}
+
+view AuthorOverview(trial: Summary) {
+  match trial.stage {
+    :draft => <DraftChecklist trial={trial}/>
+    :testing => <TestingCard trial={trial}/>
+    :closed => {}
+  }
+  <Instructions trial={trial}/>
+  if trial.stage is :draft { <DeleteDraft trial={trial}/> }
+}
+
+view DraftChecklist(trial: Summary) {
+  live current_key = Server.key_edits.current(trial.id)
+  live obstacles = Server.stages.obstacles(trial.id)
+
+  if @current_key is some(current_key) and @obstacles is some(obstacles) {
+    <Checklist trial={trial} current_key={current_key} obstacles={obstacles}/>
+  } else {
+    <div class="skeleton" style.height="18rem"></div>
+  }
 }
 
 view Instructions(trial: Summary) {

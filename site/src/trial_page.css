@@ -15,7 +15,3 @@
   a:hover { color: var(--foreground) }
   a[aria-current] { border-color: var(--primary); color: var(--foreground) }
 }
-
-@media print {
-  .sections { display: none }
-}

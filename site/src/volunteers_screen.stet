@@ -6,7 +6,7 @@ import locale
 import extra/data_table
 import widgets/dialog
 import widgets/toasts
-import ../../src/trials
+import ../../src/trials { Summary }
 import ../../src/volunteers { Volunteer }
 import ./layout { IconButton, Shell }
 import ./trial_page { TrialPage }
@@ -16,11 +16,11 @@ view VolunteersScreen(id: Text) at "/trials/{id}/volunteers" in Shell {
   live roster = await Server.volunteers.roster(id)
 
   <TrialPage trial={@trial} section={:volunteers}>
-    <InvitationLink id={id} code={@roster.invitation_code}/>
+    if @trial.stage is not :closed { <InvitationLink id={id} code={@roster.invitation_code}/> }
     if @roster.volunteers.is_empty() {
       <p class="empty">"Nobody has joined yet."</p>
     } else {
-      <VolunteerTable id={id} everyone={@roster.volunteers}/>
+      <VolunteerTable trial={@trial} everyone={@roster.volunteers}/>
     }
   </TrialPage>
 }
@@ -62,7 +62,7 @@ view InvitationLink(id: Str, code: Str) {
   </div>
 }
 
-view VolunteerTable(id: Str, everyone: List<Volunteer>) {
+view VolunteerTable(trial: Summary, everyone: List<Volunteer>) {
   live columns = [
     data_table.column("name", "Volunteer"),
     data_table.column("joined_at", "Joined"),
@@ -75,7 +75,9 @@ view VolunteerTable(id: Str, everyone: List<Volunteer>) {
       match field {
         "name" => <b>{volunteer.name}</b>
         "joined_at" => "{locale.moment_date(volunteer.joined_at)}"
-        else => <RemoveButton id={id} volunteer={volunteer}/>
+        else => {
+          if trial.stage is not :closed { <RemoveButton id={trial.id} volunteer={volunteer}/> }
+        }
       }
     }
   </data_table.Table>
