@@ -3,6 +3,8 @@ import ./keys { Key, Side, Species, Target }
 
 pub data Step { question: Int, side: Side, is_unsure: Bool = false }
 
+pub type Note = Text where it.char_count() <= 1_000, "Keep the note to 1,000 characters."
+
 pub fn Step.label(self) -> Text { "{@question}{@side.name}" }
 
 // Where this step's lead goes.

@@ -4,7 +4,7 @@ import calls
 import server/backend { User }
 import server/private_rows
 import ../share/keys { Species }
-import ./state { Stage, State, Trial, read_species }
+import ./state { Attempt, Stage, State, Trial, read_species }
 
 pub type Part = author | volunteer
 
@@ -12,6 +12,8 @@ pub type Action =
   | see_trial
   | see_key
   | see_species
+  | see_tray
+  | identify
   | supervise  // This is the author's own desk, such as the title and the list of volunteers.
   | edit_key
   | delete
@@ -23,19 +25,23 @@ pub const has_closed = "This trial has closed."
 
 // Why someone may not do this, or none if they may. The first row that matches wins.
 table refusal(action: Action, part: Part, stage: Stage) -> Str? {
-  :see_trial     | _          | _                   => none
-  :see_key       | :volunteer | :draft              => "You'll see the key once testing starts."
-  :see_key       | _          | _                   => none
-  :see_species   | :volunteer | :draft or :testing  => "The true species are hidden until closing."
-  :see_species   | _          | _                   => none
-  _              | :volunteer | _                   => "Only the key's author can do that."
-  :supervise     | :author    | _                   => none
-  :edit_key      | :author    | :testing or :closed => "The key is frozen, since testing has started."
-  :delete        | :author    | :testing or :closed => "Only a draft can be deleted."
-  :start_testing | :author    | :testing            => "Testing has already started."
-  :close         | :author    | :draft              => "Testing hasn't started yet."
-  _              | :author    | :closed             => has_closed
-  _              | :author    | _                   => none
+  :see_trial             | _          | _                   => none
+  :see_key               | :volunteer | :draft              => "You'll see the key once testing starts."
+  :see_key               | _          | _                   => none
+  :see_species           | :volunteer | :draft or :testing  => "The true species are hidden until closing."
+  :see_species           | _          | _                   => none
+  :see_tray or :identify | :author    | _                   => "You know the answers, so you can't take part."
+  :see_tray or :identify | :volunteer | :draft              => "Testing hasn't started yet."
+  :identify              | :volunteer | :closed             => has_closed
+  :see_tray or :identify | :volunteer | _                   => none
+  _                      | :volunteer | _                   => "Only the key's author can do that."
+  :supervise             | :author    | _                   => none
+  :edit_key              | :author    | :testing or :closed => "The key is frozen, since testing has started."
+  :delete                | :author    | :testing or :closed => "Only a draft can be deleted."
+  :start_testing         | :author    | :testing            => "Testing has already started."
+  :close                 | :author    | :draft              => "Testing hasn't started yet."
+  _                      | :author    | :closed             => has_closed
+  _                      | :author    | _                   => none
 }
 
 // It's none for a stranger.
@@ -51,6 +57,12 @@ pub fn trial(db: State, user: User, id: Str, action: Action) -> Trial {
     else fail calls.not_found("There's no such trial, or you aren't part of it.")
   if refusal(action, part, saved.stage) is some(reason) { fail calls.forbidden(reason) }
   saved
+}
+
+pub fn check_has_beetle(db: State, id: Str, number: Int) {
+  if not db.beetles.has((id, number)) {
+    fail calls.not_found("There's no beetle {number} in this trial.")
+  }
 }
 
 // The ids of the trials that the user wrote or has joined, newest first.
@@ -73,6 +85,13 @@ pub fn true_species(db: State, user: User, id: Str) -> Map<Int, Species> {
 
   _ = trial(db, user, id, :see_species)
   read_species(db.beetles, private_rows.read_as(id))
+}
+
+pub fn own_attempt(db: State, user: User, id: Str, number: Int) -> Attempt? {
+  claim if result is not none { db.attempts.row((id, user.id, number))?.owner == user.id }
+
+  stored = try db.attempts.get((id, user.id, number))
+  stored.read(private_rows.read_as(user.id))
 }
 
 spec fn is_revealed_to(db: State, user: User, id: Str) -> Bool {

@@ -8,7 +8,7 @@ import ./access
 import ./state { BeetleNumber, State, Trial }
 import ./wrong_turns { can_key_out }
 
-pub data Beetle { key number: Int, species: Species }
+pub data Beetle { key number: Int, species: Species, attempt_count: Int }
 
 pub Beetle is fields.Fields
 
@@ -16,7 +16,7 @@ const max_beetles = 500
 
 export query list(user: User, db: State, id: Text) -> List<Beetle> {
   _ = access.trial(db, user, id, :supervise)
-  access.true_species(db, user, id).map((number, species) => Beetle { number, species })
+  access.true_species(db, user, id).map((number, species) => describe(db, id, number, species))
 }
 
 export mutation add(user: User, edit db: State, id: Text, number: BeetleNumber, species: Species) {
@@ -50,14 +50,21 @@ export mutation remove(user: User, edit db: State, id: Text, seen: Seen<Beetle>)
   _ = access.trial(db, user, id, :change_lineup)
   number = seen.value.number
   seen.check_unchanged(saved_beetle(db, user, id, number))
+  if db.attempts_at(id, number) > 0 {
+    fail calls.invalid("Beetle {number} has been identified, so it can't be removed.")
+  }
+
   db.beetles.remove((id, number))
 }
 
 fn saved_beetle(db: State, user: User, id: Str, number: Int) -> Beetle {
+  access.check_has_beetle(db, id, number)
   all_species = access.true_species(db, user, id)
-  species =
-    all_species.get(number) else fail calls.not_found("There's no beetle {number} in this trial.")
-  Beetle { number, species }
+  describe(db, id, number, all_species.get(number) else panic("it was just found"))
+}
+
+fn describe(db: State, id: Str, number: Int, species: Species) -> Beetle {
+  Beetle { number, species, attempt_count: db.attempts_at(id, number) }
 }
 
 // With a species that the key can't reach, there would be no right path to compare with. A draft

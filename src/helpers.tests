@@ -4,8 +4,10 @@ import server/scenarios { TestClient }
 import ../share/key_text
 import ../share/keys { Key, forked_key }
 import ./trials { Details }
+import ../share/paths { steps_of }
 import ./account { joined }
 import ./volunteers
+import ./attempts { Answer }
 import ./beetles
 import ./stages
 import ./key_edits
@@ -49,4 +51,8 @@ pub fn trial_in_testing(author: TestClient) -> Text {
 
   start_testing_now(author, id)
   id
+}
+
+pub fn path_for(id: Str, number: Int, labels: Str, note: Str = "") -> ExportCall<()> {
+  Server.attempts.submit(id, number, Answer { steps: steps_of(labels), note })
 }

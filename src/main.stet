@@ -19,7 +19,11 @@ import ./state { database }
 
 // Only these can look inside a private row. Each of those in access.stet claims whom it does that
 // for, and the rules show nothing to anyone.
-claim never uses private_rows.read_as except [access.true_species, state.State.rules]
+claim never uses private_rows.read_as except [
+  access.true_species,
+  access.own_attempt,
+  state.State.rules,
+]
 
 fn main() {
   system.private_file_modes()  // so that this machine's other users can't read what it saves

@@ -2,6 +2,7 @@
 // only at the rows that changed, which are none before they're added and after they're removed.
 import server/private_rows
 import ../share/key_checks
+import ../share/paths { is_path }
 import ./state { Stage, State, read_species }
 import ./wrong_turns { can_key_out }
 
@@ -59,4 +60,39 @@ pub fn volunteers_join_themselves(before: State, after: State, user_id: Str) -> 
     before.stage_of(id) != :closed
       and if now is none { is_author } else { person == user_id and not is_author }
   })
+}
+
+pub fn paths_are_genuine(before: State, after: State, user_id: Str) -> Bool {
+  after.attempts.all_changes(before.attempts, ((id, person, number), _, now) => {
+    stored = now else return true
+    trial = after.trials.get(id) else return false
+    attempt = stored.read(private_rows.read_as(person)) else return false
+    person == user_id
+      and trial.stage is :testing
+      and after.volunteers.has((id, person))
+      and after.beetles.has((id, number))
+      and is_path(trial.key, attempt.steps)
+  })
+}
+
+// A path is withdrawn by its volunteer, or goes with them when the author removes them.
+pub fn paths_are_sealed(before: State, after: State, user_id: Str) -> Bool {
+  after.attempts.all_changes(before.attempts, ((id, person, _), was, now) => {
+    if was is none { return true }
+    now is none
+      and before.stage_of(id) != :closed
+      and (person == user_id or not after.volunteers.has((id, person)))
+  })
+}
+
+// A draft has no paths, so anything may be removed from one.
+pub fn paths_keep_their_sources(before: State, after: State) -> Bool {
+  after.beetles.all_changes(before.beetles, ((id, number), _, now) => {
+    now is not none or before.stage_of(id) == :draft or after.attempts_at(id, number) == 0
+  })
+    and after.volunteers.all_changes(before.volunteers, ((id, person), _, now) => {
+      now is not none
+        or before.stage_of(id) == :draft
+        or after.attempts.count_under((id, person)) == 0
+    })
 }

@@ -5,6 +5,7 @@ import server/private_rows { Private, Reader }
 import server/saved_state
 import server/store
 import ../share/keys { Key, Species }
+import ../share/paths { Note, Step }
 import ./roles { Role }
 import ./rules
 
@@ -46,6 +47,17 @@ pub VolunteerIndexes is store.Indexes<(Text, Text), Moment> {
   fn add_keys(edit self, ids: (Text, Text), _joined_at: Moment) { @person.add(ids.1) }
 }
 
+pub data Attempt { steps: List<Step>, note: Note = "" }
+
+// A trial's id, a volunteer's id and a beetle's number. So a volunteer has one attempt at a beetle.
+pub type AttemptId = (Text, Text, Int)
+
+pub data AttemptIndexes { beetle: store.Index<(Text, Int)> }
+
+pub AttemptIndexes is store.Indexes<AttemptId, Private<Attempt>> {
+  fn add_keys(edit self, id: AttemptId, _attempt: Private<Attempt>) { @beetle.add((id.0, id.2)) }
+}
+
 pub type State {
   // By user id. Show these to others, and not email addresses.
   pub names: store.Table<Text, UserName> = store.Table(),
@@ -56,6 +68,10 @@ pub type State {
 
   // When each volunteer joined, by trial and user id.
   pub volunteers: store.Table<(Text, Text), Moment, store.InMemory, VolunteerIndexes> =
+    store.Table(),
+
+  // A row's owner is its volunteer.
+  pub attempts: store.Table<AttemptId, Private<Attempt>, store.InMemory, AttemptIndexes> =
     store.Table(),
 }
 
@@ -83,7 +99,7 @@ pub State is saved_state.Stored {
   // nothing is saved. state.tests breaks each one on purpose.
   fn rules(before: State, after: State, edit tx: saved_state.Tx) {
     // A new table won't compile until it's listed here.
-    State { names, trials: _, beetles: _, volunteers: _ } = after
+    State { names, trials: _, beetles: _, volunteers: _, attempts: _ } = after
 
     only_own_name = names.all_changes(before.names, (member_id, _, _) => member_id == tx.user_id)
     tx.guard_rule(
@@ -130,6 +146,24 @@ pub State is saved_state.Stored {
       rules.volunteers_join_themselves(before, after, tx.user_id),
     )
     proved require kept_volunteers
+
+    kept_paths = tx.keeps_rule(
+      "a path is a volunteer's own, follows the key, and is sent during testing",
+      rules.paths_are_genuine(before, after, tx.user_id),
+    )
+    proved require kept_paths
+
+    kept_sealed = tx.keeps_rule(
+      "a path is never altered, and can only be withdrawn until closing",
+      rules.paths_are_sealed(before, after, tx.user_id),
+    )
+    proved require kept_sealed
+
+    kept_sources = tx.keeps_rule(
+      "a path's beetle and volunteer stay in the trial",
+      rules.paths_keep_their_sources(before, after),
+    )
+    proved require kept_sources
   }
 }
 
@@ -138,6 +172,10 @@ pub fn State.is_author(self, user_id: Str, id: Str) -> Bool {
 }
 
 pub fn State.stage_of(self, id: Str) -> Stage? { @trials.get(id)?.stage }
+
+pub fn State.attempts_at(self, id: Str, number: Int) -> Int {
+  @attempts.count_by(it => it.beetle, (id, number))
+}
 
 // The true species in the trial that `reader` is for, by beetle number.
 pub fn read_species(

@@ -1,23 +1,30 @@
 // These tests break each rule in `State.rules` on purpose. The mutations never do, so nothing else
 // would notice if a rule were weakened or removed.
 import ../share/keys { forked_key }
+import ../share/paths { steps_of }
 
 fn trial_by(author_id: Str, stage: Stage = :draft) -> Trial {
   invitation_code = "code-{author_id}"
   Trial { author_id, title: "Test", instructions: "", invitation_code, key: forked_key(), stage }
 }
 
-// Ann has a trial with two beetles, and Bo has joined it.
+// Ann has a trial with two beetles, and Bo and Di have joined it. Di has identified beetle 1,
+// unless it's a draft.
 fn sample_state(stage: Stage) -> State {
   var sample = State {}
   sample.trials.insert("t", trial_by("ann", stage))
   for number in [1, 2] { set_species(edit sample, number, "A") }
-  join(edit sample, "bo")
+  for person in ["bo", "di"] { join(edit sample, person) }
+  if stage is not :draft { set_path(edit sample, "di", 1, "1a 2a") }
   sample
 }
 
 fn set_species(edit db: State, number: Int, species: Species) {
   db.beetles.put(("t", number), Private("t", species))
+}
+
+fn set_path(edit db: State, person: Str, number: Int, labels: Str) {
+  db.attempts.put(("t", person, number), Private(person, Attempt { steps: steps_of(labels) }))
 }
 
 fn set_stage(edit db: State, stage: Stage) {
@@ -93,4 +100,30 @@ test "until closing, volunteers join by themselves, and only the author removes 
   expect not is_allowed("ann", :testing, db => join(edit db, "ann"))
   expect is_allowed("ann", :testing, db => db.volunteers.remove(("t", "bo")))
   expect not is_allowed("cy", :testing, db => db.volunteers.remove(("t", "bo")))
+}
+
+test "a path is a volunteer's own, follows the key, and is sent during testing" {
+  expect is_allowed("bo", :testing, db => set_path(edit db, "bo", 1, "1b 3a"))
+  expect not is_allowed(
+    "bo",
+    each(Stage.draft, Stage.closed),
+    db => set_path(edit db, "bo", 1, "1b 3a"),
+  )
+  expect not is_allowed("di", :testing, db => set_path(edit db, "bo", 1, "1b 3a"))
+  expect not is_allowed("ann", :testing, db => set_path(edit db, "ann", 1, "1b 3a"))
+  expect not is_allowed("bo", :testing, db => set_path(edit db, "bo", 3, "1b 3a"))
+  expect not is_allowed("bo", :testing, db => set_path(edit db, "bo", 1, "1b 2a"))
+}
+
+test "a path is never altered, and can only be withdrawn until closing" {
+  expect not is_allowed("di", :testing, db => set_path(edit db, "di", 1, "1b 3a"))
+  expect is_allowed("di", :testing, db => db.attempts.remove(("t", "di", 1)))
+  expect not is_allowed("di", :closed, db => db.attempts.remove(("t", "di", 1)))
+  expect not is_allowed(each("ann", "bo"), :testing, db => db.attempts.remove(("t", "di", 1)))
+}
+
+test "a path's beetle and volunteer stay in the trial" {
+  expect is_allowed("ann", :testing, db => db.beetles.remove(("t", 2)))
+  expect not is_allowed("ann", :testing, db => db.beetles.remove(("t", 1)))
+  expect not is_allowed("ann", :testing, db => db.volunteers.remove(("t", "di")))
 }

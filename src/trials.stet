@@ -17,6 +17,7 @@ pub data Summary {
   stage: Stage,
   beetle_count: Int,
   volunteer_count: Int,
+  attempt_count: Int,  // For a volunteer, this counts only their own.
 }
 
 fn details_of(trial: Trial) -> Details {
@@ -25,14 +26,20 @@ fn details_of(trial: Trial) -> Details {
 
 fn summarize(db: State, user: User, id: Str) -> Summary {
   trial = access.trial(db, user, id, :see_trial)
+  is_author = access.part_in(db, user, id) == :author
   Summary {
     id,
     details: details_of(trial),
     author: account.name_of(db, trial.author_id),
-    is_author: access.part_in(db, user, id) == :author,
+    is_author,
     stage: trial.stage,
     beetle_count: db.beetles.count_under(id),
     volunteer_count: db.volunteers.count_under(id),
+    attempt_count: if is_author {
+      db.attempts.count_under(id)
+    } else {
+      db.attempts.count_under((id, user.id))
+    },
   }
 }
 

@@ -15,7 +15,7 @@ pub data Invitation {
   trial_id: Text?,
 }
 
-pub data Volunteer { key id: Text, name: Text, joined_at: Moment }
+pub data Volunteer { key id: Text, name: Text, joined_at: Moment, attempt_count: Int }
 
 pub Volunteer is fields.Fields
 
@@ -47,7 +47,7 @@ export mutation join(user: User, edit db: State, edit tx: Tx, code: Text) -> Tex
 
 export query roster(user: User, db: State, id: Text) -> Roster {
   trial = access.trial(db, user, id, :supervise)
-  volunteers = db.volunteers.all().under(id).map(row => describe(db, row.key().1, row.value()))
+  volunteers = db.volunteers.all().under(id).map(row => describe(db, id, row.key().1, row.value()))
   Roster { invitation_code: trial.invitation_code, volunteers }
 }
 
@@ -61,10 +61,16 @@ export mutation remove(user: User, edit db: State, id: Text, seen: Seen<Voluntee
   volunteer_id = seen.value.id
   joined_at = db.volunteers.get((id, volunteer_id))
     else fail calls.not_found("They aren't one of this trial's volunteers.")
-  seen.check_unchanged(describe(db, volunteer_id, joined_at))
+  seen.check_unchanged(describe(db, id, volunteer_id, joined_at))
+  _ = db.attempts.remove_range(:under((id, volunteer_id)))
   db.volunteers.remove((id, volunteer_id))
 }
 
-fn describe(db: State, volunteer_id: Str, joined_at: Moment) -> Volunteer {
-  Volunteer { id: volunteer_id, name: account.name_of(db, volunteer_id), joined_at }
+fn describe(db: State, id: Str, volunteer_id: Str, joined_at: Moment) -> Volunteer {
+  Volunteer {
+    id: volunteer_id,
+    name: account.name_of(db, volunteer_id),
+    joined_at,
+    attempt_count: db.attempts.count_under((id, volunteer_id)),
+  }
 }

@@ -1,0 +1,51 @@
+// A volunteer's own work. Nothing here reads a true species or anyone else's path, so no answer or
+// refusal can give one away.
+import calls { Seen }
+import server/backend { User }
+import server/private_rows { Private }
+import ../share/paths { Note, Step, is_path }
+import ./access
+import ./state { Attempt, State }
+
+pub data Answer { steps: List<Step>, note: Note = "" }
+
+// A beetle as a volunteer sees it, with their own answer if they've sent one.
+pub data CodedBeetle { key number: Int, answer: Answer? }
+
+export query tray(user: User, db: State, id: Text) -> List<CodedBeetle> {
+  _ = access.trial(db, user, id, :see_tray)
+  db.beetles.all().under(id).keys().map(((_, number)) => coded_beetle(db, user, id, number))
+}
+
+export query beetle(user: User, db: State, id: Text, number: Int) -> CodedBeetle {
+  _ = access.trial(db, user, id, :see_tray)
+  access.check_has_beetle(db, id, number)
+  coded_beetle(db, user, id, number)
+}
+
+fn coded_beetle(db: State, user: User, id: Str, number: Int) -> CodedBeetle {
+  attempt = access.own_attempt(db, user, id, number)
+  CodedBeetle { number, answer: attempt.map(it => Answer { steps: it.steps, note: it.note }) }
+}
+
+export mutation submit(user: User, edit db: State, id: Text, number: Int, answer: Answer) {
+  trial = access.trial(db, user, id, :identify)
+  access.check_has_beetle(db, id, number)
+  if db.attempts.has((id, user.id, number)) {
+    fail calls.invalid("You've already sent a path for beetle {number}.")
+  }
+
+  if not is_path(trial.key, answer.steps) {
+    fail calls.invalid("Those answers don't follow the key from question 1 to a species.")
+  }
+
+  attempt = Attempt { steps: answer.steps, note: answer.note }
+  db.attempts.insert((id, user.id, number), Private(user.id, attempt))
+}
+
+export mutation withdraw(user: User, edit db: State, id: Text, seen: Seen<CodedBeetle>) {
+  _ = access.trial(db, user, id, :identify)
+  number = seen.value.number
+  seen.check_unchanged(coded_beetle(db, user, id, number))
+  db.attempts.remove((id, user.id, number))
+}
