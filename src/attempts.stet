@@ -10,7 +10,7 @@ import ./state { Attempt, State }
 pub data Answer { steps: List<Step>, note: Note = "" }
 
 // A beetle as a volunteer sees it, with their own answer if they've sent one.
-pub data CodedBeetle { key number: Int, answer: Answer? }
+pub data CodedBeetle { key number: Int, is_lent_to_me: Bool, answer: Answer? }
 
 export query tray(user: User, db: State, id: Text) -> List<CodedBeetle> {
   _ = access.trial(db, user, id, :see_tray)
@@ -25,7 +25,11 @@ export query beetle(user: User, db: State, id: Text, number: Int) -> CodedBeetle
 
 fn coded_beetle(db: State, user: User, id: Str, number: Int) -> CodedBeetle {
   attempt = access.own_attempt(db, user, id, number)
-  CodedBeetle { number, answer: attempt.map(it => Answer { steps: it.steps, note: it.note }) }
+  CodedBeetle {
+    number,
+    is_lent_to_me: db.loans.get((id, number)) == user.id,
+    answer: attempt.map(it => Answer { steps: it.steps, note: it.note }),
+  }
 }
 
 export mutation submit(user: User, edit db: State, id: Text, number: Int, answer: Answer) {

@@ -5,10 +5,11 @@ import server/backend { User }
 import server/private_rows { Private }
 import ../share/keys { Species }
 import ./access
+import ./account
 import ./state { BeetleNumber, State, Trial }
 import ./wrong_turns { can_key_out }
 
-pub data Beetle { key number: Int, species: Species, attempt_count: Int }
+pub data Beetle { key number: Int, species: Species, holder: Text?, attempt_count: Int }
 
 pub Beetle is fields.Fields
 
@@ -54,6 +55,7 @@ export mutation remove(user: User, edit db: State, id: Text, seen: Seen<Beetle>)
     fail calls.invalid("Beetle {number} has been identified, so it can't be removed.")
   }
 
+  db.loans.remove((id, number))
   db.beetles.remove((id, number))
 }
 
@@ -64,7 +66,8 @@ fn saved_beetle(db: State, user: User, id: Str, number: Int) -> Beetle {
 }
 
 fn describe(db: State, id: Str, number: Int, species: Species) -> Beetle {
-  Beetle { number, species, attempt_count: db.attempts_at(id, number) }
+  holder = db.loans.get((id, number)).map(person => account.name_of(db, person))
+  Beetle { number, species, holder, attempt_count: db.attempts_at(id, number) }
 }
 
 // With a species that the key can't reach, there would be no right path to compare with. A draft

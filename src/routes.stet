@@ -6,6 +6,7 @@ import ./account_mail
 import ./attempts
 import ./beetles
 import ./key_edits
+import ./loans
 import ./people
 import ./reset
 import ./stages
@@ -26,6 +27,7 @@ pub fn add(edit router: backend.Router) {
   attempts.add_routes(edit router)
   beetles.add_routes(edit router)
   key_edits.add_routes(edit router)
+  loans.add_routes(edit router)
   people.add_routes(edit router)
   reset.add_routes(edit router)
   stages.add_routes(edit router)

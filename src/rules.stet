@@ -62,6 +62,10 @@ pub fn volunteers_join_themselves(before: State, after: State, user_id: Str) -> 
   })
 }
 
+pub fn only_author_lends(before: State, after: State, user_id: Str) -> Bool {
+  after.loans.all_changes(before.loans, ((id, _), _, _) => before.is_author(user_id, id))
+}
+
 pub fn paths_are_genuine(before: State, after: State, user_id: Str) -> Bool {
   after.attempts.all_changes(before.attempts, ((id, person, number), _, now) => {
     stored = now else return true

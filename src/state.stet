@@ -70,6 +70,9 @@ pub type State {
   pub volunteers: store.Table<(Text, Text), Moment, store.InMemory, VolunteerIndexes> =
     store.Table(),
 
+  // The id of the person who has each beetle that's out, by trial and number.
+  pub loans: store.Table<(Text, Int), Text> = store.Table(),
+
   // A row's owner is its volunteer.
   pub attempts: store.Table<AttemptId, Private<Attempt>, store.InMemory, AttemptIndexes> =
     store.Table(),
@@ -99,7 +102,7 @@ pub State is saved_state.Stored {
   // nothing is saved. state.tests breaks each one on purpose.
   fn rules(before: State, after: State, edit tx: saved_state.Tx) {
     // A new table won't compile until it's listed here.
-    State { names, trials: _, beetles: _, volunteers: _, attempts: _ } = after
+    State { names, trials: _, beetles: _, volunteers: _, loans: _, attempts: _ } = after
 
     only_own_name = names.all_changes(before.names, (member_id, _, _) => member_id == tx.user_id)
     tx.guard_rule(
@@ -146,6 +149,12 @@ pub State is saved_state.Stored {
       rules.volunteers_join_themselves(before, after, tx.user_id),
     )
     proved require kept_volunteers
+
+    kept_loans = tx.keeps_rule(
+      "only the author records loans",
+      rules.only_author_lends(before, after, tx.user_id),
+    )
+    proved require kept_loans
 
     kept_paths = tx.keeps_rule(
       "a path is a volunteer's own, follows the key, and is sent during testing",

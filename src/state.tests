@@ -102,6 +102,11 @@ test "until closing, volunteers join by themselves, and only the author removes 
   expect not is_allowed("cy", :testing, db => db.volunteers.remove(("t", "bo")))
 }
 
+test "only the author records loans" {
+  expect is_allowed("ann", :closed, db => db.loans.put(("t", 1), "bo"))
+  expect not is_allowed("bo", :testing, db => db.loans.put(("t", 1), "bo"))
+}
+
 test "a path is a volunteer's own, follows the key, and is sent during testing" {
   expect is_allowed("bo", :testing, db => set_path(edit db, "bo", 1, "1b 3a"))
   expect not is_allowed(

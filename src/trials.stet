@@ -75,6 +75,7 @@ export mutation delete(user: User, edit db: State, seen: Seen<Summary>) {
   _ = access.trial(db, user, id, :delete)
   seen.check_unchanged(summarize(db, user, id))
   _ = db.volunteers.remove_range(:under(id))
+  _ = db.loans.remove_range(:under(id))
   _ = db.beetles.remove_range(:under(id))
   db.trials.remove(id)
 }

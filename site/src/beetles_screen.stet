@@ -8,7 +8,9 @@ import ../../share/keys { Species }
 import ../../src/beetles { Beetle }
 import ../../src/key_edits
 import ../../src/trials { Summary }
+import ../../src/volunteers
 import ./layout { Field, IconButton, Shell }
+import ./loan_bar { LoanBar }
 import ./trial_page { TrialPage }
 
 view BeetlesScreen(id: Text) at "/trials/{id}/beetles" in Shell {
@@ -72,10 +74,25 @@ view BeetleTable(trial: Summary, all_beetles: List<Beetle>, names: [Species]) {
   live columns = [
     data_table.column("number", "Beetle", width: 110),
     data_table.column("species", "True species"),
+    data_table.column("holder", "Lent to"),
+    data_table.column("attempt_count", "Paths sent", width: 130),
     data_table.actions_column("Actions", width: 100),
   ]
-  live table = data_table.table(all_beetles, it => "{it.number}", @columns, default_sort: "number")
+  live table = data_table.table(
+    all_beetles,
+    it => "{it.number}",
+    @columns,
+    default_sort: "number",
+    selectable: true,
+  )
+  live roster = Server.volunteers.roster(trial.id)
 
+  <LoanBar
+    id={trial.id}
+    numbers={@table.selected_rows().map(beetle => beetle.number)}
+    everyone={@roster?.volunteers else []}
+    on.done={@table.clear_selection()}
+  />
   <data_table.Table table={@table} label="Beetles">
     view cell(beetle, field) {
       match field {
@@ -86,6 +103,8 @@ view BeetleTable(trial: Summary, all_beetles: List<Beetle>, names: [Species]) {
             " " <span class="badge danger">"Not in the key"</span>
           }
         }
+        "holder" => <span class="holder">{beetle.holder else "—"}</span>
+        "attempt_count" => "{beetle.attempt_count}"
         else => {
           if trial.stage is not :closed {
             <BeetleButtons id={trial.id} beetle={beetle} names={names}/>
@@ -116,7 +135,11 @@ view BeetleButtons(id: Str, beetle: Beetle, names: [Species]) {
   <IconButton label="Correct beetle {beetle.number}" on.click={@is_correcting = true}>
     <Icon name={icons.pencil}/>
   </IconButton>
-  <IconButton label="Remove beetle {beetle.number}" on.click={remove()}>
+  <IconButton
+    label="Remove beetle {beetle.number}"
+    disabled={beetle.attempt_count > 0}
+    on.click={remove()}
+  >
     <Icon name={icons.trash_2}/>
   </IconButton>
   if @is_correcting {

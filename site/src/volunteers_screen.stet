@@ -66,6 +66,7 @@ view VolunteerTable(trial: Summary, everyone: List<Volunteer>) {
   live columns = [
     data_table.column("name", "Volunteer"),
     data_table.column("joined_at", "Joined"),
+    data_table.column("attempt_count", "Paths sent", width: 130),
     data_table.actions_column("Actions"),
   ]
   live table = data_table.table(everyone, it => it.id, @columns, default_sort: "name")
@@ -75,6 +76,7 @@ view VolunteerTable(trial: Summary, everyone: List<Volunteer>) {
       match field {
         "name" => <b>{volunteer.name}</b>
         "joined_at" => "{locale.moment_date(volunteer.joined_at)}"
+        "attempt_count" => "{volunteer.attempt_count}"
         else => {
           if trial.stage is not :closed { <RemoveButton id={trial.id} volunteer={volunteer}/> }
         }
@@ -90,7 +92,11 @@ view RemoveButton(id: Str, volunteer: Volunteer) {
   action remove() {
     skip if running
 
-    detail = "To keep them from joining again, replace the link too."
+    var detail = "To keep them from joining again, replace the link too."
+    if volunteer.attempt_count > 0 {
+      detail = "This discards their {volunteer.attempt_count.with_noun("path", "paths")}. {detail}"
+    }
+
     if await dialog.confirm("Remove {volunteer.name}?", detail, "Remove", is_destructive: true) {
       await Server.volunteers.remove(id, @decision.seen)
     }
