@@ -6,6 +6,7 @@ import ./layout { Layout }
 import ./account_screen
 import ./beetles_screen
 import ./home_screen
+import ./identify_screen
 import ./join_screen
 import ./key_screen
 import ./overview_screen

@@ -6,6 +6,7 @@ import widgets/dialog
 import ../../src/trials { Summary }
 import ./layout { Field, Shell }
 import ./next_step { Checklist, TestingCard }
+import ./tray { Tray }
 import ./trial_page { TrialPage }
 import ../../src/key_edits
 import ../../src/stages
@@ -17,9 +18,22 @@ view OverviewScreen(id: Text) at "/trials/{id}" in Shell {
     if @trial.is_author {
       <AuthorOverview trial={@trial}/>
     } else {
-      <p class="written">{@trial.details.instructions}</p>
+      <VolunteerOverview trial={@trial}/>
     }
   </TrialPage>
+}
+
+view VolunteerOverview(trial: Summary) {
+  if not trial.details.instructions.is_blank() {
+    <p class="written">{trial.details.instructions}</p>
+  }
+  match trial.stage {
+    :draft => <p class="empty">
+      "You're in. The beetles will be listed here once {trial.author} starts testing."
+    </p>
+    :testing => <Tray trial={trial}/>
+    :closed => {}
+  }
 }
 
 view AuthorOverview(trial: Summary) {

@@ -1,0 +1,35 @@
+.bench { max-width: 54rem }
+.bench form { max-width: none }
+[tabindex="-1"] { outline: none }
+
+.choices {
+  display: grid;
+  grid-template-columns: repeat(auto-fit, minmax(min(18rem, 100%), 1fr));
+  gap: 1rem;
+}
+
+.choice {
+  display: grid;
+  align-content: start;
+  justify-content: start;
+  gap: 0.4rem;
+  height: auto;
+  min-height: clamp(6rem, 20vw, 10rem);
+  padding: 1.25rem;
+  border: 2px solid var(--border);
+  border-radius: var(--radius);
+  background: var(--card);
+  font-family: var(--serif);
+  font-size: 1.35rem;
+  text-align: start;
+  white-space: normal;
+  overflow-wrap: anywhere;
+
+  b { color: var(--primary-text); font-size: 1.05rem }
+}
+
+@media (hover: hover) {
+  .choice:hover { border-color: var(--primary) }
+}
+
+.outcome .species { font-size: 1.9rem }

@@ -1,0 +1,185 @@
+// Where a volunteer works through the key, one question at a time, with a beetle in hand.
+import calls
+import icons { Icon }
+import router
+import widgets/dialog
+import widgets/shortcuts { Command, KeyCaps }
+import widgets/toasts
+import ../../share/keys { Key, Question, Side }
+import ../../share/paths { Note, Step, ending }
+import ../../src/attempts { Answer, CodedBeetle }
+import ../../src/key_edits
+import ../../src/trials { Summary }
+import ./layout { Shell }
+import ./trail { Trail }
+import ./walk
+
+type Move = choose(Side) | doubt | go_back
+
+const commands: List<Command<Move>> = [
+  Command { id: :choose(:a), label: "Take lead a", keys: "a" },
+  Command { id: :choose(:b), label: "Take lead b", keys: "b" },
+  Command { id: :doubt, label: "I'm unsure", keys: "u" },
+  Command { id: :go_back, label: "Go back a question", keys: "backspace" },
+]
+
+view IdentifyScreen(
+  id: Text,
+  number: Int,
+  edit path: Text = "",
+) at "/trials/{id}/identify/{number}" in Shell {
+  live trial = await Server.trials.one(id)
+  live current_key = await Server.key_edits.current(id)
+  live beetle = await Server.attempts.beetle(id, number)
+  live steps = walk.read(@current_key, @path)
+  live next = walk.next_target(@current_key, @steps)
+  var is_unsure = false
+  var listener = shortcuts.Listener()
+
+  fn make(move: Move) {
+    match move {
+      :choose(side) => {
+        :question(question) = @next else return
+        keep_steps(@steps + [Step { question, side, is_unsure: @is_unsure }])
+      }
+      :doubt => @is_unsure = not @is_unsure
+      :go_back => keep_steps(@steps[..max(0, @steps.size - 1)])
+    }
+  }
+
+  fn keep_steps(kept: [Step]) {
+    @path = walk.write(kept)
+    @is_unsure = false
+  }
+
+  <title>"Beetle {number} · {@trial.details.title}"</title>
+  <main
+    class="flow bench"
+    on.keydown={
+      if not event.repeat and @listener.press(event, commands) is some(move) { make(move) }
+    }
+  >
+    <hgroup>
+      <p><a href="/trials/{id}">"← {@trial.details.title}"</a></p>
+      <h1>"Beetle {number}"</h1>
+    </hgroup>
+    if @beetle.answer is some(answer) {
+      <SentAnswer trial={@trial} current_key={@current_key} beetle={@beetle} answer={answer}/>
+    } else if @trial.stage is :closed {
+      <p class="alert">"This trial has closed, so it takes no more paths."</p>
+    } else {
+      if @next is :question(at) and @current_key.question(at) is some(question) {
+        <Choice
+          key={at}
+          number={at}
+          question={question}
+          is_unsure={edit @is_unsure}
+          on.choose={make(:choose(value))}
+        />
+      } else if @next is :species(name) {
+        <SendForm id={id} number={number} species={name} steps={@steps}/>
+      }
+      if not @steps.is_empty() {
+        <section>
+          <h2>"Your path"</h2>
+          <Trail current_key={@current_key} steps={@steps}>
+            view after(at) {
+              <button
+                class="ghost small"
+                aria-label="Back to question {@steps[at].question}"
+                on.click={keep_steps(@steps[..at])}
+              >
+                <Icon name={icons.undo_2}/>
+                "Back to here"
+              </button>
+            }
+          </Trail>
+        </section>
+      }
+    }
+  </main>
+}
+
+// Where each lead goes isn't shown, so that a likely name can't sway the choice.
+view Choice(number: Int, question: Question, edit is_unsure: Bool, on.choose: Side) {
+  <div class="stack">
+    <h2 tabindex="-1" autofocus>"Question {number}: which fits your beetle?"</h2>
+    <div class="choices">
+      for side in Side.all {
+        <button class="plain choice" on.click={on.choose(side)}>
+          <b>"{number}{side.name}"</b>
+          <span>{question.lead(side).wording}</span>
+        </button>
+      }
+    </div>
+    <div class="row">
+      <label><input type="checkbox" checked={edit @is_unsure}/>"I'm unsure about this one"</label>
+      <p class="muted end wide-only">
+        <KeyCaps keys="a"/>
+        " or "
+        <KeyCaps keys="b"/>
+        " to choose, "
+        <KeyCaps keys="u"/>
+        " if unsure"
+      </p>
+    </div>
+  </div>
+}
+
+view SendForm(id: Str, number: Int, species: Str, steps: List<Step>) {
+  action send(note: Note) {
+    skip if running
+
+    await Server.attempts.submit(id, number, Answer { steps, note })
+    toasts.show("Your path for beetle {number} is sent.", kind: :success)
+    router.push("/trials/{id}")
+  }
+
+  <form class="card" on.submit={send(form)}>
+    <Outcome label="The key says that it's" species={species}/>
+    <div>
+      <label>
+        "Note (optional)"
+        <textarea
+          name="note"
+          rows="2"
+          placeholder="Was anything hard to see, or to understand?"
+        ></textarea>
+      </label>
+    </div>
+    <p class="muted">
+      "After closing, everyone in the trial can read your path and note. Only the author sees your name."
+    </p>
+    <div><button class="primary">"Send this path"</button></div>
+  </form>
+}
+
+view SentAnswer(trial: Summary, current_key: Key, beetle: CodedBeetle, answer: Answer) {
+  live decision = calls.deciding_on(beetle)
+
+  action withdraw() {
+    skip if running
+
+    detail = "You can then key this beetle out again."
+    if await dialog.confirm("Withdraw your path?", detail, "Withdraw", is_destructive: true) {
+      await Server.attempts.withdraw(trial.id, @decision.seen)
+      router.replace("/trials/{trial.id}/identify/{beetle.number}")
+    }
+  }
+
+  <div class="card stack">
+    <Outcome label="You keyed it out as" species={ending(current_key, answer.steps) else ""}/>
+    <Trail current_key={current_key} steps={answer.steps}/>
+    if not answer.note.is_blank() { <blockquote class="written">{answer.note}</blockquote> }
+    if trial.stage is :testing {
+      <div><button on.click={withdraw()}>"Withdraw this path"</button></div>
+    }
+  </div>
+}
+
+view Outcome(label: Str, species: Str) {
+  <div class="outcome" tabindex="-1" autofocus>
+    <p class="muted">{label}</p>
+    <i class="species">{species}</i>
+  </div>
+}

@@ -1,0 +1,31 @@
+// A path that's under way is kept in the address, so that it survives a reload. It has a letter for
+// each lead that was taken, in capitals if the volunteer was unsure, as in "baB".
+import ../../share/keys { Key, Target }
+import ../../share/paths { Step }
+
+pub fn write(steps: [Step]) -> Text {
+  steps
+    .map(step => if step.is_unsure { step.side.name.upper_ascii() } else { Text(step.side.name) })
+    .join("")
+}
+
+// Anyone can edit an address, so this stops at the first letter that doesn't fit the key.
+pub fn read(key: Key, letters: Str) -> List<Step> {
+  var steps = List<Step>()
+  for letter in letters.chars {
+    :question(question) = next_target(key, steps) else break
+    if letter is not 'a' | 'b' | 'A' | 'B' { break }
+    steps.push(Step {
+      question,
+      side: if letter is 'a' | 'A' { :a } else { :b },
+      is_unsure: letter is 'A' | 'B',
+    })
+  }
+
+  steps
+}
+
+// The question to answer next, or the species that the steps have come to.
+pub fn next_target(key: Key, steps: [Step]) -> Target {
+  if steps.last() is some(last) { last.target(key) } else { :question(1) }
+}

@@ -1,0 +1,100 @@
+import test_tabs { BrowserTab, css }
+import server/scenarios { becomes_true, wait }
+import ../share/paths { steps_of }
+import ./account { joined }
+import ./attempts { Answer }
+import ./helpers { path_for, trial_in_testing, volunteer_in }
+import ./loans
+import ./main { play }
+import ./stages
+import ./trials
+import ./volunteers
+
+with scenarios, test_tabs
+
+fn choose(tab: BrowserTab, label: Str) { tab.click(css(".choice b", text: label)) }
+
+fn drawer(tab: BrowserTab, heading: Str) -> List<Text> {
+  tab.texts(css("[aria-label='{heading}'] .pin-label b"))
+}
+
+test "a volunteer keys out a beetle, changing their mind on the way" {
+  play(() => {
+    ann = joined("ann")
+    id = trial_in_testing(ann)
+    bo = volunteer_in(ann, id, "bo")
+    ann.send(
+      Server.loans.lend(id, [12, 13], ann.send(Server.volunteers.roster(id)).volunteers[0].id)
+    )
+    tab = bo.open_tab("/trials/{id}")
+    tab.click("No. 13")
+    choose(tab, "1a")
+    tab.click("Back to question 1")
+    tab.click("I'm unsure about this one")
+    choose(tab, "1b")
+    choose(tab, "3b")
+    tab.reload()
+    choose(tab, "4a")
+    expect tab.texts(css(".outcome .species")) == ["D"]
+    tab.type("Note (optional)", "It's dusty.")
+    tab.click("Send this path")
+
+    expect bo.send(Server.attempts.beetle(id, 13)).answer
+      == Answer { steps: steps_of("1b? 3b 4a"), note: "It's dusty." }
+    expect drawer(tab, "Lent to you") == ["No. 12"]
+    expect drawer(tab, "Other beetles") == ["No. 11", "No. 14"]
+    expect drawer(tab, "Identified by you") == ["No. 13"] and tab.texts(css(".species")) == ["D"]
+  })
+}
+
+test "the keyboard answers too, and a double click answers only one question" {
+  play(() => {
+    ann = joined("ann")
+    id = trial_in_testing(ann)
+    tab = volunteer_in(ann, id, "bo").open_tab("/trials/{id}/identify/11")
+    tab.double_click(css(".choice:last-child"))
+    expect tab.texts(css(".trail b")) == ["1b"]
+    for pressed in ["a", "backspace", "u", "b"] { tab.press(pressed) }
+    expect tab.texts(css(".trail b")) == ["1b", "3b"] and tab.count(css(".trail .badge")) == 1
+  })
+}
+
+test "a volunteer withdraws a path, and starts again from the first question" {
+  play(() => {
+    ann = joined("ann")
+    id = trial_in_testing(ann)
+    bo = volunteer_in(ann, id, "bo")
+    bo.send(path_for(id, 11, "1a 2b"))
+    tab = bo.open_tab("/trials/{id}/identify/11?path=ab")
+    expect tab.texts(css(".trail b")) == ["1a", "2b"]
+    tab.click("Withdraw this path")
+    tab.click("Withdraw")
+    expect tab.is_visible("Question 1: which fits your beetle?")
+  })
+}
+
+test "a path is sent once, whatever the network does" {
+  play(() => {
+    ann = joined("ann")
+    id = trial_in_testing(ann)
+    tab = volunteer_in(ann, id, "bo").open_tab("/trials/{id}/identify/11?path=ab")
+    tab.set_network(each(:lost_request(1), :lost_reply(1), :repeat(5s)))
+    tab.click("Send this path")
+    wait(45s)
+    expect ann.send(Server.trials.one(id)).attempt_count == 1
+    expect not tab.has_text(css("body"), "already sent")
+  })
+}
+
+test "a volunteer whose path arrives after closing is told so" {
+  play(() => {
+    ann = joined("ann")
+    id = trial_in_testing(ann)
+    tab = volunteer_in(ann, id, "bo").open_tab("/trials/{id}/identify/11?path=ab")
+    tab.set_network(:late_request(2s))
+    tab.click("Send this path")
+    ann.send(Server.stages.close(id))
+    expect becomes_true(15s, () => tab.has_text(css("body"), "This trial has closed"))
+    expect ann.send(Server.trials.one(id)).attempt_count == 0
+  })
+}
