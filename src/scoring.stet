@@ -19,6 +19,10 @@ pub data Scores { verdicts: List<Verdict>, tallies: List<Tally> }
 pub fn Verdict.blames(self, number: Int) -> Bool { @wrong_turn?.question == number }
 pub fn Verdict.reached(self, number: Int) -> Bool { @on_track.any(step => step.question == number) }
 
+pub fn Verdict.doubted(self, number: Int) -> Bool {
+  @on_track.any(step => step.question == number and step.is_unsure)
+}
+
 pub fn score(key: Key, cases: [Case]) -> Scores {
   require every case in cases { is_path(key, case.steps) and can_key_out(key, case.species) }
 

@@ -1,0 +1,128 @@
+// The figures that a closed trial shows, worked out from its scored attempts.
+import fields
+import ../share/keys { Key, Species }
+import ./scoring { Case, Verdict }
+import ./state { Attempt }
+
+pub data Entry { volunteer_id: Text, beetle: Int, species: Species, attempt: Attempt }
+
+// These count only the attempts that reached the question on track. `wrong_by_a` is how many of the
+// wrong ones took lead a.
+pub data QuestionResult { key number: Int, reached: Int, wrong: Int, wrong_by_a: Int, unsure: Int }
+
+// Two species, and how often each was named as the other. `first` is the one mistaken more often.
+pub data Confusion {
+  first: Species,
+  second: Species,
+  first_as_second: Int,
+  second_as_first: Int,
+  blamed_questions: List<Int>,
+}
+
+// `rival` is another species that most people named, which may mean that the label is wrong.
+pub data BeetleResult {
+  key number: Int,
+  species: Species,
+  attempts: Int,
+  correct: Int,
+  rival: Species?,
+}
+
+pub BeetleResult is fields.Fields
+
+pub data Report {
+  attempt_count: Int,
+  correct_count: Int,
+  questions: List<QuestionResult>,  // in the key's order
+  most_misleading: List<QuestionResult>,
+  confusions: List<Confusion>,
+  beetles: List<BeetleResult>,
+}
+
+// It takes this many people naming the same other species to cast doubt on a label.
+const least_for_a_rival = 3
+
+pub fn score(key: Key, entries: [Entry]) -> scoring.Scores {
+  scoring.score(key, entries.map(it => Case { species: it.species, steps: it.attempt.steps }))
+}
+
+pub fn make(key: Key, all_species: Map<Int, Species>, entries: [Entry]) -> Report {
+  scores = score(key, entries)
+  questions = List.filled_by(scores.tallies.size, index => question_result(scores, index + 1))
+  Report {
+    attempt_count: entries.size,
+    correct_count: scores.verdicts.count(verdict => verdict.wrong_turn is none),
+    questions,
+    most_misleading: rank(questions),
+    confusions: confusions(entries, scores.verdicts),
+    beetles: beetle_results(all_species, entries, scores.verdicts),
+  }
+}
+
+fn question_result(scores: scoring.Scores, number: Int) -> QuestionResult {
+  scoring.Scores { verdicts, tallies } = scores
+  QuestionResult {
+    number,
+    reached: tallies[number - 1].reached,
+    wrong: tallies[number - 1].wrong,
+    wrong_by_a: verdicts.count(it => it.blames(number) and it.wrong_turn?.side == :a),
+    unsure: verdicts.count(it => it.doubted(number)),
+  }
+}
+
+// The highest rate comes first, then the most wrong turns, and then the earliest question.
+fn rank(questions: [QuestionResult]) -> List<QuestionResult> {
+  var misleading = questions.filter(question => question.wrong > 0)
+  misleading.sort_with((a, b) => (a.wrong * b.reached, a.wrong) > (b.wrong * a.reached, b.wrong))
+  misleading
+}
+
+fn confusions(entries: [Entry], verdicts: [Verdict]) -> List<Confusion> {
+  // The blamed question of each mistake, by the true species and the one that was named.
+  var mistakes = Map<(Species, Species), List<Int>>()
+  for index, verdict in verdicts {
+    wrong_turn = verdict.wrong_turn else continue
+    mistakes.get_or_insert((entries[index].species, verdict.named), []).push(wrong_turn.question)
+  }
+
+  var found = List<Confusion>()
+  for (first, second), one_way in mistakes {
+    other_way = mistakes.get((second, first)) else []
+
+    // A pair that's confused both ways is listed once, under its commoner mistake.
+    if (one_way.size, second) < (other_way.size, first) { continue }
+    found.push(Confusion {
+      first,
+      second,
+      first_as_second: one_way.size,
+      second_as_first: other_way.size,
+      blamed_questions: Set.of(one_way + other_way).into_list().sorted(),
+    })
+  }
+
+  found.sorted_by(it => (-(it.first_as_second + it.second_as_first), it.first[..], it.second[..]))
+}
+
+fn beetle_results(
+  all_species: Map<Int, Species>,
+  entries: [Entry],
+  verdicts: [Verdict],
+) -> List<BeetleResult> {
+  var names_given = Map<Int, List<Species>>()
+  for index, entry in entries {
+    names_given.get_or_insert(entry.beetle, []).push(verdicts[index].named)
+  }
+
+  all_species.map((number, species) => {
+    names = names_given.get(number) else []
+    correct = names.count(name => name == species)
+    BeetleResult { number, species, attempts: names.size, correct, rival: rival(species, names) }
+  })
+}
+
+fn rival(species: Species, names: [Species]) -> Species? {
+  names.first_where(name => {
+    votes = names.count(other => other == name)
+    name != species and votes >= least_for_a_rival and votes * 2 > names.size
+  })
+}
