@@ -7,6 +7,11 @@ pub type Note = Text where it.char_count() <= 1_000, "Keep the note to 1,000 cha
 
 pub fn Step.label(self) -> Text { "{@question}{@side.name}" }
 
+// Writes steps as "1b 3a? 4b", where a question mark means that the volunteer was unsure.
+pub fn write(steps: [Step]) -> Text {
+  steps.map(step => if step.is_unsure { "{step.label()}?" } else { step.label() }).join(" ")
+}
+
 // Where this step's lead goes.
 pub fn Step.target(self, key: Key) -> Target {
   question = key.question(@question) else return :undecided

@@ -1,7 +1,7 @@
 import unicode
 import ./keys { forked_key }
 
-// Reads steps such as "1b 3a? 4b", where a question mark means that the volunteer was unsure.
+// The reverse of `write`.
 pub fn steps_of(labels: Str) -> List<Step> {
   unicode.words(labels).map(label => Step {
     question: unicode.split_prefix_where(label, c => c.is_digit()).0.to_int()
@@ -11,6 +11,7 @@ pub fn steps_of(labels: Str) -> List<Step> {
   })
 }
 
+expect write(steps_of("1b 13a? 14b")) == "1b 13a? 14b"
 expect is_path(forked_key(), steps_of(each("1a 2a", "1b 3a", "1b 3b? 4b")))
 expect ending(forked_key(), steps_of("1b 3b 4a")) == "D"
 

@@ -4,7 +4,8 @@ import calls
 import server/backend { User }
 import server/private_rows
 import ../share/keys { Species }
-import ./state { Attempt, Stage, State, Trial, read_species }
+import ./account
+import ./state { Attempt, AttemptId, Stage, State, Trial, read_species }
 
 pub type Part = author | volunteer
 
@@ -12,6 +13,7 @@ pub type Action =
   | see_trial
   | see_key
   | see_species
+  | see_results
   | see_tray
   | identify
   | supervise  // This is the author's own desk, such as the title and the list of volunteers.
@@ -30,6 +32,8 @@ table refusal(action: Action, part: Part, stage: Stage) -> Str? {
   :see_key               | _          | _                   => none
   :see_species           | :volunteer | :draft or :testing  => "The true species are hidden until closing."
   :see_species           | _          | _                   => none
+  :see_results           | _          | :draft or :testing  => "The results are sealed until the trial closes."
+  :see_results           | _          | :closed             => none
   :see_tray or :identify | :author    | _                   => "You know the answers, so you can't take part."
   :see_tray or :identify | :volunteer | :draft              => "Testing hasn't started yet."
   :identify              | :volunteer | :closed             => has_closed
@@ -92,6 +96,22 @@ pub fn own_attempt(db: State, user: User, id: Str, number: Int) -> Attempt? {
 
   stored = try db.attempts.get((id, user.id, number))
   stored.read(private_rows.read_as(user.id))
+}
+
+pub fn all_attempts(db: State, user: User, id: Str) -> List<(AttemptId, Attempt)> {
+  claim if succeeds { is_revealed_to(db, user, id) }
+
+  _ = trial(db, user, id, :see_results)
+  db.attempts.all().under(id).to_list().map(((attempt_id, stored)) => {
+    reader = private_rows.read_as(stored.owner)
+    (attempt_id, stored.read(reader) else panic("that's its owner's reader"))
+  })
+}
+
+// It's the key that's on trial, so volunteers aren't told who made a mistake.
+pub fn volunteer_name(db: State, user: User, saved: Trial, volunteer_id: Str) -> Text {
+  if saved.author_id == user.id { return account.name_of(db, volunteer_id) }
+  if volunteer_id == user.id { "You" } else { "A volunteer" }
 }
 
 spec fn is_revealed_to(db: State, user: User, id: Str) -> Bool {

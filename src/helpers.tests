@@ -56,3 +56,23 @@ pub fn trial_in_testing(author: TestClient) -> Text {
 pub fn path_for(id: Str, number: Int, labels: Str, note: Str = "") -> ExportCall<()> {
   Server.attempts.submit(id, number, Answer { steps: steps_of(labels), note })
 }
+
+pub data TestedTrial { id: Text, ann: TestClient, bo: TestClient }
+
+// Ann's trial, still open, with ten attempts. Worked out by hand, four are correct, and the
+// questions' wrong turns are 2 of 10, 1 of 3, 3 of 5 and 0 of 1.
+pub fn tested_trial() -> TestedTrial {
+  ann = joined("ann")
+  id = trial_in_testing(ann)
+  (bo, cy, di) =
+    (volunteer_in(ann, id, "bo"), volunteer_in(ann, id, "cy"), volunteer_in(ann, id, "di"))
+  bo.send(path_for(id, 11, "1b 3b 4b"))  // This is A's second place in the key.
+  cy.send(path_for(id, 11, "1a 2a"))
+  bo.send(path_for(id, 12, "1a 2a"))
+  cy.send(path_for(id, 12, "1b? 3b? 4a"))
+  di.send(path_for(id, 12, "1a 2b"))
+  bo.send(path_for(id, 13, "1b 3a?", "It's worn."))
+  cy.send(path_for(id, 13, "1a 2b"))
+  for person in [copy bo, cy, di] { person.send(path_for(id, 14, "1b 3a")) }
+  TestedTrial { id, ann, bo }
+}

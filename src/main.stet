@@ -22,6 +22,7 @@ import ./state { database }
 claim never uses private_rows.read_as except [
   access.true_species,
   access.own_attempt,
+  access.all_attempts,
   state.State.rules,
 ]
 

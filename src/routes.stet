@@ -9,6 +9,7 @@ import ./key_edits
 import ./loans
 import ./people
 import ./reset
+import ./results
 import ./stages
 import ./state { database }
 import ./trials
@@ -30,6 +31,7 @@ pub fn add(edit router: backend.Router) {
   loans.add_routes(edit router)
   people.add_routes(edit router)
   reset.add_routes(edit router)
+  results.add_routes(edit router)
   stages.add_routes(edit router)
   trials.add_routes(edit router)
   volunteers.add_routes(edit router)

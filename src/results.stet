@@ -1,0 +1,68 @@
+// What a closed trial shows its author and its volunteers.
+import server/backend { User }
+import ../share/keys { Species }
+import ../share/paths { Step }
+import ./access
+import ./report { Entry, Report }
+import ./scoring { Verdict }
+import ./state { State }
+
+pub type Selection = mine | of_beetle(Int) | troubled_by(question: Int)
+
+pub data MarkedAttempt {
+  volunteer: Text,
+  beetle: Int,
+  species: Species,
+  named: Species,
+  steps: List<Step>,
+  wrong_turn: Step?,
+  note: Text,
+}
+
+export query summary(user: User, db: State, id: Text) -> Report {
+  key = access.trial(db, user, id, :see_results).key
+  report.make(key, access.true_species(db, user, id), entries(db, user, id))
+}
+
+export query marked(user: User, db: State, id: Text, selection: Selection) -> List<MarkedAttempt> {
+  mark(db, user, id, (entry, verdict) => match selection {
+    :mine => entry.volunteer_id == user.id
+    :of_beetle(number) => entry.beetle == number
+    :troubled_by(number) => verdict.blames(number) or verdict.doubted(number)
+  })
+}
+
+fn mark(
+  db: State,
+  user: User,
+  id: Str,
+  is_wanted: fn(Entry, Verdict) -> Bool,
+) -> List<MarkedAttempt> {
+  trial = access.trial(db, user, id, :see_results)
+  all_entries = entries(db, user, id)
+  var found = List<MarkedAttempt>()
+  for index, verdict in report.score(trial.key, all_entries).verdicts {
+    entry = all_entries[index]
+    if not is_wanted(entry, verdict) { continue }
+    found.push(MarkedAttempt {
+      volunteer: access.volunteer_name(db, user, trial, entry.volunteer_id),
+      beetle: entry.beetle,
+      species: entry.species,
+      named: verdict.named,
+      steps: entry.attempt.steps,
+      wrong_turn: verdict.wrong_turn,
+      note: entry.attempt.note,
+    })
+  }
+
+  // They're saved in the order of their volunteers, which would show whose path is whose.
+  found.sorted_by(it => (it.beetle, paths.write(it.steps), it.note[..], it.volunteer[..]))
+}
+
+fn entries(db: State, user: User, id: Str) -> List<Entry> {
+  all_species = access.true_species(db, user, id)
+  access.all_attempts(db, user, id).map((((_, volunteer_id, beetle), attempt)) => {
+    species = all_species.get(beetle) else panic("a path's beetle stays in the trial")
+    Entry { volunteer_id, beetle, species, attempt }
+  })
+}
