@@ -4,11 +4,15 @@ import server/scenarios { TestClient, anonymous }
 import server/two_worlds
 import ../share/question_fields { LeadFields, QuestionFields }
 import ./account { joined, signed_in }
-import ./helpers { new_trial }
+import ./helpers { new_trial, path_for, start_testing_now }
 import ./main { play }
 import ./people { invited }
 import ./key_edits
 import ./beetles
+import ./stages
+import ./volunteers
+import ./loans
+import ./attempts
 
 // This fails if a user can see or change what's another's, or use what's only for staff. It finds
 // each export by itself. What the app is meant to share is listed here.
@@ -24,8 +28,8 @@ test "each route keeps users apart" with scenarios {
 }
 
 // The test above lets a `:shared` route send anything. This one plays a scene twice, changing only
-// a secret, and fails if any route then sends an outsider something different. Copy it for each
-// thing that your app hides, such as a private title or a bid.
+// a secret, and fails if any route then sends an outsider something different. blindness.tests
+// does the same for the true species and the paths.
 test "only staff can tell what a member's email address is" with scenarios {
   set_time_limit(5m)
   two_worlds.run(play, worlds => {
@@ -53,8 +57,11 @@ fn set_up_users(name: Str) -> Customer {
   ((clerk, _), (leaver, leaver_id)) =
     (invited("clerk-{name}", :staff), invited("left-{name}", :staff))
   write_draft(user, name)
+  volunteer = joined("helper-{name}")
+  _ = run_trial(user, volunteer, name)
+  user.send(Server.stages.close(run_trial(user, volunteer, name)))
   Customer {
-    people: [user],
+    people: [user, volunteer],
     staff: [copy admin, copy clerk],  // They may see every user's data.
     staff_only: ["/_calls/people/*"],
     refused: [(signed_out, "/_calls/account/my_name"), (clerk, only_for_admins)],
@@ -68,13 +75,36 @@ fn write_draft(author: TestClient, name: Str) {
   text = "1a. Like {name} ... {name} major\n1b. Plain ... {name} minor"
   _ = author.send(Server.key_edits.set_text(id, Edit.of("", text)))
   author.send(Server.key_edits.add_question(id, 2, QuestionFields {}))
-  typed = QuestionFields { a: LeadFields { wording: "Like {name}" } }
+  typed = QuestionFields { a: LeadFields { wording: "Like {name}", target: "{name} rara" } }
   _ = author.send(Server.key_edits.update_question(id, 2, Edit.of(QuestionFields {}, typed)))
   seen = Seen.of(author.send(Server.key_edits.current(id)))
   author.send(Server.key_edits.insert_question(id, seen, 2))
   seen_again = Seen.of(author.send(Server.key_edits.current(id)))
   author.send(Server.key_edits.remove_question(id, seen_again, 2))
   for number in [1, 2] { author.send(Server.beetles.add(id, number, "{name} major")) }
+  author.send(Server.beetles.add(id, 3, "{name} rara"))
   _ = author.send(Server.beetles.correct(id, 1, Edit.of("{name} major", "{name} minor")))
   author.send(Server.beetles.remove(id, Seen.of(author.send(Server.beetles.list(id))[1])))
+}
+
+// Sends each call of a trial up to its closing, and returns its id.
+fn run_trial(author: TestClient, volunteer: TestClient, name: Str) -> Text {
+  id = new_trial(author, "{name}'s trial")
+  text = "1a. Like {name} ... {name} major\n1b. Plain ... {name} minor"
+  _ = author.send(Server.key_edits.set_text(id, Edit.of("", text)))
+  for number in [1, 2] { author.send(Server.beetles.add(id, number, "{name} major")) }
+
+  code = author.send(Server.volunteers.roster(id)).invitation_code
+  _ = volunteer.send(Server.volunteers.join(code))
+  listed = copy author.send(Server.volunteers.roster(id)).volunteers[0]
+  author.send(Server.volunteers.remove(id, Seen.of(listed)))
+  _ = volunteer.send(Server.volunteers.join(code))
+  author.send(Server.loans.lend(id, [1], listed.id))
+
+  start_testing_now(author, id)
+  for number in [1, 2] { volunteer.send(path_for(id, number, "1b", "{name}'s note")) }
+  volunteer.send(
+    Server.attempts.withdraw(id, Seen.of(volunteer.send(Server.attempts.beetle(id, 2))))
+  )
+  id
 }
