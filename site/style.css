@@ -5,8 +5,12 @@
 
 :root {
   --serif: Charter, "Iowan Old Style", Georgia, "Liberation Serif", serif;
+  --astray: light-dark(#b4401e, #f59a78);
   --font-heading: var(--serif);
 }
+
+/* The links above a trial's screens already draw a line here. */
+.sections + .stats > div { border-top: 0 }
 
 .species { font-family: var(--serif); font-size: 1.08em; overflow-wrap: anywhere }
 

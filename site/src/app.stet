@@ -12,6 +12,8 @@ import ./key_screen
 import ./overview_screen
 import ./people_screen
 import ./reset_screens
+import ./result_detail_screens
+import ./results_screen
 import ./volunteers_screen
 import ./welcome { Welcome }
 

@@ -1,0 +1,69 @@
+// The attempts behind one question's error rate, and those at one beetle.
+import ../../src/key_edits
+import ../../src/report { QuestionResult }
+import ../../src/results
+import ../../src/trials
+import ./couplet { Couplet }
+import ./layout { Shell }
+import ./marked_attempts { MarkedAttempts }
+import ./rates { percent }
+import ./trial_page { TrialPage }
+
+view QuestionResultScreen(id: Text, number: Int) at "/trials/{id}/results/questions/{number}" in Shell {
+  live trial = await Server.trials.one(id)
+  live current_key = await Server.key_edits.current(id)
+  live found = await Server.results.summary(id)
+  live troubled = await Server.results.marked(id, :troubled_by(number))
+  live misled = @troubled.filter(attempt => attempt.wrong_turn?.question == number)
+  live doubters = @troubled.filter(attempt => attempt.wrong_turn?.question != number)
+
+  <TrialPage trial={@trial} section={:results}>
+    if @current_key.question(number) is some(question) {
+      <h2>"Question {number}"</h2>
+      <div class="card"><Couplet number={number} question={question}/></div>
+      <QuestionTotals result={@found.questions[number - 1]}/>
+    } else {
+      <p class="empty">"This key has no question {number}."</p>
+    }
+    if not @misled.is_empty() {
+      <section aria-label="Misled">
+        <h2>"Attempts that first went wrong here"</h2>
+        <MarkedAttempts id={id} current_key={@current_key} shown={@misled}/>
+      </section>
+    }
+    if not @doubters.is_empty() {
+      <section aria-label="Unsure">
+        <h2>"Attempts that got past it, but were unsure"</h2>
+        <MarkedAttempts id={id} current_key={@current_key} shown={@doubters}/>
+      </section>
+    }
+  </TrialPage>
+}
+
+view QuestionTotals(result: QuestionResult) {
+  <dl class="stats">
+    <div><dt>"Error rate"</dt><dd>{percent(result.wrong, result.reached)}</dd></div>
+    <div><dt>"Reached it on track"</dt><dd>"{result.reached}"</dd></div>
+    <div><dt>"Wrongly took {result.number}a"</dt><dd>"{result.wrong_by_a}"</dd></div>
+    <div><dt>"Wrongly took {result.number}b"</dt><dd>"{result.wrong - result.wrong_by_a}"</dd></div>
+    <div><dt>"Unsure"</dt><dd>"{result.unsure}"</dd></div>
+  </dl>
+}
+
+view BeetleResultScreen(id: Text, number: Int) at "/trials/{id}/results/beetles/{number}" in Shell {
+  live trial = await Server.trials.one(id)
+  live current_key = await Server.key_edits.current(id)
+  live shown = await Server.results.marked(id, :of_beetle(number))
+
+  <TrialPage trial={@trial} section={:results}>
+    if @shown.first() is some(first) {
+      <hgroup>
+        <h2>"Beetle {number}: " <i class="species">{first.species}</i></h2>
+        <p>"{@shown.count(attempt => attempt.wrong_turn is none)} of {@shown.size} correct"</p>
+      </hgroup>
+      <MarkedAttempts id={id} current_key={@current_key} shown={@shown}/>
+    } else {
+      <p class="empty">"Nobody identified beetle {number}."</p>
+    }
+  </TrialPage>
+}

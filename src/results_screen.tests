@@ -1,0 +1,95 @@
+import test_tabs { css }
+import server/scenarios
+import ./account { joined }
+import ./helpers { path_for, tested_trial, trial_in_testing, volunteer_in }
+import ./main { play }
+import ./stages
+
+with scenarios, test_tabs
+
+test "the results show the figures that were worked out by hand" {
+  play(() => {
+    trial = tested_trial()
+    trial.ann.send(Server.stages.close(trial.id))
+    tab = trial.ann.open_tab("/trials/{trial.id}")
+    tab.click("Results")
+    expect tab.texts(css(".stats dd")) == ["10", "40%", "6", "4 of 4"]
+
+    expect tab.texts(css(".misleading a")) == ["Question 3", "Question 2", "Question 1"]
+    expect tab.texts(css(".misleading .count")) == ["3 of 5", "1 of 3", "2 of 10"]
+    expect tab.texts(css(".misleading .rate")) == ["60%", "33%", "20%"]
+    expect tab.count(css(".misleading .badge")) == 1
+    expect tab.attribute(css(".misleading:first-child .rate-bar span"), "style")?.contains("60%")
+      == true
+
+    expect tab.texts(css(".confusion .pair"))
+      == ["D taken for C", "B taken for A", "B taken for D", "C taken for B"]
+    expect tab.texts(css(".confusion .rate")) == ["3×", "1×", "1×", "1×"]
+    expect tab.texts(css(".confusion a"))
+      == ["question 3", "question 2", "question 1", "question 1"]
+
+    expect tab.texts(css("td:nth-child(3)")) == ["2", "3", "2", "3"]
+    expect tab.texts(css("td:nth-child(4)")) == ["2", "1", "1", "0"]
+    expect tab.texts(css(".rival")) == ["Most said C, so check its label too."]
+  })
+}
+
+test "a pair that's confused both ways is counted once" {
+  play(() => {
+    trial = tested_trial()
+    volunteer_in(trial.ann, trial.id, "ed").send(path_for(trial.id, 13, "1b 3b 4a"))
+    trial.ann.send(Server.stages.close(trial.id))
+    tab = trial.ann.open_tab("/trials/{trial.id}/results")
+    expect tab.texts(css(".confusion .rate")) == ["4×", "1×", "1×", "1×"]
+    expect tab.texts(css(".confusion:first-child p")) == [
+      "D mixed up with C",
+      "The first was taken for the second in 3 of these. Lost at question 3",
+    ]
+  })
+}
+
+test "a question's screen leaves out the attempts that were already lost" {
+  play(() => {
+    trial = tested_trial()
+    trial.ann.send(Server.stages.close(trial.id))
+    tab = trial.ann.open_tab("/trials/{trial.id}/results")
+    tab.click("Question 3")
+    expect tab.texts(css(".stats dd")) == ["60%", "5", "3", "0", "1"]
+    expect tab.texts(css("[aria-label=Misled] .source"))
+      == ["bo · No. 14", "cy · No. 14", "di · No. 14"]
+    expect tab.texts(css("[aria-label=Unsure] .source")) == ["bo · No. 13"]
+    expect tab.is_visible("“It's worn.”")
+
+    tab.visit("/trials/{trial.id}/results/questions/5")
+    expect tab.is_visible("This key has no question 5.")
+  })
+}
+
+test "a beetle's screen marks each path's first wrong turn" {
+  play(() => {
+    trial = tested_trial()
+    trial.ann.send(Server.stages.close(trial.id))
+    tab = trial.bo.open_tab("/trials/{trial.id}/results")
+    tab.click("No. 12")
+    expect tab.is_visible("1 of 3 correct")
+    expect tab.texts(css(".verdict")) == ["B taken for A", "B, correctly named", "B taken for D"]
+    expect tab.texts(css(".step-right")) == ["1a", "1a", "2b"]
+    expect tab.texts(css(".step-wrong")) == ["2a", "1b?"]
+    expect tab.texts(css(".step-lost")) == ["3b?", "4a"]
+  })
+}
+
+test "a trial with no attempts says so, and so does one with no mistakes" {
+  play(() => {
+    ann = joined("ann")
+    (unused, perfect) = (trial_in_testing(ann), trial_in_testing(ann))
+    volunteer_in(ann, perfect, "bo").send(path_for(perfect, 12, "1a 2b"))
+    for id in [copy unused, copy perfect] { ann.send(Server.stages.close(id)) }
+    tab = ann.open_tab("/trials/{unused}/results")
+    expect tab.is_visible("Nobody sent a path before the trial closed.")
+    tab.visit("/trials/{perfect}/results")
+    expect tab.texts(css(".stats dd")) == ["1", "100%", "0", "2 of 4"]
+    expect tab.is_visible("No question misled anyone.")
+      and tab.is_visible("No species were confused.")
+  })
+}
