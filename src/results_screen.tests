@@ -34,6 +34,22 @@ test "the results show the figures that were worked out by hand" {
   })
 }
 
+test "the map marks the leads that were wrongly taken, and opens a question" {
+  play(() => {
+    trial = tested_trial()
+    trial.ann.send(Server.stages.close(trial.id))
+    tab = trial.ann.open_tab("/trials/{trial.id}/results")
+    expect tab.texts(css(".tip")) == ["A", "B", "C", "D", "A"]
+    expect tab.texts(css(".fork.misleads text")) == ["1", "20%", "2", "33%", "3", "60%"]
+
+    // The branches are those of questions 2, 4, 3 and 1.
+    expect tab.texts(css(".branch text"))
+      == ["a: 1 wrong", "b", "a", "b", "a: 3 wrong", "b", "a: 1 wrong", "b: 1 wrong"]
+    tab.click("Question 2: 1 of 3 went wrong")
+    expect tab.texts(css(".stats dd")) == ["33%", "3", "1", "0", "0"]
+  })
+}
+
 test "a pair that's confused both ways is counted once" {
   play(() => {
     trial = tested_trial()
@@ -89,6 +105,7 @@ test "a trial with no attempts says so, and so does one with no mistakes" {
     expect tab.is_visible("Nobody sent a path before the trial closed.")
     tab.visit("/trials/{perfect}/results")
     expect tab.texts(css(".stats dd")) == ["1", "100%", "0", "2 of 4"]
+    expect tab.texts(css(".fork.untested")) == ["3", "4"]
     expect tab.is_visible("No question misled anyone.")
       and tab.is_visible("No species were confused.")
   })

@@ -6,6 +6,7 @@ import ../../src/report { BeetleResult, Confusion, QuestionResult, Report }
 import ../../src/results
 import ../../src/trials
 import ./couplet { Couplet }
+import ./key_map { KeyMap }
 import ./layout { Shell }
 import ./rates { Bar, enough_attempts, percent }
 import ./trial_page { TrialPage }
@@ -26,6 +27,13 @@ view ResultsScreen(id: Text) at "/trials/{id}/results" in Shell {
         <MisleadingQuestions id={id} current_key={@current_key} ranked={@found.most_misleading}/>
         <ConfusedSpecies id={id} ranked={@found.confusions}/>
       </div>
+      <section>
+        <hgroup>
+          <h2>"The whole key"</h2>
+          <p>"A red lead was somebody's first wrong turn. Nobody reached a dashed question on track."</p>
+        </hgroup>
+        <KeyMap id={id} current_key={@current_key} results={@found.questions}/>
+      </section>
     }
     <section>
       <h2>"Beetles"</h2>
