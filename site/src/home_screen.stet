@@ -52,9 +52,18 @@ view TrialCard(trial: Summary) {
 }
 
 fn progress(trial: Summary) -> Text {
-  if not trial.is_author { return "By {trial.author}" }
-  beetles = trial.beetle_count.with_noun("beetle", "beetles")
-  "{beetles} · {trial.volunteer_count.with_noun("volunteer", "volunteers")}"
+  if not trial.is_author {
+    if trial.stage is :draft { return "By {trial.author}" }
+    return "By {trial.author} · You've identified {trial.attempt_count} of {trial.beetle_count}"
+  }
+
+  counts = [
+    trial.beetle_count.with_noun("beetle", "beetles"),
+    trial.volunteer_count.with_noun("volunteer", "volunteers"),
+    trial.attempt_count.with_noun("path", "paths"),
+  ]
+
+  counts.join(" · ")
 }
 
 view NewTrialDialog(on.close) {

@@ -35,6 +35,7 @@ fn y_of(point: Point) -> F64 { (point.row + 0.5) * row_height }
 view BranchLine(branch: Branch, result: QuestionResult, spacing: Int) {
   wrong = if branch.step.side is :a { result.wrong_by_a } else { result.wrong - result.wrong_by_a }
   (left, right, y) = (x_of(branch.from, spacing), x_of(branch.to, spacing), y_of(branch.to))
+
   <g class="branch" class.misleads={wrong > 0}>
     <path d="M {left} {y_of(branch.from)} V {y} H {right}"/>
     <text x={left + 16} y={if branch.step.side is :a { y - 6.0 } else { y + 14.0 }}>
@@ -68,7 +69,9 @@ view ForkMark(id: Str, fork: Fork, result: QuestionResult, spacing: Int) {
       <circle cx={x} cy={y} r="14"/>
       <text class="fork-number" x={x} y={y + 4.5}>"{fork.number}"</text>
       if result.wrong > 0 {
-        <text class="fork-rate" x={x + 20} y={y + 4.5}>{percent(result.wrong, result.reached)}</text>
+        <text class="fork-rate" x={x + 20} y={y + 4.5}>
+          {percent(result.wrong, result.reached)}
+        </text>
       }
     </a>
   </g>

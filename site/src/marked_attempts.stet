@@ -21,7 +21,9 @@ view AttemptCard(id: Str, current_key: Key, attempt: MarkedAttempt) {
     } else {
       <Icon name={icons.circle_x} class="astray"/>
       <p class="verdict">
-        <i class="species">{attempt.species}</i> " taken for " <i class="species">{attempt.named}</i>
+        <i class="species">{attempt.species}</i>
+        " taken for "
+        <i class="species">{attempt.named}</i>
       </p>
     }
     <p class="source muted end">
@@ -38,7 +40,9 @@ view AttemptCard(id: Str, current_key: Key, attempt: MarkedAttempt) {
           if step.is_unsure { "?" }
         </span>
       }
-      if attempt.wrong_turn is some(turn) { <span class="muted">"First wrong turn at {turn.label()}"</span> }
+      if attempt.wrong_turn is some(turn) {
+        <span class="muted">"First wrong turn at {turn.label()}"</span>
+      }
     </summary>
     <Trail current_key={current_key} steps={attempt.steps}>
       view after(at) {

@@ -1,15 +1,15 @@
 // A trial's first screen.
 import calls
 import editing { Draft }
+import icons { Icon }
 import router
 import widgets/dialog
 import ../../src/trials { Summary }
+import ./checklist { Checklist }
 import ./layout { Field, Shell }
-import ./next_step { Checklist, TestingCard }
+import ./progress { Progress }
 import ./tray { Tray }
 import ./trial_page { TrialPage }
-import ../../src/key_edits
-import ../../src/stages
 
 view OverviewScreen(id: Text) at "/trials/{id}" in Shell {
   live trial = await Server.trials.one(id)
@@ -38,23 +38,12 @@ view VolunteerOverview(trial: Summary) {
 
 view AuthorOverview(trial: Summary) {
   match trial.stage {
-    :draft => <DraftChecklist trial={trial}/>
-    :testing => <TestingCard trial={trial}/>
+    :draft => <Checklist trial={trial}/>
+    :testing => <Progress trial={trial}/>
     :closed => {}
   }
   <Instructions trial={trial}/>
   if trial.stage is :draft { <DeleteDraft trial={trial}/> }
-}
-
-view DraftChecklist(trial: Summary) {
-  live current_key = Server.key_edits.current(trial.id)
-  live obstacles = Server.stages.obstacles(trial.id)
-
-  if @current_key is some(current_key) and @obstacles is some(obstacles) {
-    <Checklist trial={trial} current_key={current_key} obstacles={obstacles}/>
-  } else {
-    <div class="skeleton" style.height="18rem"></div>
-  }
 }
 
 view Instructions(trial: Summary) {
@@ -118,5 +107,9 @@ view DeleteDraft(trial: Summary) {
     }
   }
 
-  <p><button class="link danger" on.click={delete()}>"Delete this draft"</button></p>
+  <div class="row">
+    <button class="ghost end" on.click={delete()}>
+      <Icon name={icons.trash_2}/>"Delete this draft"
+    </button>
+  </div>
 }

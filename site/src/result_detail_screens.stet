@@ -9,7 +9,10 @@ import ./marked_attempts { MarkedAttempts }
 import ./rates { percent }
 import ./trial_page { TrialPage }
 
-view QuestionResultScreen(id: Text, number: Int) at "/trials/{id}/results/questions/{number}" in Shell {
+view QuestionResultScreen(
+  id: Text,
+  number: Int,
+) at "/trials/{id}/results/questions/{number}" in Shell {
   live trial = await Server.trials.one(id)
   live current_key = await Server.key_edits.current(id)
   live found = await Server.results.summary(id)

@@ -30,7 +30,9 @@ view ResultsScreen(id: Text) at "/trials/{id}/results" in Shell {
       <section>
         <hgroup>
           <h2>"The whole key"</h2>
-          <p>"A red lead was somebody's first wrong turn. Nobody reached a dashed question on track."</p>
+          <p>
+            "A red lead was somebody's first wrong turn. Nobody reached a dashed question on track."
+          </p>
         </hgroup>
         <KeyMap id={id} current_key={@current_key} results={@found.questions}/>
       </section>
@@ -44,6 +46,7 @@ view ResultsScreen(id: Text) at "/trials/{id}/results" in Shell {
 
 view Totals(found: Report) {
   tested = found.questions.count(question => question.reached > 0)
+
   <dl class="stats">
     <div><dt>"Attempts"</dt><dd>"{found.attempt_count}"</dd></div>
     <div><dt>"Correct"</dt><dd>{percent(found.correct_count, found.attempt_count)}</dd></div>
@@ -104,12 +107,21 @@ view ConfusedSpecies(id: Str, ranked: [Confusion]) {
 
 view ConfusionCard(id: Str, confusion: Confusion) {
   Confusion { first, second, first_as_second, second_as_first, blamed_questions } = confusion
+
   <li class="card confusion">
     <b class="rate">"{first_as_second + second_as_first}×"</b>
     <div>
-      <p class="pair"><i class="species">{first}</i> if second_as_first == 0 { " taken for " } else { " mixed up with " } <i class="species">{second}</i></p>
+      <p class="pair">
+        <i class="species">{first}</i> if second_as_first == 0 {
+          " taken for "
+        } else {
+          " mixed up with "
+        } <i class="species">{second}</i>
+      </p>
       <p class="detail muted">
-        if second_as_first > 0 { "The first was taken for the second in {first_as_second} of these. " }
+        if second_as_first > 0 {
+          "The first was taken for the second in {first_as_second} of these. "
+        }
         "Lost at "
         for index, number in blamed_questions key number {
           if index > 0 { ", " }
@@ -132,7 +144,9 @@ view BeetleResults(id: Str, all_beetles: List<BeetleResult>) {
   <data_table.Table table={@table} label="Results by beetle">
     view cell(beetle, field) {
       match field {
-        "number" => <a class="row-link" href="/trials/{id}/results/beetles/{beetle.number}">"No. {beetle.number}"</a>
+        "number" => <a class="row-link" href="/trials/{id}/results/beetles/{beetle.number}">
+          "No. {beetle.number}"
+        </a>
         "species" => {
           <i class="species">{beetle.species}</i>
           if beetle.rival is some(rival) {

@@ -3,7 +3,7 @@ import ../../src/trials { Stage, Summary }
 
 pub table Section | label: Str {
   overview        | "Overview"
-  results | "Results"
+  results         | "Results"
   key             | "Key"
   beetles         | "Beetles"
   volunteers      | "Volunteers"
@@ -44,8 +44,8 @@ fn sections_for(trial: Summary) -> List<Section> {
 
 table is_offered(section: Section, is_author: Bool, stage: Stage) -> Bool {
   :overview | _     | _                   => true
-  :results | _ | :closed => true
-  :results | _ | _ => false
+  :results  | _     | :closed             => true
+  :results  | _     | _                   => false
   :key      | _     | :testing or :closed => true
   _         | true  | _                   => true
   _         | false | _                   => false

@@ -1,12 +1,24 @@
-// What the author has to do next, which depends on the trial's stage.
+// What the author has to do before testing can start.
 import calls
 import icons { Icon }
 import widgets/dialog
 import ../../share/keys { Key }
+import ../../src/key_edits
 import ../../src/stages { Obstacles }
 import ../../src/trials { Summary }
 
-pub view Checklist(trial: Summary, current_key: Key, obstacles: Obstacles) {
+pub view Checklist(trial: Summary) {
+  live current_key = Server.key_edits.current(trial.id)
+  live obstacles = Server.stages.obstacles(trial.id)
+
+  if @current_key is some(current_key) and @obstacles is some(obstacles) {
+    <ChecklistCard trial={trial} current_key={current_key} obstacles={obstacles}/>
+  } else {
+    <div class="skeleton" style.height="18rem"></div>
+  }
+}
+
+view ChecklistCard(trial: Summary, current_key: Key, obstacles: Obstacles) {
   live decision = calls.deciding_on(current_key)
   live is_ready = obstacles.in_key.is_empty() and obstacles.in_beetles.is_empty()
   live no_volunteers: List<Text> = if trial.volunteer_count == 0 {
@@ -63,25 +75,8 @@ view Task(title: Str, link: Href, done: Str, left: [Text]) {
       <a href={link}>{title}</a>
       <p class="muted">
         {left.first() else done}
-        if left.size > 1 { " There's {left.size - 1} more to mend." }
+        if left.size > 1 { " That leaves {left.size - 1} more to mend." }
       </p>
     </div>
   </li>
-}
-
-pub view TestingCard(trial: Summary) {
-  action close() {
-    skip if running
-
-    detail = "No more paths can be sent, and every volunteer will see the true species. It can't be reopened."
-    if await dialog.confirm("Close the trial?", detail, accept: "Close and reveal") {
-      await Server.stages.close(trial.id)
-    }
-  }
-
-  <div class="card stack">
-    <h2>"Testing is under way"</h2>
-    <p class="muted">"The paths stay sealed, even from you, until you close the trial."</p>
-    <div><button class="primary" on.click={close()}>"Close the trial"</button></div>
-  </div>
 }
