@@ -22,6 +22,7 @@ pub type Action =
   | change_lineup  // This covers the beetles and the volunteers, which the results depend on.
   | start_testing
   | close
+  | wrap_up  // This is what the author does after closing, such as starting the next draft.
 
 pub const has_closed = "This trial has closed."
 
@@ -44,6 +45,8 @@ table refusal(action: Action, part: Part, stage: Stage) -> Str? {
   :delete                | :author    | :testing or :closed => "Only a draft can be deleted."
   :start_testing         | :author    | :testing            => "Testing has already started."
   :close                 | :author    | :draft              => "Testing hasn't started yet."
+  :wrap_up               | :author    | :draft or :testing  => "Close the trial first."
+  :wrap_up               | :author    | :closed             => none
   _                      | :author    | :closed             => has_closed
   _                      | :author    | _                   => none
 }

@@ -12,6 +12,7 @@ import ./helpers { path_for, refusal, trial_in_testing, trial_with_key, voluntee
 import ./key_edits
 import ./loans
 import ./main { play }
+import ./results
 import ./stages
 import ./trials
 import ./volunteers
@@ -104,6 +105,8 @@ test "a volunteer is refused everything that's the author's" {
       refusal(bo, Server.stages.obstacles(id)),
       refusal(bo, Server.stages.start_testing(id, key)),
       refusal(bo, Server.stages.close(id)),
+      refusal(bo, Server.trials.revise(id)),
+      refusal(bo, Server.results.spreadsheet(id)),
     ]
 
     for answer in answers { expect answer == "Only the key's author can do that." }

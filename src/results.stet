@@ -1,4 +1,5 @@
 // What a closed trial shows its author and its volunteers.
+import csv
 import server/backend { User }
 import ../share/keys { Species }
 import ../share/paths { Step }
@@ -30,6 +31,23 @@ export query marked(user: User, db: State, id: Text, selection: Selection) -> Li
     :of_beetle(number) => entry.beetle == number
     :troubled_by(number) => verdict.blames(number) or verdict.doubted(number)
   })
+}
+
+const headings: List<Text> = [
+  "Beetle", "Volunteer", "True species", "Named as", "First wrong turn", "Path", "Note",
+]
+
+export query spreadsheet(user: User, db: State, id: Text) -> Text {
+  _ = access.trial(db, user, id, :wrap_up)
+  var sheet = csv.Writer.for_people(',', [:general] + List.filled(6, :words))
+  sheet.write_row(headings)
+  for it in mark(db, user, id, (_, _) => true) {
+    (wrong_turn, path) = (it.wrong_turn?.label() else "", paths.write(it.steps))
+    sheet.write_row(["{it.beetle}", it.volunteer, it.species, it.named, wrong_turn, path, it.note])
+  }
+
+  // Excel needs this mark to read accents.
+  "\u{feff}{sheet.take_text()}"
 }
 
 fn mark(

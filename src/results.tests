@@ -17,6 +17,7 @@ test "nobody sees results before closing, and strangers never do" {
       expect refusal(person, Server.results.marked(trial.id, :of_beetle(11))) == sealed
     }
 
+    expect refusal(trial.ann, Server.results.spreadsheet(trial.id)) == "Close the trial first."
     trial.ann.send(Server.stages.close(trial.id))
     for stranger in [joined("mal"), signed_in("admin")] {
       expect refusal(stranger, Server.results.summary(trial.id)) == no_such_trial

@@ -1,6 +1,7 @@
 // Starting a trial, describing it, and listing a user's own.
 import calls { Edit, Seen }
 import server/backend { Tx, User }
+import ../share/keys { Key }
 import ./access
 import ./account
 import ./state { Instructions, State, Title, Trial }
@@ -51,15 +52,20 @@ export query one(user: User, db: State, id: Text) -> Summary { summarize(db, use
 
 // Returns the new trial's id.
 export mutation create(user: User, edit db: State, edit tx: Tx, details: Details) -> Text {
-  id = tx.new_id()
-  Details { title, instructions } = details
-  db.trials.insert(id, Trial {
-    author_id: user.id,
-    title,
-    instructions,
-    invitation_code: tx.new_id(),
-  })
+  add_draft(user, edit db, edit tx, details, Key {})
+}
 
+// Starts a new trial with a copy of a closed one's key, and returns its id.
+export mutation revise(user: User, edit db: State, edit tx: Tx, id: Text) -> Text {
+  trial = access.trial(db, user, id, :wrap_up)
+  title = Title.of("{trial.title} (revised)") else trial.title
+  add_draft(user, edit db, edit tx, Details { ..details_of(trial), title }, trial.key)
+}
+
+fn add_draft(user: User, edit db: State, edit tx: Tx, details: Details, key: Key) -> Text {
+  (id, invitation_code) = (tx.new_id(), tx.new_id())
+  Details { title, instructions } = details
+  db.trials.insert(id, Trial { author_id: user.id, title, instructions, invitation_code, key })
   id
 }
 

@@ -10,6 +10,7 @@ import ./layout { Field, Shell }
 import ./progress { Progress }
 import ./tray { Tray }
 import ./trial_page { TrialPage }
+import ./wrap_up { AuthorWrapUp, VolunteerWrapUp }
 
 view OverviewScreen(id: Text) at "/trials/{id}" in Shell {
   live trial = await Server.trials.one(id)
@@ -32,7 +33,7 @@ view VolunteerOverview(trial: Summary) {
       "You're in. The beetles will be listed here once {trial.author} starts testing."
     </p>
     :testing => <Tray trial={trial}/>
-    :closed => {}
+    :closed => <VolunteerWrapUp trial={trial}/>
   }
 }
 
@@ -40,7 +41,7 @@ view AuthorOverview(trial: Summary) {
   match trial.stage {
     :draft => <Checklist trial={trial}/>
     :testing => <Progress trial={trial}/>
-    :closed => {}
+    :closed => <AuthorWrapUp trial={trial}/>
   }
   <Instructions trial={trial}/>
   if trial.stage is :draft { <DeleteDraft trial={trial}/> }
