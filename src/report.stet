@@ -48,7 +48,7 @@ pub fn score(key: Key, entries: [Entry]) -> scoring.Scores {
 
 pub fn make(key: Key, all_species: Map<Int, Species>, entries: [Entry]) -> Report {
   scores = score(key, entries)
-  questions = List.filled_by(scores.tallies.size, index => question_result(scores, index + 1))
+  questions = question_results(scores)
   Report {
     attempt_count: entries.size,
     correct_count: scores.verdicts.count(verdict => verdict.wrong_turn is none),
@@ -59,15 +59,29 @@ pub fn make(key: Key, all_species: Map<Int, Species>, entries: [Entry]) -> Repor
   }
 }
 
-fn question_result(scores: scoring.Scores, number: Int) -> QuestionResult {
-  scoring.Scores { verdicts, tallies } = scores
-  QuestionResult {
-    number,
-    reached: tallies[number - 1].reached,
-    wrong: tallies[number - 1].wrong,
-    wrong_by_a: verdicts.count(it => it.blames(number) and it.wrong_turn?.side == :a),
-    unsure: verdicts.count(it => it.doubted(number)),
+fn question_results(scores: scoring.Scores) -> List<QuestionResult> {
+  var results = List<QuestionResult>()
+  for index, tally in scores.tallies {
+    results.push(QuestionResult {
+      number: index + 1,
+      reached: tally.reached,
+      wrong: tally.wrong,
+      wrong_by_a: 0,
+      unsure: 0,
+    })
   }
+
+  for verdict in scores.verdicts {
+    if verdict.wrong_turn is some(turn) and turn.side is :a {
+      results[turn.question - 1].wrong_by_a += 1
+    }
+
+    for step in verdict.on_track {
+      if step.is_unsure { results[step.question - 1].unsure += 1 }
+    }
+  }
+
+  results
 }
 
 // The highest rate comes first, then the most wrong turns, and then the earliest question.

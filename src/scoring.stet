@@ -17,7 +17,10 @@ pub data Tally { reached: Int, wrong: Int }
 pub data Scores { verdicts: List<Verdict>, tallies: List<Tally> }
 
 pub fn Verdict.blames(self, number: Int) -> Bool { @wrong_turn?.question == number }
-pub fn Verdict.reached(self, number: Int) -> Bool { @on_track.any(step => step.question == number) }
+
+spec fn Verdict.reached(self, number: Int) -> Bool {
+  @on_track.any(step => step.question == number)
+}
 
 pub fn Verdict.doubted(self, number: Int) -> Bool {
   @on_track.any(step => step.question == number and step.is_unsure)
@@ -79,12 +82,13 @@ spec fn starts_on_track(key: Key, case: Case, step: Step) -> Bool {
 fn judge(key: Key, case: Case) -> Verdict {
   require is_path(key, case.steps) and can_key_out(key, case.species)
 
-  claim is_fair(key, case, result)
+  claim is_fair(key, case, result) and is_rising(result.on_track)
   claim if result.wrong_turn is some(step) { 1 <= step.question <= key.questions.size }
   claim every number: Int {
     result.reached(number) == arrives_on_track(key, case, number)
   }
 
+  proof rises(key, case.steps, case.steps.size)
   named = ending(key, case.steps) else panic("a path ends at a species")
   match first_wrong_turn(key, case.species, case.steps) {
     some(at) => Verdict { named, on_track: case.steps[..at + 1], wrong_turn: case.steps[at] }
@@ -93,9 +97,30 @@ fn judge(key: Key, case: Case) -> Verdict {
 }
 
 fn add_verdict(edit tallies: List<Tally>, verdict: Verdict) {
-  for index in 0..tallies.size {
-    if verdict.reached(index + 1) { tallies[index].reached += 1 }
+  proved require is_rising(verdict.on_track)
+  claim tallies.size == (old tallies).size
+  claim every index, tally in tallies {
+    tally.reached == (old tallies)[index].reached + Int(verdict.reached(index + 1))
+      and tally.wrong == (old tallies)[index].wrong + Int(verdict.blames(index + 1))
   }
 
+  claim tallies.sum(it => it.wrong)
+    == (old tallies).sum(it => it.wrong) + Int(verdict.wrong_turn is not none)
+
+  for step in verdict.on_track { tallies[step.question - 1].reached += 1 }
   if verdict.wrong_turn is some(step) { tallies[step.question - 1].wrong += 1 }
+}
+
+// A path can't come to a question twice, since leads only go forward.
+proof fn rises(key: Key, steps: [Step], end: Size) {
+  require is_path(key, steps) and end <= steps.size
+  claim is_rising(steps[..end])
+
+  if end > 1 { rises(key, steps, end - 1) }
+}
+
+spec fn is_rising(steps: [Step]) -> Bool {
+  every j in 0..steps.size {
+    every i in 0..j { steps[i].question < steps[j].question }
+  }
 }
