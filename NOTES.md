@@ -26,7 +26,7 @@ Who may see and do what:
 
 The trial:
 - A trial never goes back a stage, and never skips one.
-- Once testing starts, the key never changes.
+- Once testing starts, the key and its figures never change.
 - Testing only starts with a finished key, which can reach every beetle's true species.
 - A path is only taken during testing, for one of the trial's beetles. It starts at question 1,
   follows the key, and ends at a species.
@@ -43,6 +43,8 @@ The results:
 ## Other rules that a user would notice
 - A lead can only go to a later question, so a key can't loop. Two leads may go to the same one.
 - A key has up to 300 questions, and a trial has up to 500 beetles.
+- A figure is a picture of up to 5 MB, and one account can upload 500 MB in all. It's shown as it
+  was uploaded, with any metadata that the file has.
 - A key that spells one species in two ways, by capitals alone, isn't finished.
 - The author can add beetles and correct a true species until closing.
 - A loan is only a record of who has a beetle. A volunteer may identify any beetle in the trial.
@@ -50,4 +52,4 @@ The results:
 - Until closing, the author can remove a volunteer, which discards their paths. They can come back
   by the invitation link unless she replaces it.
 - Only a draft can be deleted.
-- A trial's next draft copies its key, but not its beetles, whose numbers are no longer blind.
+- A trial's next draft copies its key and figures, but not its beetles, whose numbers are no longer blind.

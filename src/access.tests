@@ -4,6 +4,7 @@ import server/scenarios { TestClient, anonymous }
 import server/two_worlds
 import ../share/question_fields { LeadFields, QuestionFields }
 import ./account { joined, signed_in }
+import ./figures { new_figure }
 import ./helpers { new_trial, path_for, start_testing_now }
 import ./main { play }
 import ./people { invited }
@@ -82,6 +83,8 @@ fn write_draft(author: TestClient, name: Str) {
   seen_again = Seen.of(author.send(Server.key_edits.current(id)))
   author.send(Server.key_edits.remove_question(id, seen_again, 2))
   for number in [1, 2] { author.send(Server.beetles.add(id, number, "{name} major")) }
+  for number in [1, 2] { author.send(new_figure(id, number, "{name}'s leg")) }
+  author.send(Server.figures.remove(id, Seen.of(author.send(Server.figures.list(id))[1])))
   author.send(Server.beetles.add(id, 3, "{name} rara"))
   _ = author.send(Server.beetles.correct(id, 1, Edit.of("{name} major", "{name} minor")))
   author.send(Server.beetles.remove(id, Seen.of(author.send(Server.beetles.list(id))[1])))

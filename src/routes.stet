@@ -1,10 +1,12 @@
 // The server's routes.
 import server/backend
 import server/http
+import server/verbs { Verbs }
 import ./account
 import ./account_mail
 import ./attempts
 import ./beetles
+import ./figures
 import ./key_edits
 import ./loans
 import ./people
@@ -27,6 +29,7 @@ pub fn add(edit router: backend.Router) {
   account.add_routes(edit router)
   attempts.add_routes(edit router)
   beetles.add_routes(edit router)
+  figures.add_routes(edit router)
   key_edits.add_routes(edit router)
   loans.add_routes(edit router)
   people.add_routes(edit router)
@@ -35,6 +38,7 @@ pub fn add(edit router: backend.Router) {
   stages.add_routes(edit router)
   trials.add_routes(edit router)
   volunteers.add_routes(edit router)
+  router.stream("GET /figures/:id/:number", figures.send)
   backend.add_sign_out(edit router, database)
   router.background(() => account_mail.send_codes(database))
   router.background(() => account_mail.send_links(database))

@@ -30,6 +30,14 @@ pub fn key_is_frozen(before: State, after: State) -> Bool {
   })
 }
 
+// A trial's next draft has its figures from the start, so that trial isn't in `before`.
+pub fn figures_are_frozen(before: State, after: State, user_id: Str) -> Bool {
+  after.figures.all_changes(before.figures, ((id, _), _, _) => {
+    trial = before.trials.get(id) else after.trials.get(id) else return false
+    trial.author_id == user_id and trial.stage is :draft
+  })
+}
+
 pub fn starts_ready(before: State, after: State) -> Bool {
   after.trials.all_changes(before.trials, (id, was, now) => {
     trial = now else return true

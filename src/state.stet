@@ -1,5 +1,7 @@
 // What the server saves, and the rules that it follows. Rows are held in memory, and each change is
 // synced to a log on disk before the reply is sent.
+import server/attachments
+import server/backend_uploads { SavedFile }
 import server/members
 import server/private_rows { Private, Reader }
 import server/saved_state
@@ -41,6 +43,11 @@ pub TrialIndexes is store.Indexes<Text, Trial> {
   }
 }
 
+pub type FigureNumber = Int where 1 <= it <= 999, "Enter a number from 1 to 999."
+pub type Caption = Text where it.char_count() <= 200, "Keep the caption to 200 characters."
+
+pub data Figure { caption: Caption, file: SavedFile }
+
 pub data VolunteerIndexes { person: store.Index<Text> }
 
 pub VolunteerIndexes is store.Indexes<(Text, Text), Moment> {
@@ -62,6 +69,8 @@ pub type State {
   // By user id. Show these to others, and not email addresses.
   pub names: store.Table<Text, UserName> = store.Table(),
   pub trials: store.Table<Text, Trial, store.InMemory, TrialIndexes> = store.Table(),  // by id
+
+  pub figures: store.Table<(Text, Int), Figure> = store.Table(),  // by trial and number
 
   // Each beetle's true species, by trial and number. A row's owner is its trial.
   pub beetles: store.Table<(Text, Int), Private<Species>> = store.Table(),
@@ -87,22 +96,24 @@ pub const store_options: saved_state.Options = saved_state.Options {
   members: members.Options {
     token_transport: :cookie,
     names: :confirmed_emails,
-    // So that an admin who leaves can be removed by another. Any admin can then demote or disable
-    // the rest, so say that in your README.
+    // So that an admin who leaves can be removed by another.
     top_role: Role.admin.rank(),
   },
+  // Anyone can join and upload figures, so each account has a quota.
+  files: attachments.Options { max_bytes_per_owner: 500_000_000, max_files_per_owner: 2_000 },
 }
 
 pub State is saved_state.Stored {
   keeps_members = true
   keeps_jobs = true
+  keeps_files = true
   staff_role = Role.staff.rank()  // The lowest rank for an export that takes `Staff`.
 
   // This runs after every change, whichever mutation, job or sign-up made it. If a rule is broken,
   // nothing is saved. state.tests breaks each one on purpose.
   fn rules(before: State, after: State, edit tx: saved_state.Tx) {
     // A new table won't compile until it's listed here.
-    State { names, trials: _, beetles: _, volunteers: _, loans: _, attempts: _ } = after
+    State { names, trials: _, figures: _, beetles: _, volunteers: _, loans: _, attempts: _ } = after
 
     only_own_name = names.all_changes(before.names, (member_id, _, _) => member_id == tx.user_id)
     tx.guard_rule(
@@ -125,6 +136,12 @@ pub State is saved_state.Stored {
     kept_key =
       tx.keeps_rule("the key never changes once testing starts", rules.key_is_frozen(before, after))
     proved require kept_key
+
+    kept_figures = tx.keeps_rule(
+      "only the author changes figures, and only in a draft",
+      rules.figures_are_frozen(before, after, tx.user_id),
+    )
+    proved require kept_figures
 
     kept_start = tx.keeps_rule(
       "testing starts with a finished key that reaches every beetle",

@@ -73,6 +73,13 @@ test "the key never changes once testing starts" {
   expect is_allowed("ann", stage, db => erase_key(edit db)) == (stage is :draft)
 }
 
+test "only the author changes figures, and only in a draft" {
+  file = SavedFile { file: attachments.fake_file(), name: "leg.gif", media_type: "image/gif" }
+  (person, stage) = (each("ann", "bo"), Stage.all[each(0..3)])
+  expect is_allowed(person, stage, db => db.figures.put(("t", 1), Figure { caption: "", file }))
+    == (person == "ann" and stage is :draft)
+}
+
 test "testing starts with a finished key that reaches every beetle" {
   var unreachable = sample_state(:draft), unfinished = sample_state(:draft)
   set_species(edit unreachable, 2, "Z")

@@ -55,11 +55,16 @@ export mutation create(user: User, edit db: State, edit tx: Tx, details: Details
   add_draft(user, edit db, edit tx, details, Key {})
 }
 
-// Starts a new trial with a copy of a closed one's key, and returns its id.
+// Starts a new trial with a copy of a closed one's key and figures, and returns its id.
 export mutation revise(user: User, edit db: State, edit tx: Tx, id: Text) -> Text {
   trial = access.trial(db, user, id, :wrap_up)
   title = Title.of("{trial.title} (revised)") else trial.title
-  add_draft(user, edit db, edit tx, Details { ..details_of(trial), title }, trial.key)
+  next_id = add_draft(user, edit db, edit tx, Details { ..details_of(trial), title }, trial.key)
+  for ((_, number), figure) in db.figures.all().under(id).to_list() {
+    db.figures.put((next_id, number), figure)
+  }
+
+  next_id
 }
 
 fn add_draft(user: User, edit db: State, edit tx: Tx, details: Details, key: Key) -> Text {
@@ -81,6 +86,7 @@ export mutation delete(user: User, edit db: State, seen: Seen<Summary>) {
   _ = access.trial(db, user, id, :delete)
   seen.check_unchanged(summarize(db, user, id))
   _ = db.volunteers.remove_range(:under(id))
+  _ = db.figures.remove_range(:under(id))
   _ = db.loans.remove_range(:under(id))
   _ = db.beetles.remove_range(:under(id))
   db.trials.remove(id)
