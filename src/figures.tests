@@ -1,6 +1,8 @@
 import calls { ExportCall }
 import codec
+import test_tabs { css }
 import server/scenarios
+import ../share/key_text
 import ./account { joined }
 import ./beetles
 import ./helpers { refusal, start_testing_now, trial_with_key, volunteer_in }
@@ -59,5 +61,39 @@ test "figures are shown with the key, freeze with it, and are copied to its next
     expect ann.get("/figures/{next_id}/1").status() == 200
     ann.send(Server.trials.delete(Seen.of(ann.send(Server.trials.one(next_id)))))
     expect bo.get("/figures/{id}/1").status() == 200
+  })
+}
+
+test "an author adds figures, and a volunteer sees each beside the lead that mentions it"
+    with test_tabs {
+  play(() => {
+    ann = joined("ann")
+    id = trial_with_key(
+      ann,
+      key_text.parse("1a. Toothed (Fig. 2) ... A\n1b. Plain (Figs 3, 4) ... B"),
+    )
+    desk = ann.open_tab("/trials/{id}/key")
+    desk.add_file("claw.gif", "image/gif", tiny_gif())
+    for caption in ["Spare", "Toothed claw", "Plain claw"] {
+      desk.type("Picture", "claw.gif")
+      desk.type("Caption (optional)", caption)
+      desk.click("Add figure")
+    }
+
+    desk.click("Remove Fig. 1")
+    desk.click("Remove")
+    expect desk.texts(css("figcaption")) == ["Fig. 2 Toothed claw", "Fig. 3 Plain claw"]
+
+    ann.send(Server.beetles.add(id, 11, "A"))
+    start_testing_now(ann, id)
+    tab = volunteer_in(ann, id, "bo").open_tab("/trials/{id}/identify/11")
+    expect tab.texts(css(".lead:first-child figcaption")) == ["Fig. 2 Toothed claw"]
+    expect tab.attribute(css(".lead:last-child img"), "src") == "/figures/{id}/3"
+
+    // The keys that choose a lead do nothing while a figure is enlarged.
+    tab.click("Enlarge Fig. 3")
+    tab.press("a")
+    tab.click("Close")
+    expect tab.is_visible("Question 1: which fits your beetle?")
   })
 }

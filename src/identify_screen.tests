@@ -52,7 +52,7 @@ test "the keyboard answers too, and a double click answers only one question" {
     ann = joined("ann")
     id = trial_in_testing(ann)
     tab = volunteer_in(ann, id, "bo").open_tab("/trials/{id}/identify/11")
-    tab.double_click(css(".choice:last-child"))
+    tab.double_click(css(".lead:last-child .choice"))
     expect tab.texts(css(".trail b")) == ["1b"]
     for pressed in ["a", "backspace", "u", "b"] { tab.press(pressed) }
     expect tab.texts(css(".trail b")) == ["1b", "3b"] and tab.count(css(".trail .badge")) == 1

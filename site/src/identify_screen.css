@@ -8,6 +8,11 @@
   gap: 1rem;
 }
 
+/* The two leads share their rows, so that their figures line up. */
+.lead { display: grid; grid-row: span 2; grid-template-rows: subgrid }
+.choices:not(:has(:global(figure))) .lead { grid-row: auto }
+.lead :global(.gallery) { grid-template-columns: repeat(auto-fit, minmax(9rem, 1fr)) }
+
 .choice {
   display: grid;
   align-content: start;

@@ -8,8 +8,11 @@ import widgets/toasts
 import ../../share/keys { Key, Question, Side }
 import ../../share/paths { Note, Step, ending }
 import ../../src/attempts { Answer, CodedBeetle }
+import ../../src/figures { ListedFigure }
 import ../../src/key_edits
 import ../../src/trials { Summary }
+import ./citations { cited_figures }
+import ./figure_views { Gallery }
 import ./layout { Shell }
 import ./trail { Trail }
 import ./walk
@@ -30,6 +33,7 @@ view IdentifyScreen(
 ) at "/trials/{id}/identify/{number}" in Shell {
   live trial = await Server.trials.one(id)
   live current_key = await Server.key_edits.current(id)
+  live all_figures = await Server.figures.list(id)
   live beetle = await Server.attempts.beetle(id, number)
   live steps = walk.read(@current_key, @path)
   live next = walk.next_target(@current_key, @steps)
@@ -73,6 +77,8 @@ view IdentifyScreen(
           key={at}
           number={at}
           question={question}
+          id={id}
+          all_figures={@all_figures}
           is_unsure={edit @is_unsure}
           on.choose={make(:choose(value))}
         />
@@ -101,15 +107,27 @@ view IdentifyScreen(
 }
 
 // Where each lead goes isn't shown, so that a likely name can't sway the choice.
-view Choice(number: Int, question: Question, edit is_unsure: Bool, on.choose: Side) {
+view Choice(
+  id: Str,
+  number: Int,
+  question: Question,
+  all_figures: [ListedFigure],
+  edit is_unsure: Bool,
+  on.choose: Side,
+) {
   <div class="stack">
     <h2 tabindex="-1" autofocus>"Question {number}: which fits your beetle?"</h2>
     <div class="choices">
       for side in Side.all {
-        <button class="plain choice" on.click={on.choose(side)}>
-          <b>"{number}{side.name}"</b>
-          <span>{question.lead(side).wording}</span>
-        </button>
+        wording = question.lead(side).wording
+        cited = cited_figures(wording)
+        <div class="lead">
+          <button class="plain choice" on.click={on.choose(side)}>
+            <b>"{number}{side.name}"</b>
+            <span>{wording}</span>
+          </button>
+          <Gallery id={id} shown={all_figures.filter(figure => cited.has(figure.number))}/>
+        </div>
       }
     </div>
     <div class="row">

@@ -4,8 +4,10 @@ import icons { Icon }
 import widgets/dialog
 import ../../share/key_checks
 import ../../share/keys { Key, Question }
+import ../../src/figures
 import ../../src/key_edits
 import ./couplet { Couplet }
+import ./figure_views { Plates }
 import ./key_forms { KeyTextDialog, NewQuestionForm, QuestionEditor }
 import ./layout { IconButton, Shell }
 import ./trial_page { TrialPage }
@@ -14,6 +16,7 @@ import ../../src/trials
 view KeyScreen(id: Text) at "/trials/{id}/key" in Shell {
   live trial = await Server.trials.one(id)
   live current = await Server.key_edits.current(id)
+  live all_figures = await Server.figures.list(id)
 
   <TrialPage trial={@trial} section={:key}>
     if @trial.stage is :draft {
@@ -21,6 +24,7 @@ view KeyScreen(id: Text) at "/trials/{id}/key" in Shell {
     } else {
       <FrozenKey current={@current}/>
     }
+    <Plates id={id} all_figures={@all_figures} is_draft={@trial.stage is :draft}/>
   </TrialPage>
 }
 
