@@ -88,14 +88,16 @@ fn strip_label(line: Str, number: Int, side: Side) -> Str? {
   if digits.to_int() == number and (letter.is_empty() or letter == side.name) { rest } else { none }
 }
 
-// Splits a lead at its last arrow, or else at its last row of dots or tab.
-fn split_lead(lead: Str) -> (Str, Str)? {
-  for arrow in ["→", "->"] {
-    if cut_last(lead, arrow) is some(parts) { return parts }
-  }
+// These may stand between a lead's wording and where it goes.
+const separators: List<Text> = ["→", "->", "..", ". .", "…", "\t"]
 
-  splits = ["..", ". .", "…", "\t"].filter_map(leader => cut_last(lead, leader))
+pub fn has_separator(text: Str) -> Bool { separators.any(separator => text.contains(separator)) }
+
+// Splits a lead at its last separator, since the wording may have one too.
+fn split_lead(lead: Str) -> (Str, Str)? {
+  splits = separators.filter_map(separator => cut_last(lead, separator))
   (wording, target) = try splits.max_by(((before, _)) => before.size)
+  if lead[wording.size..].starts_with("→") { return (wording, target) }
   (
     unicode.split_suffix_where(wording, is_leader).0,
     unicode.split_prefix_where(target, is_leader).1,

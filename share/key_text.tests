@@ -23,6 +23,11 @@ test "the usual ways to print a question are all read" {
   ]
 }
 
+test "an arrow in a lead's wording isn't taken for where it goes" {
+  lead = copy parse("1a. Pale -> dark at the tip ..... 2\n1b. Plain ... A").questions[0].a
+  expect lead == Lead { wording: "Pale -> dark at the tip", target: :question(2) }
+}
+
 test "a mistake is reported with its line" {
   first = "1a. Hairy ... 2\n"
   expect reason("\n{first}") == "Line 2 starts a question that has no second lead."

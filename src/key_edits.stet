@@ -96,6 +96,10 @@ fn read_question(number: Int, fields: QuestionFields) -> Question {
 fn read_lead(number: Int, side: Side, fields: LeadFields) -> Lead {
   label = "Lead {number}{side.name}"
   wording = Wording.of(tidy(fields.wording)) else fail calls.invalid("{label} is too long.")
+  if key_text.has_separator(tidy(fields.target)) {
+    fail calls.invalid("{label} needs just a number or a species, with no dots or arrow.")
+  }
+
   target = key_text.read_target(fields.target)
     else fail calls.invalid("{label} ends with a name that's too long for a species.")
   if not target.is_after(number) {

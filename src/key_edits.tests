@@ -32,6 +32,8 @@ test "a lead can't go back, and a key that can't be read changes nothing" {
     looping = Edit.of(QuestionFields(forked_key().questions[2]), fields_to("C", "3"))
     expect refusal(ann, Server.key_edits.update_question(id, 3, looping))
       == "Lead 3b has to go to a question after 3, or to a species."
+    expect refusal(ann, Server.key_edits.add_question(id, 5, fields_to("... 6", "E")))
+      == "Lead 5a needs just a number or a species, with no dots or arrow."
     garbled = Edit.of(key_text.write(forked_key()), "1a. Hairy")
     expect refusal(ann, Server.key_edits.set_text(id, garbled))
       == "Line 1 needs dots or an arrow before where it leads."

@@ -82,7 +82,7 @@ pub view KeyTextDialog(id: Str, current: Key, on.close) {
       }
     >
       <p class="muted">
-        "Give each lead one line: its number, its wording, a row of dots, and then the next question's number or a species. A second lead may begin with a dash."
+        "Give each lead one line: its number, its wording, a row of dots or an arrow, and then the next question's number or a species. A second lead may begin with a dash."
       </p>
       <div>
         <textarea
