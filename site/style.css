@@ -12,7 +12,12 @@
 /* The links above a trial's screens already draw a line here. */
 .sections + .stats > div { border-top: 0 }
 
-.species { font-family: var(--serif); font-size: 1.08em; font-style: italic; overflow-wrap: anywhere }
+.species {
+  font-family: var(--serif);
+  font-size: 1.08em;
+  font-style: italic;
+  overflow-wrap: anywhere;
+}
 
 /* Text that someone typed, with their line breaks. */
 .written { max-width: 44rem; white-space: pre-line; overflow-wrap: anywhere }

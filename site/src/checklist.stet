@@ -75,7 +75,7 @@ view Task(title: Str, link: Href, done: Str, left: [Text]) {
       <a href={link}>{title}</a>
       <p class="muted">
         {left.first() else done}
-        if left.size > 1 { " That leaves {left.size - 1} more to mend." }
+        if left.size > 1 { " (And {left.size - 1} more.)" }
       </p>
     </div>
   </li>

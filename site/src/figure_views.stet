@@ -76,6 +76,7 @@ view Figure(id: Str, figure: ListedFigure, may_remove: Bool) {
 }
 
 view NewFigureForm(id: Str, next_number: Int) {
+  // allow(unchecked-edit): the number is only a suggestion, and one that's taken is refused.
   <form
     class="card new-figure"
     on.submit={

@@ -1,4 +1,5 @@
 .bench { max-width: 54rem }
+.bench h1 { margin-top: 0.5rem }
 .bench form { max-width: none }
 [tabindex="-1"] { outline: none }
 

@@ -2,7 +2,11 @@
 svg { max-width: none }
 text { fill: var(--foreground) }
 
-.branch path { fill: none; stroke: color-mix(in srgb, var(--muted-foreground) 45%, var(--card)); stroke-width: 1.5 }
+.branch path {
+  fill: none;
+  stroke: color-mix(in srgb, var(--muted-foreground) 45%, var(--card));
+  stroke-width: 1.5;
+}
 .branch text { fill: var(--muted-foreground); font-size: 11px }
 .branch.misleads path { stroke: var(--astray); stroke-width: 2.5 }
 .branch.misleads text { fill: var(--astray) }

@@ -3,7 +3,8 @@
 .verdict { flex: 1 1 14rem }
 .astray { color: var(--astray) }
 details { margin: 0; padding: 0; border: 0 }
-summary { display: flex; flex-wrap: wrap; gap: 0.35rem; align-items: center; justify-content: start; padding: 0; font-weight: 400 }
+summary { padding: 0; font-weight: 400 }
+.steps { display: flex; flex-wrap: wrap; gap: 0.35rem; align-items: center }
 
 .step {
   padding: 0.1rem 0.5rem;
@@ -15,4 +16,8 @@ summary { display: flex; flex-wrap: wrap; gap: 0.35rem; align-items: center; jus
 }
 
 .step-wrong { border-color: var(--astray); background: var(--astray); color: var(--card) }
-.step-lost { border: 1px dashed var(--muted-foreground); color: var(--muted-foreground); font-weight: 400 }
+.step-lost {
+  border: 1px dashed var(--muted-foreground);
+  color: var(--muted-foreground);
+  font-weight: 400;
+}

@@ -34,15 +34,17 @@ view AttemptCard(id: Str, current_key: Key, attempt: MarkedAttempt) {
   if not attempt.note.is_blank() { <blockquote class="written">"“{attempt.note}”"</blockquote> }
   <details>
     <summary>
-      for step in attempt.steps key step.question {
-        <span class="step step-{standing(attempt, step).name}">
-          {step.label()}
-          if step.is_unsure { "?" }
-        </span>
-      }
-      if attempt.wrong_turn is some(turn) {
-        <span class="muted">"First wrong turn at {turn.label()}"</span>
-      }
+      <span class="steps">
+        for step in attempt.steps key step.question {
+          <span class="step step-{standing(attempt, step).name}">
+            {step.label()}
+            if step.is_unsure { "?" }
+          </span>
+        }
+        if attempt.wrong_turn is some(turn) {
+          <span class="muted">"First wrong turn at {turn.label()}"</span>
+        }
+      </span>
     </summary>
     <Trail current_key={current_key} steps={attempt.steps}>
       view after(at) {

@@ -25,7 +25,7 @@ view OverviewScreen(id: Text) at "/trials/{id}" in Shell {
 }
 
 view VolunteerOverview(trial: Summary) {
-  if not trial.details.instructions.is_blank() {
+  if trial.stage is not :closed and not trial.details.instructions.is_blank() {
     <p class="written">{trial.details.instructions}</p>
   }
   match trial.stage {

@@ -48,10 +48,17 @@ view ClosingCard(trial: Summary, waiting: [Beetle]) {
     <h2>"Testing is under way"</h2>
     <p>"The paths stay sealed, even from you, until you close the trial."</p>
     if not waiting.is_empty() {
-      <p class="waiting muted">"Nobody has identified {waiting.map(describe).join(", ")}."</p>
+      <p class="waiting muted">"Nobody has identified {list_of(waiting)}."</p>
     }
     <div><button class="primary" on.click={close()}>"Close the trial"</button></div>
   </div>
+}
+
+const most_listed = 12
+
+fn list_of(waiting: [Beetle]) -> Text {
+  listed = waiting[..min(most_listed, waiting.size)].map(describe).join(", ")
+  if waiting.size > most_listed { "{listed} or {waiting.size - most_listed} more" } else { listed }
 }
 
 fn describe(beetle: Beetle) -> Text {
