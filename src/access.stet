@@ -60,6 +60,10 @@ pub fn part_in(db: State, user: User, id: Str) -> Part? {
 // Returns the trial if `user` may do `action` in it. A stranger gets the same answer as for a trial
 // that doesn't exist.
 pub fn trial(db: State, user: User, id: Str, action: Action) -> Trial {
+  claim if succeeds {
+    db.is_author(user.id, id) or db.volunteers.row((id, user.id)) is not none
+  }
+
   (some(saved), some(part)) = (db.trials.get(id), part_in(db, user, id))
     else fail calls.not_found("There's no such trial, or you aren't part of it.")
   if refusal(action, part, saved.stage) is some(reason) { fail calls.forbidden(reason) }

@@ -193,11 +193,18 @@ pub State is saved_state.Stored {
   }
 }
 
+// The rules and the code both call these two, so only their own claims would notice a slip.
 pub fn State.is_author(self, user_id: Str, id: Str) -> Bool {
+  claim result == (@trials.row(id) is some(trial) and trial.author_id == user_id)
+
   @trials.get(id)?.author_id == user_id
 }
 
-pub fn State.stage_of(self, id: Str) -> Stage? { @trials.get(id)?.stage }
+pub fn State.stage_of(self, id: Str) -> Stage? {
+  claim if @trials.row(id) is some(trial) { result == trial.stage } else { result is none }
+
+  @trials.get(id)?.stage
+}
 
 pub fn State.attempts_at(self, id: Str, number: Int) -> Int {
   @attempts.count_by(it => it.beetle, (id, number))
