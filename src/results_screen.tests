@@ -1,7 +1,11 @@
 import test_tabs { css }
 import server/scenarios
+import ../share/key_text
 import ./account { joined }
-import ./helpers { path_for, tested_trial, trial_in_testing, volunteer_in }
+import ./beetles
+import ./helpers {
+  path_for, start_testing_now, tested_trial, trial_in_testing, trial_with_key, volunteer_in,
+}
 import ./main { play }
 import ./stages
 
@@ -78,6 +82,43 @@ test "a question's screen leaves out the attempts that were already lost" {
 
     tab.visit("/trials/{trial.id}/results/questions/5")
     expect tab.is_visible("This key has no question 5.")
+  })
+}
+
+test "an attempt that doubted a question but went wrong later isn't listed as misled by it" {
+  play(() => {
+    trial = tested_trial()
+    volunteer_in(trial.ann, trial.id, "ed").send(path_for(trial.id, 14, "1b? 3a"))
+    trial.ann.send(Server.stages.close(trial.id))
+    tab = trial.ann.open_tab("/trials/{trial.id}/results/questions/1")
+    expect tab.texts(css("[aria-label=Misled] .source")) == ["cy · No. 12", "cy · No. 13"]
+    expect tab.texts(css("[aria-label=Unsure] .source")) == ["ed · No. 14"]
+  })
+}
+
+test "a long ranking shows its first five until it's opened" {
+  play(() => {
+    ann = joined("ann")
+    lines = List.filled_by(6, i => "{i + 1}. Odd ... S{i + 1}\n- Even ... {i + 2}\n")
+    id = trial_with_key(ann, key_text.parse(lines.join("").replace("7", "Last")))
+    for number in 1..=6 { ann.send(Server.beetles.add(id, number, "Last")) }
+    start_testing_now(ann, id)
+
+    // Each beetle goes wrong at the question with its own number.
+    bo = volunteer_in(ann, id, "bo")
+    for number in 1..=6 {
+      bo.send(
+        path_for(id, number, List.filled_by(number - 1, i => "{i + 1}b ").join("") + "{number}a")
+      )
+    }
+
+    ann.send(Server.stages.close(id))
+    tab = ann.open_tab("/trials/{id}/results")
+    expect tab.count(css(".misleading")) == 5 and tab.count(css(".confusion")) == 5
+    tab.click("Show all 6 questions")
+    tab.click("Show all 6 pairs")
+    expect tab.texts(css(".misleading .rate")) == ["100%", "50%", "33%", "25%", "20%", "17%"]
+    expect tab.count(css(".confusion")) == 6
   })
 }
 
