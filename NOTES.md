@@ -16,8 +16,8 @@ Anyone who has an account can start a trial, and is its *author*. Whoever follow
 link is one of its *volunteers*. A trial is a draft, then in testing, and then closed.
 
 Who may see and do what:
-- Only its author changes a trial, its key, its beetles or its loans.
-- A volunteer sees the key and the beetles' numbers once testing starts.
+- Only its author changes a trial, its key, its figures, its beetles or its loans.
+- A volunteer sees the key, its figures and the beetles' numbers once testing starts.
 - Anyone else, even an admin, can't see a trial or tell that it exists. Its invitation link shows
   just its title, instructions, stage and author.
 - Before closing, nobody but the author learns a beetle's true species.
@@ -51,5 +51,9 @@ The results:
 - A volunteer can withdraw a path until closing, and then try that beetle again.
 - Until closing, the author can remove a volunteer, which discards their paths. They can come back
   by the invitation link unless she replaces it.
+- A volunteer can mark an answer as unsure. That's counted beside the error rate, and not in it.
+- Two species' confusions are added up in both directions.
+- If most of a beetle's attempts, and at least three, name one other species, the results suggest
+  checking its label. Those attempts still count.
 - Only a draft can be deleted.
 - A trial's next draft copies its key and figures, but not its beetles, whose numbers are no longer blind.
