@@ -42,7 +42,8 @@ the volunteer who took it. Afterward, they open them only for the trial's own pe
 
 ## What's only tested
 - That no count, refusal or other reply gives a secret away. src/blindness.tests plays a trial
-  twice with different secrets, and compares the replies. It doesn't compare timing.
+  twice with different secrets, and compares the replies. It doesn't compare timing, and its
+  outsiders don't try uploading a figure or resetting a password.
 - That the right rows are fetched for scoring, and for the check before testing starts.
 - All that's made from the scores: the ranking, the confused species, the doubts, the spreadsheet,
   and hiding volunteers' names.

@@ -74,6 +74,7 @@ test "an identified beetle stays, until its volunteer is removed along with thei
 }
 
 test "when paths race the closing, just those that were accepted are kept" {
+  set_time_limit(3m)
   play(() => {
     simulate(only: [], () => {
       ann = joined("ann")
@@ -96,6 +97,7 @@ test "when paths race the closing, just those that were accepted are kept" {
 }
 
 test "a path is saved once, even if the server crashes or its disk fails" {
+  set_time_limit(3m)
   play(() => {
     ann = joined("ann")
     id = trial_in_testing(ann)
