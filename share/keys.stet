@@ -26,7 +26,14 @@ pub table Side.other(self) -> Side {
   :b => :a
 }
 
+pub proof fn other_side_differs(side: Side) { claim side.other() != side }
+
 pub fn Question.lead(self, side: Side) -> read Lead {
+  claim match side {
+    :a => result == @a
+    :b => result == @b
+  }
+
   if side is :a { @a } else { @b }
 }
 
@@ -40,6 +47,12 @@ pub fn Target.is_after(self, number: Int) -> Bool {
 }
 
 pub fn Key.question(self, number: Int) -> read Question? {
+  claim every index, question in @questions {
+    if number == index + 1 { result == question }
+  }
+
+  claim (result is none) == (number < 1 or number > @questions.size)
+
   if 1 <= number <= @questions.size { @questions[number - 1] } else { none }
 }
 
