@@ -5,7 +5,7 @@ import server/backend { User }
 import server/private_rows
 import ../share/keys { Species }
 import ./account
-import ./state { Attempt, AttemptId, Stage, State, Trial, read_species }
+import ./state { Attempt, AttemptId, Stage, State, Trial, opened, read_species }
 
 pub type Part = author | volunteer
 
@@ -64,6 +64,19 @@ pub fn trial(db: State, user: User, id: Str, action: Action) -> Trial {
     db.is_author(user.id, id) or db.volunteers.row((id, user.id)) is not none
   }
 
+  claim if succeeds {
+    db.trials.row(id) is some(saved) and identical(result, saved)
+  }
+
+  // A volunteer gets nothing of the author's, and no more than the trial's summary from a draft.
+  claim if succeeds and result.author_id != user.id {
+    match result.stage {
+      :draft => action is :see_trial
+      :testing => action is :see_trial | :see_key | :see_tray | :identify
+      :closed => action is :see_trial | :see_key | :see_tray | :see_species | :see_results
+    }
+  }
+
   (some(saved), some(part)) = (db.trials.get(id), part_in(db, user, id))
     else fail calls.not_found("There's no such trial, or you aren't part of it.")
   if refusal(action, part, saved.stage) is some(reason) { fail calls.forbidden(reason) }
@@ -92,24 +105,36 @@ pub fn invited_to(db: State, code: Str) -> (Text, Trial) {
 
 // Each of a trial's beetles' true species, by number.
 pub fn true_species(db: State, user: User, id: Str) -> Map<Int, Species> {
-  claim if succeeds { db.is_author(user.id, id) or is_revealed_to(db, user, id) }
+  claim succeeds == (db.is_author(user.id, id) or is_revealed_to(db, user, id))
+  claim if succeeds {
+    every number: Int { result.get(number) == db.saved_species(id, number) }
+  }
 
   _ = trial(db, user, id, :see_species)
   read_species(db.beetles, private_rows.read_as(id))
 }
 
 pub fn own_attempt(db: State, user: User, id: Str, number: Int) -> Attempt? {
-  claim if result is not none { db.attempts.row((id, user.id, number))?.owner == user.id }
+  claim (result is not none) == (db.attempts.row((id, user.id, number))?.owner == user.id)
+  claim if result is some(attempt) {
+    db.attempts.row((id, user.id, number)) is some(stored) and attempt == opened(stored)
+  }
 
   stored = try db.attempts.get((id, user.id, number))
   stored.read(private_rows.read_as(user.id))
 }
 
 pub fn all_attempts(db: State, user: User, id: Str) -> List<(AttemptId, Attempt)> {
-  claim if succeeds { is_revealed_to(db, user, id) }
+  claim succeeds == is_revealed_to(db, user, id)
+  claim if succeeds { result == db.saved_attempts(id) }
+
+  // Closing one trial never opens a path in another.
+  claim if succeeds {
+    every (attempt_id, _) in result { is_revealed_to(db, user, attempt_id.0) }
+  }
 
   _ = trial(db, user, id, :see_results)
-  db.attempts.all().under(id).to_list().map(((attempt_id, stored)) => {
+  db.attempt_rows(id).map(((attempt_id, stored)) => {
     reader = private_rows.read_as(stored.owner)
     (attempt_id, stored.read(reader) else panic("that's its owner's reader"))
   })

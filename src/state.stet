@@ -210,13 +210,63 @@ pub fn State.attempts_at(self, id: Str, number: Int) -> Int {
   @attempts.count_by(it => it.beetle, (id, number))
 }
 
+// A trial's paths, still unopened.
+pub fn State.attempt_rows(self, id: Str) -> List<(AttemptId, Private<Attempt>)> {
+  claim result == @attempts.entries().filter(((attempt_id, _)) => attempt_id.0 == id)
+
+  rows = @attempts.all().under(id).to_list()
+  spec listed = @attempts.entries().filter(((attempt_id, _)) => attempt_id.0 == id)
+  prove every i in 1..rows.size { rows[i - 1].0 < rows[i].0 }
+  prove every i in 1..listed.size { listed[i - 1].0 < listed[i].0 }
+  prove every row in rows { row.0.0 == id }
+  prove every row in rows { @attempts.entries().has(row) }
+  prove every row in rows { listed.has(row) }
+  prove every row in listed { rows.has(row) }
+  proof same_members_sorted(rows, listed, (a, b) => a.0 < b.0)
+  rows
+}
+
+// The next three say what's inside the private rows. Only a claim can call them.
+pub spec fn State.saved_species(self, id: Str, number: Int) -> Species? {
+  stored = try @beetles.row((id, number))
+  stored.read(private_rows.read_as(stored.owner))
+}
+
+pub spec fn State.saved_attempts(self, id: Str) -> [(AttemptId, Attempt)] {
+  @attempts.entries()
+    .filter(((attempt_id, _)) => attempt_id.0 == id)
+    .map(((attempt_id, stored)) => (attempt_id, opened(stored)))
+}
+
+// The `else` is never taken, since a row's owner can always read it.
+pub spec fn opened(stored: Private<Attempt>) -> Attempt {
+  stored.read(private_rows.read_as(stored.owner)) else Attempt { steps: [] }
+}
+
 // The true species in the trial that `reader` is for, by beetle number.
 pub fn read_species(
   beetles: store.Table<(Text, Int), Private<Species>>,
   reader: Reader,
 ) -> Map<Int, Species> {
+  claim every number: Int {
+    if beetles.row((reader.owner, number)) is some(stored) {
+      result.has(number) and result.get(number) == stored.read(reader)
+    } else {
+      not result.has(number)
+    }
+  }
+
   var found = Map<Int, Species>()
   for row in beetles.all().under(reader.owner) {
+    invariant every number: Int {
+      if _rest.rows_left().has((reader.owner, number)) {
+        not found.has(number)
+      } else {
+        found.has(number) == (beetles.row((reader.owner, number)) is not none)
+          and found.get(number) == beetles.row((reader.owner, number))?.read(reader)
+      }
+    }
+
     found[row.key().1] = row.value().read(reader) else panic("a beetle's owner is its trial")
   }
 
