@@ -1,7 +1,8 @@
 // The figures that a closed trial shows, worked out from its scored attempts.
 import fields
 import ../share/keys { Key, Species }
-import ./scoring { Case, Verdict }
+import ../share/paths { ending }
+import ./scoring { Case, Verdict, arrives_on_track, goes_astray, is_fair }
 import ./state { Attempt }
 
 pub data Entry { volunteer_id: Text, beetle: Int, species: Species, attempt: Attempt }
@@ -42,13 +43,51 @@ pub data Report {
 // It takes this many people naming the same other species to cast doubt on a label.
 const least_for_a_rival = 3
 
+pub spec fn Entry.case(self) -> Case { Case { species: @species, steps: @attempt.steps } }
+
+// Each question is shown once, with the error rate that these entries give it.
+pub spec fn Report.has_rates_of(self, key: Key, entries: [Entry]) -> Bool {
+  @attempt_count == entries.size
+    and @correct_count == entries.count(it => ending(key, it.attempt.steps) == it.species)
+    and @questions.size == key.questions.size
+    and every index, shown in @questions {
+      shown.number == index + 1
+        and shown.reached == entries.count(it => arrives_on_track(key, it.case(), index + 1))
+        and shown.wrong == entries.count(it => goes_astray(key, it.case(), index + 1))
+    }
+    and @questions.sum(shown => shown.wrong) == @attempt_count - @correct_count
+}
+
+// The ranking has just the questions that misled someone, and none comes below a milder one.
+pub spec fn Report.is_ranked(self) -> Bool {
+  is_permutation(@most_misleading, @questions.filter(it => it.wrong > 0))
+    and every j in 0..@most_misleading.size {
+      every i in 0..j { not is_worse(@most_misleading[j], @most_misleading[i]) }
+    }
+}
+
+spec fn is_worse(a: QuestionResult, b: QuestionResult) -> Bool {
+  a.wrong * b.reached > b.wrong * a.reached
+    or (a.wrong * b.reached == b.wrong * a.reached and a.wrong > b.wrong)
+}
+
 pub fn score(key: Key, entries: [Entry]) -> scoring.Scores {
   scoring.score(key, entries.map(it => Case { species: it.species, steps: it.attempt.steps }))
 }
 
 pub fn make(key: Key, all_species: Map<Int, Species>, entries: [Entry]) -> Report {
+  claim result.has_rates_of(key, entries)
+  claim result.is_ranked()
+
   scores = score(key, entries)
   questions = question_results(scores)
+  prove questions.map(it => it.wrong) == scores.tallies.map(it => it.wrong)
+  prove questions.sum(it => it.wrong) == scores.tallies.sum(it => it.wrong)
+  prove scores.tallies.sum(it => it.wrong)
+    == entries.count(it => ending(key, it.attempt.steps) != it.species)
+  prove entries.count(it => ending(key, it.attempt.steps) != it.species)
+      + entries.count(it => ending(key, it.attempt.steps) == it.species)
+    == entries.size
   Report {
     attempt_count: entries.size,
     correct_count: scores.verdicts.count(verdict => verdict.wrong_turn is none),
@@ -60,6 +99,13 @@ pub fn make(key: Key, all_species: Map<Int, Species>, entries: [Entry]) -> Repor
 }
 
 fn question_results(scores: scoring.Scores) -> List<QuestionResult> {
+  claim result.size == scores.tallies.size
+  claim every index, shown in result {
+    shown.number == index + 1
+      and shown.reached == scores.tallies[index].reached
+      and shown.wrong == scores.tallies[index].wrong
+  }
+
   var results = List<QuestionResult>()
   for index, tally in scores.tallies {
     results.push(QuestionResult {
@@ -86,9 +132,41 @@ fn question_results(scores: scoring.Scores) -> List<QuestionResult> {
 
 // The highest rate comes first, then the most wrong turns, and then the earliest question.
 fn rank(questions: [QuestionResult]) -> List<QuestionResult> {
+  proved require every it in questions { it.wrong <= it.reached }
+  claim is_permutation(result, questions.filter(it => it.wrong > 0))
+  claim every j in 0..result.size {
+    every i in 0..j { not is_worse(result[j], result[i]) }
+  }
+
   var misleading = questions.filter(question => question.wrong > 0)
-  misleading.sort_with((a, b) => (a.wrong * b.reached, a.wrong) > (b.wrong * a.reached, b.wrong))
+  prove every a in misleading {
+    every b in misleading {
+      every c in misleading { not is_worse(a, c) or is_worse(a, b) or is_worse(b, c) }
+    }
+  } by {
+    rates_are_ordered(a, b, c)
+  }
+
+  prove is_strict_weak_order(misleading, ranks_above)
+  misleading.sort_with(ranks_above)
+  prove misleading.sorted(ranks_above)
   misleading
+}
+
+fn ranks_above(a: QuestionResult, b: QuestionResult) -> Bool {
+  claim result == is_worse(a, b)
+
+  (i128(a.wrong) * b.reached, a.wrong) > (i128(b.wrong) * a.reached, b.wrong)
+}
+
+// Comparing rates by multiplying across is a true order, as long as someone reached each question.
+proof fn rates_are_ordered(a: QuestionResult, b: QuestionResult, c: QuestionResult) {
+  require a.reached > 0 and b.reached > 0 and c.reached > 0
+  claim not is_worse(a, c) or is_worse(a, b) or is_worse(b, c)
+
+  scaling_keeps_order(a.wrong * b.reached, b.wrong * a.reached, c.reached)
+  scaling_keeps_order(b.wrong * c.reached, c.wrong * b.reached, a.reached)
+  scaling_keeps_order(c.wrong * a.reached, a.wrong * c.reached, b.reached)
 }
 
 fn confusions(entries: [Entry], verdicts: [Verdict]) -> List<Confusion> {

@@ -21,6 +21,12 @@ pub data MarkedAttempt {
 }
 
 export query summary(user: User, db: State, id: Text) -> Report {
+  claim if succeeds {
+    db.trials.row(id) is some(trial) and result.has_rates_of(trial.key, saved_entries(db, id))
+  }
+
+  claim if succeeds { result.is_ranked() }
+
   key = access.trial(db, user, id, :see_results).key
   report.make(key, access.true_species(db, user, id), entries(db, user, id))
 }
@@ -78,9 +84,19 @@ fn mark(
 }
 
 fn entries(db: State, user: User, id: Str) -> List<Entry> {
+  claim if succeeds { result == saved_entries(db, id) }
+
   all_species = access.true_species(db, user, id)
   access.all_attempts(db, user, id).map((((_, volunteer_id, beetle), attempt)) => {
     species = all_species.get(beetle) else panic("a path's beetle stays in the trial")
     Entry { volunteer_id, beetle, species, attempt }
+  })
+}
+
+// Each of a trial's saved paths, once, with the saved species of its own beetle. If a path had no
+// beetle, `entries` would panic, so the "?" is never scored.
+spec fn saved_entries(db: State, id: Str) -> [Entry] {
+  db.saved_attempts(id).map((((_, volunteer_id, beetle), attempt)) => {
+    Entry { volunteer_id, beetle, species: db.saved_species(id, beetle) else "?", attempt }
   })
 }

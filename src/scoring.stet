@@ -57,17 +57,17 @@ pub fn score(key: Key, cases: [Case]) -> Scores {
   Scores { verdicts, tallies }
 }
 
-spec fn is_fair(key: Key, case: Case, verdict: Verdict) -> Bool {
+pub spec fn is_fair(key: Key, case: Case, verdict: Verdict) -> Bool {
   verdict.named == ending(key, case.steps)
     and (verdict.wrong_turn is none) == (verdict.named == case.species)
     and every number: Int { verdict.blames(number) == goes_astray(key, case, number) }
 }
 
-spec fn arrives_on_track(key: Key, case: Case, number: Int) -> Bool {
+pub spec fn arrives_on_track(key: Key, case: Case, number: Int) -> Bool {
   case.steps.any(step => step.question == number and starts_on_track(key, case, step))
 }
 
-spec fn goes_astray(key: Key, case: Case, number: Int) -> Bool {
+pub spec fn goes_astray(key: Key, case: Case, number: Int) -> Bool {
   case.steps.any(step => {
     step.question == number
       and starts_on_track(key, case, step)
