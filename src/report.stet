@@ -71,6 +71,44 @@ spec fn is_worse(a: QuestionResult, b: QuestionResult) -> Bool {
     or (a.wrong * b.reached == b.wrong * a.reached and a.wrong > b.wrong)
 }
 
+// Each pair of species that was confused is listed once, with its mistakes each way, and the pair
+// that has the most comes first.
+pub spec fn Report.has_confusions_of(self, key: Key, entries: [Entry]) -> Bool {
+  (every it in @confusions {
+    it.first_as_second == times_mistaken(key, entries, it.first, it.second)
+      and it.second_as_first == times_mistaken(key, entries, it.second, it.first)
+      and it.first_as_second > 0
+  })
+    and (every a: Species {
+      every b: Species {
+        if times_mistaken(key, entries, a, b) > 0 { @confusions.any(it => it.is_of(a, b)) }
+      }
+    })
+    and every j in 0..@confusions.size {
+      every i in 0..j {
+        @confusions[i].total() >= @confusions[j].total()
+          and not @confusions[i].is_of(@confusions[j].first, @confusions[j].second)
+      }
+    }
+}
+
+spec fn times_mistaken(key: Key, entries: [Entry], species: Species, named: Species) -> Int {
+  entries.count(
+    it => it.species == species and ending(key, it.attempt.steps) == named and named != species
+  )
+}
+
+spec fn Confusion.total(self) -> Int { @first_as_second + @second_as_first }
+
+spec fn Confusion.is_of(self, a: Species, b: Species) -> Bool {
+  (@first == a and @second == b) or (@first == b and @second == a)
+}
+
+spec fn are_fair(key: Key, entries: [Entry], verdicts: [Verdict]) -> Bool {
+  verdicts.size == entries.size
+    and every index, verdict in verdicts { is_fair(key, entries[index].case(), verdict) }
+}
+
 pub fn score(key: Key, entries: [Entry]) -> scoring.Scores {
   scoring.score(key, entries.map(it => Case { species: it.species, steps: it.attempt.steps }))
 }
@@ -78,6 +116,7 @@ pub fn score(key: Key, entries: [Entry]) -> scoring.Scores {
 pub fn make(key: Key, all_species: Map<Int, Species>, entries: [Entry]) -> Report {
   claim result.has_rates_of(key, entries)
   claim result.is_ranked()
+  claim result.has_confusions_of(key, entries)
 
   scores = score(key, entries)
   questions = question_results(scores)
@@ -93,7 +132,7 @@ pub fn make(key: Key, all_species: Map<Int, Species>, entries: [Entry]) -> Repor
     correct_count: scores.verdicts.count(verdict => verdict.wrong_turn is none),
     questions,
     most_misleading: rank(questions),
-    confusions: confusions(entries, scores.verdicts),
+    confusions: confusions(group_mistakes(proof_only(key), entries, scores.verdicts)),
     beetles: beetle_results(all_species, entries, scores.verdicts),
   }
 }
@@ -169,16 +208,55 @@ proof fn rates_are_ordered(a: QuestionResult, b: QuestionResult, c: QuestionResu
   scaling_keeps_order(c.wrong * a.reached, a.wrong * c.reached, b.reached)
 }
 
-fn confusions(entries: [Entry], verdicts: [Verdict]) -> List<Confusion> {
-  // The blamed question of each mistake, by the true species and the one that was named.
+// The blamed question of each mistake, by the true species and the one that was named.
+fn group_mistakes(
+  key: ProofOnly<Key>,
+  entries: [Entry],
+  verdicts: [Verdict],
+) -> Map<(Species, Species), List<Int>> {
+  proved require are_fair(key, entries, verdicts)
+  claim every pair: (Species, Species) {
+    (result.get(pair)?.size else 0) == times_mistaken(key, entries, pair.0, pair.1)
+  }
+
+  claim every _, blamed in result { blamed.size > 0 }
+
   var mistakes = Map<(Species, Species), List<Int>>()
   for index, verdict in verdicts {
+    invariant every pair: (Species, Species) {
+      (mistakes.get(pair)?.size else 0) == times_mistaken(key, entries[..index], pair.0, pair.1)
+    }
+
+    invariant every _, blamed in mistakes { blamed.size > 0 }
+
     wrong_turn = verdict.wrong_turn else continue
     mistakes.get_or_insert((entries[index].species, verdict.named), []).push(wrong_turn.question)
   }
 
+  mistakes
+}
+
+fn confusions(mistakes: Map<(Species, Species), List<Int>>) -> List<Confusion> {
+  claim every it in result {
+    mistakes.get((it.first, it.second))?.size == it.first_as_second
+      and (mistakes.get((it.second, it.first))?.size else 0) == it.second_as_first
+      and (it.first_as_second, it.second) >= (it.second_as_first, it.first)
+  }
+
+  claim every (first, second), one_way in mistakes {
+    if (one_way.size, second) >= (mistakes.get((second, first))?.size else 0, first) {
+      result.any(it => it.first == first and it.second == second)
+    }
+  }
+
+  claim result.all_distinct(it => (it.first, it.second))
+  claim every i in 1..result.size { result[i - 1].total() >= result[i].total() }
+
   var found = List<Confusion>()
   for (first, second), one_way in mistakes {
+    invariant every it in found { not _rest.has((it.first, it.second)) }
+    invariant found.all_distinct(it => (it.first, it.second))
+
     other_way = mistakes.get((second, first)) else []
 
     // A pair that's confused both ways is listed once, under its commoner mistake.

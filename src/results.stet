@@ -26,6 +26,9 @@ export query summary(user: User, db: State, id: Text) -> Report {
   }
 
   claim if succeeds { result.is_ranked() }
+  claim if succeeds {
+    db.trials.row(id) is some(trial) and result.has_confusions_of(trial.key, saved_entries(db, id))
+  }
 
   key = access.trial(db, user, id, :see_results).key
   report.make(key, access.true_species(db, user, id), entries(db, user, id))
