@@ -146,7 +146,7 @@ pub fn volunteer_name(db: State, user: User, saved: Trial, volunteer_id: Str) ->
   if volunteer_id == user.id { "You" } else { "A volunteer" }
 }
 
-spec fn is_revealed_to(db: State, user: User, id: Str) -> Bool {
+pub spec fn is_revealed_to(db: State, user: User, id: Str) -> Bool {
   db.trials.row(id) is some(saved)
     and saved.stage is :closed
     and (saved.author_id == user.id or db.volunteers.row((id, user.id)) is not none)

@@ -1,11 +1,11 @@
 // What a closed trial shows its author and its volunteers.
 import csv
 import server/backend { User }
-import ../share/keys { Species }
+import ../share/keys { Key, Species }
 import ../share/paths { Step }
 import ./access
 import ./report { Entry, Report }
-import ./scoring { Verdict }
+import ./scoring { Verdict, goes_astray }
 import ./state { State }
 
 pub type Selection = mine | of_beetle(Int) | troubled_by(question: Int)
@@ -21,6 +21,7 @@ pub data MarkedAttempt {
 }
 
 export query summary(user: User, db: State, id: Text) -> Report {
+  claim succeeds == access.is_revealed_to(db, user, id)
   claim if succeeds {
     db.trials.row(id) is some(trial) and result.has_rates_of(trial.key, saved_entries(db, id))
   }
@@ -35,11 +36,46 @@ export query summary(user: User, db: State, id: Text) -> Report {
 }
 
 export query marked(user: User, db: State, id: Text, selection: Selection) -> List<MarkedAttempt> {
+  claim succeeds == access.is_revealed_to(db, user, id)
+  claim if succeeds and selection is :of_beetle(number) {
+    result.size == saved_entries(db, id).count(entry => entry.beetle == number)
+  }
+
+  claim if succeeds and selection is :mine {
+    result.size == saved_entries(db, id).count(entry => entry.volunteer_id == user.id)
+  }
+
+  // Each is a saved path, blamed on the question where it went astray.
+  claim if succeeds {
+    db.trials.row(id) is some(trial) and every shown in result {
+      saved_entries(db, id).any(entry => shown.is_marking_of(trial.key, entry))
+    }
+  }
+
+  // Only the author is sent anyone's name.
+  claim if succeeds and not db.is_author(user.id, id) {
+    every shown in result { shown.is_nameless() }
+  }
+
   mark(db, user, id, (entry, verdict) => match selection {
     :mine => entry.volunteer_id == user.id
     :of_beetle(number) => entry.beetle == number
     :troubled_by(number) => verdict.blames(number) or verdict.doubted(number)
   })
+}
+
+spec fn MarkedAttempt.is_marking_of(self, key: Key, entry: Entry) -> Bool {
+  (@beetle, @species, @steps, @note)
+      == (entry.beetle, entry.species, entry.attempt.steps, entry.attempt.note)
+    and @named == paths.ending(key, @steps)
+    and (@wrong_turn is none) == (@named == @species)
+    and every number: Int {
+      (@wrong_turn?.question == number) == goes_astray(key, entry.case(), number)
+    }
+}
+
+spec fn MarkedAttempt.is_nameless(self) -> Bool {
+  @volunteer == "You" or @volunteer == "A volunteer"
 }
 
 const headings: List<Text> = [
@@ -69,6 +105,8 @@ fn mark(
   all_entries = entries(db, user, id)
   var found = List<MarkedAttempt>()
   for index, verdict in report.score(trial.key, all_entries).verdicts {
+    invariant trial.author_id == user.id or every shown in found { shown.is_nameless() }
+
     entry = all_entries[index]
     if not is_wanted(entry, verdict) { continue }
     found.push(MarkedAttempt {
