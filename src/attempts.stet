@@ -14,7 +14,7 @@ pub data CodedBeetle { key number: Int, is_lent_to_me: Bool, answer: Answer? }
 
 export query tray(user: User, db: State, id: Text) -> List<CodedBeetle> {
   _ = access.trial(db, user, id, :see_tray)
-  db.beetles.all().under(id).keys().map(((_, number)) => coded_beetle(db, user, id, number))
+  db.beetle_ids(id).map(((_, number)) => coded_beetle(db, user, id, number))
 }
 
 export query beetle(user: User, db: State, id: Text, number: Int) -> CodedBeetle {

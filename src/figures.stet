@@ -12,7 +12,8 @@ export query list(user: User, db: State, id: Text) -> List<ListedFigure> {
   _ = access.trial(db, user, id, :see_key)
   db.figures.all()
     .under(id)
-    .map(row => ListedFigure { number: row.key().1, caption: row.value().caption })
+    .to_list()
+    .map((((_, number), figure)) => ListedFigure { number, caption: figure.caption })
 }
 
 export mutation add(

@@ -210,6 +210,21 @@ pub fn State.attempts_at(self, id: Str, number: Int) -> Int {
   @attempts.count_by(it => it.beetle, (id, number))
 }
 
+pub fn State.beetle_ids(self, id: Str) -> List<(Text, Int)> {
+  claim result == @beetles.entries().map(row => row.0).filter(beetle_id => beetle_id.0 == id)
+
+  ids = @beetles.all().under(id).keys()
+  spec listed = @beetles.entries().map(row => row.0).filter(beetle_id => beetle_id.0 == id)
+  prove every i in 1..ids.size { ids[i - 1] < ids[i] }
+  prove every i in 1..listed.size { listed[i - 1] < listed[i] }
+  prove every it in ids { it.0 == id }
+  prove every it in ids { @beetles.entries().map(row => row.0).has(it) }
+  prove every it in ids { listed.has(it) }
+  prove every it in listed { ids.has(it) }
+  proof same_members_sorted(ids, listed, (a, b) => a < b)
+  ids
+}
+
 // A trial's paths, still unopened.
 pub fn State.attempt_rows(self, id: Str) -> List<(AttemptId, Private<Attempt>)> {
   claim result == @attempts.entries().filter(((attempt_id, _)) => attempt_id.0 == id)
