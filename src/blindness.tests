@@ -1,17 +1,19 @@
 // The first tests play a scene twice, changing only a secret, and fail if any call then gives an
 // outsider a different reply. That covers calls that are added later too.
 import calls { Edit, Seen }
-import server/scenarios { anonymous }
+import server/scenarios { TestClient, anonymous, checkpoint }
 import server/two_worlds
 import ../share/keys { forked_key }
 import ../share/question_fields { QuestionFields }
-import ./account { joined, signed_in }
+import ./account { joined, mailed_code, signed_in }
 import ./attempts
 import ./beetles
+import ./figures { new_figure }
 import ./helpers { path_for, refusal, trial_in_testing, trial_with_key, volunteer_in }
 import ./key_edits
 import ./loans
 import ./main { play }
+import ./reset
 import ./results
 import ./stages
 import ./trials
@@ -19,27 +21,43 @@ import ./volunteers
 
 with scenarios
 
+// two_worlds can't make up a picture or a mailed code, so each outsider sends these in the scene.
+// The password that they reset is a bystander's, Zed's. Resetting their own would sign them out,
+// and all of their later replies would then agree, whatever the server leaked.
+fn upload_and_reset(outsiders: [TestClient], id: Str) {
+  for outsider in outsiders {
+    _ = outsider.post_call(new_figure(id, 1, "Leg"))
+    since = checkpoint()
+    outsider.send(Server.reset.send_link("zed@example.com"))
+    outsider.send(Server.reset.set_password(mailed_code("zed", since), "another-password"))
+  }
+}
+
 test "before closing, nothing tells a volunteer or an admin a beetle's true species" {
   set_time_limit(5m)
   two_worlds.run(play, worlds => {
     ann = joined("ann")
     id = trial_in_testing(ann)
-    bo = volunteer_in(ann, id, "bo")
+    (bo, _) = (volunteer_in(ann, id, "bo"), volunteer_in(ann, id, "zed"))
+    outsiders = [copy bo, signed_in("admin"), anonymous()]
     _ = worlds.secretly_either(
       owner: ann,
-      outsiders: [copy bo, signed_in("admin"), anonymous()],
+      outsiders: outsiders,
       () => ann.post_call(Server.beetles.add(id, 20, "B")),
       () => ann.post_call(Server.beetles.add(id, 20, "C")),
     )
 
     // An edit says what it began from, so it could be used to guess.
-    _ = bo.post_call(Server.beetles.correct(id, 20, Edit.of("B", "A")))
-    _ = bo.post_call(Server.trials.delete(Seen.of(bo.send(Server.trials.one(id)))))
+    for outsider in outsiders {
+      _ = outsider.post_call(Server.beetles.correct(id, 20, Edit.of("B", "A")))
+      _ = outsider.post_call(Server.trials.delete(Seen.of(bo.send(Server.trials.one(id)))))
+    }
 
     // This path is right in one world, and wrong in the other.
     bo.send(path_for(id, 20, "1a 2b"))
     bo.send(Server.attempts.withdraw(id, Seen.of(bo.send(Server.attempts.beetle(id, 20)))))
     bo.send(path_for(id, 20, "1b 3a"))
+    upload_and_reset(outsiders, id)
   })
 }
 
@@ -49,11 +67,13 @@ test "before closing, nothing tells a volunteer that another has sent a path" {
     ann = joined("ann")
     id = trial_in_testing(ann)
     (bo, cy) = (volunteer_in(ann, id, "bo"), volunteer_in(ann, id, "cy"))
+    _ = volunteer_in(ann, id, "zed")
     _ = worlds.secretly(owner: bo, outsiders: [copy cy], () => {
       bo.post_call(path_for(id, 12, "1a 2b", "It's shiny."))
     })
 
     cy.send(path_for(id, 12, "1b 3a"))
+    upload_and_reset([cy], id)
   })
 }
 
@@ -62,7 +82,7 @@ test "until she closes the trial, nothing tells the author which path was sent" 
   two_worlds.run(play, except: ["POST /_calls/stages/close"], scene: worlds => {
     ann = joined("ann")
     id = trial_in_testing(ann)
-    bo = volunteer_in(ann, id, "bo")
+    (bo, _) = (volunteer_in(ann, id, "bo"), volunteer_in(ann, id, "zed"))
     _ = worlds.secretly_either(
       owner: bo,
       outsiders: [copy ann],
@@ -72,6 +92,7 @@ test "until she closes the trial, nothing tells the author which path was sent" 
 
     _ = ann.send(Server.beetles.correct(id, 12, Edit.of("B", "D")))
     ann.send(Server.loans.lend(id, [12], ann.send(Server.volunteers.roster(id)).volunteers[0].id))
+    upload_and_reset([ann], id)
   })
 }
 
