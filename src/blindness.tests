@@ -1,7 +1,7 @@
 // The first tests play a scene twice, changing only a secret, and fail if any call then gives an
 // outsider a different reply. That covers calls that are added later too.
 import calls { Edit, Seen }
-import server/scenarios { TestClient, anonymous, checkpoint }
+import server/scenarios { Reply, TestClient, anonymous, checkpoint }
 import server/two_worlds
 import ../share/keys { forked_key }
 import ../share/question_fields { QuestionFields }
@@ -9,7 +9,9 @@ import ./account { joined, mailed_code, signed_in }
 import ./attempts
 import ./beetles
 import ./figures { new_figure }
-import ./helpers { path_for, refusal, trial_in_testing, trial_with_key, volunteer_in }
+import ./helpers {
+  path_for, refusal, start_testing_now, trial_in_testing, trial_with_key, volunteer_in,
+}
 import ./key_edits
 import ./loans
 import ./main { play }
@@ -93,6 +95,106 @@ test "until she closes the trial, nothing tells the author which path was sent" 
     _ = ann.send(Server.beetles.correct(id, 12, Edit.of("B", "D")))
     ann.send(Server.loans.lend(id, [12], ann.send(Server.volunteers.roster(id)).volunteers[0].id))
     upload_and_reset([ann], id)
+  })
+}
+
+test "after closing, nothing tells a volunteer whose path is whose" {
+  set_time_limit(5m)
+  two_worlds.run(play, worlds => {
+    ann = joined("ann")
+    id = trial_in_testing(ann)
+    (cy, bo, di, _) = (
+      volunteer_in(ann, id, "cy"),
+      volunteer_in(ann, id, "bo"),
+      volunteer_in(ann, id, "di"),
+      volunteer_in(ann, id, "zed"),
+    )
+
+    bo.send(path_for(id, 14, "1a 2b"))
+    _ = worlds.secretly_either(
+      owner: ann,
+      outsiders: [copy bo],
+      () => send_two_sets_of_paths(id, cy, di),
+      () => send_two_sets_of_paths(id, di, cy),
+    )
+
+    ann.send(Server.stages.close(id))
+    for number in 11..=14 { _ = bo.send(Server.results.marked(id, :of_beetle(number))) }
+    for number in 1..=4 { _ = bo.send(Server.results.marked(id, :troubled_by(number))) }
+    _ = bo.post_call(Server.beetles.correct(id, 12, Edit.of("B", "A")))
+    upload_and_reset([bo], id)
+  })
+}
+
+// If the order of any list came from who sent what, swapping these two people would change it.
+// Their paths differ by just a note for beetle 11, and by just a doubt for 12. Two of their
+// confusions tie. The path for 14 is the same as Bo's, who joined between them.
+fn send_two_sets_of_paths(id: Str, one: TestClient, other: TestClient) -> Reply {
+  one.send(path_for(id, 11, "1a 2b", "It's worn."))
+  other.send(path_for(id, 11, "1a 2b", "It's shiny."))
+  one.send(path_for(id, 12, "1b 3a"))
+  other.send(path_for(id, 12, "1b? 3a"))
+  one.send(path_for(id, 13, "1b 3b 4b"))
+  other.post_call(path_for(id, 14, "1a 2b"))
+}
+
+test "closing a trial of his own tells a volunteer nothing about one that's still in testing" {
+  set_time_limit(5m)
+  two_worlds.run(play, worlds => {
+    (ann, bo, _) = (joined("ann"), joined("bo"), joined("zed"))
+    (hers, his) = (trial_in_testing(ann), trial_in_testing(bo))
+    cy = volunteer_in(ann, hers, "cy")
+    for (volunteer, author, id) in [(copy bo, copy ann, copy hers), (copy cy, copy bo, copy his)] {
+      _ = volunteer.send(
+        Server.volunteers.join(author.send(Server.volunteers.roster(id)).invitation_code)
+      )
+    }
+
+    // The two trials have the same key, the same beetle numbers and a volunteer in common.
+    cy.send(path_for(his, 12, "1a 2a"))
+    _ = worlds.secretly(owner: ann, outsiders: [copy bo], () => {
+      _ = ann.send(Server.beetles.correct(hers, 12, Edit.of("B", "D")))
+      cy.post_call(path_for(hers, 12, "1b 3a", "It's shiny."))
+    })
+
+    bo.send(Server.stages.close(his))
+    _ = bo.send(Server.results.marked(his, :of_beetle(12)))
+    _ = bo.post_call(Server.trials.delete(Seen.of(bo.send(Server.trials.one(hers)))))
+    upload_and_reset([bo], hers)
+  })
+}
+
+test "nothing tells a stranger or an admin that a trial exists" {
+  set_time_limit(5m)
+  two_worlds.run(play, worlds => {
+    (ann, bo, _) = (joined("ann"), joined("bo"), joined("zed"))
+
+    // If a key's first appearance is inside the secret, even in a call that changes nothing,
+    // two_worlds loses step, and the worlds' random session tokens differ.
+    _ = trial_in_testing(ann)
+    outsiders = [joined("mal"), signed_in("admin")]
+    created = worlds.secretly(owner: bo, outsiders: outsiders, () => {
+      id = trial_with_key(ann)
+      ann.send(new_figure(id, 1, "Leg"))
+      ann.send(Server.beetles.add(id, 11, "A"))
+      start_testing_now(ann, id)
+      _ = bo.send(Server.volunteers.join(ann.send(Server.volunteers.roster(id)).invitation_code))
+      bo.send(path_for(id, 11, "1a 2a"))
+      ann.send(Server.stages.close(id))
+
+      // The outsiders try every id that the scene or the owner has seen, and a working link is
+      // meant to show its trial. So the link is replaced, and the owner is Bo, who can't see the
+      // new one.
+      ann.send(Server.volunteers.replace_link(id))
+      ann.post_call(Server.trials.one(id))
+    })
+
+    hidden_id = created.text_at("id")
+    for outsider in outsiders {
+      _ = outsider.post_call(Server.beetles.correct(hidden_id, 11, Edit.of("A", "B")))
+    }
+
+    upload_and_reset(outsiders, hidden_id)
   })
 }
 
