@@ -7,7 +7,7 @@ import ../share/keys { Species }
 import ./access
 import ./account
 import ./state { BeetleNumber, State, Trial }
-import ./wrong_turns { can_key_out }
+import ./wrong_turns { can_key_out, reaches }
 
 pub data Beetle { key number: Int, species: Species, holder: Text?, attempt_count: Int }
 
@@ -40,10 +40,14 @@ export mutation correct(
   number: Int,
   change: Edit<Species>,
 ) -> Species {
+  claim if succeeds { db.saved_species(id, number) == result }
+
   trial = access.trial(db, user, id, :change_lineup)
   species = change.over(saved_beetle(db, user, id, number).species)
   check_is_in_key(trial, species)
   db.beetles.put((id, number), Private(id, species))
+  prove db.saved_species(id, number) is some(saved)
+    and (trial.stage is :draft or reaches(trial.key, :question(1), saved))
   species
 }
 
@@ -73,6 +77,8 @@ fn describe(db: State, id: Str, number: Int, species: Species) -> Beetle {
 // With a species that the key can't reach, there would be no right path to compare with. A draft
 // only has to name it, since the leads to it may not be written yet.
 fn check_is_in_key(trial: Trial, species: Species) {
+  claim if trial.stage is not :draft { succeeds == reaches(trial.key, :question(1), species) }
+
   is_in_key = if trial.stage is :draft {
     trial.key.species().has(species)
   } else {

@@ -6,7 +6,9 @@ import ../share/paths { Step }
 import ./access
 import ./report { Entry, Report }
 import ./scoring { Verdict, goes_astray }
+import ./soundness
 import ./state { State }
+import ./wrong_turns { reaches }
 
 pub type Selection = mine | of_beetle(Int) | troubled_by(question: Int)
 
@@ -140,4 +142,16 @@ spec fn saved_entries(db: State, id: Str) -> [Entry] {
   db.saved_attempts(id).map((((_, volunteer_id, beetle), attempt)) => {
     Entry { volunteer_id, beetle, species: db.saved_species(id, beetle) else "?", attempt }
   })
+}
+
+// `scoring.score` requires this, so no path that the server saved can stop a trial's results.
+pub proof fn saved_paths_can_be_scored(db: State, id: Text) {
+  require soundness.is_sound(db)
+  claim if db.trials.row(id) is some(trial) {
+    every entry in saved_entries(db, id) {
+      db.saved_species(id, entry.beetle) == entry.species
+        and paths.is_path(trial.key, entry.attempt.steps)
+        and reaches(trial.key, :question(1), entry.species)
+    }
+  }
 }

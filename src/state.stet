@@ -10,6 +10,7 @@ import ../share/keys { Key, Species }
 import ../share/paths { Note, Step }
 import ./roles { Role }
 import ./rules
+import ./soundness
 
 // A form shows the message that follows each `where`.
 pub type UserName = Text
@@ -190,6 +191,13 @@ pub State is saved_state.Stored {
       rules.paths_keep_their_sources(before, after),
     )
     proved require kept_sources
+
+    if not tx.skips_proof {
+      proved require soundness.keeps_closed_trials(before, after)
+      proved require if soundness.is_sound(before) { soundness.volunteers_are_sound(after) }
+      proved require if soundness.is_sound(before) { soundness.beetles_are_sound(after) }
+      proved require if soundness.is_sound(before) { soundness.paths_are_sound(after) }
+    }
   }
 }
 
