@@ -5,7 +5,7 @@ import server/backend { User }
 import server/private_rows { Private }
 import ../share/paths { Note, Step, is_path }
 import ./access
-import ./state { Attempt, State }
+import ./state { Attempt, State, opened }
 
 pub data Answer { steps: List<Step>, note: Note = "" }
 
@@ -33,6 +33,24 @@ fn coded_beetle(db: State, user: User, id: Str, number: Int) -> CodedBeetle {
 }
 
 export mutation submit(user: User, edit db: State, id: Text, number: Int, answer: Answer) {
+  // A volunteer's first whole path for a beetle is always accepted, and is saved just as it was
+  // sent.
+  claim succeeds
+    == ((old db).trials.row(id) is some(saved)
+      and saved.stage is :testing
+      and saved.author_id != user.id
+      and (old db).volunteers.row((id, user.id)) is not none
+      and (old db).beetles.row((id, number)) is not none
+      and (old db).attempts.row((id, user.id, number)) is none
+      and is_path(saved.key, answer.steps))
+  claim if succeeds {
+    db.attempts.row((id, user.id, number)) is some(stored)
+      and opened(stored).steps == answer.steps
+      and opened(stored).note == answer.note
+  }
+
+  claim db.attempts.differs_only_at((old db).attempts, (id, user.id, number))
+
   trial = access.trial(db, user, id, :identify)
   access.check_has_beetle(db, id, number)
   if db.attempts.has((id, user.id, number)) {
@@ -48,6 +66,9 @@ export mutation submit(user: User, edit db: State, id: Text, number: Int, answer
 }
 
 export mutation withdraw(user: User, edit db: State, id: Text, seen: Seen<CodedBeetle>) {
+  claim if succeeds { db.attempts.row((id, user.id, seen.value.number)) is none }
+  claim db.attempts.differs_only_at((old db).attempts, (id, user.id, seen.value.number))
+
   _ = access.trial(db, user, id, :identify)
   number = seen.value.number
   seen.check_unchanged(coded_beetle(db, user, id, number))

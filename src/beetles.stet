@@ -21,6 +21,9 @@ export query list(user: User, db: State, id: Text) -> List<Beetle> {
 }
 
 export mutation add(user: User, edit db: State, id: Text, number: BeetleNumber, species: Species) {
+  claim if succeeds { db.saved_species(id, number) == species }
+  claim db.beetles.differs_only_at((old db).beetles, (id, number))
+
   check_is_in_key(access.trial(db, user, id, :change_lineup), species)
   if db.beetles.has((id, number)) {
     fail calls.invalid("There's already a beetle {number}.", field: "number")
@@ -41,6 +44,7 @@ export mutation correct(
   change: Edit<Species>,
 ) -> Species {
   claim if succeeds { db.saved_species(id, number) == result }
+  claim db.beetles.differs_only_at((old db).beetles, (id, number))
 
   trial = access.trial(db, user, id, :change_lineup)
   species = change.over(saved_beetle(db, user, id, number).species)

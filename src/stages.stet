@@ -47,6 +47,9 @@ export mutation start_testing(user: User, edit db: State, id: Text, seen: Seen<K
 }
 
 export mutation close(user: User, edit db: State, id: Text) {
+  claim succeeds == ((old db).is_author(user.id, id) and (old db).stage_of(id) == :testing)
+  claim if succeeds { db.stage_of(id) == :closed }
+
   trial = access.trial(db, user, id, :close)
   db.trials.put(id, Trial { ..trial, stage: :closed })
 }
