@@ -7,6 +7,7 @@ import ./helpers {
   no_such_trial, path_for, refusal, trial_in_testing, trial_with_key, volunteer_in,
 }
 import ./main { play }
+import ./results
 import ./stages
 import ./trials
 import ./volunteers
@@ -93,6 +94,34 @@ test "when paths race the closing, just those that were accepted are kept" {
         expect person.send(Server.trials.one(id)).attempt_count == accepted
       }
     })
+  })
+}
+
+test "when a path races its beetle's removal, just one of them is saved" {
+  set_time_limit(3m)
+  play(() => {
+    ann = joined("ann")
+    id = trial_in_testing(ann)
+    bo = volunteer_in(ann, id, "bo")
+    removal = Server.beetles.remove(id, Seen.of(ann.send(Server.beetles.list(id))[0]))
+    answers = simulate(only: [], () => {
+      tasks.map_index(2, i => if i == 0 {
+        refusal(bo, path_for(id, 11, "1a 2a"))
+      } else {
+        refusal(ann, removal)
+      })
+    })
+
+    was_sent = answers[0] == "allowed"
+    expect if was_sent {
+      answers[1].contains("has changed")
+    } else {
+      answers == ["There's no beetle 11 in this trial.", "allowed"]
+    }
+
+    ann.send(Server.stages.close(id))
+    report = ann.send(Server.results.summary(id))
+    expect (report.attempt_count, report.beetles.size) == if was_sent { (1, 4) } else { (0, 3) }
   })
 }
 

@@ -1,4 +1,5 @@
 import calls { Edit }
+import tasks
 import test_tabs { css }
 import server/scenarios { becomes_true }
 import ../share/key_text
@@ -51,6 +52,31 @@ test "once testing starts, no call changes the key" {
     expect refusal(ann, Server.key_edits.remove_question(id, seen, 1)) == frozen
     expect refusal(ann, Server.trials.delete(Seen.of(ann.send(Server.trials.one(id)))))
       == "Only a draft can be deleted."
+  })
+}
+
+test "when an edit races the start of testing, the key that freezes is the one that she saw" {
+  set_time_limit(3m)
+  play(() => {
+    ann = joined("ann")
+    id = trial_with_key(ann)
+    ann.send(Server.beetles.add(id, 7, "B"))
+    text = key_text.write(forked_key())
+    answers = simulate(only: [], () => {
+      tasks.map_index(2, i => if i == 0 {
+        refusal(ann, Server.stages.start_testing(id, Seen.of(forked_key())))
+      } else {
+        refusal(ann, Server.key_edits.set_text(id, Edit.of(text, text.replace("D", "E"))))
+      })
+    })
+
+    has_started = ann.send(Server.trials.one(id)).stage is :testing
+    expect has_started == (ann.send(Server.key_edits.current(id)) == forked_key())
+    expect if has_started {
+      answers == ["allowed", "The key is frozen, since testing has started."]
+    } else {
+      answers[0].contains("has changed") and answers[1] == "allowed"
+    }
   })
 }
 
