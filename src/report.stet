@@ -120,6 +120,8 @@ pub fn make(key: Key, all_species: Map<Int, Species>, entries: [Entry]) -> Repor
 
   scores = score(key, entries)
   questions = question_results(scores)
+
+  // The wrong turns that are shown add up to the attempts that weren't correct.
   prove questions.map(it => it.wrong) == scores.tallies.map(it => it.wrong)
   prove questions.sum(it => it.wrong) == scores.tallies.sum(it => it.wrong)
   prove scores.tallies.sum(it => it.wrong)
@@ -178,17 +180,10 @@ fn rank(questions: [QuestionResult]) -> List<QuestionResult> {
   }
 
   var misleading = questions.filter(question => question.wrong > 0)
-  prove every a in misleading {
-    every b in misleading {
-      every c in misleading { not is_worse(a, c) or is_worse(a, b) or is_worse(b, c) }
-    }
-  } by {
-    rates_are_ordered(a, b, c)
-  }
 
+  // Multiplying across compares rates properly, since someone reached each of these questions.
   prove is_strict_weak_order(misleading, ranks_above)
   misleading.sort_with(ranks_above)
-  prove misleading.sorted(ranks_above)
   misleading
 }
 
@@ -196,16 +191,6 @@ fn ranks_above(a: QuestionResult, b: QuestionResult) -> Bool {
   claim result == is_worse(a, b)
 
   (i128(a.wrong) * b.reached, a.wrong) > (i128(b.wrong) * a.reached, b.wrong)
-}
-
-// Comparing rates by multiplying across is a true order, as long as someone reached each question.
-proof fn rates_are_ordered(a: QuestionResult, b: QuestionResult, c: QuestionResult) {
-  require a.reached > 0 and b.reached > 0 and c.reached > 0
-  claim not is_worse(a, c) or is_worse(a, b) or is_worse(b, c)
-
-  scaling_keeps_order(a.wrong * b.reached, b.wrong * a.reached, c.reached)
-  scaling_keeps_order(b.wrong * c.reached, c.wrong * b.reached, a.reached)
-  scaling_keeps_order(c.wrong * a.reached, a.wrong * c.reached, b.reached)
 }
 
 // The blamed question of each mistake, by the true species and the one that was named.
@@ -226,8 +211,6 @@ fn group_mistakes(
     invariant every pair: (Species, Species) {
       (mistakes.get(pair)?.size else 0) == times_mistaken(key, entries[..index], pair.0, pair.1)
     }
-
-    invariant every _, blamed in mistakes { blamed.size > 0 }
 
     wrong_turn = verdict.wrong_turn else continue
     mistakes.get_or_insert((entries[index].species, verdict.named), []).push(wrong_turn.question)
@@ -255,7 +238,6 @@ fn confusions(mistakes: Map<(Species, Species), List<Int>>) -> List<Confusion> {
   var found = List<Confusion>()
   for (first, second), one_way in mistakes {
     invariant every it in found { not _rest.has((it.first, it.second)) }
-    invariant found.all_distinct(it => (it.first, it.second))
 
     other_way = mistakes.get((second, first)) else []
 

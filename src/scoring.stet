@@ -88,6 +88,7 @@ fn judge(key: Key, case: Case) -> Verdict {
     result.reached(number) == arrives_on_track(key, case, number)
   }
 
+  // No question comes twice, so only one step can be blamed or counted for each.
   proof rises(key, case.steps, case.steps.size)
   named = ending(key, case.steps) else panic("a path ends at a species")
   match first_wrong_turn(key, case.species, case.steps) {

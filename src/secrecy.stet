@@ -101,8 +101,12 @@ pub fn species_is_hidden(
 
   before = reply_to(copy db, user, id, call)
   db.beetles.put((id, number), Private(id, other))
+
+  // The tray lists the beetles' numbers, which haven't changed.
   prove db.beetles.entries().map(row => row.0) == (old db).beetles.entries().map(row => row.0)
   after = reply_to(copy db, user, id, call)
+
+  // Taking a few calls at a time keeps the search short.
   prove if call is :tray { identical(before, after) }
   prove if call is :figures { identical(before, after) }
   prove if call is :submit(_, _) { identical(before, after) }
@@ -133,6 +137,15 @@ pub fn others_paths_are_hidden(
   before = reply_to(copy db, user, id, call)
   db.attempts.put((id, volunteer_id, number), Private(volunteer_id, other))
   after = reply_to(copy db, user, id, call)
+
+  // Taking a few calls at a time keeps the search short.
+  prove if call is :tray { identical(before, after) }
+  prove if call is :submit(_, _) { identical(before, after) }
+  prove if call is :withdraw(_) { identical(before, after) }
+  prove if call is :beetles | :obstacles | :roster { identical(before, after) }
+  prove if call is :summary { identical(before, after) }
+  prove if call is :marked(_) { identical(before, after) }
+  prove if call is :spreadsheet { identical(before, after) }
   prove identical(before, after) by { cases call }
   proof_only(identical(before, after))
 }
@@ -148,6 +161,8 @@ pub fn trial_is_hidden(db: State, user: User, id: Text, call: Call) -> ProofOnly
 
   reply = reply_to(copy db, user, id, call)
   unknown = Reply.refused(calls.not_found("There's no such trial, or you aren't part of it."))
+
+  // Taking one call at a time keeps the search short.
   prove identical(reply, unknown) by { cases call }
   proof_only(identical(reply, unknown))
 }

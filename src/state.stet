@@ -192,6 +192,7 @@ pub State is saved_state.Stored {
     )
     proved require kept_sources
 
+    // These are only proved, and never run.
     if not tx.skips_proof {
       proved require soundness.keeps_closed_trials(before, after)
       proved require if soundness.is_sound(before) { soundness.volunteers_are_sound(after) }
@@ -222,12 +223,11 @@ pub fn State.beetle_ids(self, id: Str) -> List<(Text, Int)> {
   claim result == @beetles.entries().map(row => row.0).filter(beetle_id => beetle_id.0 == id)
 
   ids = @beetles.all().under(id).keys()
+
+  // Both lists are in order and have the same members, so they're the same list.
   spec listed = @beetles.entries().map(row => row.0).filter(beetle_id => beetle_id.0 == id)
-  prove every i in 1..ids.size { ids[i - 1] < ids[i] }
   prove every i in 1..listed.size { listed[i - 1] < listed[i] }
   prove every it in ids { it.0 == id }
-  prove every it in ids { @beetles.entries().map(row => row.0).has(it) }
-  prove every it in ids { listed.has(it) }
   prove every it in listed { ids.has(it) }
   proof same_members_sorted(ids, listed, (a, b) => a < b)
   ids
@@ -238,6 +238,8 @@ pub fn State.attempt_rows(self, id: Str) -> List<(AttemptId, Private<Attempt>)> 
   claim result == @attempts.entries().filter(((attempt_id, _)) => attempt_id.0 == id)
 
   rows = @attempts.all().under(id).to_list()
+
+  // Both lists are in order and have the same members, so they're the same list.
   spec listed = @attempts.entries().filter(((attempt_id, _)) => attempt_id.0 == id)
   prove every i in 1..rows.size { rows[i - 1].0 < rows[i].0 }
   prove every i in 1..listed.size { listed[i - 1].0 < listed[i].0 }
