@@ -146,7 +146,8 @@ pub fn others_paths_are_hidden(
   prove if call is :summary { identical(before, after) }
   prove if call is :marked(_) { identical(before, after) }
   prove if call is :spreadsheet { identical(before, after) }
-  prove identical(before, after) by { cases call }
+  prove if call is :trial | :key | :figures { identical(before, after) }
+  prove if call is :beetle(_) { identical(before, after) }
   proof_only(identical(before, after))
 }
 
