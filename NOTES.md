@@ -22,6 +22,7 @@ Who may see and do what:
   just its title, instructions, stage and author.
 - Before closing, nobody but the author learns a beetle's true species.
 - Before closing, nobody sees a path but the volunteer who took it.
+- After closing, nobody but the author is told whose path is whose, apart from their own.
 - Nobody joins or answers in someone else's name, and an author can't volunteer in her own trial.
 
 The trial:

@@ -21,43 +21,75 @@ Anyone can join, unless share/joining.stet says otherwise. Staff can invite memb
 them. Admins give roles, and can demote or disable each other. Neither role opens anyone's trial.
 
 ## What's proved
-For every change that the server can save:
+For every change that the server can save (src/rules.stet and src/soundness.stet):
 - Only its author changes a trial, its figures, its beetles or its loans.
 - A trial goes from draft to testing to closed. Once testing starts, its key and figures never
   change, and once it's closed, nor do its true species, volunteers or paths.
-- Testing starts only if the key has no lead that goes nowhere, and reaches every beetle's species.
-  The other checks on a draft key, such as for spelling, are only tested.
-- A path is sent by one of the trial's volunteers, in their own name and during testing. It follows
-  the key, and is never altered.
+- Testing starts only if the key has no lead that goes nowhere, and from then on it reaches every
+  beetle's species. The other checks on a draft key, such as for spelling, are only tested.
+- A path is sent by one of the trial's volunteers, in their own name and during testing. It's never
+  altered, and it never outlasts its beetle or its volunteer's place in the trial.
+- Every saved path starts at question 1, follows the key and ends at a species, so it can be scored.
 
-For every key and every set of paths (src/scoring.stet and src/wrong_turns.stet):
+During testing, a volunteer's first whole path for a beetle is accepted, and is saved as it was
+sent. The author can always close a trial that's in testing.
+
+For the results that the server sends (src/results.stet, report.stet and scoring.stet):
+- They're given once the trial has closed, to its author and its volunteers and nobody else.
+- Each of the trial's saved paths is scored once, against its own beetle's species.
 - A failed attempt is blamed on exactly one question, and a correct one on none. At that question,
   the lead that was taken can't reach the true species, and the other lead can.
 - A question's error rate counts exactly the attempts that reached it still on track. The
   questions' wrong turns add up to the number of failed attempts.
+- The ranking has each question that misled someone, by rate and then by wrong turns.
+- Each confused pair of species is listed once, with its mistakes each way, the commonest first.
+- Each path that's listed on a results screen is a saved one, with that blame. Only the author is
+  sent a name with it.
 
-For every query, the saved species and paths can only be opened by three functions in
-src/access.stet. Before closing, those open the species only for the author, and a path only for
-the volunteer who took it. Afterward, they open them only for the trial's own people.
+For the secrets (src/access.stet and secrecy.stet):
+- No query can open a saved species or path except by three functions. Before closing, those return
+  a trial's species only to its author, and a path only to the volunteer who took it. Afterward,
+  they return that trial's rows, and no other's, to its own people.
+- Before closing, changing a true species or someone else's path makes no difference to what anyone
+  but the author is told about that trial, even in a count or a refusal. Someone who isn't part of a
+  trial is always told that there's no such trial. These two cover the calls that are listed in
+  secrecy.stet, which are the queries that take a trial's id, and sending or withdrawing a path.
+
+The proofs stop at the server's exports. They take Stet's store and sign-in on trust, and say
+nothing of timing, or of a call that panics or that the server turns away for its size or load. They
+cover the rows that this code saves, and rows from a backup or another release aren't checked at a
+start.
+
+## What's checked at run time
+- Only staff can set someone else's name. That's checked at each change, as the rules in
+  src/rules.stet also are.
+- Each path is checked against the key again as it's scored.
 
 ## What's only tested
-- That no count, refusal or other reply gives a secret away. src/blindness.tests plays a trial
-  twice with different secrets, and compares the replies. It doesn't compare timing, and its
-  outsiders don't try uploading a figure or resetting a password.
-- That the right rows are fetched for scoring, and for the check before testing starts.
-- All that's made from the scores: the ranking, the confused species, the doubts, the spreadsheet,
-  and hiding volunteers' names.
-- Reading a pasted key, renumbering, following a lead, and the test of what makes a whole path,
-  which the proofs take as given.
-- That what should be allowed is allowed, along with races, lost replies and restarts.
+- That no other reply gives a secret away. src/blindness.tests plays a scene twice with different
+  secrets, and compares the outsiders' replies from every route, but not their timing. That's the
+  only check that:
+  - no other call, such as an upload or a query about another trial, leaks a species or a path;
+  - the author's counts and refusals don't tell her which path was sent;
+  - after closing, no order or count tells a volunteer whose path is whose;
+  - no other call tells a stranger that a trial exists.
+- The rest of the results: the doubts, which lead was the wrong one, the questions that are named
+  beside a confusion, each beetle's counts, the hint about a wrong label, and which paths each
+  screen lists. src/model.tests compares those with a plain model. The spreadsheet is only tested by
+  an example.
+- Reading a pasted key, renumbering, and the limit on beetles. The limits on uploads are left to
+  Stet, and have no test here.
+- That the other things which should be allowed are, along with races, lost replies and restarts.
+  Each race is tried in only about ten orders.
 - The whole page. Its tests compare the counts and rankings with ones worked out by hand.
 
 Nothing stops an author from telling people the answers, or from volunteering by a second account.
+Nor does anything stop a volunteer from giving their name away in a note.
 
 ## Finding your way
 - share/ has keys and paths, which both sides use.
 - src/ is the server. Start at state.stet for the data, rules.stet for how it may change, and
-  access.stet for who may do what.
+  access.stet for who may do what. secrecy.stet and soundness.stet are only for proofs.
 - site/ is the page, which starts in site/src/app.stet.
 
 The page uses Stet's look, data tables, dialogs, toasts, tooltips, shortcuts and zoomable. It leaves
