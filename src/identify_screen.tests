@@ -1,7 +1,7 @@
 import test_tabs { BrowserTab, css }
 import server/scenarios { becomes_true, wait }
 import ../share/paths { steps_of }
-import ./account { joined }
+import ./account { joined, sign_in_by_form }
 import ./attempts { Answer }
 import ./helpers { path_for, trial_in_testing, volunteer_in }
 import ./loans
@@ -96,5 +96,21 @@ test "a volunteer whose path arrives after closing is told so" {
     ann.send(Server.stages.close(id))
     expect becomes_true(15s, () => tab.has_text(css("body"), "This trial has closed"))
     expect ann.send(Server.trials.one(id)).attempt_count == 0
+  })
+}
+
+test "the next volunteer at a shared computer can't go back to the last one's path" {
+  play(() => {
+    ann = joined("ann")
+    id = trial_in_testing(ann)
+    (bo, _) = (volunteer_in(ann, id, "bo"), volunteer_in(ann, id, "cy"))
+    tab = bo.open_tab("/trials/{id}/identify/11")
+    for label in ["1a", "2b"] { choose(tab, label) }
+    tab.click("Send this path")
+    tab.click("Sign out")
+    sign_in_by_form(tab, "cy", "a-password")
+    tab.back()
+    expect tab.texts(css("h1")) == ["Beetle 11"]
+    expect tab.texts(css(".trail b")).is_empty()
   })
 }
