@@ -1,4 +1,4 @@
-import test_tabs { BrowserTab, css }
+import test_tabs { BrowserTab, TabStorageArea, css }
 import server/scenarios { becomes_true, wait }
 import ../share/paths { steps_of }
 import ./account { joined, sign_in_by_form }
@@ -112,5 +112,35 @@ test "the next volunteer at a shared computer can't go back to the last one's pa
     tab.back()
     expect tab.texts(css("h1")) == ["Beetle 11"]
     expect tab.texts(css(".trail b")).is_empty()
+  })
+}
+
+// A sign-out erases none of these, and the browser's history has the first two.
+fn left_on_the_computer(tab: BrowserTab) -> List<Text> {
+  var left: List<Text> = [tab.address(), tab.title()]
+  for area in [TabStorageArea.device, :tab, :unsent] {
+    for name in tab.stored_keys(area) { left.push("{name}={tab.stored(area, name) else ""}") }
+  }
+
+  left
+}
+
+test "no answer leaves a trace that the next person at the computer could read" {
+  play(() => {
+    ann = joined("ann")
+    id = trial_in_testing(ann)
+    (bo, _) = (volunteer_in(ann, id, "bo"), volunteer_in(ann, id, "cy"))
+    tab = bo.open_tab("/trials/{id}/identify/11")
+    before = left_on_the_computer(tab)
+    for pressed in [each("a", "b"), each("u", "backspace", "b"), each("a", "b")] {
+      tab.press(pressed)
+      expect left_on_the_computer(tab) == before
+    }
+
+    expect tab.count(css(".trail b")) > 0
+    tab.click("Sign out")
+    sign_in_by_form(tab, "cy", "a-password")
+    tab.visit("/trials/{id}/identify/11")
+    expect tab.is_visible("Question 1: which fits your beetle?")
   })
 }
