@@ -21,7 +21,8 @@ Who may see and do what:
 - Anyone else, even an admin, can't see a trial or tell that it exists. Its invitation link shows
   just its title, instructions, stage and author.
 - Before closing, nobody but the author learns a beetle's true species.
-- Before closing, nobody sees a path but the volunteer who took it.
+- Before closing, nobody sees a path but the volunteer who took it. That includes the next person
+  at a shared computer, once the volunteer has signed out.
 - After closing, nobody but the author is told whose path is whose, apart from their own.
 - Nobody joins or answers in someone else's name, and an author can't volunteer in her own trial.
 
@@ -49,6 +50,7 @@ The results:
 - A key that spells one species in two ways, by capitals alone, isn't finished.
 - The author can add beetles and correct a true species until closing.
 - A loan is only a record of who has a beetle. A volunteer may identify any beetle in the trial.
+- Steps that haven't been sent stay in that tab, until it's closed or the volunteer signs out.
 - A volunteer can withdraw a path until closing, and then try that beetle again.
 - Until closing, the author can remove a volunteer, which discards their paths. They can come back
   by the invitation link unless she replaces it.

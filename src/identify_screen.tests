@@ -1,9 +1,9 @@
 import test_tabs { BrowserTab, TabStorageArea, css }
-import server/scenarios { becomes_true, wait }
+import server/scenarios { TestClient, becomes_true, wait }
 import ../share/paths { steps_of }
 import ./account { joined, sign_in_by_form }
 import ./attempts { Answer }
-import ./helpers { path_for, trial_in_testing, volunteer_in }
+import ./helpers { trial_in_testing, volunteer_in }
 import ./loans
 import ./main { play }
 import ./stages
@@ -13,6 +13,12 @@ import ./volunteers
 with scenarios, test_tabs
 
 fn choose(tab: BrowserTab, label: Str) { tab.click(css(".choice b", text: label)) }
+
+fn ready_to_send(volunteer: TestClient, id: Str) -> BrowserTab {
+  tab = volunteer.open_tab("/trials/{id}/identify/11")
+  for label in ["1a", "2b"] { choose(tab, label) }
+  tab
+}
 
 fn drawer(tab: BrowserTab, heading: Str) -> List<Text> {
   tab.texts(css("[aria-label='{heading}'] .pin-label b"))
@@ -64,12 +70,27 @@ test "a volunteer withdraws a path, and starts again from the first question" {
     ann = joined("ann")
     id = trial_in_testing(ann)
     bo = volunteer_in(ann, id, "bo")
-    bo.send(path_for(id, 11, "1a 2b"))
-    tab = bo.open_tab("/trials/{id}/identify/11?path=ab")
+    tab = ready_to_send(bo, id)
+    tab.click("Send this path")
+    tab.back()
     expect tab.texts(css(".trail b")) == ["1a", "2b"]
+    tab.press("a")
     tab.click("Withdraw this path")
     tab.click("Withdraw")
     expect tab.is_visible("Question 1: which fits your beetle?")
+  })
+}
+
+test "each beetle keeps its own unsent steps" {
+  play(() => {
+    ann = joined("ann")
+    id = trial_in_testing(ann)
+    tab = ready_to_send(volunteer_in(ann, id, "bo"), id)
+    for (beetle, steps) in [("No. 12", 0), ("No. 11", 2)] {
+      tab.click("← Ladybirds")
+      tab.click(beetle)
+      expect tab.count(css(".trail b")) == steps
+    }
   })
 }
 
@@ -77,7 +98,7 @@ test "a path is sent once, whatever the network does" {
   play(() => {
     ann = joined("ann")
     id = trial_in_testing(ann)
-    tab = volunteer_in(ann, id, "bo").open_tab("/trials/{id}/identify/11?path=ab")
+    tab = ready_to_send(volunteer_in(ann, id, "bo"), id)
     tab.set_network(each(:lost_request(1), :lost_reply(1), :repeat(5s)))
     tab.click("Send this path")
     wait(45s)
@@ -90,7 +111,7 @@ test "a volunteer whose path arrives after closing is told so" {
   play(() => {
     ann = joined("ann")
     id = trial_in_testing(ann)
-    tab = volunteer_in(ann, id, "bo").open_tab("/trials/{id}/identify/11?path=ab")
+    tab = ready_to_send(volunteer_in(ann, id, "bo"), id)
     tab.set_network(:late_request(2s))
     tab.click("Send this path")
     ann.send(Server.stages.close(id))
@@ -104,8 +125,7 @@ test "the next volunteer at a shared computer can't go back to the last one's pa
     ann = joined("ann")
     id = trial_in_testing(ann)
     (bo, _) = (volunteer_in(ann, id, "bo"), volunteer_in(ann, id, "cy"))
-    tab = bo.open_tab("/trials/{id}/identify/11")
-    for label in ["1a", "2b"] { choose(tab, label) }
+    tab = ready_to_send(bo, id)
     tab.click("Send this path")
     tab.click("Sign out")
     sign_in_by_form(tab, "cy", "a-password")

@@ -2,6 +2,7 @@
 import calls
 import icons { Icon }
 import router
+import storage
 import widgets/dialog
 import widgets/shortcuts { Command, KeyCaps }
 import widgets/toasts
@@ -26,21 +27,29 @@ const commands: List<Command<Move>> = [
   Command { id: :go_back, label: "Go back a question", keys: "backspace" },
 ]
 
-view IdentifyScreen(
-  id: Text,
-  number: Int,
-  edit path: Text = "",
-) at "/trials/{id}/identify/{number}" in Shell {
+view IdentifyScreen(id: Text, number: Int) at "/trials/{id}/identify/{number}" in Shell {
   live trial = await Server.trials.one(id)
   live current_key = await Server.key_edits.current(id)
   live all_figures = await Server.figures.list(id)
   live beetle = await Server.attempts.beetle(id, number)
-  live steps = walk.read(@current_key, @path)
+
+  // This survives a reload, but not a sign-out. In the address, it would stay in the browser's
+  // history for the next volunteer at a shared computer.
+  live unsent = storage.slot("path {id} {number}", Text(""), area: :session)
+  live steps = walk.read(@current_key, @unsent.value)
   live next = walk.next_target(@current_key, @steps)
   var is_unsure = false
   var listener = shortcuts.Listener()
 
+  // Someone who withdraws a path then starts again from the first question.
+  task forget_sent_steps {
+    run while @beetle.answer is not none
+
+    keep_steps([])
+  }
+
   fn make(move: Move) {
+    if @beetle.answer is not none { return }
     match move {
       :choose(side) => {
         :question(question) = @next else return
@@ -52,7 +61,7 @@ view IdentifyScreen(
   }
 
   fn keep_steps(kept: [Step]) {
-    @path = walk.write(kept)
+    @unsent.set(walk.write(kept))
     @is_unsure = false
   }
 
@@ -181,7 +190,6 @@ view SentAnswer(trial: Summary, current_key: Key, beetle: CodedBeetle, answer: A
     detail = "You can then key this beetle out again."
     if await dialog.confirm("Withdraw your path?", detail, "Withdraw", is_destructive: true) {
       await Server.attempts.withdraw(trial.id, @decision.seen)
-      router.replace("/trials/{trial.id}/identify/{beetle.number}")
     }
   }
 

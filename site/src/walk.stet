@@ -1,5 +1,5 @@
-// A path that's under way is kept in the address, so that it survives a reload. It has a letter for
-// each lead that was taken, in capitals if the volunteer was unsure, as in "baB".
+// A path that's under way, as the browser stores it. It has a letter for each lead that was taken,
+// in capitals if the volunteer was unsure, as in "baB".
 import ../../share/keys { Key, Target }
 import ../../share/paths { Step }
 
@@ -9,7 +9,7 @@ pub fn write(steps: [Step]) -> Text {
     .join("")
 }
 
-// Anyone can edit an address, so this stops at the first letter that doesn't fit the key.
+// Stored text can be edited, so this stops at the first letter that doesn't fit the key.
 pub fn read(key: Key, letters: Str) -> List<Step> {
   var steps = List<Step>()
   for letter in letters.chars {
