@@ -17,9 +17,15 @@ pub fn tiny_gif() -> List<u8> {
     else panic("that's base64")
 }
 
-pub fn new_figure(id: Str, number: Int, caption: Str, bytes: [u8] = tiny_gif()) -> ExportCall<()> {
+pub fn new_figure(
+  id: Str,
+  number: Int,
+  caption: Str,
+  bytes: [u8] = tiny_gif(),
+  file_name: Str = "leg.gif",
+) -> ExportCall<()> {
   picture: calls.Upload<5_000_000> = calls.Upload {
-    client_file_name: "leg.gif",
+    client_file_name: file_name,
     client_content_type: "image/gif",
     bytes,
   }
@@ -95,5 +101,17 @@ test "an author adds figures, and a volunteer sees each beside the lead that men
     tab.press("a")
     tab.click("Close")
     expect tab.is_visible("Question 1: which fits your beetle?")
+  })
+}
+
+test "a volunteer isn't sent the name of a figure's file" {
+  play(() => {
+    ann = joined("ann")
+    id = trial_with_key(ann)
+    ann.send(new_figure(id, 1, "Leg", file_name: "No11-Amara-aenea.gif"))
+    ann.send(Server.beetles.add(id, 11, "A"))
+    start_testing_now(ann, id)
+    picture = volunteer_in(ann, id, "bo").get("/figures/{id}/1")
+    expect picture.bytes() == tiny_gif() and not picture.header_text.contains("Amara")
   })
 }
