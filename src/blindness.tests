@@ -63,6 +63,27 @@ test "before closing, nothing tells a volunteer or an admin a beetle's true spec
   })
 }
 
+test "nothing tells a volunteer what the author called a figure's file" {
+  set_time_limit(5m)
+  two_worlds.run(play, worlds => {
+    ann = joined("ann")
+    id = trial_with_key(ann)
+    (bo, _) = (volunteer_in(ann, id, "bo"), volunteer_in(ann, id, "zed"))
+    _ = worlds.secretly_either(
+      owner: ann,
+      outsiders: [copy bo],
+      () => ann.post_call(new_figure(id, 1, "Leg", file_name: "11-is-A.gif")),
+      () => ann.post_call(new_figure(id, 1, "Leg", file_name: "11-is-B.gif")),
+    )
+
+    ann.send(Server.beetles.add(id, 11, "A"))
+    start_testing_now(ann, id)
+    expect bo.get("/figures/{id}/1").status() == 200
+    _ = bo.post_call(Server.beetles.correct(id, 11, Edit.of("A", "B")))
+    upload_and_reset([bo], id)
+  })
+}
+
 test "before closing, nothing tells a volunteer that another has sent a path" {
   set_time_limit(5m)
   two_worlds.run(play, worlds => {
