@@ -46,7 +46,7 @@ The results:
 - A lead can only go to a later question, so a key can't loop. Two leads may go to the same one.
 - A key has up to 300 questions, and a trial has up to 500 beetles.
 - A figure is a picture of up to 5 MB, and one account can upload 500 MB in all. It's shown as it
-  was uploaded, with any metadata that the file has.
+  was uploaded, with any metadata that the file has, but not under the file's own name.
 - A key that spells one species in two ways, by capitals alone, isn't finished.
 - The author can add beetles and correct a true species until closing.
 - A loan is only a record of who has a beetle. A volunteer may identify any beetle in the trial.

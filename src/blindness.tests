@@ -3,7 +3,7 @@
 import calls { Edit, Seen }
 import server/scenarios { Reply, TestClient, anonymous, checkpoint }
 import server/two_worlds
-import ../share/keys { forked_key }
+import ../share/keys { Species, forked_key }
 import ../share/question_fields { QuestionFields }
 import ./account { joined, mailed_code, signed_in }
 import ./attempts
@@ -72,16 +72,21 @@ test "nothing tells a volunteer what the author called a figure's file" {
     _ = worlds.secretly_either(
       owner: ann,
       outsiders: [copy bo],
-      () => ann.post_call(new_figure(id, 1, "Leg", file_name: "11-is-A.gif")),
-      () => ann.post_call(new_figure(id, 1, "Leg", file_name: "11-is-B.gif")),
+      () => add_photographed_beetle(ann, id, "A"),
+      () => add_photographed_beetle(ann, id, "B"),
     )
 
-    ann.send(Server.beetles.add(id, 11, "A"))
     start_testing_now(ann, id)
     expect bo.get("/figures/{id}/1").status() == 200
     _ = bo.post_call(Server.beetles.correct(id, 11, Edit.of("A", "B")))
+    _ = bo.post_call(Server.trials.delete(Seen.of(bo.send(Server.trials.one(id)))))
     upload_and_reset([bo], id)
   })
+}
+
+fn add_photographed_beetle(author: TestClient, id: Str, species: Species) -> Reply {
+  author.send(new_figure(id, 1, "Leg", file_name: "11-is-{species}.gif"))
+  author.post_call(Server.beetles.add(id, 11, species))
 }
 
 test "before closing, nothing tells a volunteer that another has sent a path" {

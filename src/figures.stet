@@ -66,6 +66,9 @@ pub fn send(
   folder = database.upload_folder()
   backend_uploads.send(request, caller, database.state(), folder, edit out, (db, user) => {
     _ = access.trial(db, user, id, :see_key)
-    db.figures.get((id, number))?.file else fail calls.not_found()
+    file = db.figures.get((id, number))?.file else fail calls.not_found()
+
+    // The author's own name for the file may say which beetle it shows, and its species.
+    SavedFile { ..file, name: "figure-{number}.{file.media_type.replace("image/", "")}" }
   })
 }

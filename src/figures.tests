@@ -113,5 +113,6 @@ test "a volunteer isn't sent the name of a figure's file" {
     start_testing_now(ann, id)
     picture = volunteer_in(ann, id, "bo").get("/figures/{id}/1")
     expect picture.bytes() == tiny_gif() and not picture.header_text.contains("Amara")
+    expect picture.header("content-disposition").contains("figure-1.gif")
   })
 }

@@ -33,6 +33,7 @@ figcaption {
   max-width: none;
 }
 .new-figure > button { align-self: end }
+.new-figure > :global(p) { grid-column: 1 / -1; margin: 0 }
 
 @media (max-width: 50rem) {
   .new-figure { grid-template-columns: minmax(0, 1fr) }

@@ -94,5 +94,8 @@ view NewFigureForm(id: Str, next_number: Int) {
     />
     <Field label="Caption (optional)" name="caption"/>
     <button>"Add figure"</button>
+    <p class="muted">
+      "Volunteers get the picture with its metadata, so first remove any that names a beetle or says where you live."
+    </p>
   </form>
 }
