@@ -116,3 +116,29 @@ test "a volunteer isn't sent the name of a figure's file" {
     expect picture.header("content-disposition").contains("figure-1.gif")
   })
 }
+
+// The same picture as `tiny_gif`, in another color.
+fn tinted_gif(red: u8) -> List<u8> {
+  var bytes = tiny_gif()
+  bytes[13] = red
+  bytes
+}
+
+test "an author who replaces a figure is shown the new picture" with test_tabs {
+  play(() => {
+    ann = joined("ann")
+    id = trial_with_key(ann)
+    ann.send(new_figure(id, 1, ""))
+    tab = ann.open_tab("/trials/{id}/key")
+    old_address = tab.attribute(css("figure img"), "src")
+    tab.click("Remove Fig. 1")
+    tab.click("Remove")
+    tab.add_file("claw.gif", "image/gif", tinted_gif(200))
+    tab.type("Picture", "claw.gif")
+    tab.click("Add figure")
+
+    // Until a page is reloaded, a browser reuses a picture that it has shown, without asking.
+    expect tab.texts(css("figcaption b")) == ["Fig. 1"]
+    expect tab.attribute(css("figure img"), "src") != old_address
+  })
+}
