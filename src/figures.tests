@@ -142,3 +142,21 @@ test "an author who replaces a figure is shown the new picture" with test_tabs {
     expect tab.attribute(css("figure img"), "src") != old_address
   })
 }
+
+test "a screen that shows an old figure can't remove one that differs in any way" {
+  (caption, bytes) = (each("Leg", "Claw"), each(tiny_gif(), tinted_gif(200)))
+  play(() => {
+    ann = joined("ann")
+    id = trial_with_key(ann)
+    ann.send(new_figure(id, 1, "Leg"))
+    shown = ann.send(Server.figures.list(id))
+    removal = Server.figures.remove(id, Seen.of(shown[0]))
+    ann.send(removal)
+    ann.send(new_figure(id, 1, caption, bytes))
+
+    // A page only redraws a figure if this list has changed.
+    is_same = caption == "Leg" and bytes == tiny_gif()
+    expect (ann.send(Server.figures.list(id)) == shown) == is_same
+    expect (refusal(ann, removal) == "allowed") == is_same
+  })
+}
