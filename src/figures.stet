@@ -6,14 +6,16 @@ import server/http
 import ./access
 import ./state { Caption, Figure, FigureNumber, State, database }
 
-pub data ListedFigure { key number: Int, caption: Text }
+// A number can be used again for another picture, so `picture_hash` says which one this is.
+pub data ListedFigure { key number: Int, caption: Text, picture_hash: Text }
+
+fn describe(number: Int, figure: Figure) -> ListedFigure {
+  ListedFigure { number, caption: figure.caption, picture_hash: figure.file.file.sha256 }
+}
 
 export query list(user: User, db: State, id: Text) -> List<ListedFigure> {
   _ = access.trial(db, user, id, :see_key)
-  db.figures.all()
-    .under(id)
-    .to_list()
-    .map((((_, number), figure)) => ListedFigure { number, caption: figure.caption })
+  db.figures.all().under(id).to_list().map((((_, number), figure)) => describe(number, figure))
 }
 
 export mutation add(
@@ -52,7 +54,7 @@ export mutation remove(user: User, edit db: State, id: Text, seen: Seen<ListedFi
   _ = access.trial(db, user, id, :edit_key)
   number = seen.value.number
   figure = db.figures.get((id, number)) else fail calls.not_found("There's no figure {number}.")
-  seen.check_unchanged(ListedFigure { number, caption: figure.caption })
+  seen.check_unchanged(describe(number, figure))
   db.figures.remove((id, number))
 }
 

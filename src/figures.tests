@@ -50,7 +50,7 @@ test "figures are shown with the key, freeze with it, and are copied to its next
     id = trial_with_key(ann)
     bo = volunteer_in(ann, id, "bo")
     ann.send(new_figure(id, 1, "Leg"))
-    removal = Server.figures.remove(id, Seen.of(ListedFigure { number: 1, caption: "Leg" }))
+    removal = Server.figures.remove(id, Seen.of(ann.send(Server.figures.list(id))[0]))
     expect bo.get("/figures/{id}/1").status() == 403
     expect refusal(bo, new_figure(id, 2, "Claw")) == "Only the key's author can do that."
     expect refusal(bo, removal) == "Only the key's author can do that."
@@ -94,7 +94,9 @@ test "an author adds figures, and a volunteer sees each beside the lead that men
     start_testing_now(ann, id)
     tab = volunteer_in(ann, id, "bo").open_tab("/trials/{id}/identify/11")
     expect tab.texts(css(".lead:first-child figcaption")) == ["Fig. 2 Toothed claw"]
-    expect tab.attribute(css(".lead:last-child img"), "src") == "/figures/{id}/3"
+    address = "/figures/{id}/3?picture={ann.send(Server.figures.list(id))[1].picture_hash}"
+    expect tab.attribute(css(".lead:last-child img"), "src") == address
+    expect ann.get(address).bytes() == tiny_gif()
 
     // The keys that choose a lead do nothing while a figure is enlarged.
     tab.click("Enlarge Fig. 3")

@@ -37,6 +37,9 @@ pub view Gallery(id: Str, shown: [ListedFigure], may_remove: Bool = false) {
 view Figure(id: Str, figure: ListedFigure, may_remove: Bool) {
   live decision = calls.deciding_on(figure)
   live name = "Fig. {figure.number}"
+
+  // A browser doesn't ask again for an address that the page has shown, so each picture has its own.
+  live address: Url = "/figures/{id}/{figure.number}?picture={figure.picture_hash}"
   var is_enlarged = false
 
   action remove() {
@@ -49,7 +52,7 @@ view Figure(id: Str, figure: ListedFigure, may_remove: Bool) {
 
   <figure>
     <button class="plain" aria-label="Enlarge {@name}" on.click={@is_enlarged = true}>
-      <img src="/figures/{id}/{figure.number}" alt={figure.caption} loading="lazy"/>
+      <img src={@address} alt={figure.caption} loading="lazy"/>
     </button>
     <figcaption>
       <span><b>{@name}</b> " {figure.caption}"</span>
@@ -67,7 +70,7 @@ view Figure(id: Str, figure: ListedFigure, may_remove: Bool) {
         </div>
         <div class="frame">
           <Zoomable label={@name} fills>
-            <img src="/figures/{id}/{figure.number}" alt={figure.caption}/>
+            <img src={@address} alt={figure.caption}/>
           </Zoomable>
         </div>
       </dialog.Dialog>
