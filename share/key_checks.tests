@@ -1,3 +1,4 @@
+import ./key_text
 import ./keys { Lead, forked_key, question_to }
 
 fn messages(questions: List<Question>) -> List<Text> {
@@ -24,6 +25,22 @@ test "a question that nobody reaches, or that decides nothing, is reported" {
 test "a species that's spelled in two ways is reported" {
   expect messages([question_to(:species("Carabus nitens"), :species("Carabus Nitens"))])
     == ["“Carabus Nitens” is also spelled “Carabus nitens”."]
+}
+
+fn key_with_names(first: Str, second: Str) -> Key {
+  key_text.parse("1a. Male ... {first}\n1b. Female ... 2\n2a. Dull ... {second}\n2b. Shiny ... Z")
+}
+
+// Whether testing could start with these as two species, so that one is a wrong answer for the
+// other.
+fn are_tested_apart(first: Str, second: Str) -> Bool {
+  key = key_with_names(first, second)
+  is_finished(key) and key.species().size == 3
+}
+
+test "a manuscript's soft hyphen, full stop or figure doesn't make a second species" {
+  pasted = each("Amara ae\u{ad}nea", "Amara aenea.", "Amara aenea (Fig. 2)")
+  expect not are_tested_apart("Amara aenea", pasted)
 }
 
 test "two leads may go to the same later question" {
