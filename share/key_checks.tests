@@ -1,3 +1,4 @@
+import unicode
 import ./key_text
 import ./keys { Lead, forked_key, question_to }
 
@@ -41,6 +42,36 @@ fn are_tested_apart(first: Str, second: Str) -> Bool {
 test "a manuscript's soft hyphen, full stop or figure doesn't make a second species" {
   pasted = each("Amara ae\u{ad}nea", "Amara aenea.", "Amara aenea (Fig. 2)")
   expect not are_tested_apart("Amara aenea", pasted)
+}
+
+test "nothing that can't be seen makes a second species, wherever it's put" {
+  name = "Amara aenea"
+  at = each(0..=name.size)
+  for code in 1..0xe1000 {
+    hidden = Char.of(code) else continue
+    is_control = unicode.category(hidden) is :control and unicode.trim("{hidden}") != ""
+    if not (is_control or unicode.is_default_ignorable(hidden)) { continue }
+    expect not are_tested_apart(name, "{name[..at]}{hidden}{name[at..]}")
+  }
+}
+
+test "no way of setting a name in print makes a second species" {
+  genus = each("Adalia", "ADALIA", "“Adalia”")
+  hyphen = each("-", "–", "\u{2011}", " ")
+  after = each("", ".", ";", " (fig. 2).", " [Figs 3, 4]", " (Figure 5)", " (part)", " (in part)")
+  expect not are_tested_apart("Adalia 2-punctata", "{genus} 2{hyphen}punctata{after}")
+}
+
+test "names that do differ stay apart" {
+  (first, second) = each(
+    ("Amara sp. 1", "Amara sp. 2"),
+    ("MS 1-12", "MS 11-2"),
+    ("Bembidion (Ocys)", "Bembidion (Notaphus)"),
+    ("Apion (Figulus)", "Apion"),
+    ("Amara ♂", "Amara ♀"),
+  )
+
+  expect are_tested_apart(first, second)
 }
 
 test "two leads may go to the same later question" {
