@@ -47,7 +47,9 @@ The results:
 - A key has up to 300 questions, and a trial has up to 500 beetles.
 - A figure is a picture of up to 5 MB, and one account can upload 500 MB in all. It's shown as it
   was uploaded, with any metadata that the file has, but not under the file's own name.
-- A key that spells one species in two ways, by capitals alone, isn't finished.
+- A key that spells one species in two ways isn't finished. That's noticed if they differ only by
+  capitals, punctuation, or a "(Fig. 2)" or "(in part)". Invisible characters are dropped from a key
+  as it's entered.
 - The author can add beetles and correct a true species until closing.
 - A loan is only a record of who has a beetle. A volunteer may identify any beetle in the trial.
 - Steps that haven't been sent stay in that tab, until it's closed or the volunteer signs out.

@@ -1,6 +1,6 @@
 // What stands between a draft key and a finished one.
 import unicode
-import ./keys { Key, Question, Side, Species, Target }
+import ./keys { Key, Question, Side, Species, Target, is_joiner, tidy }
 
 pub type Problem =
   | no_questions
@@ -87,9 +87,30 @@ fn lead_problems(key: Key, number: Int, side: Side, question: Question) -> List<
 fn spelling_problems(names: [Species]) -> List<Problem> {
   var found = List<Problem>(), first_spellings = Map<Text, Species>()
   for name in names {
-    first = copy first_spellings.get_or_insert(unicode.name_key(name), name)
+    first = copy first_spellings.get_or_insert(spelling_key(name), name)
     if first != name { found.push(:two_spellings(first, name)) }
   }
 
   found
+}
+
+// What's left of a name without its capitals, its punctuation or a remark in brackets.
+fn spelling_key(name: Str) -> Text {
+  plain = unicode.name_key(unicode.split_where(tidy(name), is_joiner).join(""))
+  parts = unicode.split_where(plain, c => c is '(' | ')' | '[' | ']').map(part => {
+    unicode.split_where(part, is_between_words).filter(word => not word.is_empty())
+  })
+
+  parts.filter(words => not is_remark(words)).flat_map(words => words).join(" ")
+}
+
+fn is_between_words(c: Char) -> Bool { c == ' ' or unicode.category(c).label.starts_with("P") }
+
+// Other words in brackets may be part of the name, as a subgenus is.
+fn is_remark(words: [Str]) -> Bool {
+  match words {
+    ["fig" | "figs" | "figure" | "figures", number, ..] => number[0].is_digit()
+    ["part"] | ["in", "part"] => true
+    else => false
+  }
 }

@@ -68,6 +68,8 @@ test "names that do differ stay apart" {
     ("MS 1-12", "MS 11-2"),
     ("Bembidion (Ocys)", "Bembidion (Notaphus)"),
     ("Apion (Figulus)", "Apion"),
+    ("Fig beetle", "Fig weevil"),
+    ("Amara (Fig. 2) aenea", "Amara (Fig. 2) ovata"),
     ("Amara ♂", "Amara ♀"),
   )
 

@@ -78,5 +78,17 @@ pub fn Key.questions_leading_to(self, target: Target) -> List<Int> {
   numbers
 }
 
-// Evens out spaces and accents, so that names which look the same are the same.
-pub fn tidy(text: Str) -> Text { unicode.words(unicode.nfc(text)).join(" ") }
+// Evens out spaces and accents, and drops what can't be seen, such as a word processor's soft
+// hyphens, so that names which look the same are the same.
+pub fn tidy(text: Str) -> Text {
+  visible = unicode.split_where(text, is_invisible).join("")
+  unicode.words(unicode.nfc(visible)).join(" ")
+}
+
+fn is_invisible(c: Char) -> Bool {
+  if unicode.category(c) is :control { return not unicode.trim("{c}").is_empty() }
+  unicode.is_default_ignorable(c) and not is_joiner(c)
+}
+
+// These change the shapes of the letters beside them in some scripts, such as Persian.
+pub fn is_joiner(c: Char) -> Bool { c is '\u{200c}' | '\u{200d}' }

@@ -23,3 +23,5 @@ expect question_to(:question(3), :undecided).goes_on_from(2)
 expect not question_to(:undecided, :question(each(1, 2))).goes_on_from(2)
 
 expect tidy("  Carabus\u{a0}  gue\u{301}rini\n") == "Carabus guérini"
+expect tidy("Ama\u{ad}ra\tae\u{1f}nea\u{200b}") == "Amara aenea"
+expect tidy("کفش\u{200c}دوزک") == "کفش\u{200c}دوزک"
