@@ -23,6 +23,11 @@ test "the usual ways to print a question are all read" {
   ]
 }
 
+test "a word that touches a label's bracket is kept" {
+  question = copy parse("1(0).Not hairy ... A\n1b.(Males) hairy ... B").questions[0]
+  expect (question.a.wording, question.b.wording) == ("Not hairy", "(Males) hairy")
+}
+
 test "an arrow in a lead's wording isn't taken for where it goes" {
   lead = copy parse("1a. Pale -> dark at the tip ..... 2\n1b. Plain ... A").questions[0].a
   expect lead == Lead { wording: "Pale -> dark at the tip", target: :question(2) }
