@@ -28,6 +28,18 @@ test "a word that touches a label's bracket is kept" {
   expect (question.a.wording, question.b.wording) == ("Not hairy", "(Males) hairy")
 }
 
+test "a lead's wording is kept just as it was written, or else the line is refused" {
+  label = each("1", "1.", "1b", "1B)", "1'.", "–", "1(0)", "1b(0).", "1(2, 3a):", "1(–).")
+  gap = each("", " ", "\t", "\u{a0}")
+  wording = each("Not hairy", "(Males) hairy", "(2 mm) or less", "basal pit (1) deep")
+  key = parse("1a. Smooth ... A\n{label}{gap}{wording} ... B") catch _ {
+    expect gap == ""
+    return
+  }
+
+  expect key.questions[0].b.wording == wording
+}
+
 test "an arrow in a lead's wording isn't taken for where it goes" {
   lead = copy parse("1a. Pale -> dark at the tip ..... 2\n1b. Plain ... A").questions[0].a
   expect lead == Lead { wording: "Pale -> dark at the tip", target: :question(2) }
