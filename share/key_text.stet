@@ -80,12 +80,30 @@ fn parse_lead(line: Str, line_number: Int, number: Int, side: Side) -> Lead {
 
 // Keys label their leads as "3", "3.", "3a" or "3(1).", and a second lead as "3b", "3'" or a dash.
 fn strip_label(line: Str, number: Int, side: Side) -> Str? {
-  (label, rest) = unicode.split_prefix_where(line, c => not c.is_space() and c != '\u{a0}')
+  (label, rest) = cut_word(line)
   (digits, mark) = unicode.split_prefix_where(label, c => c.is_digit())
-  is_dash = (label.strip_suffix(".") else label) is "-" | "--" | "–" | "—"
-  if side is :b and is_dash { return rest }
-  letter = unicode.trim_where(mark.cut('(').0, c => c is '.' | ')' | ':' | '\'' | '’').lower_ascii()
-  if digits.to_int() == number and (letter.is_empty() or letter == side.name) { rest } else { none }
+  is_dash = side is :b and (label.strip_suffix(".") else label) is "-" | "--" | "–" | "—"
+  if not (is_dash or (digits.to_int() == number and is_mark_of(side, mark))) { return none }
+  after = strip_back_reference(rest) else return rest
+  (late_mark, wording) = cut_word(after)
+  if is_mark_of(side, late_mark) { wording } else { after.strip_prefix(".") }
+}
+
+fn cut_word(text: Str) -> (Str, Str) {
+  unicode.split_prefix_where(text, c => not c.is_space() and c is not '\u{a0}' | '(')
+}
+
+// Whether this can follow the number of that lead, as "a." or "'" can.
+fn is_mark_of(side: Side, mark: Str) -> Bool {
+  letter = unicode.trim_where(mark, c => c is '.' | ')' | ':' | '\'' | '’').lower_ascii()
+  letter.is_empty() or letter == side.name
+}
+
+// A label may list the leads that go to it, as in "7(2, 4b)". Brackets that hold words are wording.
+fn strip_back_reference(text: Str) -> Str? {
+  (inside, after) = (try text.strip_prefix("(")).cut(')')
+  has_words = inside.chars.any(c => unicode.is_letter(c) and c is not 'a' | 'b' | 'A' | 'B')
+  if has_words { none } else { after }
 }
 
 // These may stand between a lead's wording and where it goes.

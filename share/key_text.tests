@@ -29,7 +29,7 @@ test "a word that touches a label's bracket is kept" {
 }
 
 test "a lead's wording is kept just as it was written, or else the line is refused" {
-  label = each("1", "1.", "1b", "1B)", "1'.", "–", "1(0)", "1b(0).", "1(2, 3a):", "1(–).")
+  label = each("1", "1.", "1b", "1B)", "1'.", "–", "1(0)", "1b(0).", "1(2, 3a):", "1(–).", "1(0)b.")
   gap = each("", " ", "\t", "\u{a0}")
   wording = each("Not hairy", "(Males) hairy", "(2 mm) or less", "basal pit (1) deep")
   key = parse("1a. Smooth ... A\n{label}{gap}{wording} ... B") catch _ {
