@@ -72,3 +72,35 @@ test "an edit doesn't overwrite one from another device until the author says so
     expect laptop.texts(css(".wording"))[2] == "Striped"
   })
 }
+
+test "opening a second question doesn't throw away the edit of the first" {
+  play(() => {
+    ann = joined("ann")
+    tab = ann.open_tab("/trials/{trial_with_key(ann)}/key")
+    tab.click("Edit question 3")
+    tab.type("Lead 3a", "Striped")
+    tab.click("Edit question 1")
+    expect tab.is_visible("Lead 3a") and tab.value("Lead 3a") == "Striped"
+  })
+}
+
+test "a slip of the hand doesn't throw away a key that's being edited as text" {
+  play(() => {
+    ann = joined("ann")
+    tab = ann.open_tab("/trials/{new_trial(ann)}/key")
+    tab.click("Paste a key")
+    tab.type("Key", "1a. Striped")
+
+    // A click outside the dialog does the same.
+    tab.press("escape")
+    expect tab.is_visible("Discard your changes?")
+    tab.click("Keep editing")
+    expect tab.value("Key") == "1a. Striped"
+    tab.press("escape")
+    tab.click("Discard")
+    tab.click("Paste a key")
+    expect tab.value("Key") == ""
+    tab.press("escape")
+    expect tab.count(css("dialog[open]")) == 0
+  })
+}
