@@ -1,4 +1,4 @@
-import test_tabs { css }
+import test_tabs { BrowserTab, css }
 import server/scenarios
 import ./account { joined }
 import ./helpers { new_trial, trial_with_key }
@@ -102,5 +102,33 @@ test "a slip of the hand doesn't throw away a key that's being edited as text" {
     expect tab.value("Key") == ""
     tab.press("escape")
     expect tab.count(css("dialog[open]")) == 0
+  })
+}
+
+// Whether it's still in one of the page's fields, or else quoted in a notice.
+fn still_has(tab: BrowserTab, typed: Str) -> Bool {
+  labels = List.filled_by(6, i => "Lead {i + 1}a")
+  labels.any(label => tab.is_visible(label) and tab.value(label) == typed)
+    or tab.has_text(css("body"), typed)
+}
+
+test "no button outside a question's form loses what was typed in it" {
+  play(() => {
+    ann = joined("ann")
+    tab = ann.open_tab("/trials/{trial_with_key(ann)}/key")
+    tab.click("Edit question 3")
+    typed = [("Lead 3a", "Striped"), ("Lead 5a", "Banded")]
+    for (label, wording) in typed { tab.type(label, wording) }
+
+    number = each(1, 4)
+    buttons: List<Text> = each(
+      ["Edit question {number}"],
+      ["Insert a question before {number}"],
+      ["Remove question {number}", "Remove"],
+      ["Edit as text", "Save key"],
+    )
+
+    for button in buttons { tab.click(button) }
+    for (_, wording) in typed { expect still_has(tab, wording) }
   })
 }
