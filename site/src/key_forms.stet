@@ -71,7 +71,22 @@ view LeadInputs(label: Str, edit lead: Draft<LeadFields>, ...textarea) {
 pub view KeyTextDialog(id: Str, current: Key, on.close) {
   var draft = Draft.of(key_text.write(current))
 
-  <dialog.Dialog class="key-text" aria-label="The key as text" on.close={on.close()}>
+  // Escape, or a click just outside the dialog, may be a slip.
+  action dismiss() {
+    skip if running
+
+    if @draft.text() == key_text.write(current) { return on.close() }
+    if await dialog.confirm(
+      "Discard your changes?",
+      accept: "Discard",
+      decline: "Keep editing",
+      is_destructive: true,
+    ) {
+      await on.close()
+    }
+  }
+
+  <dialog.Dialog class="key-text" aria-label="The key as text" on.close={dismiss()}>
     <h2>"The key as text"</h2>
     <form
       edits={edit @draft}

@@ -55,13 +55,16 @@ view DraftKey(id: Str, current: Key) {
   live decision = calls.deciding_on(current)
   live problems = key_checks.problems(current)
   var is_editing_text = false
-  var open_number: Int? = none
+
+  // Several questions can be open, so that opening one doesn't throw away the edit of another.
+  // Renumbering closes them all, and the page then quotes what was typed.
+  var open_numbers = List<Int>()
 
   action insert(number: Int) {
     skip if running
 
     await Server.key_edits.insert_question(id, @decision.seen, number)
-    @open_number = number
+    @open_numbers = [number]
   }
 
   action remove(number: Int) {
@@ -70,7 +73,7 @@ view DraftKey(id: Str, current: Key) {
     detail = "The questions after it will be renumbered."
     if await dialog.confirm("Remove question {number}?", detail, "Remove", is_destructive: true) {
       await Server.key_edits.remove_question(id, @decision.seen, number)
-      @open_number = none
+      @open_numbers = []
     }
   }
 
@@ -90,18 +93,18 @@ view DraftKey(id: Str, current: Key) {
       for index, question in current.questions key index {
         number = index + 1
         <li>
-          if @open_number == number {
+          if @open_numbers.has(number) {
             <QuestionEditor
               id={id}
               number={number}
               question={question}
-              on.close={@open_number = none}
+              on.close={@open_numbers.retain(other => other != number)}
             />
           } else {
             <Couplet number={number} question={question}/>
             <QuestionButtons
               number={number}
-              on.edit={@open_number = number}
+              on.edit={@open_numbers.push(number)}
               on.insert={insert(number)}
               on.remove={remove(number)}
             />
