@@ -1,8 +1,9 @@
 import test_tabs { css, open_tab }
 import server/scenarios { anonymous, kill, start }
 import ./account { join_by_form, joined, signed_in }
-import ./helpers { new_trial, no_such_trial, refusal }
+import ./helpers { new_trial, no_such_trial, refusal, trial_in_testing }
 import ./main { play }
+import ./stages
 
 with scenarios
 
@@ -62,5 +63,15 @@ test "a stranger, or even an admin, can't tell a trial from one that doesn't exi
       expect refusal(stranger, Server.trials.describe(trial.id, change)) == no_such_trial
       expect refusal(stranger, Server.trials.delete(Seen.of(trial))) == no_such_trial
     }
+  })
+}
+
+test "one account can't go on copying a key until the server is full" {
+  play(() => {
+    mal = joined("mal")
+    id = trial_in_testing(mal)
+    mal.send(Server.stages.close(id))
+    for _ in 0..30 { _ = mal.post_call(Server.trials.revise(id)) }
+    expect mal.send(Server.trials.mine()).size == 20
   })
 }
