@@ -3,12 +3,20 @@
 import server/private_rows
 import ../share/key_checks
 import ../share/paths { is_path }
-import ./state { Stage, State, read_species }
+import ./state { Stage, State, max_trials_a_day, read_species }
 import ./wrong_turns { can_key_out }
 
 pub fn only_author_changes_trial(before: State, after: State, user_id: Str) -> Bool {
   after.trials.all_old_rows(before.trials, trial => trial.author_id == user_id)
     and after.trials.all_new_values(before.trials, trial => trial.author_id, id => id == user_id)
+}
+
+pub fn trials_are_rationed(before: State, after: State, time: Moment) -> Bool {
+  after.trials.all_changes(before.trials, (_, was, now) => {
+    trial = now else return true
+    if was is some(previous) { return trial.created_at == previous.created_at }
+    trial.created_at == time and after.new_trial_count(trial.author_id, time) <= max_trials_a_day
+  })
 }
 
 pub fn stages_go_in_order(before: State, after: State) -> Bool {

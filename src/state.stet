@@ -33,13 +33,23 @@ pub data Trial {
   invitation_code: Text,
   key: Key = Key {},
   stage: Stage = :draft,
+  created_at: Moment = Moment.epoch(),
 }
 
-pub data TrialIndexes { author: store.Index<Text>, invitation: store.Index<Text> }
+// Anyone can join, and one small request can copy a whole key, so this keeps an account from
+// filling the server's memory at once.
+pub const max_trials_a_day = 20
+
+pub data TrialIndexes {
+  author: store.Index<Text>,
+  creation: store.Index<(Text, Moment)>,
+  invitation: store.Index<Text>,
+}
 
 pub TrialIndexes is store.Indexes<Text, Trial> {
   fn add_keys(edit self, _id: Text, trial: Trial) {
     @author.add(trial.author_id)
+    @creation.add((trial.author_id, trial.created_at))
     @invitation.add_unique(trial.invitation_code)
   }
 }
@@ -120,6 +130,11 @@ pub State is saved_state.Stored {
     tx.guard_rule(
       "only staff can set someone else's name",
       only_own_name or tx.role >= Role.staff.rank(),
+    )
+
+    tx.guard_rule(
+      "an account starts only so many trials a day",
+      rules.trials_are_rationed(before, after, tx.now),
     )
 
     kept_author = tx.keeps_rule(
@@ -213,6 +228,11 @@ pub fn State.stage_of(self, id: Str) -> Stage? {
   claim if @trials.row(id) is some(trial) { result == trial.stage } else { result is none }
 
   @trials.get(id)?.stage
+}
+
+// How many of this author's trials are less than a day old.
+pub fn State.new_trial_count(self, author_id: Str, now: Moment) -> Int {
+  @trials.all_by(it => it.creation).under(author_id).after((author_id, now - 24h)).count()
 }
 
 pub fn State.attempts_at(self, id: Str, number: Int) -> Int {

@@ -61,6 +61,23 @@ test "only its author changes a trial" {
   expect not is_allowed("bo", :draft, db => db.trials.put("new", trial_by("cy")))
 }
 
+fn add_trials(edit db: State, author_id: Str, count: Int) {
+  for number in 0..count {
+    id = "{author_id}-{number}"
+    db.trials.put(id, Trial { ..trial_by(author_id), invitation_code: id })
+  }
+}
+
+test "an account starts only so many trials a day" {
+  expect is_allowed("cy", :draft, db => add_trials(edit db, "cy", 20))
+  expect not is_allowed("cy", :draft, db => add_trials(edit db, "cy", 21))
+
+  // Backdating a trial, new or old, would leave it out of the count.
+  backdated = Trial { ..trial_by("ann"), created_at: Moment.epoch() - 48h }
+  expect not is_allowed("ann", :draft, db => db.trials.put("t", backdated))
+  expect not is_allowed_from(State {}, "ann", db => db.trials.put("t", backdated))
+}
+
 test "a trial goes from draft to testing to closed" {
   (from, to) = (Stage.all[each(0..3)], Stage.all[each(0..3)])
   expect is_allowed("ann", from, db => set_stage(edit db, to)) == (Int(to) - Int(from) is 0 | 1)

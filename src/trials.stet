@@ -70,7 +70,15 @@ export mutation revise(user: User, edit db: State, edit tx: Tx, id: Text) -> Tex
 fn add_draft(user: User, edit db: State, edit tx: Tx, details: Details, key: Key) -> Text {
   (id, invitation_code) = (tx.new_id(), tx.new_id())
   Details { title, instructions } = details
-  db.trials.insert(id, Trial { author_id: user.id, title, instructions, invitation_code, key })
+  db.trials.insert(id, Trial {
+    author_id: user.id,
+    title,
+    instructions,
+    invitation_code,
+    key,
+    created_at: tx.now,
+  })
+
   id
 }
 
