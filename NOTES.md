@@ -45,6 +45,7 @@ The results:
 ## Other rules that a user would notice
 - A lead can only go to a later question, so a key can't loop. Two leads may go to the same one.
 - A key has up to 300 questions, and a trial has up to 500 beetles.
+- An account can start up to 20 trials in any 24 hours, counting next drafts but not deleted ones.
 - A figure is a picture of up to 5 MB, and one account can upload 500 MB in all. It's shown as it
   was uploaded, with any metadata that the file has, but not under the file's own name.
 - A key that spells one species in two ways isn't finished. That's noticed if they differ only by

@@ -4,7 +4,7 @@ import server/backend { Tx, User }
 import ../share/keys { Key }
 import ./access
 import ./account
-import ./state { Instructions, State, Title, Trial }
+import ./state { Instructions, State, Title, Trial, max_trials_a_day }
 
 pub type Stage = state.Stage
 
@@ -68,6 +68,12 @@ export mutation revise(user: User, edit db: State, edit tx: Tx, id: Text) -> Tex
 }
 
 fn add_draft(user: User, edit db: State, edit tx: Tx, details: Details, key: Key) -> Text {
+  if db.new_trial_count(user.id, tx.now) >= max_trials_a_day {
+    fail calls.invalid(
+      "You can start up to {max_trials_a_day} trials a day. Try again tomorrow, or delete a new draft."
+    )
+  }
+
   (id, invitation_code) = (tx.new_id(), tx.new_id())
   Details { title, instructions } = details
   db.trials.insert(id, Trial {

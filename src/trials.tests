@@ -1,5 +1,5 @@
 import test_tabs { css, open_tab }
-import server/scenarios { anonymous, kill, start }
+import server/scenarios { anonymous, kill, start, wait }
 import ./account { join_by_form, joined, signed_in }
 import ./helpers { new_trial, no_such_trial, refusal, trial_in_testing }
 import ./main { play }
@@ -73,5 +73,25 @@ test "one account can't go on copying a key until the server is full" {
     mal.send(Server.stages.close(id))
     for _ in 0..30 { _ = mal.post_call(Server.trials.revise(id)) }
     expect mal.send(Server.trials.mine()).size == 20
+  })
+}
+
+test "the limit on new trials is each account's own, lasts a day, and outlasts a restart" {
+  play(() => {
+    (ann, bo) = (joined("ann"), joined("bo"))
+    create = Server.trials.create(Details { title: "Ladybirds" })
+    too_many = "You can start up to 20 trials a day. Try again tomorrow, or delete a new draft."
+    for _ in 0..20 { _ = ann.send(create) }
+    expect refusal(ann, create) == too_many and refusal(bo, create) == "allowed"
+    ann.send(Server.trials.delete(Seen.of(ann.send(Server.trials.mine())[0])))
+    expect refusal(ann, create) == "allowed"
+
+    kill()
+    start([])
+    wait(23h)
+    expect refusal(ann, create) == too_many
+    wait(1h)
+    for _ in 0..20 { _ = ann.send(create) }
+    expect ann.send(Server.trials.mine()).size == 40
   })
 }
