@@ -44,6 +44,18 @@ test "a figure has to be a picture, with a number of its own" {
   })
 }
 
+test "a picture can have 5 MB, and no more" {
+  play(() => {
+    ann = joined("ann")
+    id = trial_with_key(ann)
+    var bytes = tiny_gif()
+    bytes.grow_by(5_000_000 - bytes.size, 0)
+    ann.send(new_figure(id, 1, "Leg", bytes))
+    bytes.push(0)
+    expect refusal(ann, new_figure(id, 2, "Claw", bytes)) == "That file is too large."
+  })
+}
+
 test "figures are shown with the key, freeze with it, and are copied to its next draft" {
   play(() => {
     ann = joined("ann")
