@@ -94,6 +94,19 @@ test "each beetle keeps its own unsent steps" {
   })
 }
 
+test "a volunteer whose browser stores nothing can still send a path" {
+  play(() => {
+    ann = joined("ann")
+    id = trial_in_testing(ann)
+    bo = volunteer_in(ann, id, "bo")
+    tab = bo.open_tab("/trials/{id}/identify/11")
+    tab.set_storage_full(true)
+    for label in ["1a", "2b"] { choose(tab, label) }
+    tab.click("Send this path")
+    expect bo.send(Server.attempts.beetle(id, 11)).answer == Answer { steps: steps_of("1a 2b") }
+  })
+}
+
 test "a path is sent once, whatever the network does" {
   play(() => {
     ann = joined("ann")
