@@ -10,6 +10,22 @@
   it's the highest rate, and then the most wrong turns. A rate from under five attempts is marked.
 - **What do volunteers see after closing?** Here they see all the results, but only the author sees
   whose path is whose.
+- **Should anyone be able to join?** Here they can, and an account's only limits are on its uploads
+  and its new trials each day. So a few accounts, or one over weeks, can fill the server, and then
+  nobody can send a path or close a trial. Nobody can delete a trial that has started, even an
+  admin. share/joining.stet can require an invitation.
+- **Should a picture's metadata be removed?** Here volunteers get it, and the form says so. It can
+  hold a specimen's number and species, or where the picture was taken. Removing it would also take
+  out the photographer's credit.
+- **Should the author confirm the key's list of species before it freezes?** Here any text after a
+  lead that isn't a number is a species. So "Amara aenae" and "Amara aenea (De Geer)" are both wrong
+  answers for Amara aenea. And "go to 2" is a species, with no warning if another lead goes to 2.
+- **Should the instructions freeze with the key?** Here the author can change them at any time, so
+  she could amend a question there partway through, and the results wouldn't show it.
+- **May volunteers read the whole key during testing?** Here they can, to print it, although the
+  questions' screen hides where each lead goes. They can work back from a name that they expect.
+- **May two people have the same name?** Here they may, and the author sees no email addresses. So
+  she can't tell them apart in her loans or results, or spot someone who joins under a known name.
 
 ## Rules that must always hold
 Anyone who has an account can start a trial, and is its *author*. Whoever follows its invitation
@@ -46,8 +62,8 @@ The results:
 - A lead can only go to a later question, so a key can't loop. Two leads may go to the same one.
 - A key has up to 300 questions, and a trial has up to 500 beetles.
 - An account can start up to 20 trials in any 24 hours, counting next drafts but not deleted ones.
-- A figure is a picture of up to 5 MB, and one account can upload 500 MB in all. It's shown as it
-  was uploaded, with any metadata that the file has, but not under the file's own name.
+- A figure is a picture of up to 5 MB, and one account can keep 2,000 of them, or 500 MB. It's shown
+  as it was uploaded, with any metadata that the file has, but not under the file's own name.
 - A key that spells one species in two ways isn't finished. That's noticed if they differ only by
   capitals, punctuation, or a "(Fig. 2)" or "(in part)". Invisible characters are dropped from a key
   as it's entered.

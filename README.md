@@ -26,9 +26,10 @@ For every change that the server can save (src/rules.stet and src/soundness.stet
 - A trial goes from draft to testing to closed. Once testing starts, its key and figures never
   change, and once it's closed, nor do its true species, volunteers or paths.
 - Testing starts only if the key has no lead that goes nowhere, and from then on it reaches every
-  beetle's species. The other checks on a draft key, such as for spelling, are only tested.
+  beetle's species.
 - A path is sent by one of the trial's volunteers, in their own name and during testing. It's never
-  altered, and it never outlasts its beetle or its volunteer's place in the trial.
+  altered, and it never outlasts its beetle or its volunteer's place in the trial. It's only removed
+  before closing, if they withdraw it or the author removes them.
 - Every saved path starts at question 1, follows the key and ends at a species, so it can be scored.
 
 During testing, a volunteer's first whole path for a beetle is accepted, and is saved as it was
@@ -46,23 +47,28 @@ For the results that the server sends (src/results.stet, report.stet and scoring
 - Each path that's listed on a results screen is a saved one, with that blame. Only the author is
   sent a name with it.
 
+In all of these, a species is its name, letter for letter. Noticing that a draft key spells one
+species in two ways is only tested, and NOTES.md says which differences are noticed.
+
 For the secrets (src/access.stet and secrecy.stet):
-- No query can open a saved species or path except by three functions. Before closing, those return
-  a trial's species only to its author, and a path only to the volunteer who took it. Afterward,
-  they return that trial's rows, and no other's, to its own people.
+- Three functions read the saved species and paths for queries. Before closing, they return a
+  trial's species only to its author, and a path only to the volunteer who took it. Afterward, they
+  return that trial's rows, and no other's, to its own people. Other code can't read those rows, but
+  it could find a species by comparing its row with each name in the key. For the calls below, it's
+  proved that none does, and for the rest that's only tested.
 - Before closing, changing a true species or someone else's path makes no difference to what anyone
   but the author is told about that trial, even in a count or a refusal. Someone who isn't part of a
   trial is always told that there's no such trial. These two cover the calls that are listed in
   secrecy.stet, which are the queries that take a trial's id, and sending or withdrawing a path.
 
 The proofs stop at the server's exports. They take Stet's store and sign-in on trust, and say
-nothing of timing, or of a call that panics or that the server turns away for its size or load. They
-cover the rows that this code saves, and rows from a backup or another release aren't checked at a
-start.
+nothing of timing, or of a call that panics or that the server turns away because it's busy or full.
+They cover the rows that this code saves, and rows from a backup or another release aren't checked
+at a start.
 
 ## What's checked at run time
-- Only staff can set someone else's name. That's checked at each change, as the rules in
-  src/rules.stet also are.
+- Only staff can set someone else's name, and an account starts at most 20 trials a day. Those are
+  checked at each change, as the proved rules in src/rules.stet also are.
 - Each path is checked against the key again as it's scored.
 
 ## What's only tested
@@ -72,19 +78,22 @@ start.
   - no other call, such as an upload or a query about another trial, leaks a species or a path;
   - the author's counts and refusals don't tell her which path was sent;
   - after closing, no order or count tells a volunteer whose path is whose;
-  - no other call tells a stranger that a trial exists.
+  - no other call tells a stranger that a trial exists;
+  - a volunteer isn't told the name of a figure's file.
 - The rest of the results: the doubts, which lead was the wrong one, the questions that are named
   beside a confusion, each beetle's counts, the hint about a wrong label, and which paths each
-  screen lists. src/model.tests compares those with a plain model. The spreadsheet is only tested by
-  an example.
-- Reading a pasted key, renumbering, and the limit on beetles. The limits on uploads are left to
-  Stet, and have no test here.
+  screen lists. src/model.tests compares those with a plain model. The spreadsheet, and that a path
+  has the right name beside it, are tested by examples.
+- Reading a pasted key, the other checks on a draft, renumbering, and the limits on beetles and on a
+  picture's size. An account's quota of uploads is left to Stet, and has no test here.
 - That the other things which should be allowed are, along with races, lost replies and restarts.
   Each race is tried in only about ten orders.
-- The whole page. Its tests compare the counts and rankings with ones worked out by hand.
+- The whole page. Its tests compare the counts and rankings with ones worked out by hand, and
+  check that a volunteer's answers leave no trace for the next person at the computer.
 
 Nothing stops an author from telling people the answers, or from volunteering by a second account.
-Nor does anything stop a volunteer from giving their name away in a note.
+Nor does anything stop a volunteer from giving their name away in a note, or a picture's metadata
+from giving a species away.
 
 ## Finding your way
 - share/ has keys and paths, which both sides use.
