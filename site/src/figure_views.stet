@@ -38,7 +38,7 @@ view Figure(id: Str, figure: ListedFigure, may_remove: Bool) {
   live decision = calls.deciding_on(figure)
   live name = "Fig. {figure.number}"
 
-  // A browser doesn't ask again for an address that the page has shown, so each picture has its own.
+  // A browser reuses a picture that the page has shown, so a new one needs a new address.
   live address: Url = "/figures/{id}/{figure.number}?picture={figure.picture_hash}"
   var is_enlarged = false
 
