@@ -6,7 +6,7 @@ She pastes or types the key, adds its figures, records the true species of some 
 and invites volunteers by a link. They key out each beetle, one question at a time, and send the
 path that they took. When she closes the trial, the app finds each attempt's first wrong turn, and
 ranks the most misleading questions and the species most often confused. She can then download the
-paths, and start the key's next draft. NOTES.md has the rules, and the open questions.
+paths, and start the key's next draft. NOTES.md has the rules.
 
     stet run --watch        # serves it at http://127.0.0.1:8081, and prints the mail it would send
     stet test --scripts     # runs the tests, which need Node 22.15 or later, Python 3 and Chromium
@@ -111,6 +111,11 @@ these parts out:
 
 ## Putting it online
 Stet's pages are experimental, and `stet doc KNOWN.pages` lists their known bugs.
+
+On a public server, require invitations, by setting `anyone_may_join` to false in
+share/joining.stet. Otherwise anyone can make accounts that each start 20 trials a day. Those can
+fill the server, so that nobody can send a path or close a trial, and a trial that has started can't
+be deleted.
 
 For a hosting service, run `stet release --verify --target x86_64-linux-gnu` and then `stet deploy docker`, which adds a Dockerfile and out/backup. Ship everything in out/, and give it these settings. `stet doc DEPLOY BACKUPS` has the rest.
 - HOST=0.0.0.0 serves other machines, and PORT is 8080 by default. HOSTS lists the names that people call it by, separated by commas, such as notes.example.com or a router's nas.lan or nas.fritz.box. The server refuses any other, apart from an address or a local name such as localhost.
