@@ -42,7 +42,8 @@ For the results that the server sends (src/results.stet, report.stet and scoring
   the lead that was taken can't reach the true species, and the other lead can.
 - A question's error rate counts exactly the attempts that reached it still on track. The
   questions' wrong turns add up to the number of failed attempts.
-- The ranking has each question that misled someone, by rate and then by wrong turns.
+- The ranking has each question that misled someone, in order of wrong turns ÷ (attempts + 5), then
+  of wrong turns, and then of number.
 - Each confused pair of species is listed once, with its mistakes each way, the commonest first.
 - Each path that's listed on a results screen is a saved one, with that blame. Only the author is
   sent a name with it.

@@ -123,7 +123,7 @@ fn Model.report(self) -> Report {
     questions,
     most_misleading: questions
       .filter(it => it.wrong > 0)
-      .sorted_by(it => (-(it.wrong * 1_000_000_000 / it.reached), -it.wrong, it.number)),
+      .sorted_by(it => (-(it.wrong * 1_000_000_000 / (it.reached + 5)), -it.wrong, it.number)),
     confusions: @confusions(),
     beetles: @labels.keys().sorted().map(number => @beetle(number)),
   }

@@ -43,6 +43,10 @@ pub data Report {
 // It takes this many people naming the same other species to cast doubt on a label.
 const least_for_a_rival = 3
 
+// A question is ranked as if this many more attempts had got it right, so that one unlucky attempt
+// doesn't put it first.
+const ranking_allowance = 5
+
 pub spec fn Entry.case(self) -> Case { Case { species: @species, steps: @attempt.steps } }
 
 // Each question is shown once, with the error rate that these entries give it.
@@ -66,9 +70,12 @@ pub spec fn Report.is_ranked(self) -> Bool {
     }
 }
 
+// This compares wrong turns ÷ (attempts + 5), with both sides multiplied out.
 spec fn is_worse(a: QuestionResult, b: QuestionResult) -> Bool {
-  a.wrong * b.reached > b.wrong * a.reached
-    or (a.wrong * b.reached == b.wrong * a.reached and a.wrong > b.wrong)
+  (a_score, b_score) = (a.wrong * (b.reached + 5), b.wrong * (a.reached + 5))
+  a_score > b_score
+    or (a_score == b_score and a.wrong > b.wrong)
+    or (a_score == b_score and a.wrong == b.wrong and a.number < b.number)
 }
 
 // Each pair of species that was confused is listed once, with its mistakes each way, and the pair
@@ -171,7 +178,7 @@ fn question_results(scores: scoring.Scores) -> List<QuestionResult> {
   results
 }
 
-// The highest rate comes first, then the most wrong turns, and then the earliest question.
+// The highest score comes first, then the most wrong turns, and then the earliest question.
 fn rank(questions: [QuestionResult]) -> List<QuestionResult> {
   proved require every it in questions { it.wrong <= it.reached }
   claim is_permutation(result, questions.filter(it => it.wrong > 0))
@@ -179,9 +186,16 @@ fn rank(questions: [QuestionResult]) -> List<QuestionResult> {
     every i in 0..j { not is_worse(result[j], result[i]) }
   }
 
+  // No question comes above one that misled more people in no more attempts.
+  claim every j in 0..result.size {
+    every i in 0..j {
+      result[i].wrong >= result[j].wrong or result[i].reached < result[j].reached
+    }
+  }
+
   var misleading = questions.filter(question => question.wrong > 0)
 
-  // Multiplying across compares rates properly, since someone reached each of these questions.
+  // Multiplying across compares scores properly, since each is out of more than none.
   prove is_strict_weak_order(misleading, ranks_above)
   misleading.sort_with(ranks_above)
   misleading
@@ -190,7 +204,9 @@ fn rank(questions: [QuestionResult]) -> List<QuestionResult> {
 fn ranks_above(a: QuestionResult, b: QuestionResult) -> Bool {
   claim result == is_worse(a, b)
 
-  (i128(a.wrong) * b.reached, a.wrong) > (i128(b.wrong) * a.reached, b.wrong)
+  a_score = a.wrong * (i128(b.reached) + ranking_allowance)
+  b_score = b.wrong * (i128(a.reached) + ranking_allowance)
+  (a_score, a.wrong, b.number) > (b_score, b.wrong, a.number)
 }
 
 // The blamed question of each mistake, by the true species and the one that was named.

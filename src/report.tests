@@ -20,8 +20,8 @@ test "a trial with no attempts has an empty report" {
   expect report.beetles.map(it => it.attempts) == [0, 0, 0, 0]
 }
 
-test "questions are ranked by rate, then by wrong turns, and then by number" {
-  rates = [(1, 4), (0, 9), (2, 8), (1, 1), (0, 0), (2, 8), (5, 30)]
+// Each question is given as its wrong turns and its attempts.
+fn ranked_numbers(rates: [(Int, Int)]) -> List<Int> {
   questions = List.filled_by(rates.size, i => {
     QuestionResult {
       number: i + 1,
@@ -32,7 +32,17 @@ test "questions are ranked by rate, then by wrong turns, and then by number" {
     }
   })
 
-  expect rank(questions).map(it => it.number) == [4, 3, 6, 1, 7]
+  rank(questions).map(it => it.number)
+}
+
+test "questions are ranked by score, then by wrong turns, and then by number" {
+  // These score 1/9, 0, 2/13, 1/6, 0, 2/13, 1/7 and 1/7.
+  rates = [(1, 4), (0, 9), (2, 8), (1, 1), (0, 0), (2, 8), (1, 2), (5, 30)]
+  expect ranked_numbers(rates) == [4, 3, 6, 8, 7, 1]
+}
+
+test "scores that are too close for a float to tell apart aren't a tie" {
+  expect ranked_numbers([(1_000_000_001, 2_999_999_997), (1_000_000_000, 2_999_999_994)]) == [2, 1]
 }
 
 test "doubts and wrong leads are only counted while an attempt is on track" {

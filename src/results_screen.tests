@@ -1,4 +1,4 @@
-import test_tabs { css }
+import test_tabs { BrowserTab, css }
 import server/scenarios
 import ../share/key_text
 import ./account { joined }
@@ -19,9 +19,10 @@ test "the results show the figures that were worked out by hand" {
     tab.click("Results")
     expect tab.texts(css(".stats dd")) == ["10", "40%", "6", "4 of 4"]
 
-    expect tab.texts(css(".misleading a")) == ["Question 3", "Question 2", "Question 1"]
-    expect tab.texts(css(".misleading .count")) == ["3 of 5", "1 of 3", "2 of 10"]
-    expect tab.texts(css(".misleading .rate")) == ["60%", "33%", "20%"]
+    // These score 3/10, 2/15 and 1/8.
+    expect tab.texts(css(".misleading a")) == ["Question 3", "Question 1", "Question 2"]
+    expect tab.texts(css(".misleading .count")) == ["3 of 5", "2 of 10", "1 of 3"]
+    expect tab.texts(css(".misleading .rate")) == ["60%", "20%", "33%"]
     expect tab.count(css(".misleading .badge")) == 1
     expect tab.attribute(css(".misleading:first-child .rate-bar span"), "style")?.contains("60%")
       == true
@@ -35,6 +36,53 @@ test "the results show the figures that were worked out by hand" {
     expect tab.texts(css("td:nth-child(3)")) == ["2", "3", "2", "3"]
     expect tab.texts(css("td:nth-child(4)")) == ["2", "1", "1", "0"]
     expect tab.texts(css(".rival")) == ["Most said C, so check its label too."]
+  })
+}
+
+// Beetle 1 is A and beetle 2 is C. Each list has the path that each person sent for that beetle.
+fn results_for(first_beetle: [Str], second_beetle: [Str]) -> BrowserTab {
+  ann = joined("ann")
+  text = "1. X → 2\n- Y → 3\n2. X → A\n- Y → B\n3. X → C\n- Y → D"
+  id = trial_with_key(ann, key_text.parse(text))
+  for (number, species) in [(1, "A"), (2, "C")] {
+    ann.send(Server.beetles.add(id, number, species))
+  }
+
+  start_testing_now(ann, id)
+  for index in 0..max(first_beetle.size, second_beetle.size) {
+    volunteer = volunteer_in(ann, id, "volunteer{index}")
+    if first_beetle.get(index) is some(labels) { volunteer.send(path_for(id, 1, labels)) }
+    if second_beetle.get(index) is some(labels) { volunteer.send(path_for(id, 2, labels)) }
+  }
+
+  ann.send(Server.stages.close(id))
+  ann.open_tab("/trials/{id}/results")
+}
+
+fn ranking(tab: BrowserTab) -> List<Text> { tab.texts(css(".misleading .row > *")) }
+
+test "four wrong turns out of five rank above one out of one, and the screen says why" {
+  play(() => {
+    tab = results_for(["1a 2b", "1a 2b", "1a 2b", "1a 2b", "1a 2a"], ["1b 3b"])
+    expect ranking(tab)
+      == ["Question 2", "4 of 5", "80%", "Question 3", "Few attempts", "1 of 1", "100%"]
+    expect tab.has_text(css(".order"), "ranked as if five more attempts had got it right")
+  })
+}
+
+test "of two questions with the same score, the one with more wrong turns comes first" {
+  play(() => {
+    tab = results_for(["1a 2b"], ["1b 3b", "1b 3b", "1b 3a", "1b 3a", "1b 3a", "1b 3a", "1b 3a"])
+    expect ranking(tab)
+      == ["Question 3", "2 of 7", "29%", "Question 2", "Few attempts", "1 of 1", "100%"]
+  })
+}
+
+test "a question with few attempts can still come first" {
+  play(() => {
+    tab = results_for(["1a 2b", "1a 2b", "1a 2a", "1a 2a", "1a 2a"], ["1b 3b", "1b 3b"])
+    expect ranking(tab)
+      == ["Question 3", "Few attempts", "2 of 2", "100%", "Question 2", "2 of 5", "40%"]
   })
 }
 

@@ -62,6 +62,9 @@ view MisleadingQuestions(id: Str, current_key: Key, ranked: [QuestionResult]) {
     <hgroup>
       <h2>"Most misleading questions"</h2>
       <p>"First wrong turns, out of the attempts that reached the question still on track."</p>
+      <p class="order">
+        "Each is ranked as if five more attempts had got it right, so that a high rate from only a few counts for less."
+      </p>
     </hgroup>
     if ranked.is_empty() { <p class="empty">"No question misled anyone."</p> }
     <ol class="ranking">
