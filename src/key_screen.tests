@@ -1,7 +1,9 @@
 import test_tabs { BrowserTab, css }
-import server/scenarios
+import server/scenarios { becomes_true }
+import ../share/key_text
 import ./account { joined }
 import ./helpers { new_trial, trial_with_key }
+import ./key_edits
 import ./main { play }
 
 with scenarios, test_tabs
@@ -70,6 +72,67 @@ test "an edit doesn't overwrite one from another device until the author says so
     phone.click("Save")
     expect phone.has_text(css("body"), "This changed to “Striped” while you were editing")
     expect laptop.texts(css(".wording"))[2] == "Striped"
+  })
+}
+
+const short_key = "1a. Black → 2\n1b. Red → A\n2a. Hairy → B\n2b. Bare → C\n"
+
+const longer_key =
+  "1a. Black → 2\n1b. Red → A\n2a. Long → 3\n2b. Short → D\n3a. Hairy → B\n3b. Bare → C\n"
+
+fn save_as_text(tab: BrowserTab, text: Str) {
+  tab.click("Edit as text")
+  tab.type("Key", text)
+  tab.click("Save key")
+}
+
+test "of two devices that reword one lead, the second can keep its wording or take the other's" {
+  play(() => {
+    ann = joined("ann")
+    id = trial_with_key(ann, key_text.parse(short_key))
+    address = "/trials/{id}/key"
+    (laptop, phone) = (ann.open_tab(address), ann.open_tab(address, browser: "phone"))
+    for tab in [laptop, phone] { tab.click("Edit question 2") }
+    if each(false, true) {
+      save_as_text(laptop, short_key.replace("Hairy", "Striped"))
+    } else {
+      laptop.type("Lead 2a", "Striped")
+      laptop.click("Save")
+    }
+
+    phone.type("Lead 2a", "Banded")
+    phone.click("Save")
+    (choice, wording) = each(("Keep mine", "Banded"), ("Use theirs", "Striped"))
+    phone.click(choice)
+    phone.click("Save")
+    expect key_text.write(ann.send(Server.key_edits.current(id)))
+      == short_key.replace("Hairy", wording)
+  })
+}
+
+test "an editor closes when its question moves, and what was typed is quoted" {
+  play(() => {
+    ann = joined("ann")
+    id = trial_with_key(ann, key_text.parse(short_key))
+    address = "/trials/{id}/key"
+    (laptop, phone) = (ann.open_tab(address), ann.open_tab(address, browser: "phone"))
+    laptop.click("Edit question 2")
+    laptop.type("Lead 2a", "Densely hairy")
+
+    (device, is_text) = each((laptop, true), (phone, true), (phone, false))
+    if is_text {
+      save_as_text(device, longer_key)
+    } else {
+      device.click("Insert a question before 2")
+    }
+
+    expect becomes_true(15s, () => laptop.is_visible("Edit question 3"))
+    expect not laptop.is_visible("Lead 2a") and not laptop.is_visible("Lead 3a")
+    expect laptop.has_text(css("#notices"), "Densely hairy")
+
+    with_blank = "1a. Black → 3\n1b. Red → A\n2a.  → \n2b.  → \n3a. Hairy → B\n3b. Bare → C\n"
+    expect key_text.write(ann.send(Server.key_edits.current(id)))
+      == if is_text { longer_key } else { with_blank }
   })
 }
 
