@@ -47,6 +47,9 @@ The results:
 
 ## Other rules that a user would notice
 - A lead can only go to a later question, so a key can't loop. Two leads may go to the same one.
+- A question's editor closes, and quotes what was typed, once that question moves or goes, or the
+  app can't tell. README.md says when it can. Inserting or removing closes that page's other
+  editors too.
 - A key has up to 300 questions, and a trial has up to 500 beetles.
 - Anyone may join, unless share/joining.stet requires an invitation.
 - Two people may have the same name, and the author sees no email addresses to tell them apart by.

@@ -20,6 +20,17 @@ choose "Paste a key" and then "Use an example". A volunteer needs a second accou
 Anyone can join, unless share/joining.stet says otherwise. Staff can invite members and disable
 them. Admins give roles, and can demote or disable each other. Neither role opens anyone's trial.
 
+## Limits on writing a key
+An open editor belongs to one question. If that moves or goes, by a change on any device, the editor
+closes and quotes what was typed. Text doesn't say which question was which, so after "Edit as text"
+an editor stays open in just two cases:
+- Its question is unchanged, has the same number, and is worded like no other, before or after.
+- All that changed in the key is one lead's wording, or where one lead goes.
+
+So a question that's replaced in that second way, or rewritten in its own editor, counts as the same
+question, and an edit of the same lead gets "Keep mine" and "Use theirs". A number that's typed for
+where a lead goes isn't adjusted if another device renumbers the later questions before it's saved.
+
 ## What's proved
 For every change that the server can save (src/rules.stet and src/soundness.stet):
 - Only its author changes a trial, its figures, its beetles or its loans.
@@ -85,6 +96,8 @@ at a start.
   beside a confusion, each beetle's counts, the hint about a wrong label, and which paths each
   screen lists. src/model.tests compares those with a plain model. The spreadsheet, and that a path
   has the right name beside it, are tested by examples.
+- That an edit is saved to the question that was opened, or else is quoted. src/open_editor.tests
+  draws changes of every kind to a key that has an editor open.
 - Reading a pasted key, the other checks on a draft, renumbering, and the limits on beetles and on a
   picture's size. An account's quota of uploads is left to Stet, and has no test here.
 - That the other things which should be allowed are, along with races, lost replies and restarts.

@@ -5,7 +5,7 @@ import server/two_worlds
 import ../share/question_fields { LeadFields, QuestionFields }
 import ./account { joined, signed_in }
 import ./figures { new_figure }
-import ./helpers { new_trial, path_for, start_testing_now }
+import ./helpers { new_trial, path_for, question_id, start_testing_now }
 import ./main { play }
 import ./people { invited }
 import ./key_edits
@@ -81,11 +81,15 @@ fn write_draft(author: TestClient, name: Str) {
   _ = author.send(Server.key_edits.set_text(id, Edit.of("", text)))
   author.send(Server.key_edits.add_question(id, 2, QuestionFields {}))
   typed = QuestionFields { a: LeadFields { wording: "Like {name}", target: "{name} rara" } }
-  _ = author.send(Server.key_edits.update_question(id, 2, Edit.of(QuestionFields {}, typed)))
+  opened = question_id(author, id, 2)
+  _ = author.send(Server.key_edits.update_question(id, opened, Edit.of(QuestionFields {}, typed)))
+
+  // The test sends that edit again, so only later questions are renumbered.
+  author.send(Server.key_edits.add_question(id, 3, QuestionFields {}))
   seen = Seen.of(author.send(Server.key_edits.current(id)))
-  author.send(Server.key_edits.insert_question(id, seen, 2))
+  _ = author.send(Server.key_edits.insert_question(id, seen, 3))
   seen_again = Seen.of(author.send(Server.key_edits.current(id)))
-  author.send(Server.key_edits.remove_question(id, seen_again, 2))
+  author.send(Server.key_edits.remove_question(id, seen_again, 3))
   for number in [1, 2] { author.send(Server.beetles.add(id, number, "{name} major")) }
   for number in [1, 2] { author.send(new_figure(id, number, "{name}'s leg")) }
   author.send(Server.figures.remove(id, Seen.of(author.send(Server.figures.list(id))[1])))

@@ -10,7 +10,7 @@ import ./attempts
 import ./beetles
 import ./figures { new_figure }
 import ./helpers {
-  path_for, refusal, start_testing_now, trial_in_testing, trial_with_key, volunteer_in,
+  path_for, question_id, refusal, start_testing_now, trial_in_testing, trial_with_key, volunteer_in,
 }
 import ./key_edits
 import ./loans
@@ -239,7 +239,10 @@ test "a volunteer is refused everything that's the author's" {
       refusal(bo, Server.trials.delete(Seen.of(trial))),
       refusal(bo, Server.key_edits.set_text(id, Edit.of("", ""))),
       refusal(bo, Server.key_edits.add_question(id, 5, blank)),
-      refusal(bo, Server.key_edits.update_question(id, 1, Edit.of(blank, blank))),
+      refusal(
+        bo,
+        Server.key_edits.update_question(id, question_id(ann, id, 1), Edit.of(blank, blank)),
+      ),
       refusal(bo, Server.key_edits.insert_question(id, key, 1)),
       refusal(bo, Server.key_edits.remove_question(id, key, 1)),
       refusal(bo, Server.beetles.list(id)),
@@ -260,6 +263,7 @@ test "a volunteer is refused everything that's the author's" {
 
     for answer in answers { expect answer == "Only the key's author can do that." }
     expect refusal(bo, Server.key_edits.current(id)) == "You'll see the key once testing starts."
+    expect refusal(bo, Server.key_edits.with_ids(id)) == "You'll see the key once testing starts."
     expect refusal(bo, Server.attempts.tray(id)) == "Testing hasn't started yet."
   })
 }

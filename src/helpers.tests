@@ -10,7 +10,7 @@ import ./volunteers
 import ./attempts { Answer }
 import ./beetles
 import ./stages
-import ./key_edits
+import ./key_edits { QuestionId }
 
 // Returns what the person is told, or "allowed" if the call succeeds.
 pub fn refusal<T: Owned>(person: TestClient, call: ExportCall<T>) -> Text {
@@ -28,6 +28,10 @@ pub fn trial_with_key(author: TestClient, key: Key = forked_key()) -> Text {
   id = new_trial(author)
   _ = author.send(Server.key_edits.set_text(id, Edit.of("", key_text.write(key))))
   id
+}
+
+pub fn question_id(author: TestClient, id: Str, number: Int) -> QuestionId {
+  author.send(Server.key_edits.with_ids(id)).question_ids[number - 1]
 }
 
 // Has someone create an account, and join the trial by its link.

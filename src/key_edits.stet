@@ -8,15 +8,26 @@ import ./access
 import ./renumbering
 import ./state { State, Trial }
 
+// A number alone doesn't say which question an edit is for, since it can pass to another one.
+pub data QuestionId { number: Int, generation: Int }
+
+pub data EditableKey { key: Key, question_ids: List<QuestionId> }
+
 export query current(user: User, db: State, id: Text) -> Key {
   access.trial(db, user, id, :see_key).key
+}
+
+export query with_ids(user: User, db: State, id: Text) -> EditableKey {
+  trial = access.trial(db, user, id, :see_key)
+  question_ids = List.filled_by(trial.key.questions.size, index => id_at(trial, index + 1))
+  EditableKey { key: trial.key, question_ids }
 }
 
 export mutation set_text(user: User, edit db: State, id: Text, text: Edit<Text>) -> Text {
   trial = access.trial(db, user, id, :edit_key)
   typed = text.over(key_text.write(trial.key))
   key = key_text.parse(typed) catch error { fail calls.invalid(error.message()) }
-  db.trials.put(id, Trial { ..trial, key })
+  db.trials.put(id, renumbered(trial, key, it => renumbering.stays_in_place(trial.key, key, it)))
   key_text.write(key)
 }
 
@@ -40,11 +51,13 @@ export mutation update_question(
   user: User,
   edit db: State,
   id: Text,
-  number: Int,
+  opened: QuestionId,
   change: Edit<QuestionFields>,
 ) -> QuestionFields {
   trial = access.trial(db, user, id, :edit_key)
+  number = opened.number
   saved = trial.key.question(number) else fail key_has_changed()
+  if opened != id_at(trial, number) { fail key_has_changed() }
   question = read_question(number, change.over(QuestionFields(saved)))
   var questions = copy trial.key.questions
   questions[number - 1] = question
@@ -52,18 +65,21 @@ export mutation update_question(
   QuestionFields(question)
 }
 
+// Returns the new question's id.
 export mutation insert_question(
   user: User,
   edit db: State,
   id: Text,
   seen: Seen<Key>,
   number: Int,
-) {
+) -> QuestionId {
   trial = access.trial(db, user, id, :edit_key)
   seen.check_unchanged(trial.key)
   check_has_room(trial.key)
   if trial.key.question(number) is none { fail key_has_changed() }
-  db.trials.put(id, Trial { ..trial, key: renumbering.with_blank_question(trial.key, number) })
+  changed = renumbered(trial, renumbering.with_blank_question(trial.key, number), it => it < number)
+  db.trials.put(id, changed)
+  id_at(changed, number)
 }
 
 export mutation remove_question(
@@ -76,7 +92,22 @@ export mutation remove_question(
   trial = access.trial(db, user, id, :edit_key)
   seen.check_unchanged(trial.key)
   if trial.key.question(number) is none { fail key_has_changed() }
-  db.trials.put(id, Trial { ..trial, key: renumbering.without_question(trial.key, number) })
+  key = renumbering.without_question(trial.key, number)
+  db.trials.put(id, renumbered(trial, key, it => it < number))
+}
+
+fn id_at(trial: Trial, number: Int) -> QuestionId {
+  QuestionId { number, generation: trial.generations.get(number) else 0 }
+}
+
+// The trial with a new key, in which only the questions that have stayed in place keep their ids.
+fn renumbered(trial: Trial, key: Key, has_stayed: fn(Int) -> Bool) -> Trial {
+  var generations = copy trial.generations
+  for number in 1..=trial.key.questions.size {
+    if not has_stayed(number) { generations.get_or_insert(number, 0) += 1 }
+  }
+
+  Trial { ..trial, key, generations }
 }
 
 fn key_has_changed() -> calls.CallError {

@@ -1,3 +1,4 @@
+import calls { Edit }
 import test_tabs { BrowserTab, css }
 import server/scenarios { becomes_true }
 import ../share/key_text
@@ -127,12 +128,68 @@ test "an editor closes when its question moves, and what was typed is quoted" {
     }
 
     expect becomes_true(15s, () => laptop.is_visible("Edit question 3"))
-    expect not laptop.is_visible("Lead 2a") and not laptop.is_visible("Lead 3a")
+    expect laptop.count(css(".questions form")) == 0
     expect laptop.has_text(css("#notices"), "Densely hairy")
 
     with_blank = "1a. Black → 3\n1b. Red → A\n2a.  → \n2b.  → \n3a. Hairy → B\n3b. Bare → C\n"
     expect key_text.write(ann.send(Server.key_edits.current(id)))
       == if is_text { longer_key } else { with_blank }
+  })
+}
+
+test "every field of every editor that closes is quoted in full" {
+  play(() => {
+    ann = joined("ann")
+    tab = ann.open_tab("/trials/{trial_with_key(ann)}/key")
+    var typed = List<Text>()
+    for number in [2, 3] {
+      tab.click("Edit question {number}")
+      for lead in ["{number}a", "{number}b"] {
+        (wording, target) = ("{"Hairy ".repeat(80)}in {lead}", "Amara sp. {lead}")
+        tab.type("Lead {lead}", wording)
+        tab.type("Where {lead} goes", target)
+        typed.append([wording, target])
+      }
+    }
+
+    save_as_text(tab, longer_key)
+    for text in typed { expect tab.has_text(css("#notices"), text) }
+  })
+}
+
+test "a save that arrives after its question has moved is refused, and is quoted" {
+  play(() => {
+    ann = joined("ann")
+    id = trial_with_key(ann, key_text.parse(short_key))
+    tab = ann.open_tab("/trials/{id}/key")
+    tab.click("Edit question 2")
+    tab.type("Lead 2a", "Densely hairy")
+    tab.set_network(:late_request(2s))
+    tab.click("Save")
+
+    // The question that now has that number is just like hers.
+    doubled = short_key + "3a. Hairy → B\n3b. Bare → C\n"
+    _ = ann.send(Server.key_edits.set_text(id, Edit.of(short_key, doubled)))
+    expect becomes_true(15s, () => tab.is_visible("Edit question 2"))
+    expect tab.has_text(css("#notices"), "Densely hairy")
+    expect key_text.write(ann.send(Server.key_edits.current(id))) == doubled
+  })
+}
+
+test "typing that's left behind isn't put back into the question that has taken its number" {
+  play(() => {
+    ann = joined("ann")
+    id = trial_with_key(ann, key_text.parse(short_key))
+    tab = ann.open_tab("/trials/{id}/key")
+    tab.click("Edit question 2")
+    tab.type("Lead 2a", "Densely hairy")
+    tab.click("Beetles")
+    _ = ann.send(Server.key_edits.set_text(id, Edit.of(short_key, longer_key)))
+    if each(false, true) { tab.back() } else { tab.click("Key") }
+    expect becomes_true(15s, () => tab.is_visible("Edit question 3"))
+    expect tab.has_text(css("#notices"), "Densely hairy")
+    tab.click("Edit question 2")
+    expect tab.value("Lead 2a") == "Long"
   })
 }
 

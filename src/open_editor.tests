@@ -90,7 +90,7 @@ test "what's typed for a question is saved to that one, or else it's quoted" (
     (laptop, phone) = (ann.open_tab(address), ann.open_tab(address, browser: "phone"))
     laptop.click("Edit question {opened + 1}")
     laptop.type("Lead {opened + 1}a", "Densely hairy")
-    if is_laptop_behind { laptop.set_network(:hold_streams) }
+    if is_laptop_behind { laptop.set_network(:offline) }
 
     var has_moved = false
     for index, change in changes {
@@ -102,6 +102,8 @@ test "what's typed for a question is saved to that one, or else it's quoted" (
     // She insists for as long as the page lets her.
     for button in ["Save", "Keep mine", "Save"] {
       if laptop.is_visible(button) { laptop.click(button) }
+      laptop.set_network(:ok)
+      wait(10s)
     }
 
     is_quoted = laptop.texts(css("#notices")).join("").contains("Densely hairy")

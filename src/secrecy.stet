@@ -8,7 +8,7 @@ import ../share/keys { Key, Species }
 import ./attempts { Answer, CodedBeetle }
 import ./beetles { Beetle }
 import ./figures { ListedFigure }
-import ./key_edits
+import ./key_edits { EditableKey }
 import ./report { Report }
 import ./results { MarkedAttempt, Selection }
 import ./stages { Obstacles }
@@ -21,6 +21,7 @@ import ./volunteers { Roster }
 pub type Call =
   | trial
   | key
+  | key_with_ids
   | figures
   | beetles
   | obstacles
@@ -36,6 +37,7 @@ pub type Call =
 type Reply =
   | trial(Summary)
   | key(Key)
+  | key_with_ids(EditableKey)
   | figures(List<ListedFigure>)
   | beetles(List<Beetle>)
   | obstacles(Obstacles)
@@ -63,6 +65,7 @@ fn send(edit db: State, user: User, id: Text, call: Call) -> Reply {
   match call {
     :trial => :trial(trials.one(user, db, id))
     :key => :key(key_edits.current(user, db, id))
+    :key_with_ids => :key_with_ids(key_edits.with_ids(user, db, id))
     :figures => :figures(figures.list(user, db, id))
     :beetles => :beetles(beetles.list(user, db, id))
     :obstacles => :obstacles(stages.obstacles(user, db, id))
@@ -146,7 +149,7 @@ pub fn others_paths_are_hidden(
   prove if call is :summary { identical(before, after) }
   prove if call is :marked(_) { identical(before, after) }
   prove if call is :spreadsheet { identical(before, after) }
-  prove if call is :trial | :key | :figures { identical(before, after) }
+  prove if call is :trial | :key | :key_with_ids | :figures { identical(before, after) }
   prove if call is :beetle(_) { identical(before, after) }
   proof_only(identical(before, after))
 }

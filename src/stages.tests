@@ -8,7 +8,8 @@ import ../share/question_fields { QuestionFields }
 import ./account { joined }
 import ./beetles
 import ./helpers {
-  new_trial, refusal, start_testing_now, trial_in_testing, trial_with_key, volunteer_in,
+  new_trial, question_id, refusal, start_testing_now, trial_in_testing, trial_with_key,
+  volunteer_in,
 }
 import ./key_edits
 import ./main { play }
@@ -47,7 +48,8 @@ test "once testing starts, no call changes the key" {
     frozen = "The key is frozen, since testing has started."
     expect refusal(ann, Server.key_edits.set_text(id, erasing)) == frozen
     expect refusal(ann, Server.key_edits.add_question(id, 5, blank)) == frozen
-    expect refusal(ann, Server.key_edits.update_question(id, 1, rewording)) == frozen
+    expect refusal(ann, Server.key_edits.update_question(id, question_id(ann, id, 1), rewording))
+      == frozen
     expect refusal(ann, Server.key_edits.insert_question(id, seen, 1)) == frozen
     expect refusal(ann, Server.key_edits.remove_question(id, seen, 1)) == frozen
     expect refusal(ann, Server.trials.delete(Seen.of(ann.send(Server.trials.one(id)))))

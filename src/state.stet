@@ -34,6 +34,9 @@ pub data Trial {
   key: Key = Key {},
   stage: Stage = :draft,
   created_at: Moment = Moment.epoch(),
+
+  // How many times each question number has passed to another question, if it ever has.
+  generations: Map<Int, Int> = Map(),
 }
 
 // Anyone can join, and one small request can copy a whole key, so this keeps an account from

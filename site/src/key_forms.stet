@@ -4,7 +4,7 @@ import widgets/dialog
 import ../../share/key_text
 import ../../share/keys { Key, Question }
 import ../../share/question_fields { LeadFields, QuestionFields }
-import ../../src/key_edits
+import ../../src/key_edits { QuestionId }
 
 pub view NewQuestionForm(id: Str, number: Int) {
   var draft = Draft<QuestionFields>.blank()
@@ -25,19 +25,19 @@ pub view NewQuestionForm(id: Str, number: Int) {
   </form>
 }
 
-pub view QuestionEditor(id: Str, number: Int, question: Question, on.close) {
+pub view QuestionEditor(id: Str, opened: QuestionId, question: Question, on.close) {
   var draft = Draft.of(QuestionFields(question))
 
   <form
     edits={edit @draft}
-    key={(id, number)}
+    key={(id, opened.number, opened.generation)}
     on.submit={
-      await Server.key_edits.update_question(id, number, form)
+      await Server.key_edits.update_question(id, opened, form)
       on.close()
     }
   >
-    <LeadInputs label="{number}a" lead={edit @draft.a} autofocus/>
-    <LeadInputs label="{number}b" lead={edit @draft.b}/>
+    <LeadInputs label="{opened.number}a" lead={edit @draft.a} autofocus/>
+    <LeadInputs label="{opened.number}b" lead={edit @draft.b}/>
     <footer>
       <button type="button" on.click={on.close()}>"Cancel"</button>
       <button class="primary">"Save"</button>

@@ -5,7 +5,7 @@ import widgets/dialog
 import ../../share/key_checks
 import ../../share/keys { Key, Question }
 import ../../src/figures
-import ../../src/key_edits
+import ../../src/key_edits { QuestionId }
 import ./couplet { Couplet }
 import ./figure_views { Plates }
 import ./key_forms { KeyTextDialog, NewQuestionForm, QuestionEditor }
@@ -15,14 +15,14 @@ import ../../src/trials
 
 view KeyScreen(id: Text) at "/trials/{id}/key" in Shell {
   live trial = await Server.trials.one(id)
-  live current = await Server.key_edits.current(id)
+  live current = await Server.key_edits.with_ids(id)
   live all_figures = await Server.figures.list(id)
 
   <TrialPage trial={@trial} section={:key}>
     if @trial.stage is :draft {
-      <DraftKey id={id} current={@current}/>
+      <DraftKey id={id} current={@current.key} question_ids={@current.question_ids}/>
     } else {
-      <FrozenKey current={@current}/>
+      <FrozenKey current={@current.key}/>
     }
     <Plates id={id} all_figures={@all_figures} is_draft={@trial.stage is :draft}/>
   </TrialPage>
@@ -51,20 +51,20 @@ view FrozenKey(current: Key) {
   </ol>
 }
 
-view DraftKey(id: Str, current: Key) {
+view DraftKey(id: Str, current: Key, question_ids: [QuestionId]) {
   live decision = calls.deciding_on(current)
   live problems = key_checks.problems(current)
   var is_editing_text = false
 
   // Several questions can be open, so that opening one doesn't throw away the edit of another.
-  // Renumbering closes them all, and the page then quotes what was typed.
-  var open_numbers = List<Int>()
+  // An editor closes when its id leaves the key, and the page then quotes what was typed.
+  var open_ids = List<QuestionId>()
 
   action insert(number: Int) {
     skip if running
 
-    await Server.key_edits.insert_question(id, @decision.seen, number)
-    @open_numbers = [number]
+    inserted = await Server.key_edits.insert_question(id, @decision.seen, number)
+    @open_ids = [inserted]
   }
 
   action remove(number: Int) {
@@ -73,7 +73,7 @@ view DraftKey(id: Str, current: Key) {
     detail = "The questions after it will be renumbered."
     if await dialog.confirm("Remove question {number}?", detail, "Remove", is_destructive: true) {
       await Server.key_edits.remove_question(id, @decision.seen, number)
-      @open_numbers = []
+      @open_ids = []
     }
   }
 
@@ -91,20 +91,20 @@ view DraftKey(id: Str, current: Key) {
   } else {
     <ol class="questions" tabindex="-1">
       for index, question in current.questions key index {
-        number = index + 1
+        (number, question_id) = (index + 1, question_ids[index])
         <li>
-          if @open_numbers.has(number) {
+          if @open_ids.has(question_id) {
             <QuestionEditor
               id={id}
-              number={number}
+              opened={question_id}
               question={question}
-              on.close={@open_numbers.retain(other => other != number)}
+              on.close={@open_ids.retain(other => other != question_id)}
             />
           } else {
             <Couplet number={number} question={question}/>
             <QuestionButtons
               number={number}
-              on.edit={@open_numbers.push(number)}
+              on.edit={@open_ids.push(question_id)}
               on.insert={insert(number)}
               on.remove={remove(number)}
             />
