@@ -46,6 +46,10 @@ For every change that the server can save (src/rules.stet and src/soundness.stet
 During testing, a volunteer's first whole path for a beetle is accepted, and is saved as it was
 sent. The author can always close a trial that's in testing.
 
+For edits of a draft key (src/key_edits.stet):
+- Saving a question changes no question but the one whose id was sent. Inserting or removing a
+  question gives a new id to every number from there on, and leaves the earlier ones alone.
+
 For the results that the server sends (src/results.stet, report.stet and scoring.stet):
 - They're given once the trial has closed, to its author and its volunteers and nobody else.
 - Each of the trial's saved paths is scored once, against its own beetle's species.
@@ -96,8 +100,9 @@ at a start.
   beside a confusion, each beetle's counts, the hint about a wrong label, and which paths each
   screen lists. src/model.tests compares those with a plain model. The spreadsheet, and that a path
   has the right name beside it, are tested by examples.
-- That an edit is saved to the question that was opened, or else is quoted. src/open_editor.tests
-  draws changes of every kind to a key that has an editor open.
+- Which questions keep their ids after "Edit as text", and that an editor sends its own question's
+  id, or else closes and quotes what was typed. src/open_editor.tests draws changes of every kind to
+  a key that has an editor open.
 - Reading a pasted key, the other checks on a draft, renumbering, and the limits on beetles and on a
   picture's size. An account's quota of uploads is left to Stet, and has no test here.
 - That the other things which should be allowed are, along with races, lost replies and restarts.

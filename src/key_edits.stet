@@ -54,6 +54,16 @@ export mutation update_question(
   opened: QuestionId,
   change: Edit<QuestionFields>,
 ) -> QuestionFields {
+  // The edit changes no question but the one that was opened.
+  claim if succeeds {
+    (old db).trials.row(id) is some(before)
+      and db.trials.row(id) is some(after)
+      and after.key.questions.size == before.key.questions.size
+      and every index, question in before.key.questions {
+        after.key.questions[index] == question or id_at(before, index + 1) == opened
+      }
+  }
+
   trial = access.trial(db, user, id, :edit_key)
   number = opened.number
   saved = trial.key.question(number) else fail key_has_changed()
@@ -73,6 +83,8 @@ export mutation insert_question(
   seen: Seen<Key>,
   number: Int,
 ) -> QuestionId {
+  claim if succeeds { keeps_ids_only_before(old db, db, id, number) }
+
   trial = access.trial(db, user, id, :edit_key)
   seen.check_unchanged(trial.key)
   check_has_room(trial.key)
@@ -89,11 +101,26 @@ export mutation remove_question(
   seen: Seen<Key>,
   number: Int,
 ) {
+  claim if succeeds { keeps_ids_only_before(old db, db, id, number) }
+
   trial = access.trial(db, user, id, :edit_key)
   seen.check_unchanged(trial.key)
   if trial.key.question(number) is none { fail key_has_changed() }
   key = renumbering.without_question(trial.key, number)
   db.trials.put(id, renumbered(trial, key, it => it < number))
+}
+
+// The questions before `first_moved` keep their ids, and the ids of the rest go out of use.
+spec fn keeps_ids_only_before(before: State, after: State, id: Str, first_moved: Int) -> Bool {
+  before.trials.row(id) is some(was)
+    and after.trials.row(id) is some(now)
+    and every number in 1..=was.key.questions.size {
+      if number < first_moved {
+        id_at(now, number) == id_at(was, number)
+      } else {
+        id_at(now, number).generation > id_at(was, number).generation
+      }
+    }
 }
 
 fn id_at(trial: Trial, number: Int) -> QuestionId {
@@ -104,6 +131,12 @@ fn id_at(trial: Trial, number: Int) -> QuestionId {
 fn renumbered(trial: Trial, key: Key, has_stayed: fn(Int) -> Bool) -> Trial {
   var generations = copy trial.generations
   for number in 1..=trial.key.questions.size {
+    invariant every other: Int {
+      (generations.get(other) else 0)
+        == id_at(trial, other).generation
+          + if 1 <= other < number and not has_stayed(other) { 1 } else { 0 }
+    }
+
     if not has_stayed(number) { generations.get_or_insert(number, 0) += 1 }
   }
 
