@@ -1,20 +1,22 @@
+import calls { Edit }
 import test_tabs { BrowserTab, css }
-import server/scenarios { TestClient }
+import server/scenarios { TestClient, wait }
 import ../share/key_text
 import ./account { joined }
 import ./beetles
 import ./helpers { trial_with_key }
+import ./key_edits
 import ./main { play }
 import ./trials
 
 with scenarios, test_tabs
 
 // Each lead's target is given in order, from 1a on.
-fn text_of(targets: [Str]) -> Text {
+fn text_of(targets: [Text]) -> Text {
   List.filled_by(targets.size, i => "{i / 2 + 1}. Spotted → {targets[i]}\n").join("")
 }
 
-fn draft_with(author: TestClient, targets: [Str], all_beetles: [Str]) -> Text {
+fn draft_with(author: TestClient, targets: [Text], all_beetles: [Str]) -> Text {
   id = trial_with_key(author, key_text.parse(text_of(targets)))
   for index, species in all_beetles { author.send(Server.beetles.add(id, index + 1, species)) }
   id
@@ -58,6 +60,77 @@ test "a slip shows in the list of species, and the author can go back and mend i
     tab.click("Overview")
     tab.click("Start testing")
     expect listed(tab) == real
+    tab.click("Freeze key and start")
+    expect ann.send(Server.trials.one(id)).stage is :testing
+  })
+}
+
+// Real names and slips, in alphabetical order.
+table Name   | text: Str {
+  ladybird   | "7-spot ladybird"
+  misspelled | "Amara aenae"
+  aenea      | "Amara aenea"
+  numbered   | "Amara sp. 2"
+  accented   | "Élatère"
+  slip       | "go to 3"
+  harpalus   | "Harpalus affinis"
+}
+
+// Lead a of each question ends at one of these. Lead b goes on, and in the end reaches `last_name`.
+type Endings = List<Name> where 1 <= it.size <= 6
+
+const last_name = "Zabrus tenebrioides"
+
+fn targets_of(endings: [Name]) -> List<Text> {
+  var targets = List<Text>()
+  for index, name in endings {
+    targets.append([name.text, if index + 1 < endings.size { "{index + 2}" } else { last_name }])
+  }
+
+  targets
+}
+
+// One beetle is `last_name`, and the others are `recorded`.
+fn rows_for(endings: [Name], recorded: [Name]) -> List<Text> {
+  var rows = List<Text>()
+  for name in Name.all.filter(it => endings.has(it)) {
+    leads = [1, 2, 3, 4, 5, 6].filter(it => endings.get(it - 1) == name).map(it => "{it}a")
+    count = recorded.count(it => it == name)
+    counted = if count == 0 { "No beetle" } else { count.with_noun("beetle", "beetles") }
+    rows.push("{name.text} | {leads.join(", ")} | {counted}")
+  }
+
+  rows + ["{last_name} | {endings.size}b | 1 beetle"]
+}
+
+test "whatever key freezes, each of its species was on the screen first" (
+  first: Endings,
+  second: Endings,
+  owned: Endings,
+  is_behind: Bool,
+) {
+  set_time_limit(5m)
+  play(() => {
+    ann = joined("ann")
+    recorded = owned.filter(it => first.has(it) and second.has(it))
+    (before, after) = (targets_of(first), targets_of(second))
+    id = draft_with(ann, before, recorded.map(it => it.text) + [last_name])
+    tab = ann.open_tab("/trials/{id}")
+    tab.click("Start testing")
+    expect listed(tab) == rows_for(first, recorded)
+
+    // Another device changes the key, and she presses on without having noticed.
+    if first != second {
+      if is_behind { tab.set_network(:offline) }
+      saved = key_text.write(ann.send(Server.key_edits.current(id)))
+      _ = ann.send(Server.key_edits.set_text(id, Edit.of(saved, text_of(after))))
+      wait(5s)
+      tab.click("Freeze key and start")
+      tab.set_network(:ok)
+      wait(10s)
+      expect is_draft(ann, id) and listed(tab) == rows_for(second, recorded)
+    }
+
     tab.click("Freeze key and start")
     expect ann.send(Server.trials.one(id)).stage is :testing
   })
