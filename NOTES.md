@@ -60,6 +60,10 @@ The results:
 - A key that spells one species in two ways isn't finished. That's noticed if they differ only by
   capitals, punctuation, or a "(Fig. 2)" or "(in part)". Invisible characters are dropped from a key
   as it's entered.
+- "Start testing" lists each of the key's species once, with its leads and its number of beetles,
+  before the author confirms. The order is alphabetical, ignoring capitals and accents, with "sp. 2"
+  before "sp. 10". A species with no beetle is marked, but doesn't stop testing.
+- If the key changes while that list is open, the list follows it, and her next press is stopped.
 - The instructions stay editable after the key freezes, since return dates change.
 - Volunteers may read the whole key during testing.
 - The author can add beetles and correct a true species until closing.

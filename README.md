@@ -21,6 +21,11 @@ Anyone can join, unless share/joining.stet says otherwise. Staff can invite memb
 them. Admins give roles, and can demote or disable each other. Neither role opens anyone's trial.
 
 ## Limits on writing a key
+After a lead, any text that isn't a number is a species, since "Amara sp. 2" and "7-spot ladybird"
+are real names. So "go to 3" is one, and so is a misspelling. "Start testing" lists every species,
+with its leads and its beetles, and that list is where to catch a slip. Once the key is frozen, it's
+too late.
+
 An open editor belongs to one question. If that moves or goes, by a change on any device, the editor
 closes and quotes what was typed. Text doesn't say which question was which, so after "Edit as text"
 an editor stays open in just two cases:
@@ -100,6 +105,7 @@ at a start.
   beside a confusion, each beetle's counts, the hint about a wrong label, and which paths each
   screen lists. src/model.tests compares those with a plain model. The spreadsheet, and that a path
   has the right name beside it, are tested by examples.
+- The list of species before testing starts, and that the page asks to freeze the key that it lists.
 - Which questions keep their ids after "Edit as text", and that an editor sends its own question's
   id, or else closes and quotes what was typed. src/open_editor.tests draws changes of every kind to
   a key that has an editor open.

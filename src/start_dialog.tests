@@ -65,6 +65,67 @@ test "a slip shows in the list of species, and the author can go back and mend i
   })
 }
 
+test "a key that changes while the list is open isn't frozen until the new list has been shown" {
+  play(() => {
+    ann = joined("ann")
+    id = draft_with(
+      ann,
+      ["2", "3", "Amara aenea", "Amara ovata", "Amara aenae", "Amara ovata"],
+      ["Amara aenea"],
+    )
+    laptop = ann.open_tab("/trials/{id}")
+    laptop.click("Start testing")
+    unchanged: List<Text> = ["Amara aenae | 3a | No beetle", "Amara aenea | 2a | 1 beetle"]
+    expect listed(laptop) == unchanged + ["Amara ovata | 2b, 3b | No beetle"]
+    expect laptop.is_visible("3 species, 2 with no beetle")
+
+    phone = ann.open_tab("/trials/{id}/key", browser: "phone")
+    phone.click("Edit question 2")
+    phone.type("Where 2b goes", "Amara ovatta")
+    phone.click("Save")
+    wait(5s)
+    expect laptop.is_visible("The key has changed, so check this new list.")
+    expect listed(laptop)
+      == unchanged + ["Amara ovata | 3b | No beetle", "Amara ovatta | 2b | No beetle"]
+    laptop.click("Freeze key and start")
+    expect is_draft(ann, id)
+    laptop.click("Freeze key and start")
+    expect not is_draft(ann, id) and laptop.count(css("dialog[open]")) == 0
+  })
+}
+
+test "a list of 301 species fits a phone, and so do its buttons" {
+  set_time_limit(2m)
+  play(() => {
+    ann = joined("ann")
+    names = List.filled_by(301, i => "Coccinella quatuordecimpunctata {i.zero_pad(3)}")
+    targets = List.filled_by(600, i => if i % 2 == 0 {
+      names[i / 2]
+    } else if i < 599 {
+      "{i / 2 + 2}"
+    } else {
+      names[300]
+    })
+
+    id = draft_with(ann, targets, [names[300]])
+    tab = ann.open_tab("/trials/{id}")
+    tab.resize(360, 640)
+    tab.click("Start testing")
+    expect tab.texts(css("dialog .species")) == names
+    expect not tab.overflows_horizontally(css(".species-list"))
+    for label in ["Go back", "Freeze key and start"] {
+      box = tab.bounding_box(label)
+      expect box.y + box.height <= 640.0
+    }
+
+    tab.scroll_by(css(".species-list"), 0.0, 100_000.0)
+    last = tab.bounding_box(css("dialog tbody tr:last-child"))
+    expect 0.0 < last.y < tab.bounding_box("Go back").y - last.height
+    tab.click("Freeze key and start")
+    expect not is_draft(ann, id)
+  })
+}
+
 // Real names and slips, in alphabetical order.
 table Name   | text: Str {
   ladybird   | "7-spot ladybird"

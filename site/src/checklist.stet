@@ -1,39 +1,31 @@
 // What the author has to do before testing can start.
-import calls
 import icons { Icon }
-import widgets/dialog
 import ../../share/keys { Key }
+import ../../src/beetles { Beetle }
 import ../../src/key_edits
 import ../../src/stages { Obstacles }
 import ../../src/trials { Summary }
+import ./start_dialog { StartDialog }
 
 pub view Checklist(trial: Summary) {
   live current_key = Server.key_edits.current(trial.id)
   live obstacles = Server.stages.obstacles(trial.id)
+  live all_beetles = Server.beetles.list(trial.id)
 
-  if @current_key is some(current_key) and @obstacles is some(obstacles) {
-    <ChecklistCard trial={trial} current_key={current_key} obstacles={obstacles}/>
+  if @current_key is some(current_key) and @obstacles is some(obstacles) and @all_beetles is some(all_beetles) {
+    <ChecklistCard trial={trial} current_key={current_key} obstacles={obstacles} all_beetles={all_beetles}/>
   } else {
     <div class="skeleton" style.height="18rem"></div>
   }
 }
 
-view ChecklistCard(trial: Summary, current_key: Key, obstacles: Obstacles) {
-  live decision = calls.deciding_on(current_key)
+view ChecklistCard(trial: Summary, current_key: Key, obstacles: Obstacles, all_beetles: [Beetle]) {
+  var is_confirming = false
   live is_ready = obstacles.in_key.is_empty() and obstacles.in_beetles.is_empty()
   live no_volunteers: List<Text> = if trial.volunteer_count == 0 {
     ["Nobody has joined yet. They can also join later."]
   } else {
     []
-  }
-
-  action start() {
-    skip if running
-
-    detail = "This freezes the key for good, so read it through once more."
-    if await dialog.confirm("Start testing?", detail, accept: "Freeze key and start") {
-      await Server.stages.start_testing(trial.id, @decision.seen)
-    }
   }
 
   <div class="card stack">
@@ -59,9 +51,12 @@ view ChecklistCard(trial: Summary, current_key: Key, obstacles: Obstacles) {
       />
     </ol>
     <div>
-      <button class="primary" disabled={not @is_ready} on.click={start()}>"Start testing"</button>
+      <button class="primary" disabled={not @is_ready} on.click={@is_confirming = true}>"Start testing"</button>
     </div>
   </div>
+  if @is_confirming {
+    <StartDialog id={trial.id} current_key={current_key} all_beetles={all_beetles} on.close={@is_confirming = false}/>
+  }
 }
 
 view Task(title: Str, link: Href, done: Str, left: [Text]) {
