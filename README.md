@@ -55,6 +55,11 @@ For edits of a draft key (src/key_edits.stet):
 - Saving a question changes no question but the one whose id was sent. Inserting or removing a
   question gives a new id to every number from there on, and leaves the earlier ones alone.
 
+For the start of testing (site/src/species_list.stet and src/stages.stet):
+- The list that's made for the author has each of the key's species once, and no other, with its
+  number of beetles.
+- The key that freezes is the one that the page sent as seen.
+
 For the results that the server sends (src/results.stet, report.stet and scoring.stet):
 - They're given once the trial has closed, to its author and its volunteers and nobody else.
 - Each of the trial's saved paths is scored once, against its own beetle's species.
@@ -105,7 +110,8 @@ at a start.
   beside a confusion, each beetle's counts, the hint about a wrong label, and which paths each
   screen lists. src/model.tests compares those with a plain model. The spreadsheet, and that a path
   has the right name beside it, are tested by examples.
-- The list of species before testing starts, and that the page asks to freeze the key that it lists.
+- The order and the leads in the list of species, and that the page makes it from the trial's key
+  and beetles, shows all of it, and asks to freeze only the key that it has shown.
 - Which questions keep their ids after "Edit as text", and that an editor sends its own question's
   id, or else closes and quotes what was typed. src/open_editor.tests draws changes of every kind to
   a key that has an editor open.

@@ -42,6 +42,10 @@ pub fn Question.goes_on_from(self, number: Int) -> Bool {
   @a.target.is_after(number) and @b.target.is_after(number)
 }
 
+pub spec fn Question.ends_at(self, name: Species) -> Bool {
+  @a.target == :species(name) or @b.target == :species(name)
+}
+
 pub fn Target.is_after(self, number: Int) -> Bool {
   if self is :question(next) { next > number } else { true }
 }
@@ -58,6 +62,9 @@ pub fn Key.question(self, number: Int) -> read Question? {
 
 // Every species that a lead ends at, once each, in alphabetical order.
 pub fn Key.species(self) -> List<Species> {
+  claim result.all_distinct(name => name)
+  claim every name: Species { result.has(name) == @questions.any(it => it.ends_at(name)) }
+
   var names = List<Species>()
   for question in @questions {
     for side in Side.all {

@@ -36,6 +36,10 @@ fn find_obstacles(db: State, user: User, id: Str, key: Key) -> Obstacles {
 }
 
 export mutation start_testing(user: User, edit db: State, id: Text, seen: Seen<Key>) {
+  claim if succeeds {
+    db.trials.row(id) is some(started) and started.key == seen.value
+  }
+
   trial = access.trial(db, user, id, :start_testing)
   seen.check_unchanged(trial.key)
   found = find_obstacles(db, user, id, trial.key)

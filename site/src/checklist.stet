@@ -12,8 +12,15 @@ pub view Checklist(trial: Summary) {
   live obstacles = Server.stages.obstacles(trial.id)
   live all_beetles = Server.beetles.list(trial.id)
 
-  if @current_key is some(current_key) and @obstacles is some(obstacles) and @all_beetles is some(all_beetles) {
-    <ChecklistCard trial={trial} current_key={current_key} obstacles={obstacles} all_beetles={all_beetles}/>
+  if @current_key is some(current_key)
+      and @obstacles is some(obstacles)
+      and @all_beetles is some(all_beetles) {
+    <ChecklistCard
+      trial={trial}
+      current_key={current_key}
+      obstacles={obstacles}
+      all_beetles={all_beetles}
+    />
   } else {
     <div class="skeleton" style.height="18rem"></div>
   }
@@ -51,11 +58,18 @@ view ChecklistCard(trial: Summary, current_key: Key, obstacles: Obstacles, all_b
       />
     </ol>
     <div>
-      <button class="primary" disabled={not @is_ready} on.click={@is_confirming = true}>"Start testing"</button>
+      <button class="primary" disabled={not @is_ready} on.click={@is_confirming = true}>
+        "Start testing"
+      </button>
     </div>
   </div>
   if @is_confirming {
-    <StartDialog id={trial.id} current_key={current_key} all_beetles={all_beetles} on.close={@is_confirming = false}/>
+    <StartDialog
+      id={trial.id}
+      current_key={current_key}
+      all_beetles={all_beetles}
+      on.close={@is_confirming = false}
+    />
   }
 }
 

@@ -9,8 +9,17 @@ pub ListedSpecies is fields.Fields
 
 // `recorded` has each beetle's true species.
 pub fn make(key: Key, recorded: [Species]) -> List<ListedSpecies> {
-  var names = key.species()
-  text_order.sort_by(edit names, name => name)
+  // No species that a lead ends at is left out, or listed twice.
+  claim result.all_distinct(it => it.name)
+  claim every name: Species {
+    result.any(it => it.name == name) == key.questions.any(it => it.ends_at(name))
+  }
+
+  claim every listed in result {
+    listed.beetle_count == recorded.count(it => it == listed.name)
+  }
+
+  names = key.species().sorted_by(name => text_order.sort_key(name))
   names.map(name => ListedSpecies {
     name,
     leads: leads_ending_at(key, name).join(", "),
