@@ -13,6 +13,7 @@ import time
 import uuid
 
 QUESTIONS, BEETLES = 300, 500
+WORDING = "é" * 500
 VOLUNTEERS = int(os.environ.get("VOLUNTEERS", 2))
 
 
@@ -64,12 +65,26 @@ def species(number):
 
 
 def key_text():
-    wording = "é" * 500
     lines = []
     for number in range(1, QUESTIONS + 1):
         onward = number + 1 if number < QUESTIONS else species(number + 1)
-        lines += [f"{number}a. {wording} → {species(number)}", f"{number}b. {wording} → {onward}"]
+        lines += [f"{number}a. {WORDING} → {species(number)}", f"{number}b. {WORDING} → {onward}"]
     return "\n".join(lines) + "\n"
+
+
+def edit_last_question(author, trial):
+    """Its id works until the question is removed, and not once the key's text has put it back."""
+    shown = author.call("key_edits/with_ids", id=trial)
+    fields = {
+        "a": {"wording": WORDING, "target": species(QUESTIONS)},
+        "b": {"wording": WORDING, "target": species(QUESTIONS + 1)},
+    }
+    edit = {"opened": shown["question_ids"][-1], "change": {"was": fields, "now": fields}}
+    author.call("key_edits/update_question", id=trial, **edit)
+    author.call("key_edits/remove_question", id=trial, seen=shown["key"], number=QUESTIONS)
+    shorter = key_text().split(f"{QUESTIONS}\n{QUESTIONS}a.")[0] + "\n"
+    author.call("key_edits/set_text", id=trial, text={"was": shorter, "now": key_text()})
+    author.call("key_edits/update_question", status=400, id=trial, **edit)
 
 
 def set_up_trial(author):
@@ -78,6 +93,7 @@ def set_up_trial(author):
 
     # An edit carries the key twice, which is the largest request that the page sends.
     author.call("key_edits/set_text", id=trial, text={"was": key_text(), "now": key_text()})
+    edit_last_question(author, trial)
     for number in range(1, BEETLES + 1):
         author.call("beetles/add", id=trial, number=number, species=species(QUESTIONS))
     author.call("beetles/add", status=400, id=trial, number=BEETLES + 1, species=species(1))
