@@ -17,6 +17,8 @@ Who may see and do what:
 - Before closing, nobody sees a path but the volunteer who took it. That includes the author, who
   only sees how many have come in, and the next person at a shared computer, once the volunteer has
   signed out.
+- A stopped path is as secret as any other. Before closing, nobody else can tell that it stopped,
+  and its volunteer can't tell whether it was on track.
 - After closing, volunteers see all the results, but nobody but the author is told whose path is
   whose, apart from their own.
 - Nobody joins or answers in someone else's name, and an author can't volunteer in her own trial.
@@ -28,22 +30,29 @@ The trial:
 - The key that freezes is the one whose species she was shown.
 - Once testing starts, the key and its figures never change.
 - Testing only starts with a finished key, which can reach every beetle's true species.
-- A path is only taken during testing, for one of the trial's beetles. It starts at question 1,
-  follows the key, and ends at a species.
-- A volunteer has at most one path for each beetle, and nobody can alter it.
-- A beetle that someone has identified isn't removed.
+- A path is only taken during testing, for one of the trial's beetles. It starts at question 1 and
+  follows the key. A *whole* path ends at a species. A *stopped* one ends, with exactly one reason,
+  at the question that its last step leads to, or at question 1 if it has no steps.
+- A volunteer has at most one path for each beetle, whole or stopped, and nobody can alter it.
+- A beetle that has a path isn't removed.
 - After closing, the true species and the paths never change, so the results don't either.
 
 The results:
-- An attempt has failed if it ends at a species other than the true one.
-- Each failed attempt is blamed on exactly one question, where it took its first wrong turn. A
-  correct attempt is blamed on none.
+- Every attempt is exactly one of correct, astray and stuck. It's *correct* if it ends at the true
+  species, *astray* if it took a wrong turn, whether or not it later stopped, and *stuck* if it
+  stopped without one.
+- Each astray or stuck attempt is blamed on exactly one question, which it reached on track. That's
+  where it took its first wrong turn, or where it got stuck, whatever the reason. A correct attempt
+  is blamed on none.
 - A turn is wrong only once the true species can't be reached. So a question whose leads both still
-  reach it is never blamed.
-- A question's error rate counts only the attempts that reached it still on track.
-- The questions that misled someone are ranked by wrong turns ÷ (attempts that reached it on
-  track + 5), highest first and compared exactly. Ties go to more wrong turns, and then to the lower
-  number. That holds for every closed trial, however old, and changes no count or blame.
+  reach it has no wrong turns, though an attempt can be stuck there.
+- A question's error rate is (wrong turns + stuck) ÷ attempts that reached it still on track. So the
+  question where an astray attempt stopped counts nothing.
+- The questions that are blamed for any attempt are ranked by (wrong turns + stuck) ÷ (attempts that
+  reached it on track + 5), highest first and compared exactly. Ties go to more blamed attempts, and
+  then to the lower number. That holds for every closed trial, however old.
+- A stopped attempt names no species, so it's in no confusion.
+- A trial with no stops, however old, has the counts, blame and order that its wrong turns give it.
 
 ## Other rules that a user would notice
 - A lead can only go to a later question, so a key can't loop. Two leads may go to the same one.
@@ -69,13 +78,22 @@ The results:
 - The author can add beetles and correct a true species until closing.
 - A loan is only a record of who has a beetle. A volunteer may identify any beetle in the trial.
 - Steps that haven't been sent stay in that tab, until it's closed or the volunteer signs out.
+- Every question offers "I can't answer this". The reasons are "The part is missing or hidden",
+  "I don't understand the wording", "Neither lead fits" and "Both leads fit".
+- During testing, a stopped path is counted like any other, so its beetle counts as "identified".
 - A volunteer can withdraw a path until closing, and then try that beetle again.
 - Until closing, the author can remove a volunteer, which discards their paths. They can come back
   by the invitation link unless she replaces it.
 - A volunteer can mark an answer as unsure. That's counted beside the error rate, and not in it.
+  A stop isn't an answer, so it's never counted as unsure.
+- "Correct" is a share of all attempts, including those that stopped.
+- After closing, a stopped path is listed with where and why it stopped, and as stuck or astray. A
+  question counts its stuck attempts by reason, and each beetle has a count of its own.
+- The spreadsheet ends with "Stopped at" and "Reason", which are empty for a whole path. A stopped
+  path has no "Named as", and a stuck one has no "First wrong turn".
 - An error rate from under five attempts is marked "Few attempts", wherever it's ranked.
 - Two species' confusions are added up in both directions.
-- If most of a beetle's attempts, and at least three, name one other species, the results suggest
+- If most of a beetle's whole paths, and at least three, name one other species, the results suggest
   checking its label. Those attempts still count.
 - Only a draft can be deleted.
 - A trial's next draft copies its key and figures, but not its beetles, whose numbers are no longer blind.
