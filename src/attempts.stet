@@ -42,7 +42,7 @@ export mutation submit(user: User, edit db: State, id: Text, number: Int, answer
       and (old db).volunteers.row((id, user.id)) is not none
       and (old db).beetles.row((id, number)) is not none
       and (old db).attempts.row((id, user.id, number)) is none
-      and is_path(saved.key, answer.steps))
+      and is_path(saved.key, answer.steps, none))
   claim if succeeds {
     db.attempts.row((id, user.id, number)) is some(stored)
       and opened(stored).steps == answer.steps
@@ -57,7 +57,7 @@ export mutation submit(user: User, edit db: State, id: Text, number: Int, answer
     fail calls.invalid("You've already sent a path for beetle {number}.")
   }
 
-  if not is_path(trial.key, answer.steps) {
+  if not is_path(trial.key, answer.steps, none) {
     fail calls.invalid("Those answers don't follow the key from question 1 to a species.")
   }
 

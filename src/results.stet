@@ -150,7 +150,7 @@ pub proof fn saved_paths_can_be_scored(db: State, id: Text) {
   claim if db.trials.row(id) is some(trial) {
     every entry in saved_entries(db, id) {
       db.saved_species(id, entry.beetle) == entry.species
-        and paths.is_path(trial.key, entry.attempt.steps)
+        and paths.is_path(trial.key, entry.attempt.steps, none)
         and reaches(trial.key, :question(1), entry.species)
     }
   }

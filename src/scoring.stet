@@ -27,7 +27,9 @@ pub fn Verdict.doubted(self, number: Int) -> Bool {
 }
 
 pub fn score(key: Key, cases: [Case]) -> Scores {
-  require every case in cases { is_path(key, case.steps) and can_key_out(key, case.species) }
+  require every case in cases {
+    is_path(key, case.steps, none) and can_key_out(key, case.species)
+  }
 
   claim result.verdicts.size == cases.size and result.tallies.size == key.questions.size
 
@@ -80,7 +82,7 @@ spec fn starts_on_track(key: Key, case: Case, step: Step) -> Bool {
 }
 
 fn judge(key: Key, case: Case) -> Verdict {
-  require is_path(key, case.steps) and can_key_out(key, case.species)
+  require is_path(key, case.steps, none) and can_key_out(key, case.species)
 
   claim is_fair(key, case, result) and is_rising(result.on_track)
   claim if result.wrong_turn is some(step) { 1 <= step.question <= key.questions.size }
@@ -114,7 +116,7 @@ fn add_verdict(edit tallies: List<Tally>, verdict: Verdict) {
 
 // A path can't come to a question twice, since leads only go forward.
 proof fn rises(key: Key, steps: [Step], end: Size) {
-  require is_path(key, steps) and end <= steps.size
+  require is_path(key, steps, none) and end <= steps.size
   claim is_rising(steps[..end])
 
   if end > 1 { rises(key, steps, end - 1) }

@@ -1,7 +1,7 @@
 // Finding where a path first went wrong. An attempt is on track for as long as the key can still
 // take it to the true species, and its first wrong turn is the step that rules that species out.
 import ../share/keys { Key, Target }
-import ../share/paths { Step, ending, is_path }
+import ../share/paths { Step, ending, follows, next_target }
 
 // Whether some series of answers leads from `target` to `species`.
 pub spec fn reaches(key: Key, target: Target, species: Str) -> Bool {
@@ -23,10 +23,12 @@ pub fn can_key_out(key: Key, species: Str) -> Bool {
 
 // Returns the position of the first wrong turn among the steps.
 pub fn first_wrong_turn(key: Key, species: Str, steps: [Step]) -> Size? {
-  require is_path(key, steps) and can_key_out(key, species)
+  require follows(key, steps) and can_key_out(key, species)
 
-  // There's a wrong turn exactly when the path ends at the wrong species.
-  claim (result is none) == (ending(key, steps) == species)
+  // There's a wrong turn exactly when the path ends at the wrong species, or at a question that
+  // can't lead to the right one.
+  claim if ending(key, steps) is some(named) { (result is none) == (named == species) }
+  claim (result is none) == reaches(key, next_target(key, steps), species)
 
   // The attempt was on track at every question up to that one, and at none after it.
   claim every i, step in steps {
@@ -54,7 +56,7 @@ pub fn first_wrong_turn(key: Key, species: Str, steps: [Step]) -> Size? {
 
 // After a wrong turn, no later step gets back on track.
 proof fn stays_lost(key: Key, species: Str, steps: [Step], at: Size) {
-  require is_path(key, steps) and at < steps.size
+  require follows(key, steps) and at < steps.size
   require not reaches(key, steps[at].target(key), species)
   claim every i in at..steps.size { not reaches(key, steps[i].target(key), species) }
   decreases steps.size - at

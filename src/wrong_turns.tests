@@ -11,6 +11,12 @@ expect blamed(forked_key(), "D", "1b 3b 4b") == 4
 expect blamed(forked_key(), "D", "1b 3a") == 3
 expect blamed(forked_key(), "D", "1a 2b") == 1
 
+test "steps that end at a question have a wrong turn only if they've ruled the species out" {
+  expect blamed(forked_key(), "D", each("", "1b", "1b 3b")) is none
+  expect blamed(forked_key(), "B", "1b 3b") == 1
+  expect blamed(forked_key(), "C", "1b 3b") == 3
+}
+
 test "a species that keys out twice is on track on either branch" {
   expect blamed(forked_key(), "A", each("1a 2a", "1b 3b 4b")) is none
   expect blamed(forked_key(), "A", "1a 2b") == 2

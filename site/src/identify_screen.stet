@@ -7,7 +7,7 @@ import widgets/dialog
 import widgets/shortcuts { Command, KeyCaps }
 import widgets/toasts
 import ../../share/keys { Key, Question, Side }
-import ../../share/paths { Note, Step, ending }
+import ../../share/paths { Note, Step, ending, next_target }
 import ../../src/attempts { Answer, CodedBeetle }
 import ../../src/figures { ListedFigure }
 import ../../src/key_edits
@@ -37,7 +37,7 @@ view IdentifyScreen(id: Text, number: Int) at "/trials/{id}/identify/{number}" i
   // history for the next volunteer at a shared computer.
   live unsent = storage.slot("path {id} {number}", Text(""), area: :session)
   live steps = walk.read(@current_key, @unsent.value)
-  live next = walk.next_target(@current_key, @steps)
+  live next = next_target(@current_key, @steps)
   var is_unsure = false
   var listener = shortcuts.Listener()
 

@@ -1,7 +1,7 @@
 // A path that's under way, as the browser stores it. It has a letter for each lead that was taken,
 // in capitals if the volunteer was unsure, as in "baB".
-import ../../share/keys { Key, Target }
-import ../../share/paths { Step }
+import ../../share/keys { Key }
+import ../../share/paths { Step, next_target }
 
 pub fn write(steps: [Step]) -> Text {
   steps
@@ -23,9 +23,4 @@ pub fn read(key: Key, letters: Str) -> List<Step> {
   }
 
   steps
-}
-
-// The question to answer next, or the species that the steps have come to.
-pub fn next_target(key: Key, steps: [Step]) -> Target {
-  if steps.last() is some(last) { last.target(key) } else { :question(1) }
 }
