@@ -3,7 +3,7 @@
 import calls { Edit, Seen }
 import server/scenarios { TestClient, kill, start }
 import ../share/keys { Species, forked_key }
-import ../share/paths { Step, steps_of }
+import ../share/paths { Reason, Step, Stop, steps_of }
 import ./account { joined }
 import ./attempts { Answer }
 import ./beetles
@@ -30,11 +30,34 @@ const all_species: List<Species> = ["A", "B", "C", "D"]
 type Person = bo | cy | di
 type Beetle = Int where 11 <= it <= 14
 
-data Sent { person: Person, beetle: Beetle, route: Route, doubts: [Bool; 3] }
+type Position = Int where 0 <= it < 3
+
+// Someone who gives up does so at that position in their route, counting round if it's shorter.
+data Sent {
+  person: Person,
+  beetle: Beetle,
+  route: Route,
+  doubts: [Bool; 3],
+  gives_up: (Position, Reason)?,
+}
+
+fn Sent.length(self) -> Int {
+  whole = steps_of(@route.labels).size
+  if @gives_up is some((position, _)) { position % whole } else { whole }
+}
 
 fn Sent.steps(self) -> List<Step> {
   sure = steps_of(@route.labels)
-  List.filled_by(sure.size, i => Step { ..sure[i], is_unsure: @doubts[i] })
+  List.filled_by(@length(), i => Step { ..sure[i], is_unsure: @doubts[i] })
+}
+
+fn Sent.stop(self) -> Stop? {
+  (_, reason) = try @gives_up
+  Stop { question: steps_of(@route.labels)[@length()].question, reason }
+}
+
+fn Sent.named(self) -> Species? {
+  if @gives_up is none { @route.named } else { none }
 }
 
 data Model {
@@ -46,30 +69,38 @@ data Model {
 fn Model.species(self, sent: Sent) -> Species { @labels[sent.beetle] }
 
 // An attempt is on track for as long as it's the start of a route to the true species.
-fn Model.counted_steps(self, sent: Sent) -> List<Step> {
+fn Model.lost_at(self, sent: Sent) -> Int? {
   taken = steps_of(sent.route.labels)
   right_routes = Route.all.filter(route => route.named == @species(sent))
-  for at in 0..taken.size {
+  for at in 0..sent.length() {
     if not right_routes.any(route => steps_of(route.labels).starts_with(taken[..at + 1])) {
-      return sent.steps()[..at + 1]
+      return at
     }
   }
 
-  sent.steps()
+  none
 }
 
-fn Model.wrong_turn(self, sent: Sent) -> Step? {
-  if sent.route.named == @species(sent) { none } else { @counted_steps(sent).last() }
+fn Model.counted_steps(self, sent: Sent) -> List<Step> {
+  if @lost_at(sent) is some(at) { sent.steps()[..at + 1] } else { sent.steps() }
+}
+
+fn Model.wrong_turn(self, sent: Sent) -> Step? { sent.steps()[try @lost_at(sent)] }
+
+fn Model.stuck_at(self, sent: Sent) -> Int? {
+  if @lost_at(sent) is none { sent.stop()?.question } else { none }
 }
 
 fn Model.question(self, number: Int) -> QuestionResult {
   steps = @paths.flat_map(sent => @counted_steps(sent)).filter(step => step.question == number)
   turns = @paths.filter_map(sent => @wrong_turn(sent)).filter(step => step.question == number)
+  stuck = @paths.count(sent => @stuck_at(sent) == number)
   QuestionResult {
     number,
-    reached: steps.size,
+    reached: steps.size + stuck,
     wrong: turns.size,
     wrong_by_a: turns.count(step => step.side is :a),
+    stuck,
     unsure: steps.count(step => step.is_unsure),
   }
 }
@@ -78,8 +109,8 @@ fn Model.confusions(self) -> List<Confusion> {
   var found = List<Confusion>()
   for first in all_species {
     for second in all_species {
-      one_way = @paths.filter(it => @species(it) == first and it.route.named == second)
-      other_way = @paths.filter(it => @species(it) == second and it.route.named == first)
+      one_way = @paths.filter(it => @species(it) == first and it.named() == second)
+      other_way = @paths.filter(it => @species(it) == second and it.named() == first)
       is_commoner =
         one_way.size > other_way.size or (one_way.size == other_way.size and first < second)
       if one_way.is_empty() or not is_commoner { continue }
@@ -100,7 +131,8 @@ fn Model.confusions(self) -> List<Confusion> {
 
 fn Model.beetle(self, number: Int) -> BeetleResult {
   species = @labels[number]
-  names = @paths.filter(sent => sent.beetle == number).map(sent => sent.route.named)
+  own = @paths.filter(sent => sent.beetle == number)
+  names = own.filter_map(sent => sent.named())
   rival = all_species.first_where(name => {
     votes = names.count(it => it == name)
     name != species and votes >= 3 and votes > names.size - votes
@@ -109,8 +141,9 @@ fn Model.beetle(self, number: Int) -> BeetleResult {
   BeetleResult {
     number,
     species,
-    attempts: names.size,
+    attempts: own.size,
     correct: names.count(it => it == species),
+    stuck: own.count(sent => @stuck_at(sent) is not none),
     rival,
   }
 }
@@ -119,11 +152,14 @@ fn Model.report(self) -> Report {
   questions = [1, 2, 3, 4].map(number => @question(number))
   Report {
     attempt_count: @paths.size,
-    correct_count: @paths.count(sent => @wrong_turn(sent) is none),
+    correct_count: @paths.count(sent => sent.named() == @species(sent)),
+    astray_count: @paths.count(sent => @wrong_turn(sent) is not none),
+    stuck_count: @paths.count(sent => @stuck_at(sent) is not none),
     questions,
-    most_misleading: questions
-      .filter(it => it.wrong > 0)
-      .sorted_by(it => (-(it.wrong * 1_000_000_000 / (it.reached + 5)), -it.wrong, it.number)),
+    most_misleading: questions.filter(it => it.wrong > 0 or it.stuck > 0).sorted_by(it => {
+      blamed = it.wrong + it.stuck
+      (-(blamed * 1_000_000_000 / (it.reached + 5)), -blamed, it.number)
+    }),
     confusions: @confusions(),
     beetles: @labels.keys().sorted().map(number => @beetle(number)),
   }
@@ -135,7 +171,7 @@ test "the whole report agrees with the model" (paths: List<Sent>) {
     volunteer_id: sent.person.name,
     beetle: sent.beetle,
     species: model.species(sent),
-    attempt: Attempt { steps: sent.steps() },
+    attempt: Attempt { steps: sent.steps(), stop: sent.stop() },
   })
 
   expect report.make(forked_key(), model.labels, entries) == model.report()
@@ -188,7 +224,8 @@ fn Cast.join(self, id: Str, person: Person) {
 
 fn Cast.act(self, edit models: [Model], action: Action) {
   match action {
-    :send(which, paths) => for sent in paths {
+    :send(which, paths) => for drawn in paths {
+      sent = Sent { ..drawn, gives_up: none }  // The server takes no stops yet.
       call = Server.attempts.submit(@ids[which], sent.beetle, Answer { steps: sent.steps() })
       is_first = models[which].path_of(sent.person, sent.beetle) is none
       expect refusal(@people[Int(sent.person)], call)

@@ -2,14 +2,23 @@
 import fields
 import ../share/keys { Key, Species }
 import ../share/paths { ending }
-import ./scoring { Case, Verdict, arrives_on_track, goes_astray, is_fair }
+import ./scoring {
+  Case, Verdict, arrives_on_track, gets_stuck, goes_astray, is_astray, is_fair, is_stuck,
+}
 import ./state { Attempt }
 
 pub data Entry { volunteer_id: Text, beetle: Int, species: Species, attempt: Attempt }
 
 // These count only the attempts that reached the question on track. `wrong_by_a` is how many of the
 // wrong ones took lead a.
-pub data QuestionResult { key number: Int, reached: Int, wrong: Int, wrong_by_a: Int, unsure: Int }
+pub data QuestionResult {
+  key number: Int,
+  reached: Int,
+  wrong: Int,
+  wrong_by_a: Int,
+  stuck: Int,
+  unsure: Int,
+}
 
 // Two species, and how often each was named as the other. `first` is the one mistaken more often.
 pub data Confusion {
@@ -20,12 +29,13 @@ pub data Confusion {
   blamed_questions: List<Int>,
 }
 
-// `rival` is another species that most people named, which may mean that the label is wrong.
+// `rival` is another species that most whole paths named, which may mean that the label is wrong.
 pub data BeetleResult {
   key number: Int,
   species: Species,
   attempts: Int,
   correct: Int,
+  stuck: Int,
   rival: Species?,
 }
 
@@ -34,6 +44,8 @@ pub BeetleResult is fields.Fields
 pub data Report {
   attempt_count: Int,
   correct_count: Int,
+  astray_count: Int,
+  stuck_count: Int,
   questions: List<QuestionResult>,  // in the key's order
   most_misleading: List<QuestionResult>,
   confusions: List<Confusion>,
@@ -47,35 +59,43 @@ const least_for_a_rival = 3
 // doesn't put it first.
 const ranking_allowance = 5
 
-pub spec fn Entry.case(self) -> Case { Case { species: @species, steps: @attempt.steps } }
+pub spec fn Entry.case(self) -> Case {
+  Case { species: @species, steps: @attempt.steps, stop: @attempt.stop }
+}
 
 // Each question is shown once, with the error rate that these entries give it.
 pub spec fn Report.has_rates_of(self, key: Key, entries: [Entry]) -> Bool {
   @attempt_count == entries.size
     and @correct_count == entries.count(it => ending(key, it.attempt.steps) == it.species)
+    and @astray_count == entries.count(it => is_astray(key, it.case()))
+    and @stuck_count == entries.count(it => is_stuck(key, it.case()))
+    and @correct_count + @astray_count + @stuck_count == @attempt_count
     and @questions.size == key.questions.size
     and every index, shown in @questions {
       shown.number == index + 1
         and shown.reached == entries.count(it => arrives_on_track(key, it.case(), index + 1))
         and shown.wrong == entries.count(it => goes_astray(key, it.case(), index + 1))
+        and shown.stuck == entries.count(it => gets_stuck(key, it.case(), index + 1))
     }
-    and @questions.sum(shown => shown.wrong) == @attempt_count - @correct_count
+    and @questions.sum(shown => shown.wrong) == @astray_count
+    and @questions.sum(shown => shown.stuck) == @stuck_count
 }
 
-// The ranking has just the questions that misled someone, and none comes below a milder one.
+// The ranking has just the questions that are blamed, and none comes below a milder one.
 pub spec fn Report.is_ranked(self) -> Bool {
-  is_permutation(@most_misleading, @questions.filter(it => it.wrong > 0))
+  is_permutation(@most_misleading, @questions.filter(it => it.wrong + it.stuck > 0))
     and every j in 0..@most_misleading.size {
       every i in 0..j { not is_worse(@most_misleading[j], @most_misleading[i]) }
     }
 }
 
-// This compares wrong turns ÷ (attempts + 5), with both sides multiplied out.
+// This compares (wrong turns + stuck) ÷ (attempts + 5), with both sides multiplied out.
 spec fn is_worse(a: QuestionResult, b: QuestionResult) -> Bool {
-  (a_score, b_score) = (a.wrong * (b.reached + 5), b.wrong * (a.reached + 5))
+  (a_blamed, b_blamed) = (a.wrong + a.stuck, b.wrong + b.stuck)
+  (a_score, b_score) = (a_blamed * (b.reached + 5), b_blamed * (a.reached + 5))
   a_score > b_score
-    or (a_score == b_score and a.wrong > b.wrong)
-    or (a_score == b_score and a.wrong == b.wrong and a.number < b.number)
+    or (a_score == b_score and a_blamed > b_blamed)
+    or (a_score == b_score and a_blamed == b_blamed and a.number < b.number)
 }
 
 // Each pair of species that was confused is listed once, with its mistakes each way, and the pair
@@ -112,12 +132,17 @@ spec fn Confusion.is_of(self, a: Species, b: Species) -> Bool {
 }
 
 spec fn are_fair(key: Key, entries: [Entry], verdicts: [Verdict]) -> Bool {
-  verdicts.size == entries.size
-    and every index, verdict in verdicts { is_fair(key, entries[index].case(), verdict) }
+  verdicts.size == entries.size and every index, verdict in verdicts {
+    is_fair(key, entries[index].case(), verdict.named, verdict.outcome)
+  }
 }
 
 pub fn score(key: Key, entries: [Entry]) -> scoring.Scores {
-  scoring.score(key, entries.map(it => Case { species: it.species, steps: it.attempt.steps }))
+  scoring.score(key, entries.map(it => Case {
+    species: it.species,
+    steps: it.attempt.steps,
+    stop: it.attempt.stop,
+  }))
 }
 
 pub fn make(key: Key, all_species: Map<Int, Species>, entries: [Entry]) -> Report {
@@ -128,17 +153,16 @@ pub fn make(key: Key, all_species: Map<Int, Species>, entries: [Entry]) -> Repor
   scores = score(key, entries)
   questions = question_results(scores)
 
-  // The wrong turns that are shown add up to the attempts that weren't correct.
+  // The blame that's shown adds up to the attempts that weren't correct.
   prove questions.map(it => it.wrong) == scores.tallies.map(it => it.wrong)
   prove questions.sum(it => it.wrong) == scores.tallies.sum(it => it.wrong)
-  prove scores.tallies.sum(it => it.wrong)
-    == entries.count(it => ending(key, it.attempt.steps) != it.species)
-  prove entries.count(it => ending(key, it.attempt.steps) != it.species)
-      + entries.count(it => ending(key, it.attempt.steps) == it.species)
-    == entries.size
+  prove questions.map(it => it.stuck) == scores.tallies.map(it => it.stuck)
+  prove questions.sum(it => it.stuck) == scores.tallies.sum(it => it.stuck)
   Report {
     attempt_count: entries.size,
-    correct_count: scores.verdicts.count(verdict => verdict.wrong_turn is none),
+    correct_count: scores.verdicts.count(verdict => verdict.outcome is :correct),
+    astray_count: scores.verdicts.count(verdict => verdict.outcome is :astray(_)),
+    stuck_count: scores.verdicts.count(verdict => verdict.outcome is :stuck(_)),
     questions,
     most_misleading: rank(questions),
     confusions: confusions(group_mistakes(proof_only(key), entries, scores.verdicts)),
@@ -152,6 +176,7 @@ fn question_results(scores: scoring.Scores) -> List<QuestionResult> {
     shown.number == index + 1
       and shown.reached == scores.tallies[index].reached
       and shown.wrong == scores.tallies[index].wrong
+      and shown.stuck == scores.tallies[index].stuck
   }
 
   var results = List<QuestionResult>()
@@ -161,12 +186,13 @@ fn question_results(scores: scoring.Scores) -> List<QuestionResult> {
       reached: tally.reached,
       wrong: tally.wrong,
       wrong_by_a: 0,
+      stuck: tally.stuck,
       unsure: 0,
     })
   }
 
   for verdict in scores.verdicts {
-    if verdict.wrong_turn is some(turn) and turn.side is :a {
+    if verdict.outcome is :astray(turn) and turn.side is :a {
       results[turn.question - 1].wrong_by_a += 1
     }
 
@@ -178,22 +204,23 @@ fn question_results(scores: scoring.Scores) -> List<QuestionResult> {
   results
 }
 
-// The highest score comes first, then the most wrong turns, and then the earliest question.
+// The highest score comes first, then the most blamed attempts, and then the earliest question.
 fn rank(questions: [QuestionResult]) -> List<QuestionResult> {
-  proved require every it in questions { it.wrong <= it.reached }
-  claim is_permutation(result, questions.filter(it => it.wrong > 0))
+  proved require every it in questions { it.wrong + it.stuck <= it.reached }
+  claim is_permutation(result, questions.filter(it => it.wrong + it.stuck > 0))
   claim every j in 0..result.size {
     every i in 0..j { not is_worse(result[j], result[i]) }
   }
 
-  // No question comes above one that misled more people in no more attempts.
+  // No question comes above one that failed more people in no more attempts.
   claim every j in 0..result.size {
     every i in 0..j {
-      result[i].wrong >= result[j].wrong or result[i].reached < result[j].reached
+      result[i].wrong + result[i].stuck >= result[j].wrong + result[j].stuck
+        or result[i].reached < result[j].reached
     }
   }
 
-  var misleading = questions.filter(question => question.wrong > 0)
+  var misleading = questions.filter(question => question.blamed() > 0)
 
   // Multiplying across compares scores properly, since each is out of more than none.
   prove is_strict_weak_order(misleading, ranks_above)
@@ -204,10 +231,12 @@ fn rank(questions: [QuestionResult]) -> List<QuestionResult> {
 fn ranks_above(a: QuestionResult, b: QuestionResult) -> Bool {
   claim result == is_worse(a, b)
 
-  a_score = a.wrong * (i128(b.reached) + ranking_allowance)
-  b_score = b.wrong * (i128(a.reached) + ranking_allowance)
-  (a_score, a.wrong, b.number) > (b_score, b.wrong, a.number)
+  a_score = a.blamed() * (i128(b.reached) + ranking_allowance)
+  b_score = b.blamed() * (i128(a.reached) + ranking_allowance)
+  (a_score, a.blamed(), b.number) > (b_score, b.blamed(), a.number)
 }
+
+fn QuestionResult.blamed(self) -> Int { @wrong + @stuck }
 
 // The blamed question of each mistake, by the true species and the one that was named.
 fn group_mistakes(
@@ -228,8 +257,8 @@ fn group_mistakes(
       (mistakes.get(pair)?.size else 0) == times_mistaken(key, entries[..index], pair.0, pair.1)
     }
 
-    wrong_turn = verdict.wrong_turn else continue
-    mistakes.get_or_insert((entries[index].species, verdict.named), []).push(wrong_turn.question)
+    (:astray(wrong_turn), some(named)) = (verdict.outcome, verdict.named) else continue
+    mistakes.get_or_insert((entries[index].species, named), []).push(wrong_turn.question)
   }
 
   mistakes
@@ -276,15 +305,19 @@ fn beetle_results(
   entries: [Entry],
   verdicts: [Verdict],
 ) -> List<BeetleResult> {
-  var names_given = Map<Int, List<Species>>()
-  for index, entry in entries {
-    names_given.get_or_insert(entry.beetle, []).push(verdicts[index].named)
-  }
+  var positions = Map<Int, List<Int>>()
+  for index, entry in entries { positions.get_or_insert(entry.beetle, []).push(index) }
 
   all_species.map((number, species) => {
-    names = names_given.get(number) else []
-    correct = names.count(name => name == species)
-    BeetleResult { number, species, attempts: names.size, correct, rival: rival(species, names) }
+    own = positions.get(number) else []
+    BeetleResult {
+      number,
+      species,
+      attempts: own.size,
+      correct: own.count(at => verdicts[at].outcome is :correct),
+      stuck: own.count(at => verdicts[at].outcome is :stuck(_)),
+      rival: rival(species, own.filter_map(at => verdicts[at].named)),
+    }
   })
 }
 

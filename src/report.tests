@@ -28,6 +28,7 @@ fn ranked_numbers(rates: [(Int, Int)]) -> List<Int> {
       wrong: rates[i].0,
       reached: rates[i].1,
       wrong_by_a: 0,
+      stuck: 0,
       unsure: 0,
     }
   })
@@ -41,6 +42,18 @@ test "questions are ranked by score, then by wrong turns, and then by number" {
   expect ranked_numbers(rates) == [4, 3, 6, 8, 7, 1]
 }
 
+test "a stuck attempt counts as much as a wrong turn, in a score and in a tie" {
+  // Each is its wrong turns, its stuck attempts and its arrivals. They score 1/6, 0, 1/6, 1/6 and
+  // 1/5.
+  counts = [(1, 0, 1), (0, 0, 8), (0, 2, 7), (2, 0, 7), (1, 1, 5)]
+  questions = List.filled_by(counts.size, i => {
+    (wrong, stuck, reached) = counts[i]
+    QuestionResult { number: i + 1, reached, wrong, wrong_by_a: 0, stuck, unsure: 0 }
+  })
+
+  expect rank(questions).map(it => it.number) == [5, 3, 4, 1]
+}
+
 test "scores that are too close for a float to tell apart aren't a tie" {
   expect ranked_numbers([(1_000_000_001, 2_999_999_997), (1_000_000_000, 2_999_999_994)]) == [2, 1]
 }
@@ -49,7 +62,7 @@ test "doubts and wrong leads are only counted while an attempt is on track" {
   report =
     report_of([(3, "1b 3b? 4a?"), (4, "1b 3a"), (4, "1b 3a"), (4, "1b 3b? 4a"), (2, "1b 3a?")])
   expect report.questions[2]
-    == QuestionResult { number: 3, reached: 4, wrong: 3, wrong_by_a: 2, unsure: 2 }
+    == QuestionResult { number: 3, reached: 4, wrong: 3, wrong_by_a: 2, stuck: 0, unsure: 2 }
   expect report.questions[3].unsure == 0 and report.correct_count == 1
 }
 

@@ -62,7 +62,7 @@ export query marked(user: User, db: State, id: Text, selection: Selection) -> Li
   mark(db, user, id, (entry, verdict) => match selection {
     :mine => entry.volunteer_id == user.id
     :of_beetle(number) => entry.beetle == number
-    :troubled_by(number) => verdict.blames(number) or verdict.doubted(number)
+    :troubled_by(number) => verdict.outcome.blames(number) or verdict.doubted(number)
   })
 }
 
@@ -115,9 +115,9 @@ fn mark(
       volunteer: access.volunteer_name(db, user, trial, entry.volunteer_id),
       beetle: entry.beetle,
       species: entry.species,
-      named: verdict.named,
+      named: verdict.named else panic("no saved path stops yet"),
       steps: entry.attempt.steps,
-      wrong_turn: verdict.wrong_turn,
+      wrong_turn: verdict.outcome.wrong_turn(),
       note: entry.attempt.note,
     })
   }

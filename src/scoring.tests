@@ -5,7 +5,10 @@ fn rates(key: Key, cases: [Case]) -> List<Text> {
   score(key, cases).tallies.map(tally => "{tally.wrong}/{tally.reached}")
 }
 
-fn case_of(species: Species, labels: Str) -> Case { Case { species, steps: steps_of(labels) } }
+fn case_of(species: Species, labels: Str, stop_at: Int? = none) -> Case {
+  stop = stop_at.map(question => Stop { question, reason: :neither_fits })
+  Case { species, steps: steps_of(labels), stop }
+}
 
 expect rates(forked_key(), []) == ["0/0", "0/0", "0/0", "0/0"]
 
@@ -19,6 +22,22 @@ test "an attempt that's already lost doesn't count at the questions that it goes
   ]
 
   expect rates(forked_key(), cases) == ["1/5", "0/1", "1/3", "1/2"]
+}
+
+// Each question's wrong turns, stuck attempts and arrivals.
+fn counts(key: Key, cases: [Case]) -> List<(Int, Int, Int)> {
+  score(key, cases).tallies.map(tally => (tally.wrong, tally.stuck, tally.reached))
+}
+
+test "a stop is blamed on its question only if the attempt came to it on track" {
+  cases = [
+    case_of("A", "", stop_at: 1),  // It's stuck, though both leads reach A.
+    case_of("D", "1b 3b", stop_at: 4),
+    case_of("C", "1b 3b", stop_at: 4),  // It's lost at 3, so it doesn't count at 4.
+    case_of("D", "1a", stop_at: 2),     // It's lost at 1.
+  ]
+
+  expect counts(forked_key(), cases) == [(1, 1, 4), (0, 0, 0), (1, 0, 2), (0, 1, 1)]
 }
 
 // ## A plain model
@@ -57,24 +76,32 @@ fn paths_from(key: Key, target: Target) -> List<List<Step>> {
 
 test "the rates match a model that lists every path" (
   leads: [(Small, Small); 6],
-  picks: List<(u8, u8)>,
+  picks: List<(u8, u8, Small?)>,
 ) {
   key = drawn_key(leads)
   all_paths = paths_from(key, :question(1))
-  var cases = List<Case>(), reached = List.filled(6, 0), wrong = List.filled(6, 0)
-  for (right, taken) in picks {
+  var cases = List<Case>()
+  var reached = List.filled(6, 0), wrong = List.filled(6, 0), stuck = List.filled(6, 0)
+  for (right, taken, given_up) in picks {
     species = ending(key, all_paths[right % all_paths.size]) else panic("a path has an end")
-    steps = copy all_paths[taken % all_paths.size]
-    cases.push(Case { species, steps })
+    route = all_paths[taken % all_paths.size]
+    end = given_up.map(it => it % route.size) else route.size
+    stop = route.get(end).map(step => Stop { question: step.question, reason: :both_fit })
+    cases.push(Case { species, steps: route[..end], stop })
     right_paths = all_paths.filter(path => ending(key, path) == species)
-    for at, step in steps {
+    for at, step in route {
       reached[step.question - 1] += 1
-      if not right_paths.any(path => path.starts_with(steps[..at + 1])) {
+      if at == end {
+        stuck[step.question - 1] += 1
+        break
+      }
+
+      if not right_paths.any(path => path.starts_with(route[..at + 1])) {
         wrong[step.question - 1] += 1
         break
       }
     }
   }
 
-  expect rates(key, cases) == List.filled_by(6, i => "{wrong[i]}/{reached[i]}")
+  expect counts(key, cases) == List.filled_by(6, i => (wrong[i], stuck[i], reached[i]))
 }

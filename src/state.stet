@@ -7,7 +7,7 @@ import server/private_rows { Private, Reader }
 import server/saved_state
 import server/store
 import ../share/keys { Key, Species }
-import ../share/paths { Note, Step }
+import ../share/paths { Note, Step, Stop }
 import ./roles { Role }
 import ./rules
 import ./soundness
@@ -68,7 +68,7 @@ pub VolunteerIndexes is store.Indexes<(Text, Text), Moment> {
   fn add_keys(edit self, ids: (Text, Text), _joined_at: Moment) { @person.add(ids.1) }
 }
 
-pub data Attempt { steps: List<Step>, note: Note = "" }
+pub data Attempt { steps: List<Step>, note: Note = "", stop: Stop? = none }
 
 // A trial's id, a volunteer's id and a beetle's number. So a volunteer has one attempt at a beetle.
 pub type AttemptId = (Text, Text, Int)
