@@ -3,11 +3,11 @@
 import calls { Seen }
 import server/backend { User }
 import server/private_rows { Private }
-import ../share/paths { Note, Step, is_path }
+import ../share/paths { Note, Step, Stop, is_path }
 import ./access
 import ./state { Attempt, State, opened }
 
-pub data Answer { steps: List<Step>, note: Note = "" }
+pub data Answer { steps: List<Step>, note: Note = "", stop: Stop? = none }
 
 // A beetle as a volunteer sees it, with their own answer if they've sent one.
 pub data CodedBeetle { key number: Int, is_lent_to_me: Bool, answer: Answer? }
@@ -28,13 +28,13 @@ fn coded_beetle(db: State, user: User, id: Str, number: Int) -> CodedBeetle {
   CodedBeetle {
     number,
     is_lent_to_me: db.loans.get((id, number)) == user.id,
-    answer: attempt.map(it => Answer { steps: it.steps, note: it.note }),
+    answer: attempt.map(it => Answer { steps: it.steps, note: it.note, stop: it.stop }),
   }
 }
 
 export mutation submit(user: User, edit db: State, id: Text, number: Int, answer: Answer) {
-  // A volunteer's first whole path for a beetle is always accepted, and is saved just as it was
-  // sent.
+  // A volunteer's first path for a beetle, whole or stopped, is always accepted, and is saved just
+  // as it was sent.
   claim succeeds
     == ((old db).trials.row(id) is some(saved)
       and saved.stage is :testing
@@ -42,11 +42,12 @@ export mutation submit(user: User, edit db: State, id: Text, number: Int, answer
       and (old db).volunteers.row((id, user.id)) is not none
       and (old db).beetles.row((id, number)) is not none
       and (old db).attempts.row((id, user.id, number)) is none
-      and is_path(saved.key, answer.steps, none))
+      and is_path(saved.key, answer.steps, answer.stop))
   claim if succeeds {
     db.attempts.row((id, user.id, number)) is some(stored)
       and opened(stored).steps == answer.steps
       and opened(stored).note == answer.note
+      and opened(stored).stop == answer.stop
   }
 
   claim db.attempts.differs_only_at((old db).attempts, (id, user.id, number))
@@ -57,11 +58,12 @@ export mutation submit(user: User, edit db: State, id: Text, number: Int, answer
     fail calls.invalid("You've already sent a path for beetle {number}.")
   }
 
-  if not is_path(trial.key, answer.steps, none) {
-    fail calls.invalid("Those answers don't follow the key from question 1 to a species.")
+  if not is_path(trial.key, answer.steps, answer.stop) {
+    end = if answer.stop is some(stop) { "question {stop.question}" } else { "a species" }
+    fail calls.invalid("Those answers don't follow the key from question 1 to {end}.")
   }
 
-  attempt = Attempt { steps: answer.steps, note: answer.note }
+  attempt = Attempt { steps: answer.steps, note: answer.note, stop: answer.stop }
   db.attempts.insert((id, user.id, number), Private(user.id, attempt))
 }
 

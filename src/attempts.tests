@@ -1,10 +1,11 @@
 import tasks
-import server/scenarios { kill, start }
+import server/scenarios { TestClient, kill, start }
 import ../share/paths { steps_of }
 import ./account { joined }
 import ./beetles
 import ./helpers {
-  no_such_trial, path_for, refusal, trial_in_testing, trial_with_key, volunteer_in,
+  no_such_trial, path_for, refusal, stopped, trial_in_testing, trial_with_key, two_beetle_trial,
+  volunteer_in, whole,
 }
 import ./main { play }
 import ./results
@@ -55,6 +56,71 @@ test "only a volunteer can send a path, during testing, and it has to follow the
   })
 }
 
+test "a stop has to have a reason, and be at the question that the steps lead to" {
+  play(() => {
+    ann = joined("ann")
+    id = two_beetle_trial(ann)
+    bo = volunteer_in(ann, id, "bo")
+    for stop in [`{"question":2}`, `{"question":2,"reason":null}`, `{"question":2,"reason":""}`] {
+      expect post_stop_after_1a(bo, id, stop) == 400
+    }
+
+    not_to = "Those answers don't follow the key from question 1 to"
+    for labels in ["1a 2a", "1a 3a"] {
+      for question in 0..=4 {
+        expect refusal(bo, Server.attempts.submit(id, 1, stopped(labels, question, :both_fit)))
+          == "{not_to} question {question}."
+      }
+    }
+
+    expect refusal(bo, Server.attempts.submit(id, 1, stopped("1a", 3, :both_fit)))
+      == "{not_to} question 3."
+    for labels in ["1a", ""] {
+      expect refusal(bo, path_for(id, 1, labels)) == "{not_to} a species."
+    }
+
+    expect ann.send(Server.trials.one(id)).attempt_count == 0
+    bo.send(Server.attempts.submit(id, 1, stopped("", 1, :both_fit)))
+    expect post_stop_after_1a(bo, id, `{"question":2,"reason":"missing_part"}`) == 200
+    kill()
+    start([])
+    expect bo.send(Server.attempts.tray(id)).map(it => it.answer)
+      == [stopped("", 1, :both_fit), stopped("1a", 2, :missing_part)]
+
+    cy = volunteer_in(ann, id, "cy")
+    ann.send(Server.stages.close(id))
+    expect refusal(cy, Server.attempts.submit(id, 1, stopped("1a", 2, :missing_part)))
+      == "This trial has closed."
+  })
+}
+
+// This is sent as JSON, for beetle 2, since an Answer can't hold a stop that has no reason.
+fn post_stop_after_1a(volunteer: TestClient, id: Str, stop: Str) -> Int {
+  answer = "\{\"steps\":[\{\"question\":1,\"side\":\"a\"}],\"stop\":{stop}}"
+  body = "\{\"id\":\"{id}\",\"number\":2,\"answer\":{answer}}"
+  volunteer.post("/_calls/attempts/submit", body).status()
+}
+
+test "a stopped path is the volunteer's one path for its beetle, until they withdraw it" {
+  play(() => {
+    ann = joined("ann")
+    id = two_beetle_trial(ann)
+    bo = volunteer_in(ann, id, "bo")
+    bo.send(Server.attempts.submit(id, 1, stopped("1a", 2, :missing_part, "No antennae.")))
+    expect ann.send(Server.trials.one(id)).attempt_count == 1
+    expect refusal(ann, Server.beetles.remove(id, Seen.of(ann.send(Server.beetles.list(id))[0])))
+      == "Beetle 1 has been identified, so it can't be removed."
+    for second in [whole("1a 2a"), stopped("", 1, :both_fit)] {
+      expect refusal(bo, Server.attempts.submit(id, 1, second))
+        == "You've already sent a path for beetle 1."
+    }
+
+    bo.send(Server.attempts.withdraw(id, Seen.of(bo.send(Server.attempts.beetle(id, 1)))))
+    bo.send(path_for(id, 1, "1a 2a"))
+    expect bo.send(Server.attempts.beetle(id, 1)).answer == whole("1a 2a")
+  })
+}
+
 test "an identified beetle stays, until its volunteer is removed along with their paths" {
   play(() => {
     ann = joined("ann")
@@ -82,11 +148,16 @@ test "when paths race the closing, just those that were accepted are kept" {
       id = trial_in_testing(ann)
       people = ["bo", "cy", "di"].map(name => volunteer_in(ann, id, name))
 
-      // Each volunteer sends two different paths for one beetle, while Ann closes.
+      // Each volunteer sends two different paths for one beetle, while Ann closes. One of Bo's
+      // stops.
       statuses = tasks.map_index(7, i => {
         if i == 6 { return ann.post_call(Server.stages.close(id)).status() }
-        people[i / 2].post_call(path_for(id, 11, if i % 2 == 0 { "1a 2a" } else { "1b 3a" }))
-          .status()
+        answer = match i {
+          1 => stopped("1b", 3, :missing_part)
+          else => whole(if i % 2 == 0 { "1a 2a" } else { "1b 3a" })
+        }
+
+        people[i / 2].post_call(Server.attempts.submit(id, 11, answer)).status()
       })
 
       for index, person in people {

@@ -1,10 +1,11 @@
 // What the scenes share.
 import calls { Edit, ExportCall, Seen }
+import test_tabs { BrowserTab }
 import server/scenarios { TestClient }
 import ../share/key_text
 import ../share/keys { Key, forked_key }
 import ./trials { Details }
-import ../share/paths { steps_of }
+import ../share/paths { Reason, Stop, steps_of }
 import ./account { joined }
 import ./volunteers
 import ./attempts { Answer }
@@ -61,6 +62,26 @@ pub fn path_for(id: Str, number: Int, labels: Str, note: Str = "") -> ExportCall
   Server.attempts.submit(id, number, Answer { steps: steps_of(labels), note })
 }
 
+pub fn whole(labels: Str) -> Answer { Answer { steps: steps_of(labels) } }
+
+pub fn stopped(labels: Str, question: Int, reason: Reason, note: Str = "") -> Answer {
+  Answer { steps: steps_of(labels), note, stop: Stop { question, reason } }
+}
+
+// 1 goes to 2 or 3, 2 ends at A or B, and 3 ends at C or D.
+pub const even_key = "1. X → 2\n- Y → 3\n2. X → A\n- Y → B\n3. X → C\n- Y → D"
+
+// It's in testing. Beetle 1 is A, and beetle 2 is C.
+pub fn two_beetle_trial(author: TestClient, text: Str = even_key) -> Text {
+  id = trial_with_key(author, key_text.parse(text))
+  for (number, species) in [(1, "A"), (2, "C")] {
+    author.send(Server.beetles.add(id, number, species))
+  }
+
+  start_testing_now(author, id)
+  id
+}
+
 pub data TestedTrial { id: Text, ann: TestClient, bo: TestClient }
 
 // Ann's trial, still open, with ten attempts. Worked out by hand, four are correct, and the
@@ -79,4 +100,22 @@ pub fn tested_trial() -> TestedTrial {
   cy.send(path_for(id, 13, "1a 2b"))
   for person in [copy bo, cy, di] { person.send(path_for(id, 14, "1b 3a")) }
   TestedTrial { id, ann, bo }
+}
+
+// Ann's `two_beetle_trial`, still open. Each list has what each person sent for that beetle, and the
+// first person is Bo.
+pub fn tried(first_beetle: [Answer], second_beetle: [Answer], text: Str = even_key) -> TestedTrial {
+  ann = joined("ann")
+  id = two_beetle_trial(ann, text)
+  names = ["bo", "cy", "di", "ed", "flo", "gil", "hal"][..max(first_beetle.size, second_beetle.size)]
+  people = names.map(name => volunteer_in(ann, id, name))
+  for at, answer in first_beetle { people[at].send(Server.attempts.submit(id, 1, answer)) }
+  for at, answer in second_beetle { people[at].send(Server.attempts.submit(id, 2, answer)) }
+  TestedTrial { id, ann, bo: people[0] }
+}
+
+// Closes the trial, and opens its results for Ann.
+pub fn results_of(trial: TestedTrial) -> BrowserTab {
+  trial.ann.send(Server.stages.close(trial.id))
+  trial.ann.open_tab("/trials/{trial.id}/results")
 }

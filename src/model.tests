@@ -56,6 +56,8 @@ fn Sent.stop(self) -> Stop? {
   Stop { question: steps_of(@route.labels)[@length()].question, reason }
 }
 
+fn Sent.answer(self) -> Answer { Answer { steps: @steps(), stop: @stop() } }
+
 fn Sent.named(self) -> Species? {
   if @gives_up is none { @route.named } else { none }
 }
@@ -224,9 +226,8 @@ fn Cast.join(self, id: Str, person: Person) {
 
 fn Cast.act(self, edit models: [Model], action: Action) {
   match action {
-    :send(which, paths) => for drawn in paths {
-      sent = Sent { ..drawn, gives_up: none }  // The server takes no stops yet.
-      call = Server.attempts.submit(@ids[which], sent.beetle, Answer { steps: sent.steps() })
+    :send(which, paths) => for sent in paths {
+      call = Server.attempts.submit(@ids[which], sent.beetle, sent.answer())
       is_first = models[which].path_of(sent.person, sent.beetle) is none
       expect refusal(@people[Int(sent.person)], call)
         == if is_first { "allowed" } else { "You've already sent a path for beetle {sent.beetle}." }
@@ -266,8 +267,8 @@ fn Model.path_of(self, person: Person, beetle: Int) -> Sent? {
 fn Cast.expect_trays(self, id: Str, model: Model) {
   expect @ann.send(Server.trials.one(id)).attempt_count == model.paths.size
   for person in Person.all {
-    expect @people[Int(person)].send(Server.attempts.tray(id)).map(it => it.answer?.steps)
-      == [11, 12, 13, 14].map(beetle => model.path_of(person, beetle)?.steps())
+    expect @people[Int(person)].send(Server.attempts.tray(id)).map(it => it.answer)
+      == [11, 12, 13, 14].map(beetle => model.path_of(person, beetle)?.answer())
   }
 }
 
@@ -296,6 +297,7 @@ fn Cast.expect_results(self, id: Str, model: Model) {
       person => if person is :bo { "You" } else { "A volunteer" },
       sent => {
         model.wrong_turn(sent)?.question == number
+          or model.stuck_at(sent) == number
           or model.counted_steps(sent).any(step => step.question == number and step.is_unsure)
       },
     )
@@ -312,9 +314,14 @@ fn expect_marks(
     volunteer: name_of(sent.person),
     beetle: sent.beetle,
     species: model.species(sent),
-    named: sent.route.named,
+    named: sent.named(),
     steps: sent.steps(),
-    wrong_turn: model.wrong_turn(sent),
+    stop: sent.stop(),
+    outcome: match (model.wrong_turn(sent), sent.stop()) {
+      (some(turn), _) => :astray(turn)
+      (none, some(stop)) => :stuck(stop)
+      (none, none) => :correct
+    },
     note: "",
   })
 

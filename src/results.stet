@@ -2,10 +2,11 @@
 import csv
 import server/backend { User }
 import ../share/keys { Key, Species }
-import ../share/paths { Step }
+import ../share/outcomes { Outcome }
+import ../share/paths { Step, Stop }
 import ./access
 import ./report { Entry, Report }
-import ./scoring { Verdict, goes_astray }
+import ./scoring { Verdict, is_fair }
 import ./soundness
 import ./state { State }
 import ./wrong_turns { reaches }
@@ -16,9 +17,10 @@ pub data MarkedAttempt {
   volunteer: Text,
   beetle: Int,
   species: Species,
-  named: Species,
+  named: Species?,
   steps: List<Step>,
-  wrong_turn: Step?,
+  stop: Stop?,
+  outcome: Outcome,
   note: Text,
 }
 
@@ -47,7 +49,7 @@ export query marked(user: User, db: State, id: Text, selection: Selection) -> Li
     result.size == saved_entries(db, id).count(entry => entry.volunteer_id == user.id)
   }
 
-  // Each is a saved path, blamed on the question where it went astray.
+  // Each is a saved path, blamed on the question where it went astray or got stuck.
   claim if succeeds {
     db.trials.row(id) is some(trial) and every shown in result {
       saved_entries(db, id).any(entry => shown.is_marking_of(trial.key, entry))
@@ -67,13 +69,9 @@ export query marked(user: User, db: State, id: Text, selection: Selection) -> Li
 }
 
 spec fn MarkedAttempt.is_marking_of(self, key: Key, entry: Entry) -> Bool {
-  (@beetle, @species, @steps, @note)
-      == (entry.beetle, entry.species, entry.attempt.steps, entry.attempt.note)
-    and @named == paths.ending(key, @steps)
-    and (@wrong_turn is none) == (@named == @species)
-    and every number: Int {
-      (@wrong_turn?.question == number) == goes_astray(key, entry.case(), number)
-    }
+  (@beetle, @species, @steps, @stop, @note)
+      == (entry.beetle, entry.species, entry.attempt.steps, entry.attempt.stop, entry.attempt.note)
+    and is_fair(key, entry.case(), @named, @outcome)
 }
 
 spec fn MarkedAttempt.is_nameless(self) -> Bool {
@@ -89,8 +87,16 @@ export query spreadsheet(user: User, db: State, id: Text) -> Text {
   var sheet = csv.Writer.for_people(',', [:general] + List.filled(6, :words))
   sheet.write_row(headings)
   for it in mark(db, user, id, (_, _) => true) {
-    (wrong_turn, path) = (it.wrong_turn?.label() else "", paths.write(it.steps))
-    sheet.write_row(["{it.beetle}", it.volunteer, it.species, it.named, wrong_turn, path, it.note])
+    (wrong_turn, path) = (it.outcome.wrong_turn()?.label() else "", paths.write(it.steps))
+    sheet.write_row([
+      "{it.beetle}",
+      it.volunteer,
+      it.species,
+      it.named else "",
+      wrong_turn,
+      path,
+      it.note,
+    ])
   }
 
   // Excel needs this mark to read accents.
@@ -115,15 +121,24 @@ fn mark(
       volunteer: access.volunteer_name(db, user, trial, entry.volunteer_id),
       beetle: entry.beetle,
       species: entry.species,
-      named: verdict.named else panic("no saved path stops yet"),
+      named: verdict.named,
       steps: entry.attempt.steps,
-      wrong_turn: verdict.outcome.wrong_turn(),
+      stop: entry.attempt.stop,
+      outcome: verdict.outcome,
       note: entry.attempt.note,
     })
   }
 
   // They're saved in the order of their volunteers, which would show whose path is whose.
-  found.sorted_by(it => (it.beetle, paths.write(it.steps), it.note[..], it.volunteer[..]))
+  found.sorted_by(
+    it => (
+      it.beetle,
+      paths.write(it.steps),
+      it.stop?.reason.name else "",
+      it.note[..],
+      it.volunteer[..],
+    )
+  )
 }
 
 fn entries(db: State, user: User, id: Str) -> List<Entry> {
@@ -150,7 +165,7 @@ pub proof fn saved_paths_can_be_scored(db: State, id: Text) {
   claim if db.trials.row(id) is some(trial) {
     every entry in saved_entries(db, id) {
       db.saved_species(id, entry.beetle) == entry.species
-        and paths.is_path(trial.key, entry.attempt.steps, none)
+        and paths.is_path(trial.key, entry.attempt.steps, entry.attempt.stop)
         and reaches(trial.key, :question(1), entry.species)
     }
   }

@@ -4,7 +4,8 @@ import ../share/key_text
 import ./account { joined }
 import ./beetles
 import ./helpers {
-  path_for, start_testing_now, tested_trial, trial_in_testing, trial_with_key, volunteer_in,
+  path_for, results_of, start_testing_now, tested_trial, trial_in_testing, trial_with_key, tried,
+  volunteer_in, whole,
 }
 import ./main { play }
 import ./stages
@@ -41,22 +42,7 @@ test "the results show the figures that were worked out by hand" {
 
 // Beetle 1 is A and beetle 2 is C. Each list has the path that each person sent for that beetle.
 fn results_for(first_beetle: [Str], second_beetle: [Str]) -> BrowserTab {
-  ann = joined("ann")
-  text = "1. X → 2\n- Y → 3\n2. X → A\n- Y → B\n3. X → C\n- Y → D"
-  id = trial_with_key(ann, key_text.parse(text))
-  for (number, species) in [(1, "A"), (2, "C")] {
-    ann.send(Server.beetles.add(id, number, species))
-  }
-
-  start_testing_now(ann, id)
-  for index in 0..max(first_beetle.size, second_beetle.size) {
-    volunteer = volunteer_in(ann, id, "volunteer{index}")
-    if first_beetle.get(index) is some(labels) { volunteer.send(path_for(id, 1, labels)) }
-    if second_beetle.get(index) is some(labels) { volunteer.send(path_for(id, 2, labels)) }
-  }
-
-  ann.send(Server.stages.close(id))
-  ann.open_tab("/trials/{id}/results")
+  results_of(tried(first_beetle.map(whole), second_beetle.map(whole)))
 }
 
 fn ranking(tab: BrowserTab) -> List<Text> { tab.texts(css(".misleading .row > *")) }

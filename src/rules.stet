@@ -91,7 +91,7 @@ pub fn paths_are_genuine(before: State, after: State, user_id: Str) -> Bool {
       and trial.stage is :testing
       and after.volunteers.has((id, person))
       and after.beetles.has((id, number))
-      and is_path(trial.key, attempt.steps, none)
+      and is_path(trial.key, attempt.steps, attempt.stop)
   })
 }
 

@@ -35,7 +35,7 @@ pub spec fn paths_are_sound(db: State) -> Bool {
         and stored.owner == ids.1
         and db.volunteers.row((ids.0, ids.1)) is not none
         and db.beetles.row((ids.0, ids.2)) is not none
-        and is_path(trial.key, opened(stored).steps, none)
+        and is_path(trial.key, opened(stored).steps, opened(stored).stop)
     }
   }
 }

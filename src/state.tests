@@ -23,8 +23,8 @@ fn set_species(edit db: State, number: Int, species: Species) {
   db.beetles.put(("t", number), Private("t", species))
 }
 
-fn set_path(edit db: State, person: Str, number: Int, labels: Str) {
-  db.attempts.put(("t", person, number), Private(person, Attempt { steps: steps_of(labels) }))
+fn set_path(edit db: State, person: Str, number: Int, labels: Str, stop: Stop? = none) {
+  db.attempts.put(("t", person, number), Private(person, Attempt { steps: steps_of(labels), stop }))
 }
 
 fn set_stage(edit db: State, stage: Stage) {
@@ -142,6 +142,17 @@ test "a path is a volunteer's own, follows the key, and is sent during testing" 
   expect not is_allowed("ann", :testing, db => set_path(edit db, "ann", 1, "1b 3a"))
   expect not is_allowed("bo", :testing, db => set_path(edit db, "bo", 3, "1b 3a"))
   expect not is_allowed("bo", :testing, db => set_path(edit db, "bo", 1, "1b 2a"))
+}
+
+test "an unfinished path has to have a stop, at the question that it has come to" {
+  stop = Stop { question: 3, reason: :both_fit }
+  expect is_allowed("bo", :testing, db => set_path(edit db, "bo", 1, "1b", stop))
+  expect not is_allowed("bo", :testing, db => set_path(edit db, "bo", 1, each("", "1b")))
+  expect not is_allowed(
+    "bo",
+    :testing,
+    db => set_path(edit db, "bo", 1, each("", "1a", "1b 3a"), stop),
+  )
 }
 
 test "a path is never altered, and can only be withdrawn until closing" {

@@ -1,4 +1,4 @@
-// Attempts as they're shown after closing, each with its path and its first wrong turn.
+// Attempts as they're shown after closing, each with its path, its first wrong turn and its stop.
 import icons { Icon }
 import ../../share/keys { Key }
 import ../../share/paths { Step }
@@ -15,23 +15,35 @@ pub view MarkedAttempts(id: Str, current_key: Key, shown: [MarkedAttempt]) {
 
 view AttemptCard(id: Str, current_key: Key, attempt: MarkedAttempt) {
   <div class="row">
-    if attempt.wrong_turn is none {
-      <Icon name={icons.circle_check} class="success"/>
-      <p class="verdict"><i class="species">{attempt.species}</i> ", correctly named"</p>
-    } else {
-      <Icon name={icons.circle_x} class="astray"/>
-      <p class="verdict">
-        <i class="species">{attempt.species}</i>
-        " taken for "
-        <i class="species">{attempt.named}</i>
-      </p>
+    match attempt.outcome {
+      :correct => <Icon name={icons.circle_check} class="success"/>
+      :astray(_) => <Icon name={icons.circle_x} class="astray"/>
+      :stuck(_) => <Icon name={icons.circle_pause} class="warning"/>
     }
+    <p class="verdict">
+      <i class="species">{attempt.species}</i>
+      match attempt.outcome {
+        :correct => ", correctly named"
+        :astray(_) => {
+          if attempt.named is some(named) { " taken for " <i class="species">{named}</i> }
+          if attempt.stop is some(stop) {
+            ", already astray when it stopped at question {stop.question}"
+          }
+        }
+        :stuck(stop) => ", stuck at question {stop.question}"
+      }
+    </p>
     <p class="source muted end">
       "{attempt.volunteer} · "
       <a href="/trials/{id}/results/beetles/{attempt.beetle}">"No. {attempt.beetle}"</a>
     </p>
   </div>
+  if attempt.stop is some(stop) { <p class="reason">"Reason: {stop.reason.label}"</p> }
   if not attempt.note.is_blank() { <blockquote class="written">"“{attempt.note}”"</blockquote> }
+  if not attempt.steps.is_empty() { <MarkedSteps current_key={current_key} attempt={attempt}/> }
+}
+
+view MarkedSteps(current_key: Key, attempt: MarkedAttempt) {
   <details>
     <summary>
       <span class="steps">
@@ -41,7 +53,7 @@ view AttemptCard(id: Str, current_key: Key, attempt: MarkedAttempt) {
             if step.is_unsure { "?" }
           </span>
         }
-        if attempt.wrong_turn is some(turn) {
+        if attempt.outcome is :astray(turn) {
           <span class="muted">"First wrong turn at {turn.label()}"</span>
         }
       </span>
@@ -62,6 +74,6 @@ type Standing = right | wrong | lost
 
 // A path's questions are in rising order, since leads only go forward.
 fn standing(attempt: MarkedAttempt, step: Step) -> Standing {
-  turn = attempt.wrong_turn else return :right
+  :astray(turn) = attempt.outcome else return :right
   if step.question < turn.question { :right } else if step == turn { :wrong } else { :lost }
 }

@@ -17,8 +17,8 @@ view QuestionResultScreen(
   live current_key = await Server.key_edits.current(id)
   live found = await Server.results.summary(id)
   live troubled = await Server.results.marked(id, :troubled_by(number))
-  live misled = @troubled.filter(attempt => attempt.wrong_turn?.question == number)
-  live doubters = @troubled.filter(attempt => attempt.wrong_turn?.question != number)
+  live misled = @troubled.filter(attempt => attempt.outcome.went_astray_at(number))
+  live doubters = @troubled.filter(attempt => not attempt.outcome.blames(number))
 
   <TrialPage trial={@trial} section={:results}>
     if @current_key.question(number) is some(question) {
@@ -62,7 +62,7 @@ view BeetleResultScreen(id: Text, number: Int) at "/trials/{id}/results/beetles/
     if @shown.first() is some(first) {
       <hgroup>
         <h2>"Beetle {number}: " <i class="species">{first.species}</i></h2>
-        <p>"{@shown.count(attempt => attempt.wrong_turn is none)} of {@shown.size} correct"</p>
+        <p>"{@shown.count(attempt => attempt.outcome is :correct)} of {@shown.size} correct"</p>
       </hgroup>
       <MarkedAttempts id={id} current_key={@current_key} shown={@shown}/>
     } else {

@@ -54,7 +54,7 @@ pub view VolunteerWrapUp(trial: Summary) {
           if mine.is_empty() {
             "You didn't send any before the trial closed."
           } else {
-            "The key took you to the right species in {mine.count(it => it.wrong_turn is none)} of {mine.size}."
+            "The key took you to the right species in {mine.count(it => it.outcome is :correct)} of {mine.size}."
           }
         </p>
       </hgroup>
