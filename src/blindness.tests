@@ -10,7 +10,8 @@ import ./attempts
 import ./beetles
 import ./figures { new_figure }
 import ./helpers {
-  path_for, question_id, refusal, start_testing_now, trial_in_testing, trial_with_key, volunteer_in,
+  path_for, question_id, refusal, start_testing_now, stopped, trial_in_testing, trial_with_key,
+  volunteer_in,
 }
 import ./key_edits
 import ./loans
@@ -60,6 +61,28 @@ test "before closing, nothing tells a volunteer or an admin a beetle's true spec
     bo.send(Server.attempts.withdraw(id, Seen.of(bo.send(Server.attempts.beetle(id, 20)))))
     bo.send(path_for(id, 20, "1b 3a"))
     upload_and_reset(outsiders, id)
+  })
+}
+
+test "before closing, nothing tells a volunteer whether they stopped on track" {
+  set_time_limit(5m)
+  two_worlds.run(play, worlds => {
+    ann = joined("ann")
+    id = trial_in_testing(ann)
+    (bo, _) = (volunteer_in(ann, id, "bo"), volunteer_in(ann, id, "zed"))
+    _ = worlds.secretly_either(
+      owner: ann,
+      outsiders: [copy bo],
+      () => ann.post_call(Server.beetles.add(id, 20, "B")),
+      () => ann.post_call(Server.beetles.add(id, 20, "C")),
+    )
+
+    // This path is stuck in one world, and astray in the other.
+    bo.send(Server.attempts.submit(id, 20, stopped("1a", 2, :neither_fits)))
+    _ = bo.send(Server.attempts.beetle(id, 20))
+    _ = bo.post_call(Server.beetles.correct(id, 20, Edit.of("B", "A")))
+    _ = bo.post_call(Server.trials.delete(Seen.of(bo.send(Server.trials.one(id)))))
+    upload_and_reset([bo], id)
   })
 }
 
@@ -124,6 +147,32 @@ test "until she closes the trial, nothing tells the author which path was sent" 
   })
 }
 
+test "before closing, nothing tells the author or another volunteer that a path stopped" {
+  set_time_limit(5m)
+  two_worlds.run(play, except: ["POST /_calls/stages/close"], scene: worlds => {
+    ann = joined("ann")
+    id = trial_in_testing(ann)
+    (bo, cy) = (volunteer_in(ann, id, "bo"), volunteer_in(ann, id, "cy"))
+    _ = volunteer_in(ann, id, "zed")
+    _ = worlds.secretly_either(
+      owner: bo,
+      outsiders: [copy ann, copy cy],
+      () => bo.post_call(
+        Server.attempts.submit(id, 11, stopped("1a", 2, :missing_part, "No antennae."))
+      ),
+      () => bo.post_call(path_for(id, 11, "1a 2a")),
+    )
+
+    // She's refused beetle 11 in both worlds, and may remove 12.
+    for beetle in ann.send(Server.beetles.list(id))[..2] {
+      _ = ann.post_call(Server.beetles.remove(id, Seen.of(beetle)))
+    }
+
+    _ = ann.send(Server.beetles.correct(id, 11, Edit.of("A", "D")))
+    upload_and_reset([ann, cy], id)
+  })
+}
+
 test "after closing, nothing tells a volunteer whose path is whose" {
   set_time_limit(5m)
   two_worlds.run(play, worlds => {
@@ -136,6 +185,7 @@ test "after closing, nothing tells a volunteer whose path is whose" {
       volunteer_in(ann, id, "zed"),
     )
 
+    ann.send(Server.beetles.add(id, 15, "A"))
     bo.send(path_for(id, 14, "1a 2b"))
     _ = worlds.secretly_either(
       owner: ann,
@@ -145,7 +195,7 @@ test "after closing, nothing tells a volunteer whose path is whose" {
     )
 
     ann.send(Server.stages.close(id))
-    for number in 11..=14 { _ = bo.send(Server.results.marked(id, :of_beetle(number))) }
+    for number in 11..=15 { _ = bo.send(Server.results.marked(id, :of_beetle(number))) }
     for number in 1..=4 { _ = bo.send(Server.results.marked(id, :troubled_by(number))) }
     _ = bo.post_call(Server.beetles.correct(id, 12, Edit.of("B", "A")))
     upload_and_reset([bo], id)
@@ -153,14 +203,17 @@ test "after closing, nothing tells a volunteer whose path is whose" {
 }
 
 // If the order of any list came from who sent what, swapping these two people would change it.
-// Their paths differ by just a note for beetle 11, and by just a doubt for 12. Two of their
-// confusions tie. The path for 14 is the same as Bo's, who joined between them.
+// Their paths differ by just a note for beetle 11, by just a doubt for 12, and by just the reason
+// for stopping for 15. Two of their confusions tie. The path for 14 is the same as Bo's, who joined
+// between them.
 fn send_two_sets_of_paths(id: Str, one: TestClient, other: TestClient) -> Reply {
   one.send(path_for(id, 11, "1a 2b", "It's worn."))
   other.send(path_for(id, 11, "1a 2b", "It's shiny."))
   one.send(path_for(id, 12, "1b 3a"))
   other.send(path_for(id, 12, "1b? 3a"))
   one.send(path_for(id, 13, "1b 3b 4b"))
+  one.send(Server.attempts.submit(id, 15, stopped("1a", 2, :missing_part)))
+  other.send(Server.attempts.submit(id, 15, stopped("1a", 2, :both_fit)))
   other.post_call(path_for(id, 14, "1a 2b"))
 }
 
