@@ -65,10 +65,11 @@ test "the author downloads every path, and a note can't run as a formula" {
     tab = trial.ann.open_tab("/trials/{trial.id}")
     tab.click("Download every path")
     lines = tab.downloads()[0].text().replace("\"", "").lines().map(line => Text(line.trim()))
-    expect lines.size == 12 and lines[0].ends_with("Named as,First wrong turn,Path,Note")
-    expect lines[5] == "12,cy,B,D,1b,1b? 3b? 4a,"
-    expect lines[7] == "13,bo,C,C,,1b 3a?,It's worn."
-    expect lines[11].ends_with("=1+1") and not lines[11].ends_with(",=1+1")
+    expect lines.size == 12
+      and lines[0].ends_with("Named as,First wrong turn,Path,Note,Stopped at,Reason")
+    expect lines[5] == "12,cy,B,D,1b,1b? 3b? 4a,,,"
+    expect lines[7] == "13,bo,C,C,,1b 3a?,It's worn.,,"
+    expect lines[11].ends_with("=1+1,,") and not lines[11].ends_with(",=1+1,,")
   })
 }
 

@@ -80,27 +80,31 @@ spec fn MarkedAttempt.is_nameless(self) -> Bool {
 
 const headings: List<Text> = [
   "Beetle", "Volunteer", "True species", "Named as", "First wrong turn", "Path", "Note",
+  "Stopped at", "Reason",
 ]
 
 export query spreadsheet(user: User, db: State, id: Text) -> Text {
   _ = access.trial(db, user, id, :wrap_up)
-  var sheet = csv.Writer.for_people(',', [:general] + List.filled(6, :words))
+  var sheet = csv.Writer.for_people(',', [:general] + List.filled(8, :words))
   sheet.write_row(headings)
-  for it in mark(db, user, id, (_, _) => true) {
-    (wrong_turn, path) = (it.outcome.wrong_turn()?.label() else "", paths.write(it.steps))
-    sheet.write_row([
-      "{it.beetle}",
-      it.volunteer,
-      it.species,
-      it.named else "",
-      wrong_turn,
-      path,
-      it.note,
-    ])
-  }
+  for it in mark(db, user, id, (_, _) => true) { sheet.write_row(it.cells()) }
 
   // Excel needs this mark to read accents.
   "\u{feff}{sheet.take_text()}"
+}
+
+fn MarkedAttempt.cells(self) -> List<Text> {
+  [
+    "{@beetle}",
+    @volunteer,
+    @species,
+    @named else "",
+    @outcome.wrong_turn()?.label() else "",
+    paths.write(@steps),
+    @note,
+    @stop.map(stop => "{stop.question}") else "",
+    @stop?.reason.label else "",
+  ]
 }
 
 fn mark(

@@ -3,6 +3,8 @@ import test_tabs { BrowserTab, css }
 import server/scenarios
 import ./helpers { TestedTrial, results_of, stopped, tried, whole }
 import ./main { play }
+import ./results
+import ./stages
 
 with scenarios, test_tabs
 
@@ -60,5 +62,24 @@ test "a volunteer's stuck path isn't counted among those that came to the right 
     tab = trial.bo.open_tab("/trials/{trial.id}")
     expect tab.is_visible("The key took you to the right species in 1 of 2.")
     expect cards(tab) == ["A, stuck at question 2", "Reason: Both leads fit", "C, correctly named"]
+  })
+}
+
+test "the spreadsheet says where each path stopped, and why" {
+  play(() => {
+    trial = mixed_trial()
+    trial.ann.send(Server.stages.close(trial.id))
+    sheet = trial.ann.send(Server.results.spreadsheet(trial.id))
+    expect sheet.starts_with("\u{feff}")
+    expect sheet.lines().map(line => Text(line.trim())) == [
+      "Beetle,Volunteer,True species,Named as,First wrong turn,Path,Note,Stopped at,Reason",
+      "1,flo,A,,,,,1,Both leads fit",
+      "1,di,A,,,1a,No antennae.,2,The part is missing or hidden",
+      "1,ed,A,,,1a,,2,I don't understand the wording",
+      "1,bo,A,A,,1a 2a,,,",
+      "1,cy,A,B,2b,1a 2b,,,",
+      "2,cy,C,,1a,1a,,2,Neither lead fits",
+      "2,bo,C,C,,1b 3a,,,",
+    ]
   })
 }
