@@ -18,7 +18,7 @@ test "the results show the figures that were worked out by hand" {
     trial.ann.send(Server.stages.close(trial.id))
     tab = trial.ann.open_tab("/trials/{trial.id}")
     tab.click("Results")
-    expect tab.texts(css(".stats dd")) == ["10", "40%", "6", "4 of 4"]
+    expect tab.texts(css(".stats dd")) == ["10", "40%", "6", "0", "4 of 4"]
 
     // These score 3/10, 2/15 and 1/8.
     expect tab.texts(css(".misleading a")) == ["Question 3", "Question 1", "Question 2"]
@@ -84,7 +84,7 @@ test "the map marks the leads that were wrongly taken, and opens a question" {
     expect tab.texts(css(".branch text"))
       == ["a: 1 wrong", "b", "a", "b", "a: 3 wrong", "b", "a: 1 wrong", "b: 1 wrong"]
     tab.click("Question 2: 1 of 3 went wrong")
-    expect tab.texts(css(".stats dd")) == ["33%", "3", "1", "0", "0"]
+    expect tab.texts(css(".stats dd")) == ["33%", "3", "1", "0", "0", "0"]
   })
 }
 
@@ -108,7 +108,7 @@ test "a question's screen leaves out the attempts that were already lost" {
     trial.ann.send(Server.stages.close(trial.id))
     tab = trial.ann.open_tab("/trials/{trial.id}/results")
     tab.click("Question 3")
-    expect tab.texts(css(".stats dd")) == ["60%", "5", "3", "0", "1"]
+    expect tab.texts(css(".stats dd")) == ["60%", "5", "3", "0", "0", "1"]
     expect tab.texts(css("[aria-label=Misled] .source"))
       == ["bo · No. 14", "cy · No. 14", "di · No. 14"]
     expect tab.texts(css("[aria-label=Unsure] .source")) == ["bo · No. 13"]
@@ -179,7 +179,7 @@ test "a trial with no attempts says so, and so does one with no mistakes" {
     tab = ann.open_tab("/trials/{unused}/results")
     expect tab.is_visible("Nobody sent a path before the trial closed.")
     tab.visit("/trials/{perfect}/results")
-    expect tab.texts(css(".stats dd")) == ["1", "100%", "0", "2 of 4"]
+    expect tab.texts(css(".stats dd")) == ["1", "100%", "0", "0", "2 of 4"]
     expect tab.texts(css(".fork.untested")) == ["3", "4"]
     expect tab.is_visible("No question misled anyone.")
       and tab.is_visible("No species were confused.")

@@ -16,6 +16,7 @@ text { fill: var(--foreground) }
 .fork:hover circle { stroke-width: 4 }
 .fork-number { font-size: 13px; font-weight: 700; text-anchor: middle }
 .fork-rate { fill: var(--astray); font-size: 13px; font-weight: 700 }
+.fork-stuck { font-size: 11px }
 .fork.untested circle { stroke: var(--muted-foreground); stroke-dasharray: 3 3 }
 .fork.misleads circle { fill: var(--astray); stroke: var(--astray) }
 .fork.misleads .fork-number { fill: var(--card) }

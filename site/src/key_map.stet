@@ -1,8 +1,9 @@
-// The whole key as a tree, with the leads that were wrongly taken picked out.
+// The whole key as a tree, which picks out the leads that were wrongly taken and the questions where
+// people got stuck.
 import ../../share/keys { Key }
 import ../../src/report { QuestionResult }
 import ./key_layout { Branch, Fork, Point, Tip }
-import ./rates { percent }
+import ./rates { blamed, percent }
 
 const row_height = 44.0
 const margin = 24
@@ -56,22 +57,26 @@ view TipName(tip: Tip, spacing: Int) {
 
 view ForkMark(id: Str, fork: Fork, result: QuestionResult, spacing: Int) {
   (x, y) = (x_of(fork.at, spacing), y_of(fork.at))
+  also_stuck = if result.stuck > 0 { ", and {result.stuck} got stuck" } else { "" }
 
   // Without the group, this link would be an HTML one, and its shapes wouldn't be drawn.
   <g>
     <a
       href="/trials/{id}/results/questions/{fork.number}"
       class="fork"
-      class.misleads={result.wrong > 0}
+      class.misleads={blamed(result) > 0}
       class.untested={result.reached == 0}
-      aria-label="Question {fork.number}: {result.wrong} of {result.reached} went wrong"
+      aria-label="Question {fork.number}: {result.wrong} of {result.reached} went wrong{also_stuck}"
     >
       <circle cx={x} cy={y} r="14"/>
       <text class="fork-number" x={x} y={y + 4.5}>"{fork.number}"</text>
-      if result.wrong > 0 {
-        <text class="fork-rate" x={x + 20} y={y + 4.5}>
-          {percent(result.wrong, result.reached)}
+      if blamed(result) > 0 {
+        <text class="fork-rate" x={x + 20} y={if result.stuck > 0 { y - 2.0 } else { y + 4.5 }}>
+          {percent(blamed(result), result.reached)}
         </text>
+      }
+      if result.stuck > 0 {
+        <text class="fork-stuck" x={x + 20} y={y + 11.0}>"{result.stuck} stuck"</text>
       }
     </a>
   </g>

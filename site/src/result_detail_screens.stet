@@ -1,12 +1,13 @@
 // The attempts behind one question's error rate, and those at one beetle.
+import ../../share/paths { Reason }
 import ../../src/key_edits
 import ../../src/report { QuestionResult }
-import ../../src/results
+import ../../src/results { MarkedAttempt }
 import ../../src/trials
 import ./couplet { Couplet }
 import ./layout { Shell }
 import ./marked_attempts { MarkedAttempts }
-import ./rates { percent }
+import ./rates { blamed, percent }
 import ./trial_page { TrialPage }
 
 view QuestionResultScreen(
@@ -18,6 +19,7 @@ view QuestionResultScreen(
   live found = await Server.results.summary(id)
   live troubled = await Server.results.marked(id, :troubled_by(number))
   live misled = @troubled.filter(attempt => attempt.outcome.went_astray_at(number))
+  live stuck = @troubled.filter(attempt => attempt.outcome.is_stuck_at(number))
   live doubters = @troubled.filter(attempt => not attempt.outcome.blames(number))
 
   <TrialPage trial={@trial} section={:results}>
@@ -34,6 +36,13 @@ view QuestionResultScreen(
         <MarkedAttempts id={id} current_key={@current_key} shown={@misled}/>
       </section>
     }
+    if not @stuck.is_empty() {
+      <section aria-label="Stuck">
+        <h2>"Attempts that got stuck here"</h2>
+        <ReasonCounts stuck={@stuck}/>
+        <MarkedAttempts id={id} current_key={@current_key} shown={@stuck}/>
+      </section>
+    }
     if not @doubters.is_empty() {
       <section aria-label="Unsure">
         <h2>"Attempts that got past it, but were unsure"</h2>
@@ -45,12 +54,21 @@ view QuestionResultScreen(
 
 view QuestionTotals(result: QuestionResult) {
   <dl class="stats">
-    <div><dt>"Error rate"</dt><dd>{percent(result.wrong, result.reached)}</dd></div>
+    <div><dt>"Error rate"</dt><dd>{percent(blamed(result), result.reached)}</dd></div>
     <div><dt>"Reached it on track"</dt><dd>"{result.reached}"</dd></div>
     <div><dt>"Wrongly took {result.number}a"</dt><dd>"{result.wrong_by_a}"</dd></div>
     <div><dt>"Wrongly took {result.number}b"</dt><dd>"{result.wrong - result.wrong_by_a}"</dd></div>
+    <div><dt>"Stuck"</dt><dd>"{result.stuck}"</dd></div>
     <div><dt>"Unsure"</dt><dd>"{result.unsure}"</dd></div>
   </dl>
+}
+
+view ReasonCounts(stuck: [MarkedAttempt]) {
+  <ul class="list reasons">
+    for reason in Reason.all {
+      <li><span>{reason.label}</span> <b class="end">"{stuck.count(it => it.stop?.reason == reason)}"</b></li>
+    }
+  </ul>
 }
 
 view BeetleResultScreen(id: Text, number: Int) at "/trials/{id}/results/beetles/{number}" in Shell {

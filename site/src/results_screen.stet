@@ -8,7 +8,7 @@ import ../../src/trials
 import ./couplet { Couplet }
 import ./key_map { KeyMap }
 import ./layout { Shell }
-import ./rates { Bar, enough_attempts, percent }
+import ./rates { Bar, blamed, enough_attempts, percent }
 import ./trial_page { TrialPage }
 
 const short_list_size = 5
@@ -31,7 +31,7 @@ view ResultsScreen(id: Text) at "/trials/{id}/results" in Shell {
         <hgroup>
           <h2>"The whole key"</h2>
           <p>
-            "A red lead was somebody's first wrong turn. Nobody reached a dashed question on track."
+            "A red lead was somebody's first wrong turn, and a stuck attempt stopped at its question while still on track. Nobody reached a dashed question on track."
           </p>
         </hgroup>
         <KeyMap id={id} current_key={@current_key} results={@found.questions}/>
@@ -50,7 +50,8 @@ view Totals(found: Report) {
   <dl class="stats">
     <div><dt>"Attempts"</dt><dd>"{found.attempt_count}"</dd></div>
     <div><dt>"Correct"</dt><dd>{percent(found.correct_count, found.attempt_count)}</dd></div>
-    <div><dt>"Went astray"</dt><dd>"{found.attempt_count - found.correct_count}"</dd></div>
+    <div><dt>"Went astray"</dt><dd>"{found.astray_count}"</dd></div>
+    <div><dt>"Stuck"</dt><dd>"{found.stuck_count}"</dd></div>
     <div><dt>"Questions tested"</dt><dd>"{tested} of {found.questions.size}"</dd></div>
   </dl>
 }
@@ -61,7 +62,7 @@ view MisleadingQuestions(id: Str, current_key: Key, ranked: [QuestionResult]) {
   <section class="wide">
     <hgroup>
       <h2>"Most misleading questions"</h2>
-      <p>"First wrong turns, out of the attempts that reached the question still on track."</p>
+      <p>"First wrong turns and stuck attempts, out of those that reached the question still on track."</p>
       <p class="order">
         "Each is ranked as if five more attempts had got it right, so that a high rate from only a few counts for less."
       </p>
@@ -74,10 +75,13 @@ view MisleadingQuestions(id: Str, current_key: Key, ranked: [QuestionResult]) {
           <div class="row">
             <a href="/trials/{id}/results/questions/{result.number}">"Question {result.number}"</a>
             if result.reached < enough_attempts { <span class="badge">"Few attempts"</span> }
-            <span class="count muted end">"{result.wrong} of {result.reached}"</span>
-            <b class="rate">{percent(result.wrong, result.reached)}</b>
+            <span class="count muted end">"{blamed(result)} of {result.reached}"</span>
+            <b class="rate">{percent(blamed(result), result.reached)}</b>
           </div>
-          <Bar count={result.wrong} total={result.reached}/>
+          <Bar count={blamed(result)} total={result.reached}/>
+          <p class="blame muted">
+            "{result.wrong.with_noun("wrong turn", "wrong turns")} and {result.stuck} stuck"
+          </p>
           <Couplet number={result.number} question={question}/>
         </li>
       }
@@ -141,6 +145,7 @@ view BeetleResults(id: Str, all_beetles: List<BeetleResult>) {
     data_table.column("species", "True species", cell_class: "wrap"),
     data_table.column("attempts", "Attempts", width: 120),
     data_table.column("correct", "Correct", width: 120),
+    data_table.column("stuck", "Stuck", width: 110),
   ]
   live table = data_table.table(all_beetles, it => "{it.number}", @columns, default_sort: "number")
 
