@@ -3,7 +3,7 @@ import server/scenarios { TestClient, becomes_true, wait }
 import ../share/paths { steps_of }
 import ./account { joined, sign_in_by_form }
 import ./attempts { Answer }
-import ./helpers { trial_in_testing, volunteer_in }
+import ./helpers { stopped, trial_in_testing, two_beetle_trial, volunteer_in, whole }
 import ./loans
 import ./main { play }
 import ./stages
@@ -77,6 +77,94 @@ test "a volunteer withdraws a path, and starts again from the first question" {
     tab.press("a")
     tab.click("Withdraw this path")
     tab.click("Withdraw")
+    expect tab.is_visible("Question 1: which fits your beetle?")
+  })
+}
+
+test "a volunteer thinks again about stopping, then stops, and later withdraws that path" {
+  play(() => {
+    ann = joined("ann")
+    id = two_beetle_trial(ann)
+    bo = volunteer_in(ann, id, "bo")
+    tab = bo.open_tab("/trials/{id}/identify/1")
+    choose(tab, "1a")
+    tab.click("I can't answer this")
+    expect tab.texts(css("fieldset label")) == [
+      "The part is missing or hidden",
+      "I don't understand the wording",
+      "Neither lead fits",
+      "Both leads fit",
+    ]
+
+    tab.click("Back to the question")
+    expect tab.is_visible("Question 2: which fits your beetle?")
+    expect tab.texts(css(".trail b")) == ["1a"]
+    expect bo.send(Server.attempts.beetle(id, 1)).answer is none
+
+    tab.click("I can't answer this")
+    tab.click("Both leads fit")
+    tab.click("The part is missing or hidden")
+    tab.type("Note (optional)", "No antennae.")
+    tab.click("Send the path so far")
+    expect bo.send(Server.attempts.beetle(id, 1)).answer
+      == stopped("1a", 2, :missing_part, "No antennae.")
+    expect tab.texts(css("[aria-label='Identified by you'] .pin-label > *"))
+      == ["No. 1", "Stopped at question 2"]
+
+    tab.click(css(".stopped"))
+    expect tab.texts(css(".outcome p, .trail b, blockquote"))
+      == ["You stopped at question 2", "The part is missing or hidden", "1a", "No antennae."]
+    tab.click("Withdraw this path")
+    tab.click("Withdraw")
+    for label in ["1a", "2a"] { choose(tab, label) }
+    tab.click("Send this path")
+    expect bo.send(Server.attempts.beetle(id, 1)).answer == whole("1a 2a")
+  })
+}
+
+test "a volunteer can stop at the first question, but not until they've picked a reason" {
+  play(() => {
+    ann = joined("ann")
+    id = two_beetle_trial(ann)
+    bo = volunteer_in(ann, id, "bo")
+    tab = bo.open_tab("/trials/{id}/identify/1")
+    tab.click("I'm unsure about this one")
+    tab.click("I can't answer this")
+    tab.click("Send the path so far")
+    expect tab.count(css(".field-error")) == 1
+    expect bo.send(Server.attempts.beetle(id, 1)).answer is none
+    tab.click("Both leads fit")
+    tab.click("Send the path so far")
+    expect bo.send(Server.attempts.beetle(id, 1)).answer == stopped("", 1, :both_fit)
+  })
+}
+
+test "the keyboard stops too, and takes no lead while a reason is being asked for" {
+  play(() => {
+    ann = joined("ann")
+    id = two_beetle_trial(ann)
+    bo = volunteer_in(ann, id, "bo")
+    tab = bo.open_tab("/trials/{id}/identify/1")
+    for pressed in ["b", "c", "a", "b", "u", "backspace"] { tab.press(pressed) }
+    expect tab.is_focused(css("h2", text: "Question 3: which fits your beetle?"))
+    expect tab.texts(css(".trail b")) == ["1b"] and not tab.is_checked("I'm unsure about this one")
+
+    // At a species, there's no question to stop at.
+    for pressed in ["a", "c", "backspace"] { tab.press(pressed) }
+    expect tab.is_visible("Question 3: which fits your beetle?")
+
+    for pressed in ["c", "tab", "down", "tab", "tab", "enter"] { tab.press(pressed) }
+    expect bo.send(Server.attempts.beetle(id, 1)).answer == stopped("1b", 3, :unclear_wording)
+  })
+}
+
+test "going back to an earlier question gives up the stop" {
+  play(() => {
+    ann = joined("ann")
+    id = two_beetle_trial(ann)
+    tab = volunteer_in(ann, id, "bo").open_tab("/trials/{id}/identify/1")
+    for pressed in ["a", "c"] { tab.press(pressed) }
+    tab.click("Back to question 1")
     expect tab.is_visible("Question 1: which fits your beetle?")
   })
 }
@@ -175,5 +263,31 @@ test "no answer leaves a trace that the next person at the computer could read" 
     sign_in_by_form(tab, "cy", "a-password")
     tab.visit("/trials/{id}/identify/11")
     expect tab.is_visible("Question 1: which fits your beetle?")
+  })
+}
+
+test "the next person at the computer can't tell that a volunteer stopped, or was about to" {
+  play(() => {
+    ann = joined("ann")
+    id = trial_in_testing(ann)
+    (bo, _) = (volunteer_in(ann, id, "bo"), volunteer_in(ann, id, "cy"))
+    tab = bo.open_tab("/trials/{id}/identify/11")
+    before = left_on_the_computer(tab)
+    for pressed in ["a", "c"] { tab.press(pressed) }
+    tab.click("The part is missing or hidden")
+    tab.type("Note (optional)", "No antennae.")
+    wait(5s)
+    expect left_on_the_computer(tab) == before
+    was_sent = each(false, true)
+    if was_sent { tab.click("Send the path so far") }
+
+    tab.click("Sign out")
+    for area in TabStorageArea.all { expect tab.stored_keys(area).is_empty() }
+    sign_in_by_form(tab, "cy", "a-password")
+    if was_sent { tab.back() } else { tab.visit("/trials/{id}/identify/11") }
+    expect tab.is_visible("Question 1: which fits your beetle?")
+    tab.press("c")
+    expect not tab.is_checked("The part is missing or hidden")
+      and tab.value("Note (optional)") == ""
   })
 }

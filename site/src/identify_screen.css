@@ -39,3 +39,4 @@
 }
 
 .outcome .species { font-size: 1.9rem }
+.outcome .reason { font-family: var(--serif); font-size: 1.35rem }

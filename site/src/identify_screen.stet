@@ -7,7 +7,7 @@ import widgets/dialog
 import widgets/shortcuts { Command, KeyCaps }
 import widgets/toasts
 import ../../share/keys { Key, Question, Side }
-import ../../share/paths { Note, Step, ending, next_target }
+import ../../share/paths { Note, Reason, Step, Stop, ending, next_target }
 import ../../src/attempts { Answer, CodedBeetle }
 import ../../src/figures { ListedFigure }
 import ../../src/key_edits
@@ -18,12 +18,13 @@ import ./layout { Shell }
 import ./trail { Trail }
 import ./walk
 
-type Move = choose(Side) | doubt | go_back
+type Move = choose(Side) | doubt | stop | go_back
 
 const commands: List<Command<Move>> = [
   Command { id: :choose(:a), label: "Take lead a", keys: "a" },
   Command { id: :choose(:b), label: "Take lead b", keys: "b" },
   Command { id: :doubt, label: "I'm unsure", keys: "u" },
+  Command { id: :stop, label: "I can't answer this", keys: "c" },
   Command { id: :go_back, label: "Go back a question", keys: "backspace" },
 ]
 
@@ -39,6 +40,7 @@ view IdentifyScreen(id: Text, number: Int) at "/trials/{id}/identify/{number}" i
   live steps = walk.read(@current_key, @unsent.value)
   live next = next_target(@current_key, @steps)
   var is_unsure = false
+  var is_stopping = false
   var listener = shortcuts.Listener()
 
   // Someone who withdraws a path then starts again from the first question.
@@ -50,12 +52,18 @@ view IdentifyScreen(id: Text, number: Int) at "/trials/{id}/identify/{number}" i
 
   fn make(move: Move) {
     if @beetle.answer is not none { return }
+    if @is_stopping {
+      if move is :go_back { @is_stopping = false }
+      return
+    }
+
     match move {
       :choose(side) => {
         :question(question) = @next else return
         keep_steps(@steps + [Step { question, side, is_unsure: @is_unsure }])
       }
       :doubt => @is_unsure = not @is_unsure
+      :stop => @is_stopping = @next is :question(_)
       :go_back => keep_steps(@steps[..max(0, @steps.size - 1)])
     }
   }
@@ -63,6 +71,7 @@ view IdentifyScreen(id: Text, number: Int) at "/trials/{id}/identify/{number}" i
   fn keep_steps(kept: [Step]) {
     @unsent.set(walk.write(kept))
     @is_unsure = false
+    @is_stopping = false
   }
 
   <title>"Beetle {number} · {@trial.details.title}"</title>
@@ -81,7 +90,9 @@ view IdentifyScreen(id: Text, number: Int) at "/trials/{id}/identify/{number}" i
     } else if @trial.stage is :closed {
       <p class="alert">"This trial has closed, so it takes no more paths."</p>
     } else {
-      if @next is :question(at) and @current_key.question(at) is some(question) {
+      if @next is :question(at) and @is_stopping {
+        <StopForm id={id} number={number} question={at} steps={@steps} on.back={make(:go_back)}/>
+      } else if @next is :question(at) and @current_key.question(at) is some(question) {
         <Choice
           key={at}
           number={at}
@@ -90,6 +101,7 @@ view IdentifyScreen(id: Text, number: Int) at "/trials/{id}/identify/{number}" i
           all_figures={@all_figures}
           is_unsure={edit @is_unsure}
           on.choose={make(:choose(value))}
+          on.stop={make(:stop)}
         />
       } else if @next is :species(name) {
         <SendForm id={id} number={number} species={name} steps={@steps}/>
@@ -123,6 +135,7 @@ view Choice(
   all_figures: [ListedFigure],
   edit is_unsure: Bool,
   on.choose: Side,
+  on.stop,
 ) {
   <div class="stack">
     <h2 tabindex="-1" autofocus>"Question {number}: which fits your beetle?"</h2>
@@ -141,44 +154,78 @@ view Choice(
     </div>
     <div class="row">
       <label><input type="checkbox" checked={edit @is_unsure}/>"I'm unsure about this one"</label>
+      <button on.click={on.stop()}>"I can't answer this"</button>
       <p class="muted end wide-only">
         <KeyCaps keys="a"/>
         " or "
         <KeyCaps keys="b"/>
         " to choose, "
         <KeyCaps keys="u"/>
-        " if unsure"
+        " if unsure, "
+        <KeyCaps keys="c"/>
+        " if you can't"
       </p>
     </div>
   </div>
+}
+
+fn send_answer(id: Text, number: Int, answer: Answer) {
+  await Server.attempts.submit(id, number, answer)
+  toasts.show("Your path for beetle {number} is sent.", kind: :success)
+  router.push("/trials/{id}")
 }
 
 view SendForm(id: Str, number: Int, species: Str, steps: List<Step>) {
   action send(note: Note) {
     skip if running
 
-    await Server.attempts.submit(id, number, Answer { steps, note })
-    toasts.show("Your path for beetle {number} is sent.", kind: :success)
-    router.push("/trials/{id}")
+    await send_answer(id, number, Answer { steps, note })
   }
 
   <form class="card" on.submit={send(form)}>
     <Outcome label="The key says that it's" species={species}/>
-    <div>
-      <label>
-        "Note (optional)"
-        <textarea
-          name="note"
-          rows="2"
-          placeholder="Was anything hard to see, or to understand?"
-        ></textarea>
-      </label>
-    </div>
-    <p class="muted">
-      "After closing, everyone in the trial can read your path and note. Only the author sees your name."
-    </p>
+    <NoteField/>
     <div><button class="primary">"Send this path"</button></div>
   </form>
+}
+
+view StopForm(id: Str, number: Int, question: Int, steps: List<Step>, on.back) {
+  action send(reason: Reason, note: Note) {
+    skip if running
+
+    await send_answer(id, number, Answer { steps, note, stop: Stop { question, reason } })
+  }
+
+  <form class="card" on.submit={send(form)}>
+    <h2 tabindex="-1" autofocus>"Stop at question {question}"</h2>
+    <fieldset name="reason">
+      <legend>"Why can't you answer it?"</legend>
+      for reason in Reason.all {
+        <label><input type="radio" name="reason" value={reason.name} required/>{reason.label}</label>
+      }
+    </fieldset>
+    <NoteField/>
+    <div class="row">
+      <button class="primary">"Send the path so far"</button>
+      <button type="button" on.click={on.back()}>"Back to the question"</button>
+    </div>
+  </form>
+}
+
+view NoteField() {
+  <div>
+    <label>
+      "Note (optional)"
+      <textarea
+        name="note"
+        rows="2"
+        placeholder="Was anything hard to see, or to understand?"
+      ></textarea>
+    </label>
+  </div>
+  <p class="muted">
+    "After closing, everyone in the trial can read your path and note. Only the author sees your name."
+  </p>
 }
 
 view SentAnswer(trial: Summary, current_key: Key, beetle: CodedBeetle, answer: Answer) {
@@ -194,8 +241,15 @@ view SentAnswer(trial: Summary, current_key: Key, beetle: CodedBeetle, answer: A
   }
 
   <div class="card stack">
-    <Outcome label="You keyed it out as" species={ending(current_key, answer.steps) else ""}/>
-    <Trail current_key={current_key} steps={answer.steps}/>
+    if answer.stop is some(stop) {
+      <div class="outcome" tabindex="-1" autofocus>
+        <p class="muted">"You stopped at question {stop.question}"</p>
+        <p class="reason">{stop.reason.label}</p>
+      </div>
+    } else {
+      <Outcome label="You keyed it out as" species={ending(current_key, answer.steps) else ""}/>
+    }
+    if not answer.steps.is_empty() { <Trail current_key={current_key} steps={answer.steps}/> }
     if not answer.note.is_blank() { <blockquote class="written">{answer.note}</blockquote> }
     if trial.stage is :testing {
       <div><button on.click={withdraw()}>"Withdraw this path"</button></div>

@@ -6,7 +6,7 @@
   list-style: none;
 }
 
-.drawer:has(.species) { grid-template-columns: repeat(auto-fill, minmax(10.5rem, 1fr)) }
+.drawer:has(.species, .stopped) { grid-template-columns: repeat(auto-fill, minmax(10.5rem, 1fr)) }
 
 .pin-label {
   display: grid;

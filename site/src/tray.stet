@@ -47,6 +47,8 @@ view Drawer(heading: Str, id: Str, shown: [CodedBeetle], current_key: Key) {
               <b><small>"No. "</small>"{beetle.number}"</b>
               if beetle.answer is some(answer) and ending(current_key, answer.steps) is some(name) {
                 <i class="species">{name}</i>
+              } else if beetle.answer?.stop is some(stop) {
+                <small class="stopped">"Stopped at question {stop.question}"</small>
               }
             </a>
           </li>
