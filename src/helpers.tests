@@ -102,12 +102,13 @@ pub fn tested_trial() -> TestedTrial {
   TestedTrial { id, ann, bo }
 }
 
-// Ann's `two_beetle_trial`, still open. Each list has what each person sent for that beetle, and the
-// first person is Bo.
+// Ann's `two_beetle_trial`, still open. Each list has what each person sent for that beetle, and
+// the first person is Bo.
 pub fn tried(first_beetle: [Answer], second_beetle: [Answer], text: Str = even_key) -> TestedTrial {
   ann = joined("ann")
   id = two_beetle_trial(ann, text)
-  names = ["bo", "cy", "di", "ed", "flo", "gil", "hal"][..max(first_beetle.size, second_beetle.size)]
+  names =
+    ["bo", "cy", "di", "ed", "flo", "gil", "hal"][..max(first_beetle.size, second_beetle.size)]
   people = names.map(name => volunteer_in(ann, id, name))
   for at, answer in first_beetle { people[at].send(Server.attempts.submit(id, 1, answer)) }
   for at, answer in second_beetle { people[at].send(Server.attempts.submit(id, 2, answer)) }

@@ -201,7 +201,9 @@ view StopForm(id: Str, number: Int, question: Int, steps: List<Step>, on.back) {
     <fieldset name="reason">
       <legend>"Why can't you answer it?"</legend>
       for reason in Reason.all {
-        <label><input type="radio" name="reason" value={reason.name} required/>{reason.label}</label>
+        <label>
+          <input type="radio" name="reason" value={reason.name} required/>{reason.label}
+        </label>
       }
     </fieldset>
     <NoteField/>

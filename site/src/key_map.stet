@@ -1,5 +1,5 @@
-// The whole key as a tree, which picks out the leads that were wrongly taken and the questions where
-// people got stuck.
+// The whole key as a tree, which picks out the leads that were wrongly taken and the questions
+// where people got stuck.
 import ../../share/keys { Key }
 import ../../src/report { QuestionResult }
 import ./key_layout { Branch, Fork, Point, Tip }

@@ -40,7 +40,9 @@ view AttemptCard(id: Str, current_key: Key, attempt: MarkedAttempt) {
   </div>
   if attempt.stop is some(stop) { <p class="reason">"Reason: {stop.reason.label}"</p> }
   if not attempt.note.is_blank() { <blockquote class="written">"“{attempt.note}”"</blockquote> }
-  if not attempt.steps.is_empty() { <MarkedSteps current_key={current_key} attempt={attempt}/> }
+  if not attempt.steps.is_empty() {
+    <MarkedSteps current_key={current_key} attempt={attempt}/>
+  }
 }
 
 view MarkedSteps(current_key: Key, attempt: MarkedAttempt) {

@@ -66,7 +66,11 @@ view QuestionTotals(result: QuestionResult) {
 view ReasonCounts(stuck: [MarkedAttempt]) {
   <ul class="list reasons">
     for reason in Reason.all {
-      <li><span>{reason.label}</span> <b class="end">"{stuck.count(it => it.stop?.reason == reason)}"</b></li>
+      <li>
+        <span>{reason.label}</span> <b class="end">
+          "{stuck.count(it => it.stop?.reason == reason)}"
+        </b>
+      </li>
     }
   </ul>
 }

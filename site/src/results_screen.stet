@@ -62,7 +62,9 @@ view MisleadingQuestions(id: Str, current_key: Key, ranked: [QuestionResult]) {
   <section class="wide">
     <hgroup>
       <h2>"Most misleading questions"</h2>
-      <p>"First wrong turns and stuck attempts, out of all that reached the question still on track."</p>
+      <p>
+        "First wrong turns and stuck attempts, out of all that reached the question still on track."
+      </p>
       <p class="order">
         "Each is ranked as if five more attempts had got it right, so that a high rate from only a few counts for less."
       </p>
