@@ -14,9 +14,9 @@ pub data Entry { volunteer_id: Text, beetle: Int, species: Species, attempt: Att
 pub data QuestionResult {
   key number: Int,
   reached: Int,
-  wrong: Int,
+  wrong: Size,
   wrong_by_a: Int,
-  stuck: Int,
+  stuck: Size,
   unsure: Int,
 }
 
@@ -150,6 +150,11 @@ pub fn make(key: Key, all_species: Map<Int, Species>, entries: [Entry]) -> Repor
   claim result.is_ranked()
   claim result.has_confusions_of(key, entries)
 
+  // With no stops, every failure is a wrong turn, so nothing else moves a rate or a rank.
+  claim if every it in entries { it.attempt.stop is none } {
+    result.stuck_count == 0 and every shown in result.questions { shown.stuck == 0 }
+  }
+
   scores = score(key, entries)
   questions = question_results(scores)
 
@@ -158,6 +163,30 @@ pub fn make(key: Key, all_species: Map<Int, Species>, entries: [Entry]) -> Repor
   prove questions.sum(it => it.wrong) == scores.tallies.sum(it => it.wrong)
   prove questions.map(it => it.stuck) == scores.tallies.map(it => it.stuck)
   prove questions.sum(it => it.stuck) == scores.tallies.sum(it => it.stuck)
+  prove scores.tallies.sum(it => it.wrong) == entries.count(it => is_astray(key, it.case()))
+  prove scores.tallies.sum(it => it.stuck) == entries.count(it => is_stuck(key, it.case()))
+  prove every index, shown in questions {
+    shown.reached == entries.count(it => arrives_on_track(key, it.case(), index + 1))
+  }
+
+  prove every index, shown in questions {
+    shown.wrong == entries.count(it => goes_astray(key, it.case(), index + 1))
+  }
+
+  prove every index, shown in questions {
+    shown.stuck == entries.count(it => gets_stuck(key, it.case(), index + 1))
+  }
+
+  prove scores.verdicts.count(it => it.outcome is :correct)
+    == entries.count(it => ending(key, it.attempt.steps) == it.species)
+  prove scores.verdicts.count(it => it.outcome is :astray(_))
+    == entries.count(it => is_astray(key, it.case()))
+  prove scores.verdicts.count(it => it.outcome is :stuck(_))
+    == entries.count(it => is_stuck(key, it.case()))
+  prove scores.verdicts.count(it => it.outcome is :correct)
+      + scores.verdicts.count(it => it.outcome is :astray(_))
+      + scores.verdicts.count(it => it.outcome is :stuck(_))
+    == entries.size
   Report {
     attempt_count: entries.size,
     correct_count: scores.verdicts.count(verdict => verdict.outcome is :correct),
