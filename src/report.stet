@@ -165,6 +165,8 @@ pub fn make(key: Key, all_species: Map<Int, Species>, entries: [Entry]) -> Repor
   prove questions.sum(it => it.stuck) == scores.tallies.sum(it => it.stuck)
   prove scores.tallies.sum(it => it.wrong) == entries.count(it => is_astray(key, it.case()))
   prove scores.tallies.sum(it => it.stuck) == entries.count(it => is_stuck(key, it.case()))
+
+  // The scoring counted cases and verdicts, and each of those stands for one entry.
   prove every index, shown in questions {
     shown.reached == entries.count(it => arrives_on_track(key, it.case(), index + 1))
   }
@@ -183,6 +185,8 @@ pub fn make(key: Key, all_species: Map<Int, Species>, entries: [Entry]) -> Repor
     == entries.count(it => is_astray(key, it.case()))
   prove scores.verdicts.count(it => it.outcome is :stuck(_))
     == entries.count(it => is_stuck(key, it.case()))
+
+  // Each attempt has exactly one outcome.
   prove scores.verdicts.count(it => it.outcome is :correct)
       + scores.verdicts.count(it => it.outcome is :astray(_))
       + scores.verdicts.count(it => it.outcome is :stuck(_))
