@@ -13,7 +13,7 @@ import time
 import uuid
 
 QUESTIONS, BEETLES = 300, 500
-WORDING = "é" * 500
+WORDING, NOTE = "é" * 500, "é" * 1000
 VOLUNTEERS = int(os.environ.get("VOLUNTEERS", 2))
 
 
@@ -101,6 +101,21 @@ def set_up_trial(author):
     return trial
 
 
+def steps_for(sides):
+    return [{"question": at + 1, "side": side} for at, side in enumerate(sides)]
+
+
+def stop_at_last_question(volunteer, trial):
+    answer = {
+        "steps": steps_for("b" * (QUESTIONS - 1)),
+        "stop": {"question": QUESTIONS, "reason": "missing_part"},
+        "note": NOTE,
+    }
+    for number in range(1, BEETLES + 1):
+        volunteer.call("attempts/submit", id=trial, number=number, answer=answer)
+    assert len(volunteer.call("attempts/tray", id=trial)) == BEETLES
+
+
 def run_trial(port):
     author = Person(port, "ann")
     trial = set_up_trial(author)
@@ -111,16 +126,22 @@ def run_trial(port):
         for number in range(1, BEETLES + 1):
             # Every fifth beetle goes wrong at the last question.
             sides = "b" * (QUESTIONS - 1) + ("b" if number % 5 == 0 else "a")
-            steps = [{"question": at + 1, "side": side} for at, side in enumerate(sides)]
+            steps = steps_for(sides)
             volunteer.call("attempts/submit", id=trial, number=number, answer={"steps": steps})
+    stopper = Person(port, "stopper")
+    stopper.call("volunteers/join", code=code)
+    stop_at_last_question(stopper, trial)
     author.call("stages/close", id=trial)
 
     started = time.monotonic()
     report = author.call("results/summary", id=trial)
-    attempts = VOLUNTEERS * BEETLES
+    wrong, attempts = VOLUNTEERS * BEETLES // 5, (VOLUNTEERS + 1) * BEETLES
     print(f"The results of {attempts} attempts took {time.monotonic() - started:.2f} s.")
-    ranked = [(it["number"], it["wrong"], it["reached"]) for it in report["most_misleading"]]
-    assert ranked == [(QUESTIONS, attempts // 5, attempts)], ranked
+    fields = ["number", "wrong", "stuck", "reached"]
+    ranked = [[it[field] for field in fields] for it in report["most_misleading"]]
+    assert ranked == [[QUESTIONS, wrong, BEETLES, attempts]], ranked
+    troubled = author.call("results/marked", id=trial, selection={"troubled_by": QUESTIONS})
+    assert len(troubled) == wrong + BEETLES
     assert len(author.call("results/spreadsheet", id=trial).splitlines()) == attempts + 1
 
 
