@@ -78,8 +78,10 @@ The results:
 - The author can add beetles and correct a true species until closing.
 - A loan is only a record of who has a beetle. A volunteer may identify any beetle in the trial.
 - Steps that haven't been sent stay in that tab, until it's closed or the volunteer signs out.
-- Every question offers "I can't answer this". The reasons are "The part is missing or hidden",
-  "I don't understand the wording", "Neither lead fits" and "Both leads fit".
+- Every question offers "I can't answer this", whose shortcut is C. The reasons are "The part is
+  missing or hidden", "I don't understand the wording", "Neither lead fits" and "Both leads fit".
+- Going back to the question keeps the steps, but not the reason or the note. A reload goes back to
+  the question too, and quotes the note.
 - During testing, a stopped path is counted like any other, so its beetle counts as "identified".
 - A volunteer can withdraw a path until closing, and then try that beetle again.
 - Until closing, the author can remove a volunteer, which discards their paths. They can come back

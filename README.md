@@ -4,9 +4,10 @@ A web app that shows a taxonomist where her draft identification key leads peopl
 
 She pastes or types the key, adds its figures, records the true species of some numbered beetles,
 and invites volunteers by a link. They key out each beetle, one question at a time, and send the
-path that they took. When she closes the trial, the app finds each attempt's first wrong turn, and
-ranks the most misleading questions and the species most often confused. She can then download the
-paths, and start the key's next draft. NOTES.md has the rules.
+path that they took. One who can't answer a question stops there, and says why. When she closes the
+trial, the app finds where each attempt first went wrong or got stuck, and ranks the most misleading
+questions and the species most often confused. She can then download the paths, and start the key's
+next draft. NOTES.md has the rules.
 
     stet run --watch        # serves it at http://127.0.0.1:8081, and prints the mail it would send
     stet test --scripts     # runs the tests, which need Node 22.15 or later, Python 3 and Chromium
@@ -46,10 +47,11 @@ For every change that the server can save (src/rules.stet and src/soundness.stet
 - A path is sent by one of the trial's volunteers, in their own name and during testing. It's never
   altered, and it never outlasts its beetle or its volunteer's place in the trial. It's only removed
   before closing, if they withdraw it or the author removes them.
-- Every saved path starts at question 1, follows the key and ends at a species, so it can be scored.
+- Every saved path starts at question 1 and follows the key, so it can be scored. It ends at a
+  species, or else stops with a reason at the question that it has come to.
 
-During testing, a volunteer's first whole path for a beetle is accepted, and is saved as it was
-sent. The author can always close a trial that's in testing.
+During testing, a volunteer's first such path for a beetle is accepted, and is saved as it was sent.
+The author can always close a trial that's in testing.
 
 For edits of a draft key (src/key_edits.stet):
 - Saving a question changes no question but the one whose id was sent. Inserting or removing a
@@ -63,15 +65,19 @@ For the start of testing (site/src/species_list.stet and src/stages.stet):
 For the results that the server sends (src/results.stet, report.stet and scoring.stet):
 - They're given once the trial has closed, to its author and its volunteers and nobody else.
 - Each of the trial's saved paths is scored once, against its own beetle's species.
-- A failed attempt is blamed on exactly one question, and a correct one on none. At that question,
-  the lead that was taken can't reach the true species, and the other lead can.
-- A question's error rate counts exactly the attempts that reached it still on track. The
-  questions' wrong turns add up to the number of failed attempts.
-- The ranking has each question that misled someone, in order of wrong turns ÷ (attempts + 5), then
-  of wrong turns, and then of number.
-- Each confused pair of species is listed once, with its mistakes each way, the commonest first.
-- Each path that's listed on a results screen is a saved one, with that blame. Only the author is
-  sent a name with it.
+- Each attempt is exactly one of correct, astray and stuck, and the totals count them so.
+- An astray or stuck attempt is blamed on exactly one question, which it reached on track, and a
+  correct one on none. If it went astray, the lead that was taken there can't reach the true
+  species, and the other lead can. If it's stuck, that's where it stopped.
+- A question's counts cover exactly the attempts that reached it still on track. The questions'
+  wrong turns add up to the astray attempts, and their stuck counts to the stuck ones. In a trial
+  with no stops, nothing is stuck.
+- The ranking has each question that's blamed, in order of (wrong turns + stuck) ÷ (attempts + 5),
+  then of blamed attempts, and then of number.
+- Each confused pair of species is listed once, with its mistakes each way, the commonest first. A
+  stopped attempt is in none of them.
+- Each path that's listed on a results screen is a saved one, with its own stop and that blame.
+  Only the author is sent a name with it.
 
 In all of these, a species is its name, letter for letter. Noticing that a draft key spells one
 species in two ways is only tested, and NOTES.md says which differences are noticed.
@@ -102,14 +108,15 @@ at a start.
   secrets, and compares the outsiders' replies from every route, but not their timing. That's the
   only check that:
   - no other call, such as an upload or a query about another trial, leaks a species or a path;
-  - the author's counts and refusals don't tell her which path was sent;
+  - the author's counts and refusals don't tell her which path was sent, or whether it stopped;
   - after closing, no order or count tells a volunteer whose path is whose;
   - no other call tells a stranger that a trial exists;
   - a volunteer isn't told the name of a figure's file.
 - The rest of the results: the doubts, which lead was the wrong one, the questions that are named
   beside a confusion, each beetle's counts, the hint about a wrong label, and which paths each
   screen lists. src/model.tests compares those with a plain model. The spreadsheet, and that a path
-  has the right name beside it, are tested by examples.
+  has the right name beside it, are tested by examples. So are the error rates and the counts by
+  reason, which the page works out from what it's sent.
 - The order and the leads in the list of species, and that the page makes it from the trial's key
   and beetles, shows all of it, and asks to freeze only the key that it has shown.
 - Which questions keep their ids after "Edit as text", and that an editor sends its own question's
@@ -120,14 +127,14 @@ at a start.
 - That the other things which should be allowed are, along with races, lost replies and restarts.
   Each race is tried in only about ten orders.
 - The whole page. Its tests compare the counts and rankings with ones worked out by hand, and
-  check that a volunteer's answers leave no trace for the next person at the computer.
+  check that a volunteer's answers and stops leave no trace for the next person at the computer.
 
 Nothing stops an author from telling people the answers, or from volunteering by a second account.
 Nor does anything stop a volunteer from giving their name away in a note, or a picture's metadata
 from giving a species away.
 
 ## Finding your way
-- share/ has keys and paths, which both sides use.
+- share/ has keys, paths and outcomes, which both sides use.
 - src/ is the server. Start at state.stet for the data, rules.stet for how it may change, and
   access.stet for who may do what. secrecy.stet and soundness.stet are only for proofs.
 - site/ is the page, which starts in site/src/app.stet.
