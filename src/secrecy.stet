@@ -149,7 +149,9 @@ pub fn others_paths_are_hidden(
   prove if call is :summary { identical(before, after) }
   prove if call is :marked(_) { identical(before, after) }
   prove if call is :spreadsheet { identical(before, after) }
-  prove if call is :trial | :key | :key_with_ids | :figures { identical(before, after) }
+  prove if call is :trial { identical(before, after) }
+  prove if call is :key | :key_with_ids { identical(before, after) }
+  prove if call is :figures { identical(before, after) }
   prove if call is :beetle(_) { identical(before, after) }
   proof_only(identical(before, after))
 }
