@@ -1,7 +1,10 @@
 # Notes
 
 ## Open questions about the spec
-There are none.
+- **Should a volunteer who has paths in a closed trial be able to get it off their list?** Leaving
+  would discard those paths, and a closed trial's results never change. So for now they can't leave,
+  and are told why, while one who has no paths can. They could instead be allowed to hide the trial,
+  or to leave with their paths still in its results.
 
 ## Rules that must always hold
 Anyone who has an account can start a trial, and is its *author*. Whoever follows its invitation
@@ -22,6 +25,9 @@ Who may see and do what:
 - After closing, volunteers see all the results, but nobody but the author is told whose path is
   whose, apart from their own.
 - Nobody joins or answers in someone else's name, and an author can't volunteer in her own trial.
+- Leaving takes out only the person who asked, and only from that trial. Everyone else's place and
+  paths stay as they were.
+- Someone who has left is told no more about the trial than a stranger is.
 
 The trial:
 - A trial never goes back a stage, and never skips one.
@@ -86,6 +92,15 @@ The results:
 - A volunteer can withdraw a path until closing, and then try that beetle again.
 - Until closing, the author can remove a volunteer, which discards their paths. They can come back
   by the invitation link unless she replaces it.
+- A volunteer can leave a trial from the foot of its overview, which discards their paths and notes.
+  They're asked first, and told how many paths, whole or stopped. The author can't leave her own.
+- If their number of paths has changed since they were asked, they stay, and are told why. Nothing
+  else that changes meanwhile stops them, apart from the trial's closing while they have paths.
+- After closing, only a volunteer who has no paths can leave. They're warned that they can't come
+  back, and they no longer see the results.
+- Someone who has left can come back by the current invitation link until closing, with no paths.
+- A beetle stays lent in the name of someone who has left or been removed, until the author changes
+  that.
 - A volunteer can mark an answer as unsure. That's counted beside the error rate, and not in it.
   A stop isn't an answer, so it's never counted as unsure.
 - "Correct" is a share of all attempts, including those that stopped.
