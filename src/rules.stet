@@ -70,8 +70,10 @@ pub fn beetles_can_be_keyed_out(before: State, after: State) -> Bool {
   })
 }
 
+// Anyone may leave, even after closing, if the rules about their paths allow it.
 pub fn volunteers_join_themselves(before: State, after: State, user_id: Str) -> Bool {
   after.volunteers.all_changes(before.volunteers, ((id, person), _, now) => {
+    if now is none and person == user_id { return true }
     is_author = before.is_author(user_id, id)
     before.stage_of(id) != :closed
       and if now is none { is_author } else { person == user_id and not is_author }
@@ -95,7 +97,7 @@ pub fn paths_are_genuine(before: State, after: State, user_id: Str) -> Bool {
   })
 }
 
-// A path is withdrawn by its volunteer, or goes with them when the author removes them.
+// A path is withdrawn by its volunteer, or goes with them when they leave or are removed.
 pub fn paths_are_sealed(before: State, after: State, user_id: Str) -> Bool {
   after.attempts.all_changes(before.attempts, ((id, person, _), was, now) => {
     if was is none { return true }

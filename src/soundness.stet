@@ -4,7 +4,8 @@ import ../share/paths { is_path }
 import ./state { AttemptId, State, opened }
 import ./wrong_turns { reaches }
 
-// A closed trial stays closed, with the same key, true species, volunteers and paths.
+// A closed trial stays closed, with the same key, true species and paths. It gains no volunteer,
+// and loses none who has a path.
 pub spec fn keeps_closed_trials(before: State, after: State) -> Bool {
   (every id: Text {
     if is_closed(before, id) {
@@ -15,7 +16,11 @@ pub spec fn keeps_closed_trials(before: State, after: State) -> Bool {
       if is_closed(before, ids.0) { after.beetles.row(ids) == before.beetles.row(ids) }
     })
     and (every ids: (Text, Text) {
-      if is_closed(before, ids.0) { after.volunteers.row(ids) == before.volunteers.row(ids) }
+      if is_closed(before, ids.0) {
+        after.volunteers.row(ids) == before.volunteers.row(ids)
+          or (after.volunteers.row(ids) is none
+            and every number: Int { before.attempts.row((ids.0, ids.1, number)) is none })
+      }
     })
     and every ids: AttemptId {
       if is_closed(before, ids.0) { after.attempts.row(ids) == before.attempts.row(ids) }
@@ -24,6 +29,15 @@ pub spec fn keeps_closed_trials(before: State, after: State) -> Bool {
 
 spec fn is_closed(db: State, id: Str) -> Bool {
   db.trials.row(id) is some(trial) and trial.stage is :closed
+}
+
+// Someone's place in a trial is only changed by them, or by its author before closing.
+pub spec fn spares_other_volunteers(before: State, after: State, user_id: Str) -> Bool {
+  every ids: (Text, Text) {
+    if after.volunteers.row(ids) != before.volunteers.row(ids) and ids.1 != user_id {
+      before.trials.row(ids.0)?.author_id == user_id and not is_closed(before, ids.0)
+    }
+  }
 }
 
 // Each saved path belongs to a current volunteer and a current beetle, and follows its trial's key.

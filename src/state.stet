@@ -181,7 +181,7 @@ pub State is saved_state.Stored {
     proved require kept_species
 
     kept_volunteers = tx.keeps_rule(
-      "until closing, volunteers join by themselves, and only the author removes them",
+      "volunteers join and leave by themselves, and only the author removes someone else",
       rules.volunteers_join_themselves(before, after, tx.user_id),
     )
     proved require kept_volunteers
@@ -213,6 +213,7 @@ pub State is saved_state.Stored {
     // These are only proved, and never run.
     if not tx.skips_proof {
       proved require soundness.keeps_closed_trials(before, after)
+      proved require soundness.spares_other_volunteers(before, after, tx.user_id)
       proved require if soundness.is_sound(before) { soundness.volunteers_are_sound(after) }
       proved require if soundness.is_sound(before) { soundness.beetles_are_sound(after) }
       proved require if soundness.is_sound(before) { soundness.paths_are_sound(after) }

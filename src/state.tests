@@ -117,13 +117,30 @@ test "a beetle that's added or corrected during testing can be keyed out" {
   expect not is_allowed("ann", :testing, db => set_species(edit db, each(1, 3), "Z"))
 }
 
-test "until closing, volunteers join by themselves, and only the author removes them" {
+test "volunteers join and leave by themselves, and only the author removes someone else" {
   expect is_allowed("cy", :testing, db => join(edit db, "cy"))
   expect not is_allowed("cy", :closed, db => join(edit db, "cy"))
   expect not is_allowed(each("ann", "bo"), :testing, db => join(edit db, "cy"))
   expect not is_allowed("ann", :testing, db => join(edit db, "ann"))
   expect is_allowed("ann", :testing, db => db.volunteers.remove(("t", "bo")))
   expect not is_allowed("cy", :testing, db => db.volunteers.remove(("t", "bo")))
+  expect not is_allowed("ann", :closed, db => db.volunteers.remove(("t", "bo")))
+
+  stage = Stage.all[each(0..3)]
+  expect is_allowed("bo", stage, db => db.volunteers.remove(("t", "bo")))
+  expect not is_allowed("di", stage, db => db.volunteers.remove(("t", "bo")))
+}
+
+test "a volunteer's paths leave with them, so one who has any can't leave a closed trial" {
+  stage = each(Stage.testing, Stage.closed)
+  expect not is_allowed("di", stage, db => db.volunteers.remove(("t", "di")))
+  expect is_allowed("di", stage, db => remove_with_path(edit db, "di")) == (stage is :testing)
+  expect not is_allowed("bo", stage, db => remove_with_path(edit db, "di"))
+}
+
+fn remove_with_path(edit db: State, person: Str) {
+  db.attempts.remove(("t", person, 1))
+  db.volunteers.remove(("t", person))
 }
 
 test "only the author records loans" {
