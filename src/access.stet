@@ -16,6 +16,7 @@ pub type Action =
   | see_results
   | see_tray
   | identify
+  | leave
   | supervise  // This is the author's own desk, such as the title and the list of volunteers.
   | edit_key
   | delete
@@ -39,6 +40,8 @@ table refusal(action: Action, part: Part, stage: Stage) -> Str? {
   :see_tray or :identify | :volunteer | :draft              => "Testing hasn't started yet."
   :identify              | :volunteer | :closed             => has_closed
   :see_tray or :identify | :volunteer | _                   => none
+  :leave                 | :author    | _                   => "You can't leave your own trial."
+  :leave                 | :volunteer | _                   => none
   _                      | :volunteer | _                   => "Only the key's author can do that."
   :supervise             | :author    | _                   => none
   :edit_key              | :author    | :testing or :closed => "The key is frozen, since testing has started."
@@ -71,9 +74,9 @@ pub fn trial(db: State, user: User, id: Str, action: Action) -> Trial {
   // A volunteer gets nothing of the author's, and no more than the trial's summary from a draft.
   claim if succeeds and result.author_id != user.id {
     match result.stage {
-      :draft => action is :see_trial
-      :testing => action is :see_trial | :see_key | :see_tray | :identify
-      :closed => action is :see_trial | :see_key | :see_tray | :see_species | :see_results
+      :draft => action is :see_trial | :leave
+      :testing => action is :see_trial | :see_key | :see_tray | :identify | :leave
+      :closed => action is :see_trial | :see_key | :see_tray | :see_species | :see_results | :leave
     }
   }
 

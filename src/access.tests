@@ -5,7 +5,7 @@ import server/two_worlds
 import ../share/question_fields { LeadFields, QuestionFields }
 import ./account { joined, signed_in }
 import ./figures { new_figure }
-import ./helpers { new_trial, path_for, question_id, start_testing_now }
+import ./helpers { leaving, new_trial, path_for, question_id, start_testing_now }
 import ./main { play }
 import ./people { invited }
 import ./key_edits
@@ -109,6 +109,8 @@ fn run_trial(author: TestClient, volunteer: TestClient, name: Str) -> Text {
   _ = volunteer.send(Server.volunteers.join(code))
   listed = copy author.send(Server.volunteers.roster(id)).volunteers[0]
   author.send(Server.volunteers.remove(id, Seen.of(listed)))
+  _ = volunteer.send(Server.volunteers.join(code))
+  volunteer.send(leaving(id, 0))
   _ = volunteer.send(Server.volunteers.join(code))
   author.send(Server.loans.lend(id, [1], listed.id))
 

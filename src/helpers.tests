@@ -43,6 +43,10 @@ pub fn volunteer_in(author: TestClient, id: Str, name: Str) -> TestClient {
   volunteer
 }
 
+pub fn volunteer_names(author: TestClient, id: Str) -> List<Text> {
+  author.send(Server.volunteers.roster(id)).volunteers.map(it => it.name)
+}
+
 pub fn start_testing_now(author: TestClient, id: Str) {
   author.send(Server.stages.start_testing(id, Seen.of(author.send(Server.key_edits.current(id)))))
 }
@@ -60,6 +64,11 @@ pub fn trial_in_testing(author: TestClient) -> Text {
 
 pub fn path_for(id: Str, number: Int, labels: Str, note: Str = "") -> ExportCall<()> {
   Server.attempts.submit(id, number, Answer { steps: steps_of(labels), note })
+}
+
+// The volunteer has been told that this discards `path_count` paths.
+pub fn leaving(id: Str, path_count: Int) -> ExportCall<()> {
+  Server.volunteers.leave(id, Seen.of(path_count))
 }
 
 pub fn whole(labels: Str) -> Answer { Answer { steps: steps_of(labels) } }

@@ -1,4 +1,4 @@
-// Inviting volunteers by a link, and the author's list of those who came.
+// Inviting volunteers by a link, the author's list of those who came, and how they go again.
 import calls { Seen }
 import fields
 import server/backend { Tx, User }
@@ -62,6 +62,28 @@ export mutation remove(user: User, edit db: State, id: Text, seen: Seen<Voluntee
   joined_at = db.volunteers.get((id, volunteer_id))
     else fail calls.not_found("They aren't one of this trial's volunteers.")
   seen.check_unchanged(describe(db, id, volunteer_id, joined_at))
+  take_out(edit db, id, volunteer_id)
+}
+
+// `seen` is the number of paths that they agreed to discard.
+export mutation leave(user: User, edit db: State, id: Text, seen: Seen<Int>) {
+  _ = access.trial(db, user, id, :leave)
+  path_count = db.attempts.count_under((id, user.id))
+  if db.stage_of(id) == :closed and path_count > 0 {
+    fail calls.forbidden(
+      "This trial has closed, and its results include your paths, so you can't leave it."
+    )
+  }
+
+  seen.check_unchanged(
+    path_count,
+    message: "Your number of paths has changed since you were asked, so you're still in this trial, and nothing was discarded.",
+  )
+  take_out(edit db, id, user.id)
+}
+
+// Their loans stay, since the author still has to get those beetles back.
+fn take_out(edit db: State, id: Str, volunteer_id: Str) {
   _ = db.attempts.remove_range(:under((id, volunteer_id)))
   db.volunteers.remove((id, volunteer_id))
 }

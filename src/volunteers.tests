@@ -1,8 +1,14 @@
 import test_tabs { css, open_tab }
-import server/scenarios { becomes_true }
+import server/scenarios { becomes_true, kill, start }
 import ./account { join_by_form, joined }
-import ./helpers { new_trial, no_such_trial, refusal, volunteer_in }
+import ./attempts
+import ./helpers {
+  leaving, new_trial, no_such_trial, path_for, refusal, tested_trial, two_beetle_trial,
+  volunteer_in, volunteer_names, whole,
+}
 import ./main { play }
+import ./results
+import ./stages
 import ./trials
 
 with scenarios
@@ -55,5 +61,89 @@ test "joining twice is harmless, and an author can't join her own trial" {
     expect refusal(ann, Server.volunteers.join(code))
       == "You know the answers, so you can't be a volunteer."
     expect ann.send(Server.volunteers.roster(id)).volunteers.map(it => it.name) == ["bo"]
+  })
+}
+
+test "a volunteer leaves just one trial, and can't come back by a link that was replaced" {
+  play(() => {
+    ann = joined("ann")
+    (first, second) = (two_beetle_trial(ann), two_beetle_trial(ann))
+    bo = volunteer_in(ann, first, "bo")
+    codes = [first, second].map(id => ann.send(Server.volunteers.roster(id)).invitation_code)
+    _ = bo.send(Server.volunteers.join(codes[1]))
+    for id in [first, second] { bo.send(path_for(id, 1, "1a 2a")) }
+
+    bo.send(leaving(first, 1))
+    kill()
+    start([])
+    expect ann.send(Server.trials.mine()).map(it => (it.id, it.volunteer_count, it.attempt_count))
+      == [(second, 1, 1), (first, 0, 0)]
+    expect bo.send(Server.trials.mine()).map(trial => trial.id) == [second]
+    expect bo.send(Server.attempts.beetle(second, 1)).answer == whole("1a 2a")
+
+    ann.send(Server.volunteers.replace_link(first))
+    expect refusal(bo, Server.volunteers.join(codes[0]))
+      == "That invitation link doesn't work. Ask the key's author for a new one."
+  })
+}
+
+test "the author can't leave, and a stranger or someone who has left is told of no such trial" {
+  play(() => {
+    (ann, mal) = (joined("ann"), joined("mal"))
+    id = two_beetle_trial(ann)
+    (bo, cy) = (volunteer_in(ann, id, "bo"), volunteer_in(ann, id, "cy"))
+    for person in [copy bo, cy] { person.send(path_for(id, 1, "1a 2a")) }
+    bo.send(leaving(id, 1))
+
+    before = ann.send(Server.trials.one(id))
+    for path_count in [0, 1] {
+      expect refusal(ann, leaving(id, path_count)) == "You can't leave your own trial."
+      for person in [copy mal, copy bo] {
+        unknown = person.post_call(leaving("no-such-id", path_count))
+        reply = person.post_call(leaving(id, path_count))
+        expect (reply.status(), reply.body) == (unknown.status(), unknown.body)
+        expect refusal(person, leaving(id, path_count)) == no_such_trial
+      }
+    }
+
+    expect ann.send(Server.trials.one(id)) == before and volunteer_names(ann, id) == ["cy"]
+  })
+}
+
+test "a volunteer only leaves with the number of paths that they were told of" {
+  play(() => {
+    trial = tested_trial()
+    for path_count in [-1, 0, 3, 5, 10] {
+      expect refusal(trial.bo, leaving(trial.id, path_count)).contains("has changed")
+    }
+
+    expect trial.ann.send(Server.trials.one(trial.id)).attempt_count == 10
+    trial.bo.send(leaving(trial.id, 4))
+    listed = trial.ann.send(Server.volunteers.roster(trial.id)).volunteers
+    expect listed.map(it => "{it.name} {it.attempt_count}") == ["cy 4", "di 2"]
+  })
+}
+
+test "after closing, only a volunteer who has no paths can leave, so the results don't change" {
+  play(() => {
+    trial = tested_trial()
+    (id, ann) = (trial.id, trial.ann)
+    ed = volunteer_in(ann, id, "ed")
+    code = ann.send(Server.volunteers.roster(id)).invitation_code
+    ann.send(Server.stages.close(id))
+    (report, sheet) =
+      (ann.send(Server.results.summary(id)), ann.send(Server.results.spreadsheet(id)))
+
+    for path_count in [0, 4] {
+      expect refusal(trial.bo, leaving(id, path_count))
+        == "This trial has closed, and its results include your paths, so you can't leave it."
+    }
+
+    ed.send(leaving(id, 0))
+    expect volunteer_names(ann, id) == ["bo", "cy", "di"]
+    expect ann.send(Server.results.summary(id)) == report
+    expect ann.send(Server.results.spreadsheet(id)) == sheet
+    expect refusal(ed, Server.results.summary(id)) == no_such_trial
+    expect refusal(ed, Server.volunteers.join(code)) == "This trial has closed."
   })
 }
