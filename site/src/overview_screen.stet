@@ -5,6 +5,7 @@ import icons { Icon }
 import router
 import widgets/dialog
 import ../../src/trials { Summary }
+import ../../src/volunteers
 import ./checklist { Checklist }
 import ./layout { Field, Shell }
 import ./progress { Progress }
@@ -34,6 +35,40 @@ view VolunteerOverview(trial: Summary) {
     </p>
     :testing => <Tray trial={trial}/>
     :closed => <VolunteerWrapUp trial={trial}/>
+  }
+  <LeaveTrial trial={trial}/>
+}
+
+view LeaveTrial(trial: Summary) {
+  action leave() {
+    skip if running
+
+    // The question gives this number, so only a change after it's asked should stop them.
+    path_count = trial.attempt_count
+    var detail = if trial.stage is :closed {
+      "It has closed, so you can't come back, or see its results again."
+    } else {
+      "You can come back by the invitation link, for as long as it works."
+    }
+
+    if path_count > 0 {
+      detail = "This discards your {path_count.with_noun("path", "paths")}, notes and all. {detail}"
+    }
+
+    if await dialog.confirm("Leave this trial?", detail, accept: "Leave", is_destructive: true) {
+      await Server.volunteers.leave(trial.id, calls.Seen.of(path_count))
+      router.replace("/")
+    }
+  }
+
+  if trial.stage is :closed and trial.attempt_count > 0 {
+    <p class="muted">"This trial's results include your paths, so you can't leave it."</p>
+  } else {
+    <div class="row">
+      <button class="ghost end" on.click={leave()}>
+        <Icon name={icons.log_out}/>"Leave this trial"
+      </button>
+    </div>
   }
 }
 
