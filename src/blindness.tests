@@ -10,8 +10,8 @@ import ./attempts
 import ./beetles
 import ./figures { new_figure }
 import ./helpers {
-  path_for, question_id, refusal, start_testing_now, stopped, trial_in_testing, trial_with_key,
-  volunteer_in,
+  leaving, path_for, question_id, refusal, start_testing_now, stopped, trial_in_testing,
+  trial_with_key, volunteer_in,
 }
 import ./key_edits
 import ./loans
@@ -274,6 +274,30 @@ test "nothing tells a stranger or an admin that a trial exists" {
     }
 
     upload_and_reset(outsiders, hidden_id)
+  })
+}
+
+test "nothing tells someone who has left what became of the trial, though they hold a beetle" {
+  set_time_limit(5m)
+  two_worlds.run(play, worlds => {
+    ann = joined("ann")
+    id = trial_in_testing(ann)
+    (bo, cy) = (volunteer_in(ann, id, "bo"), volunteer_in(ann, id, "cy"))
+    _ = joined("zed")
+    ann.send(Server.loans.lend(id, [11], ann.send(Server.volunteers.roster(id)).volunteers[0].id))
+    bo.send(path_for(id, 11, "1a 2a"))
+    bo.send(leaving(id, 1))
+
+    // A working link is meant to show its trial, so it's replaced, and the owner is Cy.
+    ann.send(Server.volunteers.replace_link(id))
+    _ = worlds.secretly(owner: cy, outsiders: [copy bo], () => {
+      cy.send(path_for(id, 11, "1a 2b"))
+      ann.send(Server.loans.take_back(id, [11]))
+      ann.post_call(Server.stages.close(id))
+    })
+
+    _ = bo.post_call(Server.beetles.correct(id, 11, Edit.of("A", "B")))
+    upload_and_reset([bo], id)
   })
 }
 

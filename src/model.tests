@@ -7,7 +7,7 @@ import ../share/paths { Reason, Step, Stop, steps_of }
 import ./account { joined }
 import ./attempts { Answer }
 import ./beetles
-import ./helpers { refusal, trial_in_testing }
+import ./helpers { leaving, refusal, trial_in_testing }
 import ./main { play }
 import ./report { BeetleResult, Confusion, Entry, QuestionResult, Report }
 import ./results { MarkedAttempt }
@@ -189,6 +189,7 @@ type Action =
   | withdraw(Which, Person, Beetle)
   | relabel(Which, Beetle, Route)
   | remove_and_rejoin(Which, Person)
+  | leave_and_rejoin(Which, Person)
   | restart
 
 type Actions = List<Action> where it.size <= 8
@@ -250,6 +251,12 @@ fn Cast.act(self, edit models: [Model], action: Action) {
         }
       }
 
+      @join(@ids[which], person)
+      models[which].paths.retain(it => it.person != person)
+    }
+    :leave_and_rejoin(which, person) => {
+      path_count = models[which].paths.count(it => it.person == person)
+      @people[Int(person)].send(leaving(@ids[which], path_count))
       @join(@ids[which], person)
       models[which].paths.retain(it => it.person != person)
     }

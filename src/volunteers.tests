@@ -1,3 +1,4 @@
+import tasks
 import test_tabs { css, open_tab }
 import server/scenarios { becomes_true, kill, start }
 import ./account { join_by_form, joined }
@@ -145,5 +146,50 @@ test "after closing, only a volunteer who has no paths can leave, so the results
     expect ann.send(Server.results.spreadsheet(id)) == sheet
     expect refusal(ed, Server.results.summary(id)) == no_such_trial
     expect refusal(ed, Server.volunteers.join(code)) == "This trial has closed."
+  })
+}
+
+test "when leaving races a new path and the closing, no accepted path is lost" {
+  set_time_limit(3m)
+  play(() => {
+    ann = joined("ann")
+    id = two_beetle_trial(ann)
+    (bo, cy) = (volunteer_in(ann, id, "bo"), volunteer_in(ann, id, "cy"))
+    for person in [copy bo, copy cy] { person.send(path_for(id, 1, "1a 2a")) }
+    allowed = simulate(only: [], () => {
+      answers = tasks.map_index(4, i => match i {
+        0 => refusal(bo, leaving(id, 1))
+        1 => refusal(bo, path_for(id, 2, "1b 3a"))
+        2 => refusal(cy, leaving(id, 1))
+        else => refusal(ann, Server.stages.close(id))
+      })
+
+      answers.map(answer => answer == "allowed")
+    })
+
+    (bo_left, bo_sent, cy_left) = (allowed[0], allowed[1], allowed[2])
+    expect allowed[3] and not (bo_left and bo_sent)
+    var staying = List<(Text, Int)>()
+    if not bo_left {
+      staying.push(("bo", if bo_sent { 2 } else { 1 }))
+    }
+
+    if not cy_left { staying.push(("cy", 1)) }
+    expect ann.send(Server.volunteers.roster(id)).volunteers.map(it => (it.name, it.attempt_count))
+      == staying
+    expect ann.send(Server.results.summary(id)).attempt_count == staying.sum(it => it.1)
+  })
+}
+
+test "a request to leave that's repeated doesn't take out someone who has come back" {
+  play(() => {
+    ann = joined("ann")
+    id = new_trial(ann)
+    bo = volunteer_in(ann, id, "bo")
+    same_call = bo.with_header("idempotency-key", "leaving")
+    same_call.send(leaving(id, 0))
+    _ = bo.send(Server.volunteers.join(ann.send(Server.volunteers.roster(id)).invitation_code))
+    same_call.send(leaving(id, 0))
+    expect volunteer_names(ann, id) == ["bo"]
   })
 }
