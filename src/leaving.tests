@@ -2,7 +2,6 @@
 import test_tabs { BrowserTab, css, role }
 import server/scenarios { becomes_true, wait }
 import ./account { joined }
-import ./attempts
 import ./beetles
 import ./helpers {
   TestedTrial, leaving, new_trial, no_such_trial, path_for, results_of, stopped, tried,

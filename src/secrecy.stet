@@ -16,7 +16,7 @@ import ./state { Attempt, State }
 import ./trials { Summary }
 import ./volunteers { Roster }
 
-// Every query that takes a trial's id, and the two mutations that a volunteer may send with one.
+// Every query that takes a trial's id, and the three mutations that a volunteer may send with one.
 // Add a case for each new one.
 pub type Call =
   | trial
@@ -33,6 +33,7 @@ pub type Call =
   | spreadsheet
   | submit(Int, Answer)
   | withdraw(Seen<CodedBeetle>)
+  | leave(Seen<Int>)
 
 type Reply =
   | trial(Summary)
@@ -83,6 +84,10 @@ fn send(edit db: State, user: User, id: Text, call: Call) -> Reply {
       attempts.withdraw(user, edit db, id, seen)
       :saved
     }
+    :leave(seen) => {
+      volunteers.leave(user, edit db, id, seen)
+      :saved
+    }
   }
 }
 
@@ -114,6 +119,7 @@ pub fn species_is_hidden(
   prove if call is :figures { identical(before, after) }
   prove if call is :submit(_, _) { identical(before, after) }
   prove if call is :withdraw(_) { identical(before, after) }
+  prove if call is :leave(_) { identical(before, after) }
   prove if call is :beetles | :obstacles | :roster { identical(before, after) }
   prove if call is :summary | :marked(_) | :spreadsheet { identical(before, after) }
   prove identical(before, after) by { cases call }
@@ -145,6 +151,7 @@ pub fn others_paths_are_hidden(
   prove if call is :tray { identical(before, after) }
   prove if call is :submit(_, _) { identical(before, after) }
   prove if call is :withdraw(_) { identical(before, after) }
+  prove if call is :leave(_) { identical(before, after) }
   prove if call is :beetles | :obstacles | :roster { identical(before, after) }
   prove if call is :summary { identical(before, after) }
   prove if call is :marked(_) { identical(before, after) }

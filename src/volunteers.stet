@@ -4,7 +4,7 @@ import fields
 import server/backend { Tx, User }
 import ./access
 import ./account
-import ./state { State, Trial }
+import ./state { AttemptId, State, Trial }
 
 // What the holder of a link may see. `trial_id` is only there if they're already part of the trial.
 pub data Invitation {
@@ -67,6 +67,32 @@ export mutation remove(user: User, edit db: State, id: Text, seen: Seen<Voluntee
 
 // `seen` is the number of paths that they agreed to discard.
 export mutation leave(user: User, edit db: State, id: Text, seen: Seen<Int>) {
+  // A volunteer can always leave with the paths that they were told of, unless those are part of a
+  // closed trial's results.
+  claim succeeds
+    == ((old db).trials.row(id) is some(saved)
+      and saved.author_id != user.id
+      and (old db).volunteers.row((id, user.id)) is not none
+      and seen.value == (old db).attempts.count_in(:under((id, user.id)))
+      and (saved.stage is not :closed or seen.value == 0))
+  claim if fails { identical(db, old db) }
+
+  // They're now a stranger, as secrecy.trial_is_hidden means it, and have no paths.
+  claim if succeeds {
+    not db.is_author(user.id, id) and not db.volunteers.has((id, user.id))
+  }
+
+  claim if succeeds {
+    every number: Int { db.attempts.row((id, user.id, number)) is none }
+  }
+
+  // Nothing else changes, not even a loan to them.
+  claim identical(db, State { ..old db, volunteers: db.volunteers, attempts: db.attempts })
+  claim db.volunteers.differs_only_at((old db).volunteers, (id, user.id))
+  claim every ids: AttemptId {
+    if ids.0 != id or ids.1 != user.id { db.attempts.row(ids) == (old db).attempts.row(ids) }
+  }
+
   _ = access.trial(db, user, id, :leave)
   path_count = db.attempts.count_under((id, user.id))
   if db.stage_of(id) == :closed and path_count > 0 {

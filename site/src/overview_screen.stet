@@ -56,6 +56,7 @@ view LeaveTrial(trial: Summary) {
     }
 
     if await dialog.confirm("Leave this trial?", detail, accept: "Leave", is_destructive: true) {
+      // allow(unchecked-edit): it's the number in the question, which no refresh changes.
       await Server.volunteers.leave(trial.id, calls.Seen.of(path_count))
       router.replace("/")
     }
