@@ -116,6 +116,16 @@ def stop_at_last_question(volunteer, trial):
     assert len(volunteer.call("attempts/tray", id=trial)) == BEETLES
 
 
+def leave_with_every_path(volunteer, trial, code):
+    """They come back afterward, with no paths."""
+    stop_at_last_question(volunteer, trial)
+    started = time.monotonic()
+    volunteer.call("volunteers/leave", id=trial, seen=BEETLES)
+    print(f"Leaving with {BEETLES} paths took {time.monotonic() - started:.2f} s.")
+    assert volunteer.call("trials/mine") == []
+    volunteer.call("volunteers/join", code=code)
+
+
 def run_trial(port):
     author = Person(port, "ann")
     trial = set_up_trial(author)
@@ -130,6 +140,7 @@ def run_trial(port):
             volunteer.call("attempts/submit", id=trial, number=number, answer={"steps": steps})
     stopper = Person(port, "stopper")
     stopper.call("volunteers/join", code=code)
+    leave_with_every_path(stopper, trial, code)
     stop_at_last_question(stopper, trial)
     author.call("stages/close", id=trial)
 
