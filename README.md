@@ -7,7 +7,8 @@ and invites volunteers by a link. They key out each beetle, one question at a ti
 path that they took. One who can't answer a question stops there, and says why. When she closes the
 trial, the app finds where each attempt first went wrong or got stuck, and ranks the most misleading
 questions and the species most often confused. She can then download the paths, and start the key's
-next draft. NOTES.md has the rules.
+next draft. A volunteer can leave a trial, and their paths go with them, so one who has sent any
+can't leave once it has closed. NOTES.md has the rules.
 
     stet run --watch        # serves it at http://127.0.0.1:8081, and prints the mail it would send
     stet test --scripts     # runs the tests, which need Node 22.15 or later, Python 3 and Chromium
@@ -41,17 +42,25 @@ where a lead goes isn't adjusted if another device renumbers the later questions
 For every change that the server can save (src/rules.stet and src/soundness.stet):
 - Only its author changes a trial, its figures, its beetles or its loans.
 - A trial goes from draft to testing to closed. Once testing starts, its key and figures never
-  change, and once it's closed, nor do its true species, volunteers or paths.
+  change, and once it's closed, nor do its true species or paths. It then gains no volunteer, and
+  loses none who has a path.
+- Someone's place in a trial is only changed by them, or by its author before closing.
 - Testing starts only if the key has no lead that goes nowhere, and from then on it reaches every
   beetle's species.
 - A path is sent by one of the trial's volunteers, in their own name and during testing. It's never
   altered, and it never outlasts its beetle or its volunteer's place in the trial. It's only removed
-  before closing, if they withdraw it or the author removes them.
+  before closing, if they withdraw it or leave, or the author removes them.
 - Every saved path starts at question 1 and follows the key, so it can be scored. It ends at a
   species, or else stops with a reason at the question that it has come to.
 
 During testing, a volunteer's first such path for a beetle is accepted, and is saved as it was sent.
 The author can always close a trial that's in testing.
+
+For leaving (src/volunteers.stet):
+- It's accepted from just the trial's volunteers, when they have the number of paths that the page
+  sent as seen. After closing, that has to be none. A refusal changes nothing.
+- It removes that person's place and paths in that trial, and changes nothing else, not even a loan.
+  They're then no part of the trial, so the proof about strangers, below, covers them.
 
 For edits of a draft key (src/key_edits.stet):
 - Saving a question changes no question but the one whose id was sent. Inserting or removing a
@@ -91,7 +100,8 @@ For the secrets (src/access.stet and secrecy.stet):
 - Before closing, changing a true species or someone else's path makes no difference to what anyone
   but the author is told about that trial, even in a count or a refusal. Someone who isn't part of a
   trial is always told that there's no such trial. These two cover the calls that are listed in
-  secrecy.stet, which are the queries that take a trial's id, and sending or withdrawing a path.
+  secrecy.stet, which are the queries that take a trial's id, sending or withdrawing a path, and
+  leaving.
 
 The proofs stop at the server's exports. They take Stet's store and sign-in on trust, and say
 nothing of timing, or of a call that panics or that the server turns away because it's busy or full.
@@ -110,7 +120,7 @@ at a start.
   - no other call, such as an upload or a query about another trial, leaks a species or a path;
   - the author's counts and refusals don't tell her which path was sent, or whether it stopped;
   - after closing, no order or count tells a volunteer whose path is whose;
-  - no other call tells a stranger that a trial exists;
+  - no other call tells a stranger that a trial exists, or someone who has left what became of it;
   - a volunteer isn't told the name of a figure's file.
 - The rest of the results: the doubts, which lead was the wrong one, the questions that are named
   beside a confusion, each beetle's counts, the hint about a wrong label, and which paths each
@@ -122,6 +132,8 @@ at a start.
 - Which questions keep their ids after "Edit as text", and that an editor sends its own question's
   id, or else closes and quotes what was typed. src/open_editor.tests draws changes of every kind to
   a key that has an editor open.
+- That the page sends the number of paths that a volunteer was told of as they leave, that both
+  people's lists and counts then leave them out, and that they can come back.
 - Reading a pasted key, the other checks on a draft, renumbering, and the limits on beetles and on a
   picture's size. An account's quota of uploads is left to Stet, and has no test here.
 - That the other things which should be allowed are, along with races, lost replies and restarts.
