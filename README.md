@@ -44,12 +44,14 @@ For every change that the server can save (src/rules.stet and src/soundness.stet
 - A trial goes from draft to testing to closed. Once testing starts, its key and figures never
   change, and once it's closed, nor do its true species or paths. It then gains no volunteer, and
   loses none who has a path.
-- Someone's place in a trial is only changed by them, or by its author before closing.
+- People only join a trial by themselves, and nobody else can take them out but its author, before
+  closing. That joining takes the current invitation link is only tested.
 - Testing starts only if the key has no lead that goes nowhere, and from then on it reaches every
   beetle's species.
 - A path is sent by one of the trial's volunteers, in their own name and during testing. It's never
-  altered, and it never outlasts its beetle or its volunteer's place in the trial. It's only removed
-  before closing, if they withdraw it or leave, or the author removes them.
+  altered, and its beetle can't be removed.
+- A path is only discarded before closing, when its volunteer withdraws it, leaves or is removed.
+  Someone who is out of a trial has no paths in it.
 - Every saved path starts at question 1 and follows the key, so it can be scored. It ends at a
   species, or else stops with a reason at the question that it has come to.
 
@@ -57,19 +59,21 @@ During testing, a volunteer's first such path for a beetle is accepted, and is s
 The author can always close a trial that's in testing.
 
 For leaving (src/volunteers.stet):
-- It's accepted from just the trial's volunteers, when they have the number of paths that the page
-  sent as seen. After closing, that has to be none. A refusal changes nothing.
-- It removes that person's place and paths in that trial, and changes nothing else, not even a loan.
-  They're then no part of the trial, so the proof about strangers, below, covers them.
+- A volunteer can always leave if they still have the number of paths that they agreed to discard,
+  which after closing has to be none. Any other request is refused, and changes nothing.
+- Leaving removes that person's place and paths in that trial, and changes nothing else, not even a
+  loan. They then count as a stranger, as under "For the secrets".
 
 For edits of a draft key (src/key_edits.stet):
-- Saving a question changes no question but the one whose id was sent. Inserting or removing a
-  question gives a new id to every number from there on, and leaves the earlier ones alone.
+- Saving a question changes no other question. That it saves what was typed is only tested.
+- If a question is inserted or removed during an edit of that number or a later one, saving the edit
+  changes no question, so it can't land on the wrong one. That the leads follow the new numbers is
+  only tested.
 
 For the start of testing (site/src/species_list.stet and src/stages.stet):
 - The list that's made for the author has each of the key's species once, and no other, with its
   number of beetles.
-- The key that freezes is the one that the page sent as seen.
+- The key that freezes is the one that she confirmed. If it has changed since, testing doesn't start.
 
 For the results that the server sends (src/results.stet, report.stet and scoring.stet):
 - They're given once the trial has closed, to its author and its volunteers and nobody else.
@@ -78,35 +82,38 @@ For the results that the server sends (src/results.stet, report.stet and scoring
 - An astray or stuck attempt is blamed on exactly one question, which it reached on track, and a
   correct one on none. If it went astray, the lead that was taken there can't reach the true
   species, and the other lead can. If it's stuck, that's where it stopped.
-- A question's counts cover exactly the attempts that reached it still on track. The questions'
-  wrong turns add up to the astray attempts, and their stuck counts to the stuck ones. In a trial
-  with no stops, nothing is stuck.
-- The ranking has each question that's blamed, in order of (wrong turns + stuck) ÷ (attempts + 5),
-  then of blamed attempts, and then of number.
+- The counts behind a question's error rate cover exactly the attempts that reached it still on
+  track. The questions' wrong turns add up to the astray attempts, and their stuck counts to the
+  stuck ones. In a trial with no stops, nothing is stuck.
+- The ranking has each question that's blamed, by (wrong turns + stuck) ÷ (attempts that reached it
+  on track + 5), highest first. Ties go to more blamed attempts, and then to the lower number.
 - Each confused pair of species is listed once, with its mistakes each way, the commonest first. A
   stopped attempt is in none of them.
 - Each path that's listed on a results screen is a saved one, with its own stop and that blame.
   Only the author is sent a name with it.
 
 In all of these, a species is its name, letter for letter. Noticing that a draft key spells one
-species in two ways is only tested, and NOTES.md says which differences are noticed.
+species in two ways is only tested. NOTES.md says which differences should be noticed, and REVIEWS.md
+has some that aren't.
 
 For the secrets (src/access.stet and secrecy.stet):
-- Three functions read the saved species and paths for queries. Before closing, they return a
-  trial's species only to its author, and a path only to the volunteer who took it. Afterward, they
-  return that trial's rows, and no other's, to its own people. Other code can't read those rows, but
-  it could find a species by comparing its row with each name in the key. For the calls below, it's
-  proved that none does, and for the rest that's only tested.
-- Before closing, changing a true species or someone else's path makes no difference to what anyone
-  but the author is told about that trial, even in a count or a refusal. Someone who isn't part of a
-  trial is always told that there's no such trial. These two cover the calls that are listed in
-  secrecy.stet, which are the queries that take a trial's id, sending or withdrawing a path, and
-  leaving.
+- Before closing, the server opens a true species only for the trial's author, and a path only for
+  the volunteer who took it. Closing opens both to that trial's author and volunteers, and opens
+  nothing in any other trial.
+- Before closing, nothing that a volunteer is told about the trial depends on a true species or on
+  someone else's path, not even a count or a refusal.
+- A stranger to a trial is always told that there's no such trial.
 
-The proofs stop at the server's exports. They take Stet's store and sign-in on trust, and say
-nothing of timing, or of a call that panics or that the server turns away because it's busy or full.
-They cover the rows that this code saves, and rows from a backup or another release aren't checked
-at a start.
+The first of those doesn't stop code from working a secret out unopened, as by comparing it with
+guesses. The other two do, but only for the calls in secrecy.stet: the queries that take a trial's
+id, sending or withdrawing a path, and leaving. Other calls, and what the author could work out about
+a path, are only tested.
+
+Apart from the list of species, the proofs cover only the server. That the page shows what it's sent,
+and sends what the person chose or confirmed, is only tested. The proofs take Stet's store and
+sign-in on trust, and say nothing of timing, or of a call that panics or that the server turns away
+because it's busy, full or short of memory. They cover the rows that this code saves, and rows from a
+backup or another release aren't checked at a start.
 
 ## What's checked at run time
 - Only staff can set someone else's name, and an account starts at most 20 trials a day. Those are
@@ -129,9 +136,9 @@ at a start.
   reason, which the page works out from what it's sent.
 - The order and the leads in the list of species, and that the page makes it from the trial's key
   and beetles, shows all of it, and asks to freeze only the key that it has shown.
-- Which questions keep their ids after "Edit as text", and that an editor sends its own question's
-  id, or else closes and quotes what was typed. src/open_editor.tests draws changes of every kind to
-  a key that has an editor open.
+- Which editors stay open after "Edit as text", and that an editor asks to save its own
+  question, or else closes and quotes what was typed. src/open_editor.tests draws changes of every
+  kind to a key that has an editor open.
 - That the page sends the number of paths that a volunteer was told of as they leave, that both
   people's lists and counts then leave them out, and that they can come back.
 - Reading a pasted key, the other checks on a draft, renumbering, and the limits on beetles and on a
