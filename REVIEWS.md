@@ -77,3 +77,55 @@ These aren't written down anywhere:
 - A pasted lead that has no space after its label, as in `2(1).A small one`, loses the word "A".
 - With all 20,000 of those 300-step paths blamed on one question, the query for that question's
   screen is refused for lack of memory (507). No real trial is likely to come near that.
+
+## 2027-01-08, a second review, at 93675f3
+I looked where the first review didn't, with the built server, by its API and in Chromium. I found
+two more bugs, both in how a lead is read. The code hasn't changed, so the four above still stand.
+
+What I tried, beyond the cases below:
+- Accounts: joining from an invitation link, a password reset, inviting an address that's taken, a
+  list of 1,100 people, and a second volunteer signing in where the first one's session had ended.
+- Typed text after a link, Back, a reload, a slow save and a freeze. The author's questions and
+  instructions were always kept or quoted. Sending a path while offline, and nine tabs at once.
+- Loans across a table's pages, lending to someone as they leave, and correcting a species.
+- Pictures on each side of 5 MB, a two-minute upload, the 500 MB quota, and a closed trial's figures
+  after its next draft is deleted and the server killed.
+- Six screens at a phone's width, printing to a PDF, the download, and editing the largest key.
+- 40 random keys whose branches rejoin, with 1,042 paths, and with stops, withdrawals and late
+  corrections. Every question's counts matched my own.
+
+### Bugs, worst first
+**1. A measurement after a citation is taken for more figures, so a lead shows the wrong pictures.**
+- Input: paste this key, add figures 1 to 4, record a beetle, start testing, and key it out.
+
+      1a. Front tarsi wide ... 2
+      1b. Front tarsi narrow ... B
+      2a. Body as in Figs 1 and 2, 3–4 mm long ... A
+      2b. Body as in Figs 3 and 4, 1–2 mm long ... C
+
+- Right: 2a shows Figs 1 and 2, and 2b shows Figs 3 and 4, since those are the ones that each
+  mentions. The other lead's picture invites a wrong turn, which is then blamed on the key.
+- Seen: both leads show all four figures. "As in Figs 1 and 2, 3 setae on each side" also shows
+  Fig. 3, and "as in Figs 4 and 5, 1.2-3 mm long" shows Figs 1 to 5. The author's screens never show
+  which figures go with a lead, so she can't see this before the key freezes.
+
+**2. A pasted key loses a ♂ or ♀ that's in brackets straight after a lead's label.**
+- Input: paste `1a(♂). Tarsi wide ... A` and `1b(♀). Tarsi narrow ... B`, and save.
+- Right: the signs stay in the wording, or the line is refused. They say which sex the lead is for,
+  and NOTES.md says that what the author types "is never lost without being shown to her".
+- Seen: the leads are saved as "Tarsi wide" and "Tarsi narrow", with no notice and no problem
+  listed. Such a key can be frozen, and volunteers then get it without the signs.
+
+### For the owner to decide
+- **A few accounts can add a lot that nobody can delete.** README.md warns of this. In 17 s, three
+  accounts saved 20 trials and 20,000 paths, which took about 120 MB of disk, and 140 MB of memory
+  even after a restart. The 21st trial was refused, but joining a trial has no limit. I didn't go on
+  until the server was full.
+
+These aren't written down anywhere:
+- Removing a beetle that's out on loan also removes the record of who has it. The question is just
+  "Remove beetle 26?", with no word of the loan.
+- A volunteer who has reached a species and typed a note loses it if they press "Back to here" to
+  check a question. It isn't quoted, and the box is empty when they return. NOTES.md gives such a
+  rule only for going back from a stop.
+- On a phone, a beetle's number of nine digits runs over the edge of its label in a volunteer's list.
