@@ -1,7 +1,8 @@
 import calls { ExportCall }
 import codec
 import test_tabs { css }
-import server/scenarios
+import unicode
+import server/scenarios { TestClient }
 import ../share/key_text
 import ./account { joined }
 import ./beetles
@@ -172,5 +173,72 @@ test "a screen that shows an old figure can't remove one that differs in any way
     is_same = caption == "Leg" and bytes == tiny_gif()
     expect (ann.send(Server.figures.list(id)) == shown) == is_same
     expect (refusal(ann, removal) == "allowed") == is_same
+  })
+}
+
+// Each wording, and the figures that go with it in a key that has figures 1 to 5, 11 and 12.
+const wordings: List<(Text, List<Int>)> = [
+  ("Body as in Figs 1 and 2, 3–4 mm long", [1, 2]),
+  ("Body as in Figs 3 and 4, 1–2 mm long", [3, 4]),
+  ("As in Figs 1 and 2, 3 setae on each side", [1, 2]),
+  ("As in Figs 4 and 5, 1.2-3 mm long", [4, 5]),
+  ("As in Figs 1, 2 and 4, with dense hairs", [1, 2, 4]),
+  ("As in Figs 1, 3. 4 spots on each side", [1, 3]),
+  ("Small (Fig. 2, 3 mm long)", [2]),
+  ("Small (Fig. 2, 3mm)", [2]),
+  ("Toothed (Fig. 3), 4 mm long", [3]),
+  ("Figs 2a, 5 & 1; 3 spots", [1, 2, 5]),
+  ("Figs 1, 2 show the claw", [1]),
+  ("Oval (Figs 1 – 3)", [1, 2, 3]),
+  ("Oval (Figs 1 to 3)", [1, 2, 3]),
+  ("Oval (Fig. 2, 3)", [2, 3]),
+  ("Oval (Fig. 2–4)", [2, 3, 4]),
+  ("Oval (Figs 11–2)", [11, 12]),
+  ("Oval (Figs 5–3)", [5]),
+  ("Oval (Figures 1–2, 4a-c)", [1, 2, 4]),
+  ("Oval (Figs 2, 9)", [2]),
+  ("On figwort, with 3 spots", []),
+]
+
+// A draft whose leads have these wordings, from 1a on. Each lead b but the last goes on.
+fn illustrated_draft(author: TestClient, leads: [Text], numbers: [Int]) -> Text {
+  lines = List.filled_by(leads.size, i => {
+    target = if i % 2 == 1 and i + 1 < leads.size { "{i / 2 + 2}" } else { "Amara {i}" }
+    "{i / 2 + 1}. {leads[i]} → {target}\n"
+  })
+
+  id = trial_with_key(author, key_text.parse(lines.join("")))
+  for number in numbers { author.send(new_figure(id, number, "")) }
+  author.send(Server.beetles.add(id, 1, "Amara 0"))
+  id
+}
+
+// Starts testing, and returns the figures that a volunteer sees beside each lead, from 1a on.
+fn seen_by_volunteer(author: TestClient, id: Str) -> List<List<Int>> {
+  start_testing_now(author, id)
+  tab = volunteer_in(author, id, "bo").open_tab("/trials/{id}/identify/1")
+  var seen = List<List<Int>>()
+  while tab.count(css(".choices")) > 0 {
+    for place in [1, 2] {
+      seen.push(numbers_in(tab.texts(css(".lead:nth-child({place}) figcaption b"))))
+    }
+
+    tab.press("b")
+  }
+
+  seen
+}
+
+fn numbers_in(texts: [Text]) -> List<Int> {
+  texts.flat_map(
+    text => unicode.split_where(text, c => not c.is_digit()).filter_map(it => it.to_int())
+  )
+}
+
+test "a lead shows the figures that it cites, and takes no measurement for one" with test_tabs {
+  play(() => {
+    ann = joined("ann")
+    id = illustrated_draft(ann, wordings.map(it => it.0), [1, 2, 3, 4, 5, 11, 12])
+    expect seen_by_volunteer(ann, id) == wordings.map(it => it.1)
   })
 }
