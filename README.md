@@ -28,6 +28,18 @@ are real names. So "go to 3" is one, and so is a misspelling. "Start testing" li
 with its leads and its beetles, and that list is where to catch a slip. Once the key is frozen, it's
 too late.
 
+Volunteers see a figure beside each lead that cites it. One rule reads every lead, in every trial:
+- A list begins at "Fig.", "Figs", "Figure" or "Figures", which are all read alike. It has figure
+  numbers and ranges, with any "and" or "&". "2a", "2ab" and "9a-c" are figure numbers, and "3mm"
+  isn't. A number that the key has no figure for shows nothing.
+- A range has a hyphen, a dash or "to", with or without spaces. "11–2" is short for 11–12. A range
+  that still runs backward, such as "5–3", gives its first figure alone.
+- After a comma, the list goes on only if there's nothing else up to the next comma, semicolon,
+  closing bracket or sentence's end. So "Figs 1 and 2, 3–4 mm long" shows Figs 1 and 2.
+
+The rule's limit is that it can't tell what a number means. "Figs 1, 2 show the claw" shows only
+Fig. 1, while "Fig. 2 and 3 spots" shows Fig. 3 too. Putting the citation in brackets settles both.
+
 An open editor belongs to one question. If that moves or goes, by a change on any device, the editor
 closes and quotes what was typed. Text doesn't say which question was which, so after "Edit as text"
 an editor stays open in just two cases:

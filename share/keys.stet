@@ -99,3 +99,6 @@ fn is_invisible(c: Char) -> Bool {
 
 // These change the shapes of the letters beside them in some scripts, such as Persian.
 pub fn is_joiner(c: Char) -> Bool { c is '\u{200c}' | '\u{200d}' }
+
+// Any hyphen or dash, or the minus sign that passes for one.
+pub fn is_dash(c: Char) -> Bool { unicode.category(c).label == "Pd" or c == '−' }

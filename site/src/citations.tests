@@ -116,3 +116,20 @@ test "a range that runs backward, even with its first number's digits, is its fi
   (first, last) = each((5, 3), (12, 1), (19, 2), (21, 19), (120, 15), (7, 0))
   expect cited_figures("Figs {first}{each(Through.all).text}{last}, 200") == [first, 200]
 }
+
+// Before any comma, words don't stop a number from being a figure.
+test cited_figures {
+  "Figs 1 and 2 show the claw, 3, 4" => [1, 2]
+  "Fig. 2 and 3 spots"               => [2, 3]
+  "Fig. 2 – 3 mm long"               => [2, 3]
+  "Fig. 2 - a small one"             => [2]
+  "Fig. 2 toward 4"                  => [2]
+  "Fig. 2: 3 spots"                  => [2]
+  "Figs 1a–3b"                       => [1, 2, 3]
+  "Figs 998–5000"                    => [998, 999]
+  "Figs 3–99999999999999999999"      => [3]
+}
+
+test "any text can be read" (start: Text, end: Text) {
+  expect cited_figures("Fig. 1; {start} figs 2{end}").first() == 1
+}
