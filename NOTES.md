@@ -35,6 +35,7 @@ The trial:
   shown to her.
 - The key that freezes is the one whose species she was shown.
 - Once testing starts, the key and its figures never change.
+- Beside each lead, volunteers see exactly the figures that the draft named there as it froze.
 - Testing only starts with a finished key, which can reach every beetle's true species.
 - A path is only taken during testing, for one of the trial's beetles. It starts at question 1 and
   follows the key. A *whole* path ends at a species. A *stopped* one ends, with exactly one reason,

@@ -39,6 +39,8 @@ Volunteers see a figure beside each lead that cites it. One rule reads every lea
 
 The rule's limit is that it can't tell what a number means. "Figs 1, 2 show the claw" shows only
 Fig. 1, while "Fig. 2 and 3 spots" shows Fig. 3 too. Putting the citation in brackets settles both.
+In a draft, the key's screen names under each lead the figures that volunteers will see there, so
+check those before testing starts.
 
 An open editor belongs to one question. If that moves or goes, by a change on any device, the editor
 closes and quotes what was typed. Text doesn't say which question was which, so after "Edit as text"

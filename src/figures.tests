@@ -1,8 +1,8 @@
 import calls { ExportCall }
 import codec
-import test_tabs { css }
+import test_tabs { BrowserTab, css }
 import unicode
-import server/scenarios { TestClient }
+import server/scenarios { TestClient, wait }
 import ../share/key_text
 import ./account { joined }
 import ./beetles
@@ -213,6 +213,14 @@ fn illustrated_draft(author: TestClient, leads: [Text], numbers: [Int]) -> Text 
   id
 }
 
+// The figures that the key's screen names under each lead, from 1a on.
+fn named_in_draft(tab: BrowserTab) -> List<List<Int>> {
+  List.filled_by(tab.count(css(".lead")), i => {
+    lead = ".questions > li:nth-child({i / 2 + 1}) .lead:nth-child({i % 2 + 1})"
+    numbers_in(tab.texts(css("{lead} .cited")))
+  })
+}
+
 // Starts testing, and returns the figures that a volunteer sees beside each lead, from 1a on.
 fn seen_by_volunteer(author: TestClient, id: Str) -> List<List<Int>> {
   start_testing_now(author, id)
@@ -239,6 +247,41 @@ test "a lead shows the figures that it cites, and takes no measurement for one" 
   play(() => {
     ann = joined("ann")
     id = illustrated_draft(ann, wordings.map(it => it.0), [1, 2, 3, 4, 5, 11, 12])
+    desk = ann.open_tab("/trials/{id}/key")
+    expect named_in_draft(desk) == wordings.map(it => it.1)
+    expect desk.texts(css(".cited"))[5..7]
+      == ["Volunteers will see Figs 1, 3", "Volunteers will see Fig. 2"]
     expect seen_by_volunteer(ann, id) == wordings.map(it => it.1)
+  })
+}
+
+type Cited = Int where 0 <= it < wordings.size
+type Numbers = List<Small> where it.size <= 6
+type Small = Int where 1 <= it <= 6
+
+test "volunteers see the figures that the draft named as it froze" (
+  leads: (Cited, Cited, Cited, Cited),
+  first: Numbers,
+  toggled: Numbers,
+) with test_tabs {
+  set_time_limit(5m)
+  play(() => {
+    ann = joined("ann")
+    texts = [leads.0, leads.1, leads.2, leads.3].map(it => wordings[it].0)
+    id = illustrated_draft(ann, texts, Set.of(first).into_list())
+    desk = ann.open_tab("/trials/{id}/key")
+
+    // Another device adds and removes figures while the key's screen is open.
+    for number in toggled {
+      if ann.send(Server.figures.list(id)).first_where(it => it.number == number) is some(figure) {
+        ann.send(Server.figures.remove(id, Seen.of(figure)))
+      } else {
+        ann.send(new_figure(id, number, ""))
+      }
+    }
+
+    wait(15s)
+    named = named_in_draft(desk)
+    expect seen_by_volunteer(ann, id) == named
   })
 }

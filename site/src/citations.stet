@@ -2,8 +2,15 @@
 // README.md gives the rule.
 import unicode
 import ../../share/keys { is_dash }
+import ../../src/figures { ListedFigure }
 
-pub fn cited_figures(wording: Str) -> List<Int> {
+// What the draft names under a lead, and volunteers then see beside it.
+pub fn figures_beside(wording: Str, all_figures: [ListedFigure]) -> List<ListedFigure> {
+  cited = Set.of(cited_figures(wording))
+  all_figures.filter(figure => cited.has(figure.number))
+}
+
+fn cited_figures(wording: Str) -> List<Int> {
   text = wording.lower_ascii()
   var numbers = Set<Int>(), rest: Str = text
   while rest.cut_text("fig").1 is some(mention) {

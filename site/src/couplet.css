@@ -12,6 +12,7 @@
 .species { font-size: inherit }
 .wording { max-width: 100%; overflow-wrap: anywhere }
 .target { display: flex; flex: 1 1 auto; align-items: baseline; text-align: end }
+.cited { flex-basis: 100% }
 
 /* The row of dots that carries the eye from a lead to where it goes. */
 .target::before {

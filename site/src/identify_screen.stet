@@ -12,7 +12,7 @@ import ../../src/attempts { Answer, CodedBeetle }
 import ../../src/figures { ListedFigure }
 import ../../src/key_edits
 import ../../src/trials { Summary }
-import ./citations { cited_figures }
+import ./citations { figures_beside }
 import ./figure_views { Gallery }
 import ./layout { Shell }
 import ./trail { Trail }
@@ -142,13 +142,12 @@ view Choice(
     <div class="choices">
       for side in Side.all {
         wording = question.lead(side).wording
-        cited = cited_figures(wording)
         <div class="lead">
           <button class="plain choice" on.click={on.choose(side)}>
             <b>"{number}{side.name}"</b>
             <span>{wording}</span>
           </button>
-          <Gallery id={id} shown={all_figures.filter(figure => cited.has(figure.number))}/>
+          <Gallery id={id} shown={figures_beside(wording, all_figures)}/>
         </div>
       }
     </div>

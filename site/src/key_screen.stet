@@ -4,7 +4,7 @@ import icons { Icon }
 import widgets/dialog
 import ../../share/key_checks
 import ../../share/keys { Key, Question }
-import ../../src/figures
+import ../../src/figures { ListedFigure }
 import ../../src/key_edits { QuestionId }
 import ./couplet { Couplet }
 import ./figure_views { Plates }
@@ -20,7 +20,7 @@ view KeyScreen(id: Text) at "/trials/{id}/key" in Shell {
 
   <TrialPage trial={@trial} section={:key}>
     if @trial.stage is :draft {
-      <DraftKey id={id} current={@current.key} question_ids={@current.question_ids}/>
+      <DraftKey id={id} current={@current.key} question_ids={@current.question_ids} all_figures={@all_figures}/>
     } else {
       <FrozenKey current={@current.key}/>
     }
@@ -51,7 +51,7 @@ view FrozenKey(current: Key) {
   </ol>
 }
 
-view DraftKey(id: Str, current: Key, question_ids: [QuestionId]) {
+view DraftKey(id: Str, current: Key, question_ids: [QuestionId], all_figures: [ListedFigure]) {
   live decision = calls.deciding_on(current)
   live problems = key_checks.problems(current)
   var is_editing_text = false
@@ -101,7 +101,7 @@ view DraftKey(id: Str, current: Key, question_ids: [QuestionId]) {
               on.close={@open_ids.retain(other => other != question_id)}
             />
           } else {
-            <Couplet number={number} question={question}/>
+            <Couplet number={number} question={question} draft_figures={all_figures}/>
             <QuestionButtons
               number={number}
               on.edit={@open_ids.push(question_id)}
