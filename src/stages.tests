@@ -37,6 +37,35 @@ test "testing can't start until the key is finished, and reaches every beetle" {
   })
 }
 
+fn key_with_names(first: Str, second: Str) -> Key {
+  key_text.parse("1a. Male ... {first}\n1b. Female ... 2\n2a. Dull ... {second}\n2b. Shiny ... Z")
+}
+
+test "names that differ only by punctuation or spaces stop testing, unless that parts two digits" {
+  play(() => {
+    ann = joined("ann")
+    for (first, second, is_one_species) in [
+      ("Devil's coach-horse", "Devils coach-horse", true),
+      ("Seven-spot lady-bird", "Seven-spot ladybird", true),
+      ("Seven-spot lady bird", "Seven-spot ladybird", true),
+      ("Adalia 2-punctata", "Adalia 2punctata", true),
+      ("MS 1-12", "MS 11-2", false),
+      ("MS 1-12", "MS 112", false),
+      ("Amara ♂", "Amara ♀", false),
+    ] {
+      key = key_with_names(first, second)
+      id = trial_with_key(ann, key)
+      ann.send(Server.beetles.add(id, 1, "Z"))
+      expect refusal(ann, Server.stages.start_testing(id, Seen.of(key)))
+        == if is_one_species {
+          "Testing can't start yet. “{first}” is also spelled “{second}”."
+        } else {
+          "allowed"
+        }
+    }
+  })
+}
+
 test "once testing starts, no call changes the key" {
   play(() => {
     ann = joined("ann")
