@@ -62,6 +62,59 @@ test "no way of setting a name in print makes a second species" {
   expect not are_tested_apart("Adalia 2-punctata", "{genus} 2{hyphen}punctata{after}")
 }
 
+// What may come between two characters of a name. Some are only typed for an apostrophe or a
+// hyphen.
+const gaps: List<Text> = [
+  "", " ", "-", "–", "−", "'", "’", "ʼ", "´", "`", ". ", ", ", "/", "_", " (", ")", "[", "·", " & ",
+]
+
+type Gap = Int where 0 <= it < gaps.size
+
+table Piece | text: Str {
+  letter    | "s"
+  accented  | "é"
+  sign      | "♂"
+  one       | "1"
+  two       | "2"
+  persian   | "۲"
+}
+
+// One piece of a name, and what comes before it in each of two spellings.
+data Spelled { piece: Piece, first: Gap, second: Gap }
+
+fn are_two_spellings(first: Species, second: Species) -> Bool {
+  problems(Key { questions: [question_to(:species(first), :species(second))] })
+    .any(problem => problem is :two_spellings(_, _))
+}
+
+type Spellings = List<Spelled> where it.size <= 8
+
+test "no punctuation or space makes a second species, but for a break between two digits" (
+  name: Spellings,
+) {
+  var first = "Amara", second = "Amara", was_digit = false, has_other_numbers = false
+  for it in name {
+    first.add("{gaps[it.first]}{it.piece.text}")
+    second.add("{gaps[it.second]}{it.piece.text}")
+    is_digit = it.piece is :one | :two | :persian
+    if was_digit and is_digit and (it.first == 0) != (it.second == 0) { has_other_numbers = true }
+    was_digit = is_digit
+  }
+
+  expect are_two_spellings(first, second) == (first != second and not has_other_numbers)
+  expect not are_two_spellings(first, "{second}s")
+}
+
+test "nor does the punctuation of a remark make a second species" {
+  (start, end) = each(("Fig", "2"), ("in", "part"))
+  for before in gaps {
+    for between in gaps {
+      name = "Amara{before}{start}{between}{end}"
+      expect are_two_spellings("Amara ({start} {end}).", name)
+    }
+  }
+}
+
 test "names that do differ stay apart" {
   (first, second) = each(
     ("Amara sp. 1", "Amara sp. 2"),
