@@ -74,8 +74,10 @@ The results:
   as it was uploaded, with any metadata that the file has, but not under the file's own name.
   The form warns about the metadata.
 - A key that spells one species in two ways isn't finished. That's noticed if they differ only by
-  capitals, punctuation, or a "(Fig. 2)" or "(in part)". Invisible characters are dropped from a key
-  as it's entered.
+  capitals, a "(Fig. 2)" or "(in part)", or punctuation or spaces, even where one has none. A break
+  between two digits counts, so "MS 1-12", "MS 11-2" and "MS 112" are three species. A trial that
+  has already frozen with two spellings carries on with them as two species.
+- Invisible characters are dropped from a key as it's entered.
 - "Start testing" lists each of the key's species once, with its leads and its number of beetles,
   before the author confirms. The order is alphabetical, ignoring capitals and accents, with "sp. 2"
   before "sp. 10". A species with no beetle is marked, but doesn't stop testing.

@@ -1,6 +1,6 @@
 // What stands between a draft key and a finished one.
 import unicode
-import ./keys { Key, Question, Side, Species, Target, is_joiner, tidy }
+import ./keys { Key, Question, Side, Species, Target, is_dash, is_joiner, tidy }
 
 pub type Problem =
   | no_questions
@@ -87,24 +87,48 @@ fn lead_problems(key: Key, number: Int, side: Side, question: Question) -> List<
 fn spelling_problems(names: [Species]) -> List<Problem> {
   var found = List<Problem>(), first_spellings = Map<Text, Species>()
   for name in names {
-    first = copy first_spellings.get_or_insert(spelling_key(name), name)
-    if first != name { found.push(:two_spellings(first, name)) }
+    forms = plain_forms(name)
+    if forms.filter_map(form => first_spellings.get(form)).first() is some(first) {
+      found.push(:two_spellings(first, name))
+    }
+
+    for form in forms { _ = first_spellings.get_or_insert(form, name) }
   }
 
   found
 }
 
-// What's left of a name without its capitals, its punctuation or a remark in brackets.
-fn spelling_key(name: Str) -> Text {
+// What's left of a name without its capitals, punctuation or spaces. The first form also lacks any
+// remark in brackets. The second keeps it, since another spelling may have it with no brackets.
+fn plain_forms(name: Str) -> List<Text> {
   plain = unicode.name_key(unicode.split_where(tidy(name), is_joiner).join(""))
   parts = unicode.split_where(plain, c => c is '(' | ')' | '[' | ']').map(part => {
     unicode.split_where(part, is_between_words).filter(word => not word.is_empty())
   })
 
-  parts.filter(words => not is_remark(words)).flat_map(words => words).join(" ")
+  [
+    run_together(parts.filter(words => not is_remark(words)).flat_map(words => words)),
+    run_together(parts.flat_map(words => words)),
+  ]
 }
 
-fn is_between_words(c: Char) -> Bool { c == ' ' or unicode.category(c).label.starts_with("P") }
+// Numbers stay apart, so that "1-12" isn't "11-2".
+fn run_together(words: [Str]) -> Text {
+  var text = "", follows_digit = false
+  for word in words {
+    starts_with_digit = not unicode.split_prefix_where(word, unicode.is_digit).0.is_empty()
+    if follows_digit and starts_with_digit { text.add(" ") }
+    text.add(word)
+    follows_digit = not unicode.split_suffix_where(word, unicode.is_digit).1.is_empty()
+  }
+
+  text
+}
+
+// Unicode doesn't count these three as punctuation, but people type them for an apostrophe.
+fn is_between_words(c: Char) -> Bool {
+  c is ' ' | '`' | '´' | 'ʼ' or is_dash(c) or unicode.category(c).label.starts_with("P")
+}
 
 // Other words in brackets may be part of the name, as a subgenus is.
 fn is_remark(words: [Str]) -> Bool {

@@ -1,18 +1,22 @@
 import calls { Edit }
 import tasks
 import test_tabs { css }
+import server/backend { fake_user }
+import server/saved_state
 import server/scenarios { becomes_true }
 import ../share/key_text
 import ../share/keys { forked_key }
 import ../share/question_fields { QuestionFields }
 import ./account { joined }
+import ./attempts
 import ./beetles
 import ./helpers {
   new_trial, question_id, refusal, start_testing_now, trial_in_testing, trial_with_key,
-  volunteer_in,
+  volunteer_in, whole,
 }
 import ./key_edits
 import ./main { play }
+import ./results
 import ./trials
 import ./volunteers
 
@@ -64,6 +68,43 @@ test "names that differ only by punctuation or spaces stop testing, unless that 
         }
     }
   })
+}
+
+// Makes a change as the store would, and expects it to keep the rules.
+fn save(edit db: State, user: User, change: fn(edit State, edit saved_state.Tx)) {
+  before = copy db
+  var tx = saved_state.fake_tx(user.id, Moment.epoch())
+  change(edit db, edit tx)
+  saved_state.run_rules(before, db, edit tx)
+  expect tx.broken_rule is none
+}
+
+// No call can freeze such a key now, so this starts from the rows that an earlier release saved.
+test "a trial that froze with two spellings carries on, and its next draft reports them" {
+  (ann, bo, species) = (fake_user("ann"), fake_user("bo"), "Devil's coach-horse")
+  key = key_with_names(species, "Devils coach-horse")
+  var db = State {}
+  db.trials.insert("t", Trial {
+    author_id: "ann",
+    title: "Rove beetles",
+    instructions: "",
+    invitation_code: "code",
+    key,
+    stage: :testing,
+  })
+
+  db.beetles.insert(("t", 1), private_rows.Private("t", species))
+  db.volunteers.insert(("t", "bo"), Moment.epoch())
+
+  expect key_edits.current(bo, db, "t") == key
+  save(edit db, bo, (edit it, edit _tx) => attempts.submit(bo, edit it, "t", 1, whole("1b 2a")))
+  save(edit db, ann, (edit it, edit _tx) => close(ann, edit it, "t"))
+  marked = results.marked(ann, db, "t", :of_beetle(1))
+  expect marked.size == 1 and marked[0].outcome is :astray(turn) and turn.question == 1
+
+  var next_id = ""
+  save(edit db, ann, (edit it, edit tx) => { next_id = trials.revise(ann, edit it, edit tx, "t") })
+  expect obstacles(ann, db, next_id).in_key == ["“{species}” is also spelled “Devils coach-horse”."]
 }
 
 test "once testing starts, no call changes the key" {
