@@ -45,6 +45,33 @@ test "an author pastes a key, and a mistake in it is pointed out" {
   })
 }
 
+test "a pasted lead loses its label and nothing else, even if it's saved again" {
+  play(() => {
+    ann = joined("ann")
+    for (pasted, wording) in [
+      ("2a(♂). Tarsi wide", "(♂). Tarsi wide"),
+      ("2a(<5). Tarsi wide", "(<5). Tarsi wide"),
+      ("2(1).A small one", "A small one"),
+      ("2 (1). Tarsi wide", "Tarsi wide"),
+      ("2(1). Tarsi wide", "Tarsi wide"),
+      ("2(1b)a. Tarsi wide", "Tarsi wide"),
+      ("2a. (3) spots", "(3) spots"),
+      ("2 (3) spots", "(3) spots"),
+    ] {
+      tab = ann.open_tab("/trials/{new_trial(ann)}/key")
+      tab.click("Paste a key")
+      tab.type("Key", "1a. Red ... A\n1b. Black ... 2\n{pasted} ... B\n2b. Dull ... C")
+      tab.click("Save key")
+      expect tab.texts(css(".wording")) == ["Red", "Black", wording, "Dull"]
+      tab.click("Edit as text")
+      tab.type("Key", tab.value("Key").replace("Red", "Pink"))
+      tab.click("Save key")
+      expect tab.texts(css(".wording")) == ["Pink", "Black", wording, "Dull"]
+      tab.close()
+    }
+  })
+}
+
 test "inserting and removing a question renumbers the rest" {
   play(() => {
     ann = joined("ann")
