@@ -1,3 +1,4 @@
+import unicode
 import ./key_checks
 import ./keys { forked_key }
 
@@ -38,6 +39,64 @@ test "a lead's wording is kept just as it was written, or else the line is refus
   }
 
   expect key.questions[0].b.wording == wording
+}
+
+// The wording of lead 2a, or none if its line is refused.
+fn saved_wording(start: Str) -> Text? {
+  text = "1a. Red ... A\n1b. Black ... 2\n{start} ..... B\n2b. Dull ... C"
+  key = parse(text) catch _ { return none }
+  expect parse(write(key)) == key
+  key.questions[1].a.wording
+}
+
+const references: List<Text> = [
+  "", " ", "-", "–", "−", "1", "12", "1b", "1B", "1'", "1a.", "1, 3a", "1,3", "1; 3", "1 & 3",
+]
+
+test "a label's bracket goes if it only refers to other leads, and else stays with the wording" {
+  (label, end) = (each("2", "2a", "2A"), each(".", ". ", ".\t"))
+  gap = each("", " ", "\t", "\u{a0}")
+  for inside in references {
+    expect saved_wording("{label}{gap}({inside}){end}Tarsi wide") == "Tarsi wide"
+  }
+
+  for inside in ["♂", "♀♀", "<5", "1.5", "1/2", "3-4", "50%", "±", "?", "a", "1c", "1, ♂", "male"] {
+    wording = "({inside}){end}Tarsi wide"
+    expect saved_wording("{label}{gap}{wording}") == tidy(wording)
+  }
+}
+
+test "whatever else a bracket holds is kept" (others: Text, sign: Char) {
+  is_punctuation = unicode.category(sign).label.starts_with("P") or sign == '−'
+  if sign.is_digit() or is_punctuation or tidy("{sign}").is_empty() { return }
+
+  wording = tidy("({sign}{others}). Tarsi wide")
+  if wording.char_count() <= 500 { expect saved_wording("2a{wording}") == wording }
+}
+
+test "after a space, a bracket is wording unless the label's one full stop follows it" {
+  (label, after) = each(
+    ("2", " spots"),
+    ("2a", ""),
+    ("2", "..."),
+    ("2", ". ."),
+    ("2a.", ". Spots"),
+    ("2.", ". Spots"),
+  )
+  for inside in references {
+    wanted = if after.contains("pots") { "({inside}){after}" } else { "({inside})" }
+    expect saved_wording("{label} ({inside}){after}") == wanted
+  }
+}
+
+test "a wording's first word is never taken for the letter of a label that has ended" {
+  label = each("2(1).", "2a(1).", "2 (1).", "2(1):", "2a(1)", "2a(1). ", "2(1)a. ", "2(1).a) ")
+  wording = each("A small one", "a small one", "A. aenea group", "'A' on the back", "B small", "A")
+  if saved_wording("{label}{wording}") is some(saved) {
+    expect saved == wording
+  } else {
+    expect label is "2(1):" | "2a(1)"
+  }
 }
 
 test "an arrow in a lead's wording isn't taken for where it goes" {
