@@ -78,6 +78,10 @@ The results:
   between two digits counts, so "MS 1-12", "MS 11-2" and "MS 112" are three species. A trial that
   has already frozen with two spellings carries on with them as two species.
 - Invisible characters are dropped from a key as it's entered.
+- A pasted label's bracket is dropped only if it holds just the numbers of questions or leads, a
+  dash, or nothing. Any other, such as "(♂)", "(1.5)" or "(3-4)", stays in the wording. After a space,
+  a bracket is the label's only if the label's one full stop comes straight after it, as in "2 (1).".
+- A wording may begin with "A" straight after a label's bracket and full stop, as in "2(1).A small".
 - "Start testing" lists each of the key's species once, with its leads and its number of beetles,
   before the author confirms. The order is alphabetical, ignoring capitals and accents, with "sp. 2"
   before "sp. 10". A species with no beetle is marked, but doesn't stop testing.

@@ -28,6 +28,9 @@ are real names. So "go to 3" is one, and so is a misspelling. "Start testing" li
 with its leads and its beetles, and that list is where to catch a slip. Once the key is frozen, it's
 too late.
 
+In a pasted key, a lead's own letter is part of its label if it touches the number, as in "2A", "2.A"
+or "2(1)A". So a wording that begins with "A" needs a space before it, or a label such as "2(1).".
+
 Volunteers see a figure beside each lead that cites it. One rule reads every lead, in every trial:
 - A list begins at "Fig.", "Figs", "Figure" or "Figures", which are all read alike. It has figure
   numbers and ranges, with any "and" or "&". "2a", "2ab" and "9a-c" are figure numbers, and "3mm"

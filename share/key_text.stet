@@ -1,6 +1,6 @@
 // A key as plain text, with a line for each lead, so that an author can paste her manuscript.
 import unicode
-import ./keys { Key, Lead, Question, Side, Species, Target, Wording, max_questions, tidy }
+import ./keys { Key, Lead, Question, Side, Species, Target, Wording, is_dash, max_questions, tidy }
 
 pub data Unreadable { line_number: Int, reason: Text }
 
@@ -82,11 +82,11 @@ fn parse_lead(line: Str, line_number: Int, number: Int, side: Side) -> Lead {
 fn strip_label(line: Str, number: Int, side: Side) -> Str? {
   (label, rest) = cut_word(line)
   (digits, mark) = unicode.split_prefix_where(label, c => c.is_digit())
-  is_dash = side is :b and (label.strip_suffix(".") else label) is "-" | "--" | "–" | "—"
-  if not (is_dash or (digits.to_int() == number and is_mark_of(side, mark))) { return none }
-  after = strip_back_reference(rest) else return rest
+  is_dashed = side is :b and (label.strip_suffix(".") else label) is "-" | "--" | "–" | "—"
+  if not (is_dashed or (digits.to_int() == number and is_mark_of(side, mark))) { return none }
+  after = strip_back_reference(rest) else return strip_spaced_reference(label, rest) else rest
   (late_mark, wording) = cut_word(after)
-  if is_mark_of(side, late_mark) { wording } else { after.strip_prefix(".") }
+  if is_late_mark_of(side, mark, late_mark) { wording } else { after.strip_prefix(".") }
 }
 
 fn cut_word(text: Str) -> (Str, Str) {
@@ -99,11 +99,37 @@ fn is_mark_of(side: Side, mark: Str) -> Bool {
   letter.is_empty() or letter == side.name
 }
 
-// A label may list the leads that go to it, as in "7(2, 4b)". Brackets that hold words are wording.
+// Whether `word` ends a label after its bracket, as in "2(1)a". "A" can also begin the wording, so
+// after a full stop, or a `mark` that had the letter, it takes an "a." or an "a)" to be the
+// label's.
+fn is_late_mark_of(side: Side, mark: Str, word: Str) -> Bool {
+  if not is_mark_of(side, word) { return false }
+  (before, letter) = unicode.split_prefix_where(word, c => not unicode.is_letter(c))
+  letter.is_empty()
+    or (before.is_empty() and not mark.chars.any(unicode.is_letter))
+    or (letter.starts_with("{side.name}.") or letter.starts_with("{side.name})"))
+}
+
+// A label may list the leads that go to it, as in "7(2, 4b)". Any other bracket is wording.
 fn strip_back_reference(text: Str) -> Str? {
-  (inside, after) = (try text.strip_prefix("(")).cut(')')
-  has_words = inside.chars.any(c => unicode.is_letter(c) and c is not 'a' | 'b' | 'A' | 'B')
-  if has_words { none } else { after }
+  (typed, after) = (try text.strip_prefix("(")).cut(')')
+  inside = tidy(typed)
+  labels = unicode.split_where(inside, c => c is ' ' | ',' | ';' | '&')
+  is_list = labels.all(label => label.is_empty() or is_label(label))
+  if is_list or inside.chars.all(is_dash) { after } else { none }
+}
+
+fn is_label(word: Str) -> Bool {
+  (digits, mark) = unicode.split_prefix_where(word, c => c.is_digit())
+  not digits.is_empty() and Side.all.any(side => is_mark_of(side, mark))
+}
+
+// After a space, a bracket needs the label's one full stop, as in "2 (1).", and not a row of dots.
+fn strip_spaced_reference(label: Str, text: Str) -> Str? {
+  after = try strip_back_reference(unicode.trim(text))
+  wording = try after.strip_prefix(".")
+  is_row_of_dots = [".", " .", "…"].any(dot => wording.starts_with(dot))
+  if label.has('.') or is_row_of_dots { none } else { wording }
 }
 
 // These may stand between a lead's wording and where it goes.
