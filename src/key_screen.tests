@@ -252,6 +252,35 @@ test "a slip of the hand doesn't throw away a key that's being edited as text" {
   })
 }
 
+test "the example only replaces what she has typed if she agrees" {
+  play(() => {
+    ann = joined("ann")
+    tab = ann.open_tab("/trials/{new_trial(ann)}/key")
+    typed = "1a. Elytra hairy ..... A\n1b. Elytra bare B"
+    tab.click("Paste a key")
+    tab.type("Key", typed)
+    tab.click("Save key")
+    expect tab.is_visible("Line 2 needs dots or an arrow before where it leads.")
+    tab.click("Use an example")
+    expect tab.value("Key") == typed and tab.is_visible(replacing)
+    tab.click("Keep my text")
+    expect tab.value("Key") == typed
+    tab.click("Use an example")
+    tab.click("Replace")
+    expect tab.value("Key") == key_text.example
+
+    tab.click("Use an example")
+    expect not tab.is_visible(replacing)
+    for nothing_of_hers in ["", " \n\t", "{key_text.example}\n"] {
+      tab.type("Key", nothing_of_hers)
+      tab.click("Use an example")
+      expect tab.value("Key") == key_text.example and not tab.is_visible(replacing)
+    }
+  })
+}
+
+const replacing = "Replace your text with the example?"
+
 // Whether it's still in one of the page's fields, or else quoted in a notice.
 fn still_has(tab: BrowserTab, typed: Str) -> Bool {
   labels = List.filled_by(6, i => "Lead {i + 1}a")
