@@ -281,6 +281,29 @@ test "the example only replaces what she has typed if she agrees" {
 
 const replacing = "Replace your text with the example?"
 
+// The buttons are read from the page, so one that's added later is pressed too.
+test "nothing but Cancel loses a key that's being typed as text, unless she agrees" {
+  typed = each(
+    "x",
+    "1a. Hairy ... A\n1b. Bare B",
+    key_text.example.replace("..... 3", "3"),
+    "{key_text.example}\n10a. Mine",
+  )
+  play(() => {
+    ann = joined("ann")
+    is_new = each(true, false)
+    id = if is_new { new_trial(ann) } else { trial_with_key(ann) }
+    tab = ann.open_tab("/trials/{id}/key")
+    tab.click(if is_new { "Paste a key" } else { "Edit as text" })
+    tab.type("Key", typed)
+    for button in tab.texts(css(".key-text button")).filter(it => it != "Cancel") {
+      tab.click(button)
+      if tab.count(css("dialog[open]")) > 1 { tab.press("escape") }
+      expect tab.value("Key") == typed
+    }
+  })
+}
+
 // Whether it's still in one of the page's fields, or else quoted in a notice.
 fn still_has(tab: BrowserTab, typed: Str) -> Bool {
   labels = List.filled_by(6, i => "Lead {i + 1}a")
