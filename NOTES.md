@@ -31,8 +31,8 @@ Who may see and do what:
 
 The trial:
 - A trial never goes back a stage, and never skips one.
-- What the author types for one question never changes another, and is never lost without being
-  shown to her.
+- What the author types for one question never changes another.
+- What she types or pastes for a key is never lost without her being shown it or asked.
 - The key that freezes is the one whose species she was shown.
 - Once testing starts, the key and its figures never change.
 - Beside each lead, volunteers see exactly the figures that the draft named there as it froze.
@@ -66,6 +66,7 @@ The results:
 - A question's editor closes, and quotes what was typed, once that question moves or goes, or the
   app can't tell. README.md says when it can. Inserting or removing closes that page's other
   editors too.
+- "Use an example" asks before it replaces her text, unless the box is blank or has just the example.
 - A key has up to 300 questions, and a trial has up to 500 beetles.
 - Anyone may join, unless share/joining.stet requires an invitation.
 - Two people may have the same name, and the author sees no email addresses to tell them apart by.

@@ -2,7 +2,7 @@
 import editing { Draft }
 import widgets/dialog
 import ../../share/key_text
-import ../../share/keys { Key, Question }
+import ../../share/keys { Key, Question, tidy }
 import ../../share/question_fields { LeadFields, QuestionFields }
 import ../../src/key_edits { QuestionId }
 
@@ -86,6 +86,21 @@ pub view KeyTextDialog(id: Str, current: Key, on.close) {
     }
   }
 
+  action use_example() {
+    skip if running
+
+    typed = tidy(@draft.text())
+    if typed.is_empty() or typed == tidy(key_text.example) { return @draft.set(key_text.example) }
+    if await dialog.confirm(
+      "Replace your text with the example?",
+      accept: "Replace",
+      decline: "Keep my text",
+      is_destructive: true,
+    ) {
+      @draft.set(key_text.example)
+    }
+  }
+
   <dialog.Dialog class="key-text" aria-label="The key as text" on.close={dismiss()}>
     <h2>"The key as text"</h2>
     <form
@@ -110,7 +125,7 @@ pub view KeyTextDialog(id: Str, current: Key, on.close) {
       </div>
       <footer>
         if current.questions.is_empty() {
-          <button type="button" class="ghost" on.click={@draft.set(key_text.example)}>
+          <button type="button" class="ghost" on.click={use_example()}>
             "Use an example"
           </button>
         }
