@@ -4,8 +4,8 @@ import server/scenarios { becomes_true, wait }
 import ./account { joined }
 import ./beetles
 import ./helpers {
-  TestedTrial, leaving, new_trial, no_such_trial, path_for, results_of, stopped, tried,
-  two_beetle_trial, volunteer_in, volunteer_names, whole,
+  TestedTrial, leaving, new_trial, no_such_trial, path_for, results_of, start_testing_now, stopped,
+  trial_with_key, tried, two_beetle_trial, volunteer_in, volunteer_names, whole,
 }
 import ./loans
 import ./main { play }
@@ -17,6 +17,8 @@ import ./volunteers
 with scenarios, test_tabs
 
 const way_back = "You can come back by the invitation link, for as long as it works."
+const for_good = "It has closed, so you can't come back, or see its results again."
+const has_closed = "This trial has closed since you were asked, so you're still in it. If you leave now, you can't come back."
 const has_changed = "Your number of paths has changed since you were asked, so you're still in this trial, and nothing was discarded."
 
 // Returns what the question says.
@@ -186,8 +188,46 @@ test "a volunteer who has no paths leaves a closed trial, and is warned that it'
     cy = volunteer_in(trial.ann, trial.id, "cy")
     trial.ann.send(Server.stages.close(trial.id))
     tab = cy.open_tab("/trials/{trial.id}")
-    expect ask_to_leave(tab) == ["It has closed, so you can't come back, or see its results again."]
+    expect ask_to_leave(tab) == [for_good]
     tab.click("Leave")
     expect shows_no_trials(tab) and counts(trial) == (1, 1)
+  })
+}
+
+test "a closing while they're being asked keeps them in, until they've been warned" {
+  play(() => {
+    trial = tried([whole("1a 2a")], [])
+    (id, ann) = (trial.id, trial.ann)
+    cy = volunteer_in(ann, id, "cy")
+    tab = cy.open_tab("/trials/{id}")
+    expect ask_to_leave(tab) == [way_back]
+    ann.send(Server.stages.close(id))
+    (delay, shown) = each((0s, "Testing"), (15s, "Closed"))
+    wait(delay)
+    expect tab.texts(css("main > header .badge")) == [shown]
+    tab.click("Leave")
+    expect volunteer_names(ann, id) == ["bo", "cy"] and tab.is_visible(has_closed)
+    expect tab.is_visible("Results") and cy.send(Server.results.summary(id)).attempt_count == 1
+
+    expect ask_to_leave(tab) == [for_good]
+    tab.click("Leave")
+    expect shows_no_trials(tab) and volunteer_names(ann, id) == ["bo"]
+  })
+}
+
+test "the start of testing doesn't keep them in, and the link lets them back" {
+  play(() => {
+    ann = joined("ann")
+    id = trial_with_key(ann)
+    ann.send(Server.beetles.add(id, 1, "A"))
+    tab = volunteer_in(ann, id, "bo").open_tab("/trials/{id}")
+    expect ask_to_leave(tab) == [way_back]
+    start_testing_now(ann, id)
+    wait(each(0s, 15s))  // The page may or may not have heard of it.
+    tab.click("Leave")
+    expect shows_no_trials(tab) and volunteer_names(ann, id).is_empty()
+    tab.visit("/join/{ann.send(Server.volunteers.roster(id)).invitation_code}")
+    tab.click("Join as a volunteer")
+    expect volunteer_names(ann, id) == ["bo"]
   })
 }
