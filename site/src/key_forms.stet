@@ -125,9 +125,7 @@ pub view KeyTextDialog(id: Str, current: Key, on.close) {
       </div>
       <footer>
         if current.questions.is_empty() {
-          <button type="button" class="ghost" on.click={use_example()}>
-            "Use an example"
-          </button>
+          <button type="button" class="ghost" on.click={use_example()}>"Use an example"</button>
         }
         <button type="button" on.click={on.close()}>"Cancel"</button>
         <button class="primary">"Save key"</button>

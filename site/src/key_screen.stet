@@ -20,7 +20,12 @@ view KeyScreen(id: Text) at "/trials/{id}/key" in Shell {
 
   <TrialPage trial={@trial} section={:key}>
     if @trial.stage is :draft {
-      <DraftKey id={id} current={@current.key} question_ids={@current.question_ids} all_figures={@all_figures}/>
+      <DraftKey
+        id={id}
+        current={@current.key}
+        question_ids={@current.question_ids}
+        all_figures={@all_figures}
+      />
     } else {
       <FrozenKey current={@current.key}/>
     }
