@@ -7,7 +7,7 @@ import ../share/keys { Key, forked_key }
 import ./trials { Details }
 import ../share/paths { Reason, Stop, steps_of }
 import ./account { joined }
-import ./volunteers
+import ./volunteers { Terms }
 import ./attempts { Answer }
 import ./beetles
 import ./stages
@@ -66,9 +66,9 @@ pub fn path_for(id: Str, number: Int, labels: Str, note: Str = "") -> ExportCall
   Server.attempts.submit(id, number, Answer { steps: steps_of(labels), note })
 }
 
-// The volunteer has been told that this discards `path_count` paths.
-pub fn leaving(id: Str, path_count: Int) -> ExportCall<()> {
-  Server.volunteers.leave(id, Seen.of(path_count))
+// The volunteer has been told that this discards `path_count` paths, and whether it's for good.
+pub fn leaving(id: Str, path_count: Int, is_for_good: Bool = false) -> ExportCall<()> {
+  Server.volunteers.leave(id, Seen.of(Terms { path_count, is_for_good }))
 }
 
 pub fn whole(labels: Str) -> Answer { Answer { steps: steps_of(labels) } }

@@ -14,7 +14,7 @@ import ./results { MarkedAttempt, Selection }
 import ./stages { Obstacles }
 import ./state { Attempt, State }
 import ./trials { Summary }
-import ./volunteers { Roster }
+import ./volunteers { Roster, Terms }
 
 // Every query that takes a trial's id, and the three mutations that a volunteer may send with one.
 // Add a case for each new one.
@@ -33,7 +33,7 @@ pub type Call =
   | spreadsheet
   | submit(Int, Answer)
   | withdraw(Seen<CodedBeetle>)
-  | leave(Seen<Int>)
+  | leave(Seen<Terms>)
 
 type Reply =
   | trial(Summary)

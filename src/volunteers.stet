@@ -65,16 +65,21 @@ export mutation remove(user: User, edit db: State, id: Text, seen: Seen<Voluntee
   take_out(edit db, id, volunteer_id)
 }
 
-// `seen` is the number of paths that they agreed to discard.
-export mutation leave(user: User, edit db: State, id: Text, seen: Seen<Int>) {
+// What a volunteer is told as they're asked about leaving.
+pub data Terms { path_count: Int, is_for_good: Bool }
+
+export mutation leave(user: User, edit db: State, id: Text, seen: Seen<Terms>) {
+  // Nobody leaves a trial that they can't come back to, unless they were warned of that.
+  claim if succeeds and (old db).stage_of(id) == :closed { seen.value.is_for_good }
+
   // A volunteer can always leave with the paths that they were told of, unless those are part of a
   // closed trial's results.
   claim succeeds
     == ((old db).trials.row(id) is some(saved)
       and saved.author_id != user.id
       and (old db).volunteers.row((id, user.id)) is not none
-      and seen.value == (old db).attempts.count_in(:under((id, user.id)))
-      and (saved.stage is not :closed or seen.value == 0))
+      and seen.value.path_count == (old db).attempts.count_in(:under((id, user.id)))
+      and (saved.stage is not :closed or seen.value.path_count == 0))
   claim if fails { identical(db, old db) }
 
   // They're now a stranger, as secrecy.trial_is_hidden means it, and have no paths.
@@ -102,7 +107,7 @@ export mutation leave(user: User, edit db: State, id: Text, seen: Seen<Int>) {
   }
 
   seen.check_unchanged(
-    path_count,
+    Terms { ..seen.value, path_count },
     message: "Your number of paths has changed since you were asked, so you're still in this trial, and nothing was discarded.",
   )
   take_out(edit db, id, user.id)

@@ -120,7 +120,7 @@ def leave_with_every_path(volunteer, trial, code):
     """They come back afterward, with no paths."""
     stop_at_last_question(volunteer, trial)
     started = time.monotonic()
-    volunteer.call("volunteers/leave", id=trial, seen=BEETLES)
+    volunteer.call("volunteers/leave", id=trial, seen={"path_count": BEETLES, "is_for_good": False})
     print(f"Leaving with {BEETLES} paths took {time.monotonic() - started:.2f} s.")
     assert volunteer.call("trials/mine") == []
     volunteer.call("volunteers/join", code=code)

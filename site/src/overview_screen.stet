@@ -5,7 +5,7 @@ import icons { Icon }
 import router
 import widgets/dialog
 import ../../src/trials { Summary }
-import ../../src/volunteers
+import ../../src/volunteers { Terms }
 import ./checklist { Checklist }
 import ./layout { Field, Shell }
 import ./progress { Progress }
@@ -43,21 +43,12 @@ view LeaveTrial(trial: Summary) {
   action leave() {
     skip if running
 
-    // The question gives this number, so only a change after it's asked should stop them.
-    path_count = trial.attempt_count
-    var detail = if trial.stage is :closed {
-      "It has closed, so you can't come back, or see its results again."
-    } else {
-      "You can come back by the invitation link, for as long as it works."
-    }
-
-    if path_count > 0 {
-      detail = "This discards your {path_count.with_noun("path", "paths")}, notes and all. {detail}"
-    }
-
+    // The question gives these terms, so only a change after it's asked should stop them.
+    terms = Terms { path_count: trial.attempt_count, is_for_good: trial.stage is :closed }
+    detail = describe(terms)
     if await dialog.confirm("Leave this trial?", detail, accept: "Leave", is_destructive: true) {
-      // allow(unchecked-edit): it's the number in the question, which no refresh changes.
-      await Server.volunteers.leave(trial.id, calls.Seen.of(path_count))
+      // allow(unchecked-edit): they're the terms in the question, which no refresh changes.
+      await Server.volunteers.leave(trial.id, calls.Seen.of(terms))
       router.replace("/")
     }
   }
@@ -71,6 +62,17 @@ view LeaveTrial(trial: Summary) {
       </button>
     </div>
   }
+}
+
+fn describe(terms: Terms) -> Text {
+  way_back = if terms.is_for_good {
+    "It has closed, so you can't come back, or see its results again."
+  } else {
+    "You can come back by the invitation link, for as long as it works."
+  }
+
+  if terms.path_count == 0 { return way_back }
+  "This discards your {terms.path_count.with_noun("path", "paths")}, notes and all. {way_back}"
 }
 
 view AuthorOverview(trial: Summary) {
