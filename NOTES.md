@@ -1,10 +1,10 @@
 # Notes
 
 ## Open questions about the spec
-- **Should a volunteer who has paths in a closed trial be able to get it off their list?** Leaving
-  would discard those paths, and a closed trial's results never change. So for now they can't leave,
-  and are told why, while one who has no paths can. They could instead be allowed to hide the trial,
-  or to leave with their paths still in its results.
+- **Should "Cancel" ask before it discards typing?** It doesn't, in the key's text or in a question's
+  editor, since pressing it is taken as the author's own request to discard. Escape does ask.
+- **Is the "A" of a pasted `2.A small one` a word?** It's read as the label "2.A", so the wording is
+  "small one". Keeping it would put a letter in the wording of every key that's labelled that way.
 
 ## Rules that must always hold
 Anyone who has an account can start a trial, and is its *author*. Whoever follows its invitation
@@ -27,6 +27,7 @@ Who may see and do what:
 - Nobody joins or answers in someone else's name, and an author can't volunteer in her own trial.
 - Leaving takes out only the person who asked, and only from that trial. Everyone else's place and
   paths stay as they were.
+- Nobody leaves a closed trial without being warned that they can't come back.
 - Someone who has left is told no more about the trial than a stranger is.
 
 The trial:
@@ -102,10 +103,10 @@ The results:
   by the invitation link unless she replaces it.
 - A volunteer can leave a trial from the foot of its overview, which discards their paths and notes.
   They're asked first, and told how many paths, whole or stopped. The author can't leave her own.
-- If their number of paths has changed since they were asked, they stay, and are told why. Nothing
-  else that changes meanwhile stops them, apart from the trial's closing while they have paths.
-- After closing, only a volunteer who has no paths can leave. They're warned that they can't come
-  back, and they no longer see the results.
+- If their number of paths has changed since they were asked, or the trial has closed, they stay, and
+  are told why. Nothing else that changes meanwhile stops them, not even the start of testing.
+- After closing, only a volunteer who has no paths can leave, and they then no longer see the
+  results. One who has paths can neither leave the trial nor hide it.
 - Someone who has left can come back by the current invitation link until closing, with no paths.
 - A beetle stays lent in the name of someone who has left or been removed, until the author changes
   that.

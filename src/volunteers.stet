@@ -72,13 +72,14 @@ export mutation leave(user: User, edit db: State, id: Text, seen: Seen<Terms>) {
   // Nobody leaves a trial that they can't come back to, unless they were warned of that.
   claim if succeeds and (old db).stage_of(id) == :closed { seen.value.is_for_good }
 
-  // A volunteer can always leave with the paths that they were told of, unless those are part of a
-  // closed trial's results.
+  // A volunteer can always leave if the terms that they were told still hold, unless their paths
+  // are part of a closed trial's results.
   claim succeeds
     == ((old db).trials.row(id) is some(saved)
       and saved.author_id != user.id
       and (old db).volunteers.row((id, user.id)) is not none
       and seen.value.path_count == (old db).attempts.count_in(:under((id, user.id)))
+      and seen.value.is_for_good == (saved.stage is :closed)
       and (saved.stage is not :closed or seen.value.path_count == 0))
   claim if fails { identical(db, old db) }
 
@@ -100,16 +101,20 @@ export mutation leave(user: User, edit db: State, id: Text, seen: Seen<Terms>) {
 
   _ = access.trial(db, user, id, :leave)
   path_count = db.attempts.count_under((id, user.id))
-  if db.stage_of(id) == :closed and path_count > 0 {
+  is_closed = db.stage_of(id) == :closed
+  if is_closed and path_count > 0 {
     fail calls.forbidden(
       "This trial has closed, and its results include your paths, so you can't leave it."
     )
   }
 
-  seen.check_unchanged(
-    Terms { ..seen.value, path_count },
-    message: "Your number of paths has changed since you were asked, so you're still in this trial, and nothing was discarded.",
-  )
+  message = if is_closed and not seen.value.is_for_good {
+    "This trial has closed since you were asked, so you're still in it. If you leave now, you can't come back."
+  } else {
+    "Your number of paths has changed since you were asked, so you're still in this trial, and nothing was discarded."
+  }
+
+  seen.check_unchanged(Terms { path_count, is_for_good: is_closed }, message: message)
   take_out(edit db, id, user.id)
 }
 

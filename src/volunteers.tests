@@ -136,11 +136,15 @@ test "after closing, only a volunteer who has no paths can leave, so the results
       (ann.send(Server.results.summary(id)), ann.send(Server.results.spreadsheet(id)))
 
     for path_count in [0, 4] {
-      expect refusal(trial.bo, leaving(id, path_count))
-        == "This trial has closed, and its results include your paths, so you can't leave it."
+      for is_for_good in [false, true] {
+        expect refusal(trial.bo, leaving(id, path_count, is_for_good))
+          == "This trial has closed, and its results include your paths, so you can't leave it."
+      }
+
+      expect refusal(ed, leaving(id, path_count)).contains("has closed since you were asked")
     }
 
-    ed.send(leaving(id, 0))
+    ed.send(leaving(id, 0, is_for_good: true))
     expect volunteer_names(ann, id) == ["bo", "cy", "di"]
     expect ann.send(Server.results.summary(id)) == report
     expect ann.send(Server.results.spreadsheet(id)) == sheet
