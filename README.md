@@ -76,8 +76,11 @@ During testing, a volunteer's first such path for a beetle is accepted, and is s
 The author can always close a trial that's in testing.
 
 For leaving (src/volunteers.stet):
-- A volunteer can always leave if they still have the number of paths that they agreed to discard,
-  which after closing has to be none. Any other request is refused, and changes nothing.
+- A volunteer can always leave if the terms that they agreed to still hold: their number of paths,
+  which after closing has to be none, and whether the trial has closed. Any other request is refused,
+  and changes nothing.
+- Nobody leaves a closed trial unless their request says that they were warned it's for good. That
+  the page gave the warning is only tested.
 - Leaving removes that person's place and paths in that trial, and changes nothing else, not even a
   loan. They then count as a stranger, as under "For the secrets".
 
@@ -110,8 +113,8 @@ For the results that the server sends (src/results.stet, report.stet and scoring
   Only the author is sent a name with it.
 
 In all of these, a species is its name, letter for letter. Noticing that a draft key spells one
-species in two ways is only tested. NOTES.md says which differences should be noticed, and REVIEWS.md
-has some that aren't.
+species in two ways is only tested. NOTES.md says which differences are noticed. Others, such as an
+added "(De Geer)", make two species.
 
 For the secrets (src/access.stet and secrecy.stet):
 - Before closing, the server opens a true species only for the trial's author, and a path only for
@@ -156,8 +159,12 @@ backup or another release aren't checked at a start.
 - Which editors stay open after "Edit as text", and that an editor asks to save its own
   question, or else closes and quotes what was typed. src/open_editor.tests draws changes of every
   kind to a key that has an editor open.
-- That the page sends the number of paths that a volunteer was told of as they leave, that both
-  people's lists and counts then leave them out, and that they can come back.
+- That the page sends the terms that a volunteer was told as they leave, that both people's lists
+  and counts then leave them out, and that they can come back.
+- Which figures a lead cites, and that volunteers see the ones that the draft named.
+  site/src/citations.tests draws citations in every style, with counts and lengths after them.
+- That "Use an example" asks before it replaces the author's text.
+- That a trial which froze with two spellings carries on.
 - Reading a pasted key, the other checks on a draft, renumbering, and the limits on beetles and on a
   picture's size. An account's quota of uploads is left to Stet, and has no test here.
 - That the other things which should be allowed are, along with races, lost replies and restarts.

@@ -129,3 +129,7 @@ These aren't written down anywhere:
   check a question. It isn't quoted, and the box is empty when they return. NOTES.md gives such a
   rule only for going back from a stop.
 - On a phone, a beetle's number of nine digits runs over the edge of its label in a volunteer's list.
+
+## 2027-01-09, what has been fixed
+All six bugs above are fixed. A volunteer who has paths in a closed trial stays in it, as the owner
+has decided, and `2(1).A small one` keeps its "A". The other points for the owner still stand.
