@@ -169,6 +169,10 @@ test "before closing, nothing tells the author or another volunteer that a path 
     }
 
     _ = ann.send(Server.beetles.correct(id, 11, Edit.of("A", "D")))
+
+    // Cy comes back, so as to be a volunteer for the calls that follow.
+    for outsider in [copy ann, copy cy] { _ = outsider.post_call(leaving(id, 0)) }
+    _ = cy.send(Server.volunteers.join(ann.send(Server.volunteers.roster(id)).invitation_code))
     upload_and_reset([ann, cy], id)
   })
 }
@@ -271,6 +275,7 @@ test "nothing tells a stranger or an admin that a trial exists" {
     hidden_id = created.text_at("id")
     for outsider in outsiders {
       _ = outsider.post_call(Server.beetles.correct(hidden_id, 11, Edit.of("A", "B")))
+      _ = outsider.post_call(leaving(hidden_id, 0, is_for_good: true))
     }
 
     upload_and_reset(outsiders, hidden_id)
