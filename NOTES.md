@@ -2,7 +2,8 @@
 
 ## Open questions about the spec
 - **Should "Cancel" ask before it discards typing?** It doesn't, in the key's text or in a question's
-  editor, since pressing it is taken as the author's own request to discard. Escape does ask.
+  editor, since pressing it is taken as the author's own request to discard. Escape in the
+  key's text does ask.
 - **Is the "A" of a pasted `2.A small one` a word?** It's read as the label "2.A", so the wording is
   "small one". Keeping it would put a letter in the wording of every key that's labelled that way.
 

@@ -99,9 +99,8 @@ fn is_mark_of(side: Side, mark: Str) -> Bool {
   letter.is_empty() or letter == side.name
 }
 
-// Whether `word` ends a label after its bracket, as in "2(1)a". "A" can also begin the wording, so
-// after a full stop, or a `mark` that had the letter, it takes an "a." or an "a)" to be the
-// label's.
+// Whether `word` ends a label after its bracket, as in "2(1)a". "A" may also begin the wording.
+// So after a full stop, or if `mark` had the letter already, only "a." or "a)" is the label's.
 fn is_late_mark_of(side: Side, mark: Str, word: Str) -> Bool {
   if not is_mark_of(side, word) { return false }
   (before, letter) = unicode.split_prefix_where(word, c => not unicode.is_letter(c))
