@@ -1,12 +1,5 @@
 # Notes
 
-## Open questions about the spec
-- **Should "Cancel" ask before it discards typing?** It doesn't, in the key's text or in a question's
-  editor, since pressing it is taken as the author's own request to discard. Escape in the
-  key's text does ask.
-- **Is the "A" of a pasted `2.A small one` a word?** It's read as the label "2.A", so the wording is
-  "small one". Keeping it would put a letter in the wording of every key that's labelled that way.
-
 ## Rules that must always hold
 Anyone who has an account can start a trial, and is its *author*. Whoever follows its invitation
 link is one of its *volunteers*. A trial is a draft, then in testing, and then closed.
@@ -34,7 +27,9 @@ Who may see and do what:
 The trial:
 - A trial never goes back a stage, and never skips one.
 - What the author types for one question never changes another.
-- What she types or pastes for a key is never lost without her being shown it or asked.
+- What she types or pastes for a key is never lost unless she's shown it, is asked first, or presses
+  "Cancel". A pasted lead's label, such as the "2.A" of `2.A small one`, isn't part of its wording,
+  and isn't kept.
 - The key that freezes is the one whose species she was shown.
 - Once testing starts, the key and its figures never change.
 - Beside each lead, volunteers see exactly the figures that the draft named there as it froze.
