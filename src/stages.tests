@@ -172,6 +172,22 @@ test "a trial can't skip a stage or go back, and its beetles are fixed once it's
   })
 }
 
+test "an unfinished draft's checklist gives the first thing to mend in each task" with test_tabs {
+  play(() => {
+    ann = joined("ann")
+    id = trial_with_key(ann, key_text.parse("1a. Red ... 2\n1b. Black ... 3"))
+    tab = ann.open_tab("/trials/{id}")
+    expect tab.texts(css(".checklist p")) == [
+      "Lead 1a goes to question 2, which hasn't been written. (And 1 more.)",
+      "There are no beetles yet.",
+      "Nobody has joined yet. They can also join later.",
+    ]
+
+    tab.click("Beetles")
+    expect tab.is_visible("Write the key first, so that there are species to choose from.")
+  })
+}
+
 test "an author works through her checklist, starts testing and closes" with test_tabs {
   play(() => {
     ann = joined("ann")
