@@ -78,58 +78,84 @@ fn parse_lead(line: Str, line_number: Int, number: Int, side: Side) -> Lead {
   Lead { wording, target }
 }
 
-// Keys label their leads as "3", "3.", "3a" or "3(1).", and a second lead as "3b", "3'" or a dash.
+// ## A lead's label
+// A label has up to three parts, in this order. In "3b(2).", they're "3b", "(2)" and ".".
+// 1. The *head* is the question's number with a mark, as in "3", "3a." or "3'". A second lead's may
+//    be a dash instead. A *mark* is the lead's letter, some punctuation, both or neither.
+// 2. The *reference* is a bracket that lists the leads that go to this one, as in "(2, 4b)".
+// 3. The *tail* is a second mark, as in "3(2)a.", and only comes after a reference.
+//
+// So a full stop is the head's if it comes before any bracket, and the tail's if it comes after.
+
+// Returns what follows the label, or none if the line doesn't begin with that lead's.
 fn strip_label(line: Str, number: Int, side: Side) -> Str? {
-  (label, rest) = cut_word(line)
-  (digits, mark) = unicode.split_prefix_where(label, c => c.is_digit())
-  is_dashed = side is :b and (label.strip_suffix(".") else label) is "-" | "--" | "–" | "—"
-  if not (is_dashed or (digits.to_int() == number and is_mark_of(side, mark))) { return none }
-  after = strip_back_reference(rest) else return strip_spaced_reference(label, rest) else rest
-  (late_mark, wording) = cut_word(after)
-  if is_late_mark_of(side, mark, late_mark) { wording } else { after.strip_prefix(".") }
+  (head, after_head) = cut_word(line)
+  if not is_head_of(number, side, head) { return none }
+
+  after_reference = strip_reference(unicode.trim(after_head)) else return after_head
+  if after_head.starts_with("(") { return strip_tail(side, head, after_reference) }
+
+  // After a space, the bracket may begin the wording. So it's only a reference if its tail is the
+  // label's one full stop, as in "3 (2).".
+  if head.has('.') { return after_head }
+  strip_full_stop(after_reference) else after_head
+}
+
+fn is_head_of(number: Int, side: Side, word: Str) -> Bool {
+  (digits, mark) = cut_digits(word)
+  is_dashed = side is :b and (word.strip_suffix(".") else word) is "-" | "--" | "–" | "—"
+  is_dashed or (digits.to_int() == number and is_mark_of(side, mark))
+}
+
+// A reference may also hold a dash or nothing. Any other bracket is wording, and gives none.
+fn strip_reference(text: Str) -> Str? {
+  (typed, after) = (try text.strip_prefix("(")).cut(')')
+  inside = tidy(typed)
+  words = unicode.split_where(inside, c => c is ' ' | ',' | ';' | '&')
+  is_list = words.all(word => word.is_empty() or refers_to_a_lead(word))
+  if is_list or inside.chars.all(is_dash) { after } else { none }
+}
+
+fn refers_to_a_lead(word: Str) -> Bool {
+  (digits, mark) = cut_digits(word)
+  not digits.is_empty() and Side.all.any(side => is_mark_of(side, mark))
+}
+
+// If the wording touches the label, the tail has to be a full stop, as in "3(2).A small one".
+fn strip_tail(side: Side, head: Str, text: Str) -> Str? {
+  (word, after_word) = cut_word(text)
+  if is_tail_of(side, head, word) { after_word } else { text.strip_prefix(".") }
+}
+
+// "A" may also begin the wording. So a letter is only the tail's if it's written as "a." or "a)",
+// or if it touches the bracket and the head has none.
+fn is_tail_of(side: Side, head: Str, word: Str) -> Bool {
+  if not is_mark_of(side, word) { return false }
+  (before_letter, from_letter) = unicode.split_prefix_where(word, c => not unicode.is_letter(c))
+  from_letter.is_empty()
+    or from_letter.starts_with("{side.name}.")
+    or from_letter.starts_with("{side.name})")
+    or (before_letter.is_empty() and not head.chars.any(unicode.is_letter))
+}
+
+fn is_mark_of(side: Side, text: Str) -> Bool {
+  letter = unicode.trim_where(text, c => c is '.' | ')' | ':' | '\'' | '’').lower_ascii()
+  letter.is_empty() or letter == side.name
+}
+
+// The first of a row of dots isn't a full stop.
+fn strip_full_stop(text: Str) -> Str? {
+  rest = try text.strip_prefix(".")
+  if [".", " .", "…"].any(dot => rest.starts_with(dot)) { none } else { rest }
 }
 
 fn cut_word(text: Str) -> (Str, Str) {
   unicode.split_prefix_where(text, c => not c.is_space() and c is not '\u{a0}' | '(')
 }
 
-// Whether this can follow the number of that lead, as "a." or "'" can.
-fn is_mark_of(side: Side, mark: Str) -> Bool {
-  letter = unicode.trim_where(mark, c => c is '.' | ')' | ':' | '\'' | '’').lower_ascii()
-  letter.is_empty() or letter == side.name
-}
+fn cut_digits(text: Str) -> (Str, Str) { unicode.split_prefix_where(text, c => c.is_digit()) }
 
-// Whether `word` ends a label after its bracket, as in "2(1)a". "A" may also begin the wording.
-// So after a full stop, or if `mark` had the letter already, only "a." or "a)" is the label's.
-fn is_late_mark_of(side: Side, mark: Str, word: Str) -> Bool {
-  if not is_mark_of(side, word) { return false }
-  (before, letter) = unicode.split_prefix_where(word, c => not unicode.is_letter(c))
-  letter.is_empty()
-    or (before.is_empty() and not mark.chars.any(unicode.is_letter))
-    or (letter.starts_with("{side.name}.") or letter.starts_with("{side.name})"))
-}
-
-// A label may list the leads that go to it, as in "7(2, 4b)". Any other bracket is wording.
-fn strip_back_reference(text: Str) -> Str? {
-  (typed, after) = (try text.strip_prefix("(")).cut(')')
-  inside = tidy(typed)
-  labels = unicode.split_where(inside, c => c is ' ' | ',' | ';' | '&')
-  is_list = labels.all(label => label.is_empty() or is_label(label))
-  if is_list or inside.chars.all(is_dash) { after } else { none }
-}
-
-fn is_label(word: Str) -> Bool {
-  (digits, mark) = unicode.split_prefix_where(word, c => c.is_digit())
-  not digits.is_empty() and Side.all.any(side => is_mark_of(side, mark))
-}
-
-// After a space, a bracket needs the label's one full stop, as in "2 (1).", and not a row of dots.
-fn strip_spaced_reference(label: Str, text: Str) -> Str? {
-  after = try strip_back_reference(unicode.trim(text))
-  wording = try after.strip_prefix(".")
-  is_row_of_dots = [".", " .", "…"].any(dot => wording.starts_with(dot))
-  if label.has('.') or is_row_of_dots { none } else { wording }
-}
+// ## Where a lead goes
 
 // These may stand between a lead's wording and where it goes.
 const separators: List<Text> = ["→", "->", "..", ". .", "…", "\t"]
@@ -153,6 +179,8 @@ fn cut_last(text: Str, separator: Str) -> (Str, Str)? {
   at = try text.find_last_bytes(separator)
   (text[..at], text[at + separator.size..])
 }
+
+// ## An example
 
 // A short key that shows the format, and lets a newcomer try the app.
 pub const example = """
