@@ -4,8 +4,8 @@ import ../share/paths { steps_of }
 import ./account { joined }
 import ./beetles
 import ./helpers {
-  no_such_trial, path_for, refusal, stopped, trial_in_testing, trial_with_key, two_beetle_trial,
-  volunteer_in, whole,
+  no_such_trial, path_for, refusal, started_even_trial, started_forked_trial, stopped,
+  trial_with_key, volunteer_in, whole,
 }
 import ./main { play }
 import ./results
@@ -18,7 +18,7 @@ with scenarios
 test "a volunteer has one path for each beetle, which they can withdraw until closing" {
   play(() => {
     ann = joined("ann")
-    id = trial_in_testing(ann)
+    id = started_forked_trial(ann)
     bo = volunteer_in(ann, id, "bo")
     bo.send(path_for(id, 12, "1b 3a"))
     expect refusal(bo, path_for(id, 12, "1a 2b")) == "You've already sent a path for beetle 12."
@@ -42,7 +42,7 @@ test "a volunteer has one path for each beetle, which they can withdraw until cl
 test "only a volunteer can send a path, during testing, and it has to follow the key" {
   play(() => {
     ann = joined("ann")
-    (id, draft) = (trial_in_testing(ann), trial_with_key(ann))
+    (id, draft) = (started_forked_trial(ann), trial_with_key(ann))
     (bo, cy) = (volunteer_in(ann, id, "bo"), volunteer_in(ann, draft, "cy"))
     expect refusal(ann, path_for(id, 11, "1a 2a"))
       == "You know the answers, so you can't take part."
@@ -59,7 +59,7 @@ test "only a volunteer can send a path, during testing, and it has to follow the
 test "a stop has to have a reason, and be at the question that the steps lead to" {
   play(() => {
     ann = joined("ann")
-    id = two_beetle_trial(ann)
+    id = started_even_trial(ann)
     bo = volunteer_in(ann, id, "bo")
     for stop in [`{"question":2}`, `{"question":2,"reason":null}`, `{"question":2,"reason":""}`] {
       expect post_stop_after_1a(bo, id, stop) == 400
@@ -104,7 +104,7 @@ fn post_stop_after_1a(volunteer: TestClient, id: Str, stop: Str) -> Int {
 test "a stopped path is the volunteer's one path for its beetle, until they withdraw it" {
   play(() => {
     ann = joined("ann")
-    id = two_beetle_trial(ann)
+    id = started_even_trial(ann)
     bo = volunteer_in(ann, id, "bo")
     bo.send(Server.attempts.submit(id, 1, stopped("1a", 2, :missing_part, "No antennae.")))
     expect ann.send(Server.trials.one(id)).attempt_count == 1
@@ -124,7 +124,7 @@ test "a stopped path is the volunteer's one path for its beetle, until they with
 test "an identified beetle stays, until its volunteer is removed along with their paths" {
   play(() => {
     ann = joined("ann")
-    id = trial_in_testing(ann)
+    id = started_forked_trial(ann)
     bo = volunteer_in(ann, id, "bo")
     before_path = copy ann.send(Server.volunteers.roster(id)).volunteers[0]
     bo.send(path_for(id, 11, "1a 2a"))
@@ -145,7 +145,7 @@ test "when paths race the closing, just those that were accepted are kept" {
   play(() => {
     simulate(only: [], () => {
       ann = joined("ann")
-      id = trial_in_testing(ann)
+      id = started_forked_trial(ann)
       people = ["bo", "cy", "di"].map(name => volunteer_in(ann, id, name))
 
       // Each volunteer sends two different paths for one beetle, while Ann closes. One of Bo's
@@ -172,7 +172,7 @@ test "when a path races its beetle's removal, just one of them is saved" {
   set_time_limit(3m)
   play(() => {
     ann = joined("ann")
-    id = trial_in_testing(ann)
+    id = started_forked_trial(ann)
     bo = volunteer_in(ann, id, "bo")
     removal = Server.beetles.remove(id, Seen.of(ann.send(Server.beetles.list(id))[0]))
     answers = simulate(only: [], () => {
@@ -200,7 +200,7 @@ test "a path is saved once, even if the server crashes or its disk fails" {
   set_time_limit(3m)
   play(() => {
     ann = joined("ann")
-    id = trial_in_testing(ann)
+    id = started_forked_trial(ann)
     same_call = volunteer_in(ann, id, "bo").with_header("idempotency-key", "first-path")
     _ = simulate(() => same_call.post_call(path_for(id, 11, "1a 2a")))
     same_call.send(path_for(id, 11, "1a 2a"))

@@ -10,7 +10,7 @@ import ./attempts
 import ./beetles
 import ./figures { new_figure }
 import ./helpers {
-  leaving, path_for, question_id, refusal, start_testing_now, stopped, trial_in_testing,
+  leaving, path_for, question_id, refusal, start_testing_now, started_forked_trial, stopped,
   trial_with_key, volunteer_in,
 }
 import ./key_edits
@@ -40,7 +40,7 @@ test "before closing, nothing tells a volunteer or an admin a beetle's true spec
   set_time_limit(5m)
   two_worlds.run(play, worlds => {
     ann = joined("ann")
-    id = trial_in_testing(ann)
+    id = started_forked_trial(ann)
     (bo, _) = (volunteer_in(ann, id, "bo"), volunteer_in(ann, id, "zed"))
     outsiders = [copy bo, signed_in("admin"), anonymous()]
     _ = worlds.secretly_either(
@@ -68,7 +68,7 @@ test "before closing, nothing tells a volunteer whether they stopped on track" {
   set_time_limit(5m)
   two_worlds.run(play, worlds => {
     ann = joined("ann")
-    id = trial_in_testing(ann)
+    id = started_forked_trial(ann)
     (bo, _) = (volunteer_in(ann, id, "bo"), volunteer_in(ann, id, "zed"))
     _ = worlds.secretly_either(
       owner: ann,
@@ -116,7 +116,7 @@ test "before closing, nothing tells a volunteer that another has sent a path" {
   set_time_limit(5m)
   two_worlds.run(play, worlds => {
     ann = joined("ann")
-    id = trial_in_testing(ann)
+    id = started_forked_trial(ann)
     (bo, cy) = (volunteer_in(ann, id, "bo"), volunteer_in(ann, id, "cy"))
     _ = volunteer_in(ann, id, "zed")
     _ = worlds.secretly(owner: bo, outsiders: [copy cy], () => {
@@ -132,7 +132,7 @@ test "until she closes the trial, nothing tells the author which path was sent" 
   set_time_limit(5m)
   two_worlds.run(play, except: ["POST /_calls/stages/close"], scene: worlds => {
     ann = joined("ann")
-    id = trial_in_testing(ann)
+    id = started_forked_trial(ann)
     (bo, _) = (volunteer_in(ann, id, "bo"), volunteer_in(ann, id, "zed"))
     _ = worlds.secretly_either(
       owner: bo,
@@ -151,7 +151,7 @@ test "before closing, nothing tells the author or another volunteer that a path 
   set_time_limit(5m)
   two_worlds.run(play, except: ["POST /_calls/stages/close"], scene: worlds => {
     ann = joined("ann")
-    id = trial_in_testing(ann)
+    id = started_forked_trial(ann)
     (bo, cy) = (volunteer_in(ann, id, "bo"), volunteer_in(ann, id, "cy"))
     _ = volunteer_in(ann, id, "zed")
     _ = worlds.secretly_either(
@@ -181,7 +181,7 @@ test "after closing, nothing tells a volunteer whose path is whose" {
   set_time_limit(5m)
   two_worlds.run(play, worlds => {
     ann = joined("ann")
-    id = trial_in_testing(ann)
+    id = started_forked_trial(ann)
     (cy, bo, di, _) = (
       volunteer_in(ann, id, "cy"),
       volunteer_in(ann, id, "bo"),
@@ -225,7 +225,7 @@ test "closing a trial of his own tells a volunteer nothing about one that's stil
   set_time_limit(5m)
   two_worlds.run(play, worlds => {
     (ann, bo, _) = (joined("ann"), joined("bo"), joined("zed"))
-    (hers, his) = (trial_in_testing(ann), trial_in_testing(bo))
+    (hers, his) = (started_forked_trial(ann), started_forked_trial(bo))
     cy = volunteer_in(ann, hers, "cy")
     for (volunteer, author, id) in [(copy bo, copy ann, copy hers), (copy cy, copy bo, copy his)] {
       _ = volunteer.send(
@@ -254,7 +254,7 @@ test "nothing tells a stranger or an admin that a trial exists" {
 
     // If a key's first appearance is inside the secret, even in a call that changes nothing,
     // two_worlds loses step, and the worlds' random session tokens differ.
-    _ = trial_in_testing(ann)
+    _ = started_forked_trial(ann)
     outsiders = [joined("mal"), signed_in("admin")]
     created = worlds.secretly(owner: bo, outsiders: outsiders, () => {
       id = trial_with_key(ann)
@@ -286,7 +286,7 @@ test "nothing tells someone who has left what became of the trial, though they h
   set_time_limit(5m)
   two_worlds.run(play, worlds => {
     ann = joined("ann")
-    id = trial_in_testing(ann)
+    id = started_forked_trial(ann)
     (bo, cy) = (volunteer_in(ann, id, "bo"), volunteer_in(ann, id, "cy"))
     _ = joined("zed")
     ann.send(Server.loans.lend(id, [11], ann.send(Server.volunteers.roster(id)).volunteers[0].id))

@@ -51,8 +51,8 @@ pub fn start_testing_now(author: TestClient, id: Str) {
   author.send(Server.stages.start_testing(id, Seen.of(author.send(Server.key_edits.current(id)))))
 }
 
-// The key is `forked_key`, and beetles 11, 12, 13 and 14 are species A, B, C and D.
-pub fn trial_in_testing(author: TestClient) -> Text {
+// It's in testing, with `forked_key` and no paths. Beetles 11 to 14 are species A to D.
+pub fn started_forked_trial(author: TestClient) -> Text {
   id = trial_with_key(author)
   for index, species in forked_key().species() {
     author.send(Server.beetles.add(id, 11 + index, species))
@@ -80,8 +80,8 @@ pub fn stopped(labels: Str, question: Int, reason: Reason, note: Str = "") -> An
 // 1 goes to 2 or 3, 2 ends at A or B, and 3 ends at C or D.
 pub const even_key = "1. X → 2\n- Y → 3\n2. X → A\n- Y → B\n3. X → C\n- Y → D"
 
-// It's in testing. Beetle 1 is A, and beetle 2 is C.
-pub fn two_beetle_trial(author: TestClient, text: Str = even_key) -> Text {
+// It's in testing, with no paths. Beetle 1 is A, and beetle 2 is C. `text` can move the species.
+pub fn started_even_trial(author: TestClient, text: Str = even_key) -> Text {
   id = trial_with_key(author, key_text.parse(text))
   for (number, species) in [(1, "A"), (2, "C")] {
     author.send(Server.beetles.add(id, number, species))
@@ -91,13 +91,13 @@ pub fn two_beetle_trial(author: TestClient, text: Str = even_key) -> Text {
   id
 }
 
-pub data TestedTrial { id: Text, ann: TestClient, bo: TestClient }
+pub data TrialWithPaths { id: Text, ann: TestClient, bo: TestClient }
 
-// Ann's trial, still open, with ten attempts. Worked out by hand, four are correct, and the
+// Ann's `started_forked_trial`, still open. Worked out by hand, four paths are correct, and the
 // questions' wrong turns are 2 of 10, 1 of 3, 3 of 5 and 0 of 1.
-pub fn tested_trial() -> TestedTrial {
+pub fn forked_trial_with_ten_paths() -> TrialWithPaths {
   ann = joined("ann")
-  id = trial_in_testing(ann)
+  id = started_forked_trial(ann)
   (bo, cy, di) =
     (volunteer_in(ann, id, "bo"), volunteer_in(ann, id, "cy"), volunteer_in(ann, id, "di"))
   bo.send(path_for(id, 11, "1b 3b 4b"))  // This is A's second place in the key.
@@ -108,24 +108,28 @@ pub fn tested_trial() -> TestedTrial {
   bo.send(path_for(id, 13, "1b 3a?", "It's worn."))
   cy.send(path_for(id, 13, "1a 2b"))
   for person in [copy bo, cy, di] { person.send(path_for(id, 14, "1b 3a")) }
-  TestedTrial { id, ann, bo }
+  TrialWithPaths { id, ann, bo }
 }
 
-// Ann's `two_beetle_trial`, still open. Each list has what each person sent for that beetle, and
-// the first person is Bo.
-pub fn tried(first_beetle: [Answer], second_beetle: [Answer], text: Str = even_key) -> TestedTrial {
+// Ann's `started_even_trial`, still open. Each list has what each person sent for that beetle,
+// and the first person is Bo.
+pub fn even_trial_with_paths(
+  first_beetle: [Answer],
+  second_beetle: [Answer],
+  text: Str = even_key,
+) -> TrialWithPaths {
   ann = joined("ann")
-  id = two_beetle_trial(ann, text)
+  id = started_even_trial(ann, text)
   names =
     ["bo", "cy", "di", "ed", "flo", "gil", "hal"][..max(first_beetle.size, second_beetle.size)]
   people = names.map(name => volunteer_in(ann, id, name))
   for at, answer in first_beetle { people[at].send(Server.attempts.submit(id, 1, answer)) }
   for at, answer in second_beetle { people[at].send(Server.attempts.submit(id, 2, answer)) }
-  TestedTrial { id, ann, bo: people[0] }
+  TrialWithPaths { id, ann, bo: people[0] }
 }
 
 // Closes the trial, and opens its results for Ann.
-pub fn results_of(trial: TestedTrial) -> BrowserTab {
+pub fn results_of(trial: TrialWithPaths) -> BrowserTab {
   trial.ann.send(Server.stages.close(trial.id))
   trial.ann.open_tab("/trials/{trial.id}/results")
 }

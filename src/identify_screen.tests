@@ -3,7 +3,7 @@ import server/scenarios { TestClient, becomes_true, wait }
 import ../share/paths { steps_of }
 import ./account { joined, sign_in_by_form }
 import ./attempts { Answer }
-import ./helpers { stopped, trial_in_testing, two_beetle_trial, volunteer_in, whole }
+import ./helpers { started_even_trial, started_forked_trial, stopped, volunteer_in, whole }
 import ./loans
 import ./main { play }
 import ./stages
@@ -27,7 +27,7 @@ fn drawer(tab: BrowserTab, heading: Str) -> List<Text> {
 test "a volunteer keys out a beetle, changing their mind on the way" {
   play(() => {
     ann = joined("ann")
-    id = trial_in_testing(ann)
+    id = started_forked_trial(ann)
     bo = volunteer_in(ann, id, "bo")
     ann.send(
       Server.loans.lend(id, [12, 13], ann.send(Server.volunteers.roster(id)).volunteers[0].id)
@@ -56,7 +56,7 @@ test "a volunteer keys out a beetle, changing their mind on the way" {
 test "the keyboard answers too, and a double click answers only one question" {
   play(() => {
     ann = joined("ann")
-    id = trial_in_testing(ann)
+    id = started_forked_trial(ann)
     tab = volunteer_in(ann, id, "bo").open_tab("/trials/{id}/identify/11")
     tab.double_click(css(".lead:last-child .choice"))
     expect tab.texts(css(".trail b")) == ["1b"]
@@ -68,7 +68,7 @@ test "the keyboard answers too, and a double click answers only one question" {
 test "a volunteer withdraws a path, and starts again from the first question" {
   play(() => {
     ann = joined("ann")
-    id = trial_in_testing(ann)
+    id = started_forked_trial(ann)
     bo = volunteer_in(ann, id, "bo")
     tab = ready_to_send(bo, id)
     tab.click("Send this path")
@@ -84,7 +84,7 @@ test "a volunteer withdraws a path, and starts again from the first question" {
 test "a volunteer thinks again about stopping, then stops, and later withdraws that path" {
   play(() => {
     ann = joined("ann")
-    id = two_beetle_trial(ann)
+    id = started_even_trial(ann)
     bo = volunteer_in(ann, id, "bo")
     tab = bo.open_tab("/trials/{id}/identify/1")
     choose(tab, "1a")
@@ -125,7 +125,7 @@ test "a volunteer thinks again about stopping, then stops, and later withdraws t
 test "a volunteer can stop at the first question, but not until they've picked a reason" {
   play(() => {
     ann = joined("ann")
-    id = two_beetle_trial(ann)
+    id = started_even_trial(ann)
     bo = volunteer_in(ann, id, "bo")
     tab = bo.open_tab("/trials/{id}/identify/1")
     tab.click("I'm unsure about this one")
@@ -142,7 +142,7 @@ test "a volunteer can stop at the first question, but not until they've picked a
 test "the keyboard stops too, and takes no lead while a reason is being asked for" {
   play(() => {
     ann = joined("ann")
-    id = two_beetle_trial(ann)
+    id = started_even_trial(ann)
     bo = volunteer_in(ann, id, "bo")
     tab = bo.open_tab("/trials/{id}/identify/1")
     for pressed in ["b", "c", "a", "b", "u", "backspace"] { tab.press(pressed) }
@@ -161,7 +161,7 @@ test "the keyboard stops too, and takes no lead while a reason is being asked fo
 test "going back to an earlier question gives up the stop" {
   play(() => {
     ann = joined("ann")
-    id = two_beetle_trial(ann)
+    id = started_even_trial(ann)
     tab = volunteer_in(ann, id, "bo").open_tab("/trials/{id}/identify/1")
     for pressed in ["a", "c"] { tab.press(pressed) }
     tab.click("Back to question 1")
@@ -172,7 +172,7 @@ test "going back to an earlier question gives up the stop" {
 test "each beetle keeps its own unsent steps" {
   play(() => {
     ann = joined("ann")
-    id = trial_in_testing(ann)
+    id = started_forked_trial(ann)
     tab = ready_to_send(volunteer_in(ann, id, "bo"), id)
     for (beetle, steps) in [("No. 12", 0), ("No. 11", 2)] {
       tab.click("← Ladybirds")
@@ -185,7 +185,7 @@ test "each beetle keeps its own unsent steps" {
 test "a volunteer whose browser stores nothing can still send a path" {
   play(() => {
     ann = joined("ann")
-    id = trial_in_testing(ann)
+    id = started_forked_trial(ann)
     bo = volunteer_in(ann, id, "bo")
     tab = bo.open_tab("/trials/{id}/identify/11")
     tab.set_storage_full(true)
@@ -198,7 +198,7 @@ test "a volunteer whose browser stores nothing can still send a path" {
 test "a path is sent once, whatever the network does" {
   play(() => {
     ann = joined("ann")
-    id = trial_in_testing(ann)
+    id = started_forked_trial(ann)
     tab = ready_to_send(volunteer_in(ann, id, "bo"), id)
     tab.set_network(each(:lost_request(1), :lost_reply(1), :repeat(5s)))
     tab.click("Send this path")
@@ -211,7 +211,7 @@ test "a path is sent once, whatever the network does" {
 test "a volunteer whose path arrives after closing is told so" {
   play(() => {
     ann = joined("ann")
-    id = trial_in_testing(ann)
+    id = started_forked_trial(ann)
     tab = ready_to_send(volunteer_in(ann, id, "bo"), id)
     tab.set_network(:late_request(2s))
     tab.click("Send this path")
@@ -224,7 +224,7 @@ test "a volunteer whose path arrives after closing is told so" {
 test "the next volunteer at a shared computer can't go back to the last one's path" {
   play(() => {
     ann = joined("ann")
-    id = trial_in_testing(ann)
+    id = started_forked_trial(ann)
     (bo, _) = (volunteer_in(ann, id, "bo"), volunteer_in(ann, id, "cy"))
     tab = ready_to_send(bo, id)
     tab.click("Send this path")
@@ -249,7 +249,7 @@ fn left_on_the_computer(tab: BrowserTab) -> List<Text> {
 test "no answer leaves a trace that the next person at the computer could read" {
   play(() => {
     ann = joined("ann")
-    id = trial_in_testing(ann)
+    id = started_forked_trial(ann)
     (bo, _) = (volunteer_in(ann, id, "bo"), volunteer_in(ann, id, "cy"))
     tab = bo.open_tab("/trials/{id}/identify/11")
     before = left_on_the_computer(tab)
@@ -269,7 +269,7 @@ test "no answer leaves a trace that the next person at the computer could read" 
 test "the next person at the computer can't tell that a volunteer stopped, or was about to" {
   play(() => {
     ann = joined("ann")
-    id = trial_in_testing(ann)
+    id = started_forked_trial(ann)
     (bo, _) = (volunteer_in(ann, id, "bo"), volunteer_in(ann, id, "cy"))
     tab = bo.open_tab("/trials/{id}/identify/11")
     before = left_on_the_computer(tab)

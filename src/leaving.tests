@@ -4,8 +4,9 @@ import server/scenarios { becomes_true, wait }
 import ./account { joined }
 import ./beetles
 import ./helpers {
-  TestedTrial, leaving, new_trial, no_such_trial, path_for, results_of, start_testing_now, stopped,
-  trial_with_key, tried, two_beetle_trial, volunteer_in, volunteer_names, whole,
+  TrialWithPaths, even_trial_with_paths, new_trial, no_such_trial, path_for, results_of,
+  start_testing_now, started_even_trial, stopped, trial_with_key, volunteer_in, volunteer_names,
+  whole,
 }
 import ./loans
 import ./main { play }
@@ -32,7 +33,7 @@ fn shows_no_trials(tab: BrowserTab) -> Bool {
 }
 
 // The author's numbers of paths and of volunteers.
-fn counts(trial: TestedTrial) -> (Int, Int) {
+fn counts(trial: TrialWithPaths) -> (Int, Int) {
   summary = trial.ann.send(Server.trials.one(trial.id))
   (summary.attempt_count, summary.volunteer_count)
 }
@@ -55,7 +56,10 @@ test "a volunteer leaves a draft, and is then told that there's no such trial" {
 
 test "leaving discards whole and stopped paths, and cancelling changes nothing" {
   play(() => {
-    trial = tried([whole("1a 2b"), whole("1a 2a")], [stopped("1b", 3, :neither_fits, "Odd.")])
+    trial = even_trial_with_paths(
+      [whole("1a 2b"), whole("1a 2a")],
+      [stopped("1b", 3, :neither_fits, "Odd.")],
+    )
     tab = trial.bo.open_tab("/trials/{trial.id}")
     question = ["This discards your 2 paths, notes and all. {way_back}"]
     expect ask_to_leave(tab) == question
@@ -79,7 +83,7 @@ test "leaving discards whole and stopped paths, and cancelling changes nothing" 
 test "a beetle stays lent to someone who leaves, and they can come back and start it afresh" {
   play(() => {
     ann = joined("ann")
-    id = two_beetle_trial(ann)
+    id = started_even_trial(ann)
     tab = volunteer_in(ann, id, "bo").open_tab("/trials/{id}")
     roster = ann.send(Server.volunteers.roster(id))
     ann.send(Server.loans.lend(id, [2], roster.volunteers[0].id))
@@ -106,7 +110,7 @@ fn key_out_beetle_2(tab: BrowserTab, last_lead: Str) {
 
 test "a path that's sent while they're being asked keeps them in, until they're asked again" {
   play(() => {
-    trial = tried([whole("1a 2a")], [])
+    trial = even_trial_with_paths([whole("1a 2a")], [])
     tab = trial.bo.open_tab("/trials/{trial.id}")
     expect ask_to_leave(tab) == ["This discards your 1 path, notes and all. {way_back}"]
     trial.bo.send(path_for(trial.id, 2, "1b 3a"))
@@ -122,7 +126,7 @@ test "a path that's sent while they're being asked keeps them in, until they're 
 
 test "neither a path from before they were asked, nor anyone else's change, keeps them in" {
   play(() => {
-    trial = tried([whole("1a 2a")], [])
+    trial = even_trial_with_paths([whole("1a 2a")], [])
     (id, ann) = (trial.id, trial.ann)
     tab = trial.bo.open_tab("/trials/{id}")
     trial.bo.send(path_for(id, 2, "1b 3a"))
@@ -138,7 +142,7 @@ test "neither a path from before they were asked, nor anyone else's change, keep
 
 test "they're taken to their list even if the reply is lost" {
   play(() => {
-    trial = tried([whole("1a 2a")], [])
+    trial = even_trial_with_paths([whole("1a 2a")], [])
     tab = trial.bo.open_tab("/trials/{trial.id}")
     _ = ask_to_leave(tab)
     tab.set_network(:lost_reply(each(1, 3)))
@@ -151,7 +155,7 @@ test "they're taken to their list even if the reply is lost" {
 test "the author isn't offered a way to leave" {
   play(() => {
     ann = joined("ann")
-    (draft, testing, closed) = (new_trial(ann), two_beetle_trial(ann), two_beetle_trial(ann))
+    (draft, testing, closed) = (new_trial(ann), started_even_trial(ann), started_even_trial(ann))
     ann.send(Server.stages.close(closed))
     for id in [draft, testing, closed] {
       tab = ann.open_tab("/trials/{id}")
@@ -163,7 +167,7 @@ test "the author isn't offered a way to leave" {
 
 test "once the trial closes, a volunteer who has paths is told why they can't leave" {
   play(() => {
-    trial = tried([whole("1a 2a")], [])
+    trial = even_trial_with_paths([whole("1a 2a")], [])
     tab = trial.bo.open_tab("/trials/{trial.id}")
     _ = ask_to_leave(tab)
     trial.ann.send(Server.stages.close(trial.id))
@@ -184,7 +188,7 @@ test "once the trial closes, a volunteer who has paths is told why they can't le
 
 test "a volunteer who has no paths leaves a closed trial, and is warned that it's for good" {
   play(() => {
-    trial = tried([whole("1a 2a")], [])
+    trial = even_trial_with_paths([whole("1a 2a")], [])
     cy = volunteer_in(trial.ann, trial.id, "cy")
     trial.ann.send(Server.stages.close(trial.id))
     tab = cy.open_tab("/trials/{trial.id}")
@@ -196,7 +200,7 @@ test "a volunteer who has no paths leaves a closed trial, and is warned that it'
 
 test "a closing while they're being asked keeps them in, until they've been warned" {
   play(() => {
-    trial = tried([whole("1a 2a")], [])
+    trial = even_trial_with_paths([whole("1a 2a")], [])
     (id, ann) = (trial.id, trial.ann)
     cy = volunteer_in(ann, id, "cy")
     tab = cy.open_tab("/trials/{id}")

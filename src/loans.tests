@@ -4,7 +4,7 @@ import server/scenarios
 import ./account { joined }
 import ./attempts
 import ./beetles
-import ./helpers { refusal, trial_in_testing, volunteer_in }
+import ./helpers { refusal, started_forked_trial, volunteer_in }
 import ./main { play }
 import ./stages
 import ./volunteers
@@ -14,7 +14,7 @@ with scenarios
 test "an author lends some beetles, and takes one back after closing" with test_tabs {
   play(() => {
     ann = joined("ann")
-    id = trial_in_testing(ann)
+    id = started_forked_trial(ann)
     (bo, cy) = (volunteer_in(ann, id, "bo"), volunteer_in(ann, id, "cy"))
     tab = ann.open_tab("/trials/{id}/beetles")
     for number in ["12", "14"] { tab.click(in_row(number, css("input[type=checkbox]"))) }
@@ -35,7 +35,7 @@ test "an author lends some beetles, and takes one back after closing" with test_
 test "a loan needs a real beetle and a volunteer, and goes when the beetle does" {
   play(() => {
     ann = joined("ann")
-    id = trial_in_testing(ann)
+    id = started_forked_trial(ann)
     _ = volunteer_in(ann, id, "bo")
     bo_id = copy ann.send(Server.volunteers.roster(id)).volunteers[0].id
     expect refusal(ann, Server.loans.lend(id, [11], "nobody"))

@@ -7,7 +7,7 @@ import ../share/paths { Reason, Step, Stop, steps_of }
 import ./account { joined }
 import ./attempts { Answer }
 import ./beetles
-import ./helpers { leaving, refusal, trial_in_testing }
+import ./helpers { leaving, refusal, started_forked_trial }
 import ./main { play }
 import ./report { BeetleResult, Confusion, Entry, QuestionResult, Report }
 import ./results { MarkedAttempt }
@@ -202,7 +202,7 @@ test "two trials on one server each agree with the model" (actions: Actions) wit
     ann = joined("ann")
     cast = Cast {
       people: Person.all.map(person => joined(person.name)),
-      ids: [trial_in_testing(ann), trial_in_testing(ann)],
+      ids: [started_forked_trial(ann), started_forked_trial(ann)],
       ann,
     }
 

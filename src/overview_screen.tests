@@ -1,7 +1,7 @@
 import test_tabs { css }
 import server/scenarios { becomes_true }
 import ./beetles
-import ./helpers { path_for, tested_trial, volunteer_in }
+import ./helpers { forked_trial_with_ten_paths, path_for, volunteer_in }
 import ./loans
 import ./main { play }
 import ./stages
@@ -12,7 +12,7 @@ with scenarios, test_tabs
 
 test "the author follows the testing as paths come in" {
   play(() => {
-    trial = tested_trial()
+    trial = forked_trial_with_ten_paths()
     (id, ann) = (trial.id, trial.ann)
     _ = volunteer_in(ann, id, "ed")
     for number in [15, 16] { ann.send(Server.beetles.add(id, number, "A")) }
@@ -33,7 +33,7 @@ test "the author follows the testing as paths come in" {
 
 test "the first screen counts all the paths for the author, and their own for a volunteer" {
   play(() => {
-    trial = tested_trial()
+    trial = forked_trial_with_ten_paths()
     trial.ann.send(Server.beetles.add(trial.id, 15, "A"))
     expect trial.ann.open_tab("/").texts(css(".trial-card p"))
       == ["5 beetles · 3 volunteers · 10 paths"]
@@ -44,7 +44,7 @@ test "the first screen counts all the paths for the author, and their own for a 
 
 test "a volunteer's open page shows how their own paths did once the trial closes" {
   play(() => {
-    trial = tested_trial()
+    trial = forked_trial_with_ten_paths()
     tab = trial.bo.open_tab("/trials/{trial.id}")
     expect not tab.is_visible("Results")
     trial.ann.send(Server.stages.close(trial.id))
@@ -59,7 +59,7 @@ test "a volunteer's open page shows how their own paths did once the trial close
 
 test "the author downloads every path, and a note can't run as a formula" {
   play(() => {
-    trial = tested_trial()
+    trial = forked_trial_with_ten_paths()
     volunteer_in(trial.ann, trial.id, "ed").send(path_for(trial.id, 14, "1b 3b 4a", "=1+1"))
     trial.ann.send(Server.stages.close(trial.id))
     tab = trial.ann.open_tab("/trials/{trial.id}")
@@ -75,7 +75,7 @@ test "the author downloads every path, and a note can't run as a formula" {
 
 test "the next draft has the key, but no beetles or volunteers, and leaves the old one frozen" {
   play(() => {
-    trial = tested_trial()
+    trial = forked_trial_with_ten_paths()
     trial.ann.send(Server.stages.close(trial.id))
     tab = trial.ann.open_tab("/trials/{trial.id}")
     tab.click("Start the next draft")

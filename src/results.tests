@@ -2,7 +2,7 @@ import calls { Edit }
 import server/scenarios { kill, start }
 import ./account { joined, signed_in }
 import ./beetles
-import ./helpers { no_such_trial, refusal, tested_trial }
+import ./helpers { forked_trial_with_ten_paths, no_such_trial, refusal }
 import ./main { play }
 import ./stages
 
@@ -10,7 +10,7 @@ with scenarios
 
 test "nobody sees results before closing, and strangers never do" {
   play(() => {
-    trial = tested_trial()
+    trial = forked_trial_with_ten_paths()
     for person in [copy trial.ann, copy trial.bo] {
       sealed = "The results are sealed until the trial closes."
       expect refusal(person, Server.results.summary(trial.id)) == sealed
@@ -28,7 +28,7 @@ test "nobody sees results before closing, and strangers never do" {
 
 test "everyone gets the same results, even after a restart, but only the author gets names" {
   play(() => {
-    trial = tested_trial()
+    trial = forked_trial_with_ten_paths()
     trial.ann.send(Server.stages.close(trial.id))
     authors_report = trial.ann.send(Server.results.summary(trial.id))
     kill()
@@ -43,7 +43,7 @@ test "everyone gets the same results, even after a restart, but only the author 
 
 test "paths are marked against a species that was corrected after they were sent" {
   play(() => {
-    trial = tested_trial()
+    trial = forked_trial_with_ten_paths()
     _ = trial.ann.send(Server.beetles.correct(trial.id, 14, Edit.of("D", "C")))
     trial.ann.send(Server.stages.close(trial.id))
     expect trial.ann.send(Server.results.summary(trial.id)).beetles[3].correct == 3

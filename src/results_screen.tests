@@ -4,8 +4,8 @@ import ../share/key_text
 import ./account { joined }
 import ./beetles
 import ./helpers {
-  path_for, results_of, start_testing_now, tested_trial, trial_in_testing, trial_with_key, tried,
-  volunteer_in, whole,
+  even_trial_with_paths, forked_trial_with_ten_paths, path_for, results_of, start_testing_now,
+  started_forked_trial, trial_with_key, volunteer_in, whole,
 }
 import ./main { play }
 import ./stages
@@ -14,7 +14,7 @@ with scenarios, test_tabs
 
 test "the results show the figures that were worked out by hand" {
   play(() => {
-    trial = tested_trial()
+    trial = forked_trial_with_ten_paths()
     trial.ann.send(Server.stages.close(trial.id))
     tab = trial.ann.open_tab("/trials/{trial.id}")
     tab.click("Results")
@@ -42,7 +42,7 @@ test "the results show the figures that were worked out by hand" {
 
 // Beetle 1 is A and beetle 2 is C. Each list has the path that each person sent for that beetle.
 fn results_for(first_beetle: [Str], second_beetle: [Str]) -> BrowserTab {
-  results_of(tried(first_beetle.map(whole), second_beetle.map(whole)))
+  results_of(even_trial_with_paths(first_beetle.map(whole), second_beetle.map(whole)))
 }
 
 fn ranking(tab: BrowserTab) -> List<Text> { tab.texts(css(".misleading .row > *")) }
@@ -74,7 +74,7 @@ test "a question with few attempts can still come first" {
 
 test "the map marks the leads that were wrongly taken, and opens a question" {
   play(() => {
-    trial = tested_trial()
+    trial = forked_trial_with_ten_paths()
     trial.ann.send(Server.stages.close(trial.id))
     tab = trial.ann.open_tab("/trials/{trial.id}/results")
     expect tab.texts(css(".tip")) == ["A", "B", "C", "D", "A"]
@@ -90,7 +90,7 @@ test "the map marks the leads that were wrongly taken, and opens a question" {
 
 test "a pair that's confused both ways is counted once" {
   play(() => {
-    trial = tested_trial()
+    trial = forked_trial_with_ten_paths()
     volunteer_in(trial.ann, trial.id, "ed").send(path_for(trial.id, 13, "1b 3b 4a"))
     trial.ann.send(Server.stages.close(trial.id))
     tab = trial.ann.open_tab("/trials/{trial.id}/results")
@@ -104,7 +104,7 @@ test "a pair that's confused both ways is counted once" {
 
 test "a question's screen leaves out the attempts that were already lost" {
   play(() => {
-    trial = tested_trial()
+    trial = forked_trial_with_ten_paths()
     trial.ann.send(Server.stages.close(trial.id))
     tab = trial.ann.open_tab("/trials/{trial.id}/results")
     tab.click("Question 3")
@@ -121,7 +121,7 @@ test "a question's screen leaves out the attempts that were already lost" {
 
 test "an attempt that doubted a question but went wrong later isn't listed as misled by it" {
   play(() => {
-    trial = tested_trial()
+    trial = forked_trial_with_ten_paths()
     volunteer_in(trial.ann, trial.id, "ed").send(path_for(trial.id, 14, "1b? 3a"))
     trial.ann.send(Server.stages.close(trial.id))
     tab = trial.ann.open_tab("/trials/{trial.id}/results/questions/1")
@@ -158,7 +158,7 @@ test "a long ranking shows its first five until it's opened" {
 
 test "a beetle's screen marks each path's first wrong turn" {
   play(() => {
-    trial = tested_trial()
+    trial = forked_trial_with_ten_paths()
     trial.ann.send(Server.stages.close(trial.id))
     tab = trial.bo.open_tab("/trials/{trial.id}/results")
     tab.click("No. 12")
@@ -173,7 +173,7 @@ test "a beetle's screen marks each path's first wrong turn" {
 test "a trial with no attempts says so, and so does one with no mistakes" {
   play(() => {
     ann = joined("ann")
-    (unused, perfect) = (trial_in_testing(ann), trial_in_testing(ann))
+    (unused, perfect) = (started_forked_trial(ann), started_forked_trial(ann))
     volunteer_in(ann, perfect, "bo").send(path_for(perfect, 12, "1a 2b"))
     for id in [copy unused, copy perfect] { ann.send(Server.stages.close(id)) }
     tab = ann.open_tab("/trials/{unused}/results")

@@ -11,7 +11,7 @@ import ./account { joined }
 import ./attempts
 import ./beetles
 import ./helpers {
-  new_trial, question_id, refusal, start_testing_now, trial_in_testing, trial_with_key,
+  new_trial, question_id, refusal, start_testing_now, started_forked_trial, trial_with_key,
   volunteer_in, whole,
 }
 import ./key_edits
@@ -110,7 +110,7 @@ test "a trial that froze with two spellings carries on, and its next draft repor
 test "once testing starts, no call changes the key" {
   play(() => {
     ann = joined("ann")
-    id = trial_in_testing(ann)
+    id = started_forked_trial(ann)
     if each(false, true) { ann.send(Server.stages.close(id)) }
     (seen, blank) = (Seen.of(forked_key()), QuestionFields {})
     erasing = Edit.of(key_text.write(forked_key()), "")
@@ -157,7 +157,7 @@ test "a trial can't skip a stage or go back, and its beetles are fixed once it's
     ann = joined("ann")
     expect refusal(ann, Server.stages.close(new_trial(ann))) == "Testing hasn't started yet."
 
-    id = trial_in_testing(ann)
+    id = started_forked_trial(ann)
     ann.send(Server.beetles.add(id, 50, "A"))
     _ = ann.send(Server.beetles.correct(id, 50, Edit.of("A", "B")))
     ann.send(Server.stages.close(id))

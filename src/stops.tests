@@ -3,7 +3,7 @@ import calls { Edit }
 import test_tabs { BrowserTab, css }
 import server/scenarios
 import ./beetles
-import ./helpers { TestedTrial, even_key, results_of, stopped, tried, whole }
+import ./helpers { TrialWithPaths, even_key, even_trial_with_paths, results_of, stopped, whole }
 import ./main { play }
 import ./results
 import ./stages
@@ -11,8 +11,8 @@ import ./stages
 with scenarios, test_tabs
 
 // Two of its attempts are correct, two are astray and three are stuck.
-fn mixed_trial() -> TestedTrial {
-  tried(
+fn mixed_trial() -> TrialWithPaths {
+  even_trial_with_paths(
     [
       whole("1a 2a"),
       whole("1a 2b"),
@@ -88,7 +88,7 @@ test "a question's screen counts its stuck attempts by reason, and not those tha
 test "of two questions with the same score, the one with more blamed attempts comes first" {
   play(() => {
     stops = [stopped("1b", 3, :missing_part), stopped("1b", 3, :both_fit)]
-    trial = tried([whole("1a 2b")], stops + List.filled(5, whole("1b 3a")))
+    trial = even_trial_with_paths([whole("1a 2b")], stops + List.filled(5, whole("1b 3a")))
     tab = results_of(trial)
     expect ranking(tab) == [
       "Question 3", "2 of 7", "29%", "0 wrong turns and 2 stuck",
@@ -101,7 +101,7 @@ test "of two questions with the same score, the one with more blamed attempts co
 test "an attempt is stuck even at a question whose leads both reach its species" {
   play(() => {
     text = even_key.replace("C", "A").replace("D", "C")
-    tab = results_of(tried([stopped("", 1, :both_fit), whole("1b 3a")], [], text))
+    tab = results_of(even_trial_with_paths([stopped("", 1, :both_fit), whole("1b 3a")], [], text))
     expect ranking(tab)
       == ["Question 1", "Few attempts", "1 of 2", "50%", "0 wrong turns and 1 stuck"]
     expect tab.is_visible("No species were confused.")
@@ -114,7 +114,9 @@ test "the hint about a wrong label leaves out the attempts that stopped" {
   play(() => {
     said_b = each(3, 2)
     stops = List.filled(3, stopped("1a", 2, :missing_part))
-    tab = results_of(tried(List.filled(said_b, whole("1a 2b")) + [whole("1a 2a")] + stops, []))
+    tab = results_of(
+      even_trial_with_paths(List.filled(said_b, whole("1a 2b")) + [whole("1a 2a")] + stops, [])
+    )
     expect (tab.texts(css(".misleading .count")), tab.texts(css(".rival")))
       == if said_b == 3 {
         (["6 of 7"], ["Most said B, so check its label too."])
@@ -126,7 +128,7 @@ test "the hint about a wrong label leaves out the attempts that stopped" {
 
 test "correcting a beetle's species can make an astray stop a stuck one, and a stop isn't a doubt" {
   play(() => {
-    trial = tried([stopped("1b?", 3, :neither_fits)], [])
+    trial = even_trial_with_paths([stopped("1b?", 3, :neither_fits)], [])
     is_corrected = each(false, true)
     if is_corrected {
       _ = trial.ann.send(Server.beetles.correct(trial.id, 1, Edit.of("A", "D")))
@@ -176,7 +178,7 @@ test "a beetle's screen says where each path stopped, why, and whether it was st
 
 test "a volunteer's stuck path isn't counted among those that came to the right species" {
   play(() => {
-    trial = tried([stopped("1a", 2, :both_fit)], [whole("1b 3a")])
+    trial = even_trial_with_paths([stopped("1a", 2, :both_fit)], [whole("1b 3a")])
     _ = results_of(trial)
     tab = trial.bo.open_tab("/trials/{trial.id}")
     expect tab.is_visible("The key took you to the right species in 1 of 2.")

@@ -1,7 +1,7 @@
 import test_tabs { css, open_tab }
 import server/scenarios { anonymous, kill, start, wait }
 import ./account { join_by_form, joined, signed_in }
-import ./helpers { new_trial, no_such_trial, refusal, trial_in_testing }
+import ./helpers { new_trial, no_such_trial, refusal, started_forked_trial }
 import ./main { play }
 import ./stages
 
@@ -69,7 +69,7 @@ test "a stranger, or even an admin, can't tell a trial from one that doesn't exi
 test "one account can't go on copying a key until the server is full" {
   play(() => {
     mal = joined("mal")
-    id = trial_in_testing(mal)
+    id = started_forked_trial(mal)
     mal.send(Server.stages.close(id))
     for _ in 0..30 { _ = mal.post_call(Server.trials.revise(id)) }
     expect mal.send(Server.trials.mine()).size == 20

@@ -4,8 +4,8 @@ import server/scenarios { becomes_true, kill, start }
 import ./account { join_by_form, joined }
 import ./attempts
 import ./helpers {
-  leaving, new_trial, no_such_trial, path_for, refusal, tested_trial, two_beetle_trial,
-  volunteer_in, volunteer_names, whole,
+  forked_trial_with_ten_paths, leaving, new_trial, no_such_trial, path_for, refusal,
+  started_even_trial, volunteer_in, volunteer_names, whole,
 }
 import ./main { play }
 import ./results
@@ -68,7 +68,7 @@ test "joining twice is harmless, and an author can't join her own trial" {
 test "a volunteer leaves just one trial, and can't come back by a link that was replaced" {
   play(() => {
     ann = joined("ann")
-    (first, second) = (two_beetle_trial(ann), two_beetle_trial(ann))
+    (first, second) = (started_even_trial(ann), started_even_trial(ann))
     bo = volunteer_in(ann, first, "bo")
     codes = [first, second].map(id => ann.send(Server.volunteers.roster(id)).invitation_code)
     _ = bo.send(Server.volunteers.join(codes[1]))
@@ -91,7 +91,7 @@ test "a volunteer leaves just one trial, and can't come back by a link that was 
 test "the author can't leave, and a stranger or someone who has left is told of no such trial" {
   play(() => {
     (ann, mal) = (joined("ann"), joined("mal"))
-    id = two_beetle_trial(ann)
+    id = started_even_trial(ann)
     (bo, cy) = (volunteer_in(ann, id, "bo"), volunteer_in(ann, id, "cy"))
     for person in [copy bo, cy] { person.send(path_for(id, 1, "1a 2a")) }
     bo.send(leaving(id, 1))
@@ -113,7 +113,7 @@ test "the author can't leave, and a stranger or someone who has left is told of 
 
 test "a volunteer only leaves with the number of paths that they were told of" {
   play(() => {
-    trial = tested_trial()
+    trial = forked_trial_with_ten_paths()
     for path_count in [-1, 0, 3, 5, 10] {
       expect refusal(trial.bo, leaving(trial.id, path_count)).contains("has changed")
     }
@@ -127,7 +127,7 @@ test "a volunteer only leaves with the number of paths that they were told of" {
 
 test "after closing, only a volunteer who has no paths can leave, so the results don't change" {
   play(() => {
-    trial = tested_trial()
+    trial = forked_trial_with_ten_paths()
     (id, ann) = (trial.id, trial.ann)
     ed = volunteer_in(ann, id, "ed")
     code = ann.send(Server.volunteers.roster(id)).invitation_code
@@ -157,7 +157,7 @@ test "when leaving races a new path and the closing, no accepted path is lost" {
   set_time_limit(3m)
   play(() => {
     ann = joined("ann")
-    id = two_beetle_trial(ann)
+    id = started_even_trial(ann)
     (bo, cy) = (volunteer_in(ann, id, "bo"), volunteer_in(ann, id, "cy"))
     for person in [copy bo, copy cy] { person.send(path_for(id, 1, "1a 2a")) }
     allowed = simulate(only: [], () => {
