@@ -5,7 +5,9 @@ import server/two_worlds
 import ../share/question_fields { LeadFields, QuestionFields }
 import ./account { joined, signed_in }
 import ./figures { new_figure }
-import ./helpers { leaving, new_trial, path_for, question_id, start_testing_now }
+import ./helpers {
+  invitation_code, leaving, new_trial, path_for, question_id, start_testing_now, volunteer_named,
+}
 import ./main { play }
 import ./people { invited }
 import ./key_edits
@@ -105,9 +107,9 @@ fn run_trial(author: TestClient, volunteer: TestClient, name: Str) -> Text {
   _ = author.send(Server.key_edits.set_text(id, Edit.of("", text)))
   for number in [1, 2] { author.send(Server.beetles.add(id, number, "{name} major")) }
 
-  code = author.send(Server.volunteers.roster(id)).invitation_code
+  code = invitation_code(author, id)
   _ = volunteer.send(Server.volunteers.join(code))
-  listed = copy author.send(Server.volunteers.roster(id)).volunteers[0]
+  listed = volunteer_named(author, id, "helper-{name}")
   author.send(Server.volunteers.remove(id, Seen.of(listed)))
   _ = volunteer.send(Server.volunteers.join(code))
   volunteer.send(leaving(id, 0))

@@ -5,7 +5,7 @@ import ./account { joined }
 import ./beetles
 import ./helpers {
   no_such_trial, path_for, refusal, started_even_trial, started_forked_trial, stopped,
-  trial_with_key, volunteer_in, whole,
+  stopped_path_for, trial_with_key, volunteer_in, volunteer_named, whole,
 }
 import ./main { play }
 import ./results
@@ -68,19 +68,18 @@ test "a stop has to have a reason, and be at the question that the steps lead to
     not_to = "Those answers don't follow the key from question 1 to"
     for labels in ["1a 2a", "1a 3a"] {
       for question in 0..=4 {
-        expect refusal(bo, Server.attempts.submit(id, 1, stopped(labels, question, :both_fit)))
+        expect refusal(bo, stopped_path_for(id, 1, labels, question, :both_fit))
           == "{not_to} question {question}."
       }
     }
 
-    expect refusal(bo, Server.attempts.submit(id, 1, stopped("1a", 3, :both_fit)))
-      == "{not_to} question 3."
+    expect refusal(bo, stopped_path_for(id, 1, "1a", 3, :both_fit)) == "{not_to} question 3."
     for labels in ["1a", ""] {
       expect refusal(bo, path_for(id, 1, labels)) == "{not_to} a species."
     }
 
     expect ann.send(Server.trials.one(id)).attempt_count == 0
-    bo.send(Server.attempts.submit(id, 1, stopped("", 1, :both_fit)))
+    bo.send(stopped_path_for(id, 1, "", 1, :both_fit))
     expect post_stop_after_1a(bo, id, `{"question":2,"reason":"missing_part"}`) == 200
     kill()
     start([])
@@ -89,8 +88,7 @@ test "a stop has to have a reason, and be at the question that the steps lead to
 
     cy = volunteer_in(ann, id, "cy")
     ann.send(Server.stages.close(id))
-    expect refusal(cy, Server.attempts.submit(id, 1, stopped("1a", 2, :missing_part)))
-      == "This trial has closed."
+    expect refusal(cy, stopped_path_for(id, 1, "1a", 2, :missing_part)) == "This trial has closed."
   })
 }
 
@@ -106,7 +104,7 @@ test "a stopped path is the volunteer's one path for its beetle, until they with
     ann = joined("ann")
     id = started_even_trial(ann)
     bo = volunteer_in(ann, id, "bo")
-    bo.send(Server.attempts.submit(id, 1, stopped("1a", 2, :missing_part, "No antennae.")))
+    bo.send(stopped_path_for(id, 1, "1a", 2, :missing_part, "No antennae."))
     expect ann.send(Server.trials.one(id)).attempt_count == 1
     expect refusal(ann, Server.beetles.remove(id, Seen.of(ann.send(Server.beetles.list(id))[0])))
       == "Beetle 1 has been identified, so it can't be removed."
@@ -126,14 +124,14 @@ test "an identified beetle stays, until its volunteer is removed along with thei
     ann = joined("ann")
     id = started_forked_trial(ann)
     bo = volunteer_in(ann, id, "bo")
-    before_path = copy ann.send(Server.volunteers.roster(id)).volunteers[0]
+    before_path = volunteer_named(ann, id, "bo")
     bo.send(path_for(id, 11, "1a 2a"))
     expect ann.send(Server.beetles.list(id)).map(it => it.attempt_count) == [1, 0, 0, 0]
     expect refusal(ann, Server.beetles.remove(id, Seen.of(ann.send(Server.beetles.list(id))[0])))
       == "Beetle 11 has been identified, so it can't be removed."
 
     expect refusal(ann, Server.volunteers.remove(id, Seen.of(before_path))).contains("has changed")
-    with_path = copy ann.send(Server.volunteers.roster(id)).volunteers[0]
+    with_path = volunteer_named(ann, id, "bo")
     ann.send(Server.volunteers.remove(id, Seen.of(with_path)))
     expect ann.send(Server.trials.one(id)).attempt_count == 0
     ann.send(Server.beetles.remove(id, Seen.of(ann.send(Server.beetles.list(id))[0])))

@@ -10,8 +10,8 @@ import ./attempts
 import ./beetles
 import ./figures { new_figure }
 import ./helpers {
-  leaving, path_for, question_id, refusal, start_testing_now, started_forked_trial, stopped,
-  trial_with_key, volunteer_in,
+  join_by_link, leaving, path_for, question_id, refusal, start_testing_now, started_forked_trial,
+  stopped_path_for, trial_with_key, volunteer_in, volunteer_named,
 }
 import ./key_edits
 import ./loans
@@ -78,7 +78,7 @@ test "before closing, nothing tells a volunteer whether they stopped on track" {
     )
 
     // This path is stuck in one world, and astray in the other.
-    bo.send(Server.attempts.submit(id, 20, stopped("1a", 2, :neither_fits)))
+    bo.send(stopped_path_for(id, 20, "1a", 2, :neither_fits))
     _ = bo.send(Server.attempts.beetle(id, 20))
     _ = bo.post_call(Server.beetles.correct(id, 20, Edit.of("B", "A")))
     _ = bo.post_call(Server.trials.delete(Seen.of(bo.send(Server.trials.one(id)))))
@@ -142,7 +142,7 @@ test "until she closes the trial, nothing tells the author which path was sent" 
     )
 
     _ = ann.send(Server.beetles.correct(id, 12, Edit.of("B", "D")))
-    ann.send(Server.loans.lend(id, [12], ann.send(Server.volunteers.roster(id)).volunteers[0].id))
+    ann.send(Server.loans.lend(id, [12], volunteer_named(ann, id, "bo").id))
     upload_and_reset([ann], id)
   })
 }
@@ -157,9 +157,7 @@ test "before closing, nothing tells the author or another volunteer that a path 
     _ = worlds.secretly_either(
       owner: bo,
       outsiders: [copy ann, copy cy],
-      () => bo.post_call(
-        Server.attempts.submit(id, 11, stopped("1a", 2, :missing_part, "No antennae."))
-      ),
+      () => bo.post_call(stopped_path_for(id, 11, "1a", 2, :missing_part, "No antennae.")),
       () => bo.post_call(path_for(id, 11, "1a 2a")),
     )
 
@@ -172,7 +170,7 @@ test "before closing, nothing tells the author or another volunteer that a path 
 
     // Cy comes back, so as to be a volunteer for the calls that follow.
     for outsider in [copy ann, copy cy] { _ = outsider.post_call(leaving(id, 0)) }
-    _ = cy.send(Server.volunteers.join(ann.send(Server.volunteers.roster(id)).invitation_code))
+    join_by_link(ann, id, cy)
     upload_and_reset([ann, cy], id)
   })
 }
@@ -216,8 +214,8 @@ fn send_two_sets_of_paths(id: Str, one: TestClient, other: TestClient) -> Reply 
   one.send(path_for(id, 12, "1b 3a"))
   other.send(path_for(id, 12, "1b? 3a"))
   one.send(path_for(id, 13, "1b 3b 4b"))
-  one.send(Server.attempts.submit(id, 15, stopped("1a", 2, :missing_part)))
-  other.send(Server.attempts.submit(id, 15, stopped("1a", 2, :both_fit)))
+  one.send(stopped_path_for(id, 15, "1a", 2, :missing_part))
+  other.send(stopped_path_for(id, 15, "1a", 2, :both_fit))
   other.post_call(path_for(id, 14, "1a 2b"))
 }
 
@@ -227,11 +225,8 @@ test "closing a trial of his own tells a volunteer nothing about one that's stil
     (ann, bo, _) = (joined("ann"), joined("bo"), joined("zed"))
     (hers, his) = (started_forked_trial(ann), started_forked_trial(bo))
     cy = volunteer_in(ann, hers, "cy")
-    for (volunteer, author, id) in [(copy bo, copy ann, copy hers), (copy cy, copy bo, copy his)] {
-      _ = volunteer.send(
-        Server.volunteers.join(author.send(Server.volunteers.roster(id)).invitation_code)
-      )
-    }
+    join_by_link(ann, hers, bo)
+    join_by_link(bo, his, cy)
 
     // The two trials have the same key, the same beetle numbers and a volunteer in common.
     cy.send(path_for(his, 12, "1a 2a"))
@@ -261,7 +256,7 @@ test "nothing tells a stranger or an admin that a trial exists" {
       ann.send(new_figure(id, 1, "Leg"))
       ann.send(Server.beetles.add(id, 11, "A"))
       start_testing_now(ann, id)
-      _ = bo.send(Server.volunteers.join(ann.send(Server.volunteers.roster(id)).invitation_code))
+      join_by_link(ann, id, bo)
       bo.send(path_for(id, 11, "1a 2a"))
       ann.send(Server.stages.close(id))
 
@@ -289,7 +284,7 @@ test "nothing tells someone who has left what became of the trial, though they h
     id = started_forked_trial(ann)
     (bo, cy) = (volunteer_in(ann, id, "bo"), volunteer_in(ann, id, "cy"))
     _ = joined("zed")
-    ann.send(Server.loans.lend(id, [11], ann.send(Server.volunteers.roster(id)).volunteers[0].id))
+    ann.send(Server.loans.lend(id, [11], volunteer_named(ann, id, "bo").id))
     bo.send(path_for(id, 11, "1a 2a"))
     bo.send(leaving(id, 1))
 
@@ -314,7 +309,7 @@ test "a volunteer is refused everything that's the author's" {
     ann.send(Server.beetles.add(id, 11, "A"))
     trial = bo.send(Server.trials.one(id))
     beetle = copy ann.send(Server.beetles.list(id))[0]
-    himself = copy ann.send(Server.volunteers.roster(id)).volunteers[0]
+    himself = volunteer_named(ann, id, "bo")
     (key, blank) = (Seen.of(forked_key()), QuestionFields {})
     answers = [
       refusal(bo, Server.trials.describe(id, Edit.of(trial.details, trial.details))),

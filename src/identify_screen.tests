@@ -3,12 +3,13 @@ import server/scenarios { TestClient, becomes_true, wait }
 import ../share/paths { steps_of }
 import ./account { joined, sign_in_by_form }
 import ./attempts { Answer }
-import ./helpers { started_even_trial, started_forked_trial, stopped, volunteer_in, whole }
+import ./helpers {
+  started_even_trial, started_forked_trial, stopped, volunteer_in, volunteer_named, whole,
+}
 import ./loans
 import ./main { play }
 import ./stages
 import ./trials
-import ./volunteers
 
 with scenarios, test_tabs
 
@@ -29,9 +30,7 @@ test "a volunteer keys out a beetle, changing their mind on the way" {
     ann = joined("ann")
     id = started_forked_trial(ann)
     bo = volunteer_in(ann, id, "bo")
-    ann.send(
-      Server.loans.lend(id, [12, 13], ann.send(Server.volunteers.roster(id)).volunteers[0].id)
-    )
+    ann.send(Server.loans.lend(id, [12, 13], volunteer_named(ann, id, "bo").id))
     tab = bo.open_tab("/trials/{id}")
     tab.click("No. 13")
     choose(tab, "1a")

@@ -4,16 +4,15 @@ import server/scenarios { becomes_true, wait }
 import ./account { joined }
 import ./beetles
 import ./helpers {
-  TrialWithPaths, even_trial_with_paths, new_trial, no_such_trial, path_for, results_of,
-  start_testing_now, started_even_trial, stopped, trial_with_key, volunteer_in, volunteer_names,
-  whole,
+  TrialWithPaths, even_trial_with_paths, invitation_code, new_trial, no_such_trial, path_for,
+  results_of, start_testing_now, started_even_trial, stopped, trial_with_key, volunteer_in,
+  volunteer_named, volunteer_names, whole,
 }
 import ./loans
 import ./main { play }
 import ./results
 import ./stages
 import ./trials
-import ./volunteers
 
 with scenarios, test_tabs
 
@@ -85,8 +84,8 @@ test "a beetle stays lent to someone who leaves, and they can come back and star
     ann = joined("ann")
     id = started_even_trial(ann)
     tab = volunteer_in(ann, id, "bo").open_tab("/trials/{id}")
-    roster = ann.send(Server.volunteers.roster(id))
-    ann.send(Server.loans.lend(id, [2], roster.volunteers[0].id))
+    code = invitation_code(ann, id)
+    ann.send(Server.loans.lend(id, [2], volunteer_named(ann, id, "bo").id))
     key_out_beetle_2(tab, "3b")
     _ = ask_to_leave(tab)
     tab.click("Leave")
@@ -94,7 +93,7 @@ test "a beetle stays lent to someone who leaves, and they can come back and star
     expect desk.texts(css("td .holder")) == ["—", "bo"]
     expect desk.texts(css("td:nth-child(5)")) == ["0", "0"]
 
-    tab.visit("/join/{roster.invitation_code}")
+    tab.visit("/join/{code}")
     tab.click("Join as a volunteer")
     expect tab.texts(css("[aria-label='Lent to you'] .pin-label b")) == ["No. 2"]
     key_out_beetle_2(tab, "3a")
@@ -230,7 +229,7 @@ test "the start of testing doesn't keep them in, and the link lets them back" {
     wait(each(0s, 15s))  // The page may or may not have heard of it.
     tab.click("Leave")
     expect shows_no_trials(tab) and volunteer_names(ann, id).is_empty()
-    tab.visit("/join/{ann.send(Server.volunteers.roster(id)).invitation_code}")
+    tab.visit("/join/{invitation_code(ann, id)}")
     tab.click("Join as a volunteer")
     expect volunteer_names(ann, id) == ["bo"]
   })

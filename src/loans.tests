@@ -4,10 +4,9 @@ import server/scenarios
 import ./account { joined }
 import ./attempts
 import ./beetles
-import ./helpers { refusal, started_forked_trial, volunteer_in }
+import ./helpers { refusal, started_forked_trial, volunteer_in, volunteer_named }
 import ./main { play }
 import ./stages
-import ./volunteers
 
 with scenarios
 
@@ -37,7 +36,7 @@ test "a loan needs a real beetle and a volunteer, and goes when the beetle does"
     ann = joined("ann")
     id = started_forked_trial(ann)
     _ = volunteer_in(ann, id, "bo")
-    bo_id = copy ann.send(Server.volunteers.roster(id)).volunteers[0].id
+    bo_id = volunteer_named(ann, id, "bo").id
     expect refusal(ann, Server.loans.lend(id, [11], "nobody"))
       == "They aren't one of this trial's volunteers."
     expect refusal(ann, Server.loans.lend(id, [12, 99], bo_id))

@@ -7,7 +7,7 @@ import ../share/paths { Reason, Step, Stop, steps_of }
 import ./account { joined }
 import ./attempts { Answer }
 import ./beetles
-import ./helpers { leaving, refusal, started_forked_trial }
+import ./helpers { join_by_link, leaving, refusal, started_forked_trial, volunteer_named }
 import ./main { play }
 import ./report { BeetleResult, Confusion, Entry, QuestionResult, Report }
 import ./results { MarkedAttempt }
@@ -220,10 +220,7 @@ test "two trials on one server each agree with the model" (actions: Actions) wit
   })
 }
 
-fn Cast.join(self, id: Str, person: Person) {
-  code = @ann.send(Server.volunteers.roster(id)).invitation_code
-  _ = @people[Int(person)].send(Server.volunteers.join(code))
-}
+fn Cast.join(self, id: Str, person: Person) { join_by_link(@ann, id, @people[Int(person)]) }
 
 fn Cast.act(self, edit models: [Model], action: Action) {
   match action {
@@ -245,12 +242,8 @@ fn Cast.act(self, edit models: [Model], action: Action) {
       models[which].labels[beetle] = route.named
     }
     :remove_and_rejoin(which, person) => {
-      for listed in @ann.send(Server.volunteers.roster(@ids[which])).volunteers {
-        if listed.name == person.name {
-          @ann.send(Server.volunteers.remove(@ids[which], Seen.of(listed)))
-        }
-      }
-
+      listed = volunteer_named(@ann, @ids[which], person.name)
+      @ann.send(Server.volunteers.remove(@ids[which], Seen.of(listed)))
       @join(@ids[which], person)
       models[which].paths.retain(it => it.person != person)
     }

@@ -1,12 +1,11 @@
 import test_tabs { css }
 import server/scenarios { becomes_true }
 import ./beetles
-import ./helpers { forked_trial_with_ten_paths, path_for, volunteer_in }
+import ./helpers { forked_trial_with_ten_paths, path_for, volunteer_in, volunteer_named }
 import ./loans
 import ./main { play }
 import ./stages
 import ./trials
-import ./volunteers
 
 with scenarios, test_tabs
 
@@ -16,7 +15,7 @@ test "the author follows the testing as paths come in" {
     (id, ann) = (trial.id, trial.ann)
     _ = volunteer_in(ann, id, "ed")
     for number in [15, 16] { ann.send(Server.beetles.add(id, number, "A")) }
-    ann.send(Server.loans.lend(id, [16], ann.send(Server.volunteers.roster(id)).volunteers[3].id))
+    ann.send(Server.loans.lend(id, [16], volunteer_named(ann, id, "ed").id))
     tab = ann.open_tab("/trials/{id}")
     expect tab.texts(css(".stats dd")) == ["10", "4 of 6", "3 of 4"]
     expect tab.texts(css(".waiting")) == ["Nobody has identified No. 15, No. 16 (with ed)."]

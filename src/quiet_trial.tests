@@ -4,7 +4,7 @@ import server/scenarios { TestClient, becomes_true }
 import ../share/key_text
 import ./account { joined }
 import ./beetles
-import ./helpers { path_for, start_testing_now, trial_with_key, volunteer_in }
+import ./helpers { invitation_code, path_for, start_testing_now, trial_with_key, volunteer_in }
 import ./main { play }
 import ./stages
 import ./volunteers
@@ -90,7 +90,7 @@ test "the results show where a key rejoins, and that nobody identified a beetle"
 test "after closing, the link takes no newcomer, and a volunteer can send no first path" {
   play(() => {
     trial = closed_trial_with_two_paths()
-    code = trial.ann.send(Server.volunteers.roster(trial.id)).invitation_code
+    code = invitation_code(trial.ann, trial.id)
     newcomer = joined("di").open_tab("/join/{code}")
     expect newcomer.is_visible("This trial has closed, so it takes no more volunteers.")
     expect not newcomer.is_visible("Join as a volunteer")

@@ -11,8 +11,8 @@ import ./account { joined }
 import ./attempts
 import ./beetles
 import ./helpers {
-  new_trial, question_id, refusal, start_testing_now, started_forked_trial, trial_with_key,
-  volunteer_in, whole,
+  invitation_code, new_trial, question_id, refusal, start_testing_now, started_forked_trial,
+  trial_with_key, volunteer_in, whole,
 }
 import ./key_edits
 import ./main { play }
@@ -167,7 +167,7 @@ test "a trial can't skip a stage or go back, and its beetles are fixed once it's
     expect refusal(ann, Server.beetles.correct(id, 50, Edit.of("B", "C"))) == closed
     beetle = copy ann.send(Server.beetles.list(id))[0]
     expect refusal(ann, Server.beetles.remove(id, Seen.of(beetle))) == closed
-    code = ann.send(Server.volunteers.roster(id)).invitation_code
+    code = invitation_code(ann, id)
     expect refusal(joined("bo"), Server.volunteers.join(code)) == closed
   })
 }

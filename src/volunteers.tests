@@ -4,8 +4,8 @@ import server/scenarios { becomes_true, kill, start }
 import ./account { join_by_form, joined }
 import ./attempts
 import ./helpers {
-  forked_trial_with_ten_paths, leaving, new_trial, no_such_trial, path_for, refusal,
-  started_even_trial, volunteer_in, volunteer_names, whole,
+  forked_trial_with_ten_paths, invitation_code, join_by_link, leaving, new_trial, no_such_trial,
+  path_for, refusal, started_even_trial, volunteer_in, volunteer_names, whole,
 }
 import ./main { play }
 import ./results
@@ -41,8 +41,7 @@ test "a replaced link stops working, but those who joined by it stay" with test_
   play(() => {
     ann = joined("ann")
     id = new_trial(ann)
-    (bo, old_code) =
-      (volunteer_in(ann, id, "bo"), ann.send(Server.volunteers.roster(id)).invitation_code)
+    (bo, old_code) = (volunteer_in(ann, id, "bo"), invitation_code(ann, id))
     tab = ann.open_tab("/trials/{id}/volunteers")
     tab.click("Replace link")
     tab.click("Replace")
@@ -56,12 +55,12 @@ test "joining twice is harmless, and an author can't join her own trial" {
   play(() => {
     (ann, bo) = (joined("ann"), joined("bo"))
     id = new_trial(ann)
-    code = ann.send(Server.volunteers.roster(id)).invitation_code
+    code = invitation_code(ann, id)
     expect bo.send(Server.volunteers.invitation(code)).trial_id is none
     for _ in 0..2 { expect bo.send(Server.volunteers.join(code)) == id }
     expect refusal(ann, Server.volunteers.join(code))
       == "You know the answers, so you can't be a volunteer."
-    expect ann.send(Server.volunteers.roster(id)).volunteers.map(it => it.name) == ["bo"]
+    expect volunteer_names(ann, id) == ["bo"]
   })
 }
 
@@ -70,8 +69,8 @@ test "a volunteer leaves just one trial, and can't come back by a link that was 
     ann = joined("ann")
     (first, second) = (started_even_trial(ann), started_even_trial(ann))
     bo = volunteer_in(ann, first, "bo")
-    codes = [first, second].map(id => ann.send(Server.volunteers.roster(id)).invitation_code)
-    _ = bo.send(Server.volunteers.join(codes[1]))
+    old_code = invitation_code(ann, first)
+    join_by_link(ann, second, bo)
     for id in [first, second] { bo.send(path_for(id, 1, "1a 2a")) }
 
     bo.send(leaving(first, 1))
@@ -83,7 +82,7 @@ test "a volunteer leaves just one trial, and can't come back by a link that was 
     expect bo.send(Server.attempts.beetle(second, 1)).answer == whole("1a 2a")
 
     ann.send(Server.volunteers.replace_link(first))
-    expect refusal(bo, Server.volunteers.join(codes[0]))
+    expect refusal(bo, Server.volunteers.join(old_code))
       == "That invitation link doesn't work. Ask the key's author for a new one."
   })
 }
@@ -130,7 +129,7 @@ test "after closing, only a volunteer who has no paths can leave, so the results
     trial = forked_trial_with_ten_paths()
     (id, ann) = (trial.id, trial.ann)
     ed = volunteer_in(ann, id, "ed")
-    code = ann.send(Server.volunteers.roster(id)).invitation_code
+    code = invitation_code(ann, id)
     ann.send(Server.stages.close(id))
     (report, sheet) =
       (ann.send(Server.results.summary(id)), ann.send(Server.results.spreadsheet(id)))
@@ -192,7 +191,7 @@ test "a request to leave that's repeated doesn't take out someone who has come b
     bo = volunteer_in(ann, id, "bo")
     same_call = bo.with_header("idempotency-key", "leaving")
     same_call.send(leaving(id, 0))
-    _ = bo.send(Server.volunteers.join(ann.send(Server.volunteers.roster(id)).invitation_code))
+    join_by_link(ann, id, bo)
     same_call.send(leaving(id, 0))
     expect volunteer_names(ann, id) == ["bo"]
   })
