@@ -28,7 +28,8 @@ test "a species that's spelled in two ways is reported" {
     == ["“Carabus Nitens” is also spelled “Carabus nitens”."]
 }
 
-fn key_with_names(first: Str, second: Str) -> Key {
+// Lead 1a ends at `first`, 2a at `second`, and 2b at Z.
+pub fn key_with_names(first: Str, second: Str) -> Key {
   key_text.parse("1a. Male ... {first}\n1b. Female ... 2\n2a. Dull ... {second}\n2b. Shiny ... Z")
 }
 

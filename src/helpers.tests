@@ -1,6 +1,6 @@
 // What the scenes share.
 import calls { Edit, ExportCall, Seen }
-import test_tabs { BrowserTab }
+import test_tabs { BrowserTab, css }
 import server/scenarios { TestClient }
 import ../share/key_text
 import ../share/keys { Key, forked_key }
@@ -167,4 +167,9 @@ pub fn even_trial_with_paths(
 pub fn results_of(trial: TrialWithPaths) -> BrowserTab {
   trial.ann.send(Server.stages.close(trial.id))
   trial.ann.open_tab("/trials/{trial.id}/results")
+}
+
+// What the results say of each of the most misleading questions, from the top down.
+pub fn ranking(tab: BrowserTab) -> List<Text> {
+  tab.texts(css(".misleading :is(.row > *, .blame)"))
 }

@@ -1,5 +1,5 @@
 // A slow, plain model of a trial, written from NOTES.md. It shares no code with the scoring or the
-// report, and covers the figures that no claim does, such as the doubts and each beetle's counts.
+// report, and covers the numbers that no claim does, such as the doubts and each beetle's counts.
 import calls { Edit, Seen }
 import server/scenarios { TestClient, kill, start }
 import ../share/keys { Species, forked_key }

@@ -4,7 +4,9 @@ import server/scenarios { TestClient, becomes_true }
 import ../share/key_text
 import ./account { joined }
 import ./beetles
-import ./helpers { invitation_code, path_for, start_testing_now, trial_with_key, volunteer_in }
+import ./helpers {
+  invitation_code, path_for, ranking, start_testing_now, trial_with_key, volunteer_in,
+}
 import ./main { play }
 import ./stages
 import ./volunteers
@@ -79,7 +81,8 @@ test "the results show where a key rejoins, and that nobody identified a beetle"
   play(() => {
     trial = closed_trial_with_two_paths()
     tab = trial.ann.open_tab("/trials/{trial.id}/results")
-    expect tab.texts(css(".misleading .row > *")) == ["Question 3", "Few attempts", "1 of 2", "50%"]
+    expect ranking(tab)
+      == ["Question 3", "Few attempts", "1 of 2", "50%", "1 wrong turn and 0 stuck"]
     expect tab.texts(css(".tip")) == ["A", "B", "C", "On to question 3"]
     expect tab.texts(css(".branch.misleads text")) == ["b: 1 wrong"]
     tab.click("No. 1")

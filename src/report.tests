@@ -20,17 +20,11 @@ test "a trial with no attempts has an empty report" {
   expect report.beetles.map(it => it.attempts) == [0, 0, 0, 0]
 }
 
-// Each question is given as its wrong turns and its attempts.
-fn ranked_numbers(rates: [(Int, Int)]) -> List<Int> {
-  questions = List.filled_by(rates.size, i => {
-    QuestionResult {
-      number: i + 1,
-      wrong: rates[i].0,
-      reached: rates[i].1,
-      wrong_by_a: 0,
-      stuck: 0,
-      unsure: 0,
-    }
+// Each question is given as its wrong turns, its stuck attempts and its arrivals.
+fn ranked_numbers(counts: [(Int, Int, Int)]) -> List<Int> {
+  questions = List.filled_by(counts.size, i => {
+    (wrong, stuck, reached) = counts[i]
+    QuestionResult { number: i + 1, reached, wrong, wrong_by_a: 0, stuck, unsure: 0 }
   })
 
   rank(questions).map(it => it.number)
@@ -38,24 +32,18 @@ fn ranked_numbers(rates: [(Int, Int)]) -> List<Int> {
 
 test "questions are ranked by score, then by wrong turns, and then by number" {
   // These score 1/9, 0, 2/13, 1/6, 0, 2/13, 1/7 and 1/7.
-  rates = [(1, 4), (0, 9), (2, 8), (1, 1), (0, 0), (2, 8), (1, 2), (5, 30)]
-  expect ranked_numbers(rates) == [4, 3, 6, 8, 7, 1]
+  counts = [(1, 0, 4), (0, 0, 9), (2, 0, 8), (1, 0, 1), (0, 0, 0), (2, 0, 8), (1, 0, 2), (5, 0, 30)]
+  expect ranked_numbers(counts) == [4, 3, 6, 8, 7, 1]
 }
 
 test "a stuck attempt counts as much as a wrong turn, in a score and in a tie" {
-  // Each is its wrong turns, its stuck attempts and its arrivals. They score 1/6, 0, 1/6, 1/6 and
-  // 1/5.
-  counts = [(1, 0, 1), (0, 0, 8), (0, 2, 7), (2, 0, 7), (1, 1, 5)]
-  questions = List.filled_by(counts.size, i => {
-    (wrong, stuck, reached) = counts[i]
-    QuestionResult { number: i + 1, reached, wrong, wrong_by_a: 0, stuck, unsure: 0 }
-  })
-
-  expect rank(questions).map(it => it.number) == [5, 3, 4, 1]
+  // These score 1/6, 0, 1/6, 1/6 and 1/5.
+  expect ranked_numbers([(1, 0, 1), (0, 0, 8), (0, 2, 7), (2, 0, 7), (1, 1, 5)]) == [5, 3, 4, 1]
 }
 
 test "scores that are too close for a float to tell apart aren't a tie" {
-  expect ranked_numbers([(1_000_000_001, 2_999_999_997), (1_000_000_000, 2_999_999_994)]) == [2, 1]
+  counts = [(1_000_000_001, 0, 2_999_999_997), (1_000_000_000, 0, 2_999_999_994)]
+  expect ranked_numbers(counts) == [2, 1]
 }
 
 test "doubts and wrong leads are only counted while an attempt is on track" {

@@ -4,15 +4,15 @@ import ../share/key_text
 import ./account { joined }
 import ./beetles
 import ./helpers {
-  even_trial_with_paths, forked_trial_with_ten_paths, path_for, results_of, start_testing_now,
-  started_forked_trial, trial_with_key, volunteer_in, whole,
+  TrialWithPaths, even_trial_with_paths, forked_trial_with_ten_paths, path_for, ranking, results_of,
+  start_testing_now, started_forked_trial, trial_with_key, volunteer_in, whole,
 }
 import ./main { play }
 import ./stages
 
 with scenarios, test_tabs
 
-test "the results show the figures that were worked out by hand" {
+test "the results show the numbers that were worked out by hand" {
   play(() => {
     trial = forked_trial_with_ten_paths()
     trial.ann.send(Server.stages.close(trial.id))
@@ -45,13 +45,13 @@ fn results_for(first_beetle: [Str], second_beetle: [Str]) -> BrowserTab {
   results_of(even_trial_with_paths(first_beetle.map(whole), second_beetle.map(whole)))
 }
 
-fn ranking(tab: BrowserTab) -> List<Text> { tab.texts(css(".misleading .row > *")) }
-
 test "four wrong turns out of five rank above one out of one, and the screen says why" {
   play(() => {
     tab = results_for(["1a 2b", "1a 2b", "1a 2b", "1a 2b", "1a 2a"], ["1b 3b"])
-    expect ranking(tab)
-      == ["Question 2", "4 of 5", "80%", "Question 3", "Few attempts", "1 of 1", "100%"]
+    expect ranking(tab) == [
+      "Question 2", "4 of 5", "80%", "4 wrong turns and 0 stuck",
+      "Question 3", "Few attempts", "1 of 1", "100%", "1 wrong turn and 0 stuck",
+    ]
     expect tab.has_text(css(".order"), "ranked as if five more attempts had got it right")
   })
 }
@@ -59,24 +59,26 @@ test "four wrong turns out of five rank above one out of one, and the screen say
 test "of two questions with the same score, the one with more wrong turns comes first" {
   play(() => {
     tab = results_for(["1a 2b"], ["1b 3b", "1b 3b", "1b 3a", "1b 3a", "1b 3a", "1b 3a", "1b 3a"])
-    expect ranking(tab)
-      == ["Question 3", "2 of 7", "29%", "Question 2", "Few attempts", "1 of 1", "100%"]
+    expect ranking(tab) == [
+      "Question 3", "2 of 7", "29%", "2 wrong turns and 0 stuck",
+      "Question 2", "Few attempts", "1 of 1", "100%", "1 wrong turn and 0 stuck",
+    ]
   })
 }
 
 test "a question with few attempts can still come first" {
   play(() => {
     tab = results_for(["1a 2b", "1a 2b", "1a 2a", "1a 2a", "1a 2a"], ["1b 3b", "1b 3b"])
-    expect ranking(tab)
-      == ["Question 3", "Few attempts", "2 of 2", "100%", "Question 2", "2 of 5", "40%"]
+    expect ranking(tab) == [
+      "Question 3", "Few attempts", "2 of 2", "100%", "2 wrong turns and 0 stuck",
+      "Question 2", "2 of 5", "40%", "2 wrong turns and 0 stuck",
+    ]
   })
 }
 
 test "the map marks the leads that were wrongly taken, and opens a question" {
   play(() => {
-    trial = forked_trial_with_ten_paths()
-    trial.ann.send(Server.stages.close(trial.id))
-    tab = trial.ann.open_tab("/trials/{trial.id}/results")
+    tab = results_of(forked_trial_with_ten_paths())
     expect tab.texts(css(".tip")) == ["A", "B", "C", "D", "A"]
     expect tab.texts(css(".fork.misleads text")) == ["1", "20%", "2", "33%", "3", "60%"]
 
@@ -92,8 +94,7 @@ test "a pair that's confused both ways is counted once" {
   play(() => {
     trial = forked_trial_with_ten_paths()
     volunteer_in(trial.ann, trial.id, "ed").send(path_for(trial.id, 13, "1b 3b 4a"))
-    trial.ann.send(Server.stages.close(trial.id))
-    tab = trial.ann.open_tab("/trials/{trial.id}/results")
+    tab = results_of(trial)
     expect tab.texts(css(".confusion .rate")) == ["4×", "1×", "1×", "1×"]
     expect tab.texts(css(".confusion:first-child p")) == [
       "D mixed up with C",
@@ -105,8 +106,7 @@ test "a pair that's confused both ways is counted once" {
 test "a question's screen leaves out the attempts that were already lost" {
   play(() => {
     trial = forked_trial_with_ten_paths()
-    trial.ann.send(Server.stages.close(trial.id))
-    tab = trial.ann.open_tab("/trials/{trial.id}/results")
+    tab = results_of(trial)
     tab.click("Question 3")
     expect tab.texts(css(".stats dd")) == ["60%", "5", "3", "0", "0", "1"]
     expect tab.texts(css("[aria-label=Misled] .source"))
@@ -123,8 +123,8 @@ test "an attempt that doubted a question but went wrong later isn't listed as mi
   play(() => {
     trial = forked_trial_with_ten_paths()
     volunteer_in(trial.ann, trial.id, "ed").send(path_for(trial.id, 14, "1b? 3a"))
-    trial.ann.send(Server.stages.close(trial.id))
-    tab = trial.ann.open_tab("/trials/{trial.id}/results/questions/1")
+    tab = results_of(trial)
+    tab.click("Question 1")
     expect tab.texts(css("[aria-label=Misled] .source")) == ["cy · No. 12", "cy · No. 13"]
     expect tab.texts(css("[aria-label=Unsure] .source")) == ["ed · No. 14"]
   })
@@ -146,8 +146,7 @@ test "a long ranking shows its first five until it's opened" {
       )
     }
 
-    ann.send(Server.stages.close(id))
-    tab = ann.open_tab("/trials/{id}/results")
+    tab = results_of(TrialWithPaths { id, ann, bo })
     expect tab.count(css(".misleading")) == 5 and tab.count(css(".confusion")) == 5
     tab.click("Show all 6 questions")
     tab.click("Show all 6 pairs")

@@ -1,8 +1,9 @@
 import ../share/keys { Question, Side, Target, forked_key, question_to }
 import ../share/paths { steps_of }
 
-fn rates(key: Key, cases: [Case]) -> List<Text> {
-  score(key, cases).tallies.map(tally => "{tally.wrong}/{tally.reached}")
+// Each question's wrong turns, stuck attempts and arrivals.
+fn counts(key: Key, cases: [Case]) -> List<(Int, Int, Int)> {
+  score(key, cases).tallies.map(tally => (tally.wrong, tally.stuck, tally.reached))
 }
 
 fn case_of(species: Species, labels: Str, stop_at: Int? = none) -> Case {
@@ -10,7 +11,7 @@ fn case_of(species: Species, labels: Str, stop_at: Int? = none) -> Case {
   Case { species, steps: steps_of(labels), stop }
 }
 
-expect rates(forked_key(), []) == ["0/0", "0/0", "0/0", "0/0"]
+expect counts(forked_key(), []) == List.filled(4, (0, 0, 0))
 
 test "an attempt that's already lost doesn't count at the questions that it goes on to" {
   cases = [
@@ -21,12 +22,7 @@ test "an attempt that's already lost doesn't count at the questions that it goes
     case_of("A", "1b 3b 4a"),  // It's on track until 4, since A also keys out at 4b.
   ]
 
-  expect rates(forked_key(), cases) == ["1/5", "0/1", "1/3", "1/2"]
-}
-
-// Each question's wrong turns, stuck attempts and arrivals.
-fn counts(key: Key, cases: [Case]) -> List<(Int, Int, Int)> {
-  score(key, cases).tallies.map(tally => (tally.wrong, tally.stuck, tally.reached))
+  expect counts(forked_key(), cases) == [(1, 0, 5), (0, 0, 1), (1, 0, 3), (1, 0, 2)]
 }
 
 test "a stop is blamed on its question only if the attempt came to it on track" {

@@ -4,6 +4,7 @@ import test_tabs { css }
 import server/backend { fake_user }
 import server/saved_state
 import server/scenarios { becomes_true }
+import ../share/key_checks { key_with_names }
 import ../share/key_text
 import ../share/keys { forked_key }
 import ../share/question_fields { QuestionFields }
@@ -39,10 +40,6 @@ test "testing can't start until the key is finished, and reaches every beetle" {
     expect start_testing_now(ann, id) fails e
       and e.message == "Testing can't start yet. The key doesn't lead to B, which is beetle 7."
   })
-}
-
-fn key_with_names(first: Str, second: Str) -> Key {
-  key_text.parse("1a. Male ... {first}\n1b. Female ... 2\n2a. Dull ... {second}\n2b. Shiny ... Z")
 }
 
 test "names that differ only by punctuation or spaces stop testing, unless that parts two digits" {

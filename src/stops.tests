@@ -1,9 +1,11 @@
-// What the results make of paths that stopped. Every figure was worked out by hand.
+// What the results make of paths that stopped. Every number was worked out by hand.
 import calls { Edit }
 import test_tabs { BrowserTab, css }
 import server/scenarios
 import ./beetles
-import ./helpers { TrialWithPaths, even_key, even_trial_with_paths, results_of, stopped, whole }
+import ./helpers {
+  TrialWithPaths, even_key, even_trial_with_paths, ranking, results_of, stopped, whole,
+}
 import ./main { play }
 import ./results
 import ./stages
@@ -27,8 +29,6 @@ fn mixed_trial() -> TrialWithPaths {
 fn cards(tab: BrowserTab, within: Str = ".attempts") -> List<Text> {
   tab.texts(css("{within} :is(.verdict, .reason, blockquote, summary .muted)"))
 }
-
-fn ranking(tab: BrowserTab) -> List<Text> { tab.texts(css(".misleading :is(.row > *, .blame)")) }
 
 // Its error rate, its attempts, its wrong turns by each lead, its stuck attempts and its doubts.
 fn open_question(tab: BrowserTab, id: Str, number: Int) -> List<Text> {
