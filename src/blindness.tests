@@ -19,29 +19,73 @@ import ./main { play }
 import ./reset
 import ./results
 import ./stages
-import ./trials
+import ./trials { Details, Summary }
 import ./volunteers
 
 with scenarios
 
-// two_worlds can't make up a picture or a mailed code, so each outsider sends these in the scene.
-// The password that they reset is a bystander's, Zed's. Resetting their own would sign them out,
-// and all of their later replies would then agree, whatever the server leaked.
-fn upload_and_reset(outsiders: [TestClient], id: Str) {
+// ## What every scene shares
+
+// Returns Ann, her volunteer Bo and her trial's id. It has `forked_key`, and unless it's a draft,
+// it's a `started_forked_trial`. Zed is a bystander, whom only `pry` needs.
+fn set_up(is_draft: Bool = false) -> (TestClient, TestClient, Text) {
+  ann = joined("ann")
+  id = if is_draft { trial_with_key(ann) } else { started_forked_trial(ann) }
+  (bo, _) = (volunteer_in(ann, id, "bo"), volunteer_in(ann, id, "zed"))
+  (ann, bo, id)
+}
+
+// After a scene, two_worlds has the outsiders try each route, with arguments that it makes up. It
+// can't always make up these calls, and would then report them as not tested, so each scene ends
+// with them. Nothing here reads their replies, since it's two_worlds that compares those.
+fn pry(outsiders: [TestClient], id: Str, beetle: Int = 11, guess: Species = "A") {
+  // An edit says what it began from, so its refusal could confirm a guess at a species.
+  other: Species = if guess == "A" { "B" } else { "A" }
+  correction = Server.beetles.correct(id, beetle, Edit.of(guess, other))
+
+  // A deletion names its trial by a whole summary, whose parts have to agree with the saved ones.
+  deletion = Server.trials.delete(Seen.of(summary_for(outsiders[0], id)))
+
   for outsider in outsiders {
+    _ = outsider.post_call(correction)
+    _ = outsider.post_call(deletion)
+
+    // An upload needs a real picture.
     _ = outsider.post_call(new_figure(id, 1, "Leg"))
+
+    // A reset needs a mailed code. The password is Zed's, since resetting their own would sign them
+    // out, and all of their later replies would then agree, whatever the server leaked.
     since = checkpoint()
     outsider.send(Server.reset.send_link("zed@example.com"))
     outsider.send(Server.reset.set_password(mailed_code("zed", since), "another-password"))
   }
 }
 
+// A stranger isn't sent a summary, and so makes one up.
+fn summary_for(outsider: TestClient, id: Str) -> Summary {
+  outsider.send(Server.trials.one(id)) catch _ {
+    Summary {
+      id,
+      details: Details { title: "Ladybirds" },
+      author: "ann",
+      is_author: false,
+      stage: :testing,
+      beetle_count: 4,
+      volunteer_count: 2,
+      attempt_count: 0,
+    }
+  }
+}
+
+// Closing is meant to tell the author everything.
+const closing: List<Text> = ["POST /_calls/stages/close"]
+
+// ## The true species
+
 test "before closing, nothing tells a volunteer or an admin a beetle's true species" {
   set_time_limit(5m)
   two_worlds.run(play, worlds => {
-    ann = joined("ann")
-    id = started_forked_trial(ann)
-    (bo, _) = (volunteer_in(ann, id, "bo"), volunteer_in(ann, id, "zed"))
+    (ann, bo, id) = set_up()
     outsiders = [copy bo, signed_in("admin"), anonymous()]
     _ = worlds.secretly_either(
       owner: ann,
@@ -50,26 +94,18 @@ test "before closing, nothing tells a volunteer or an admin a beetle's true spec
       () => ann.post_call(Server.beetles.add(id, 20, "C")),
     )
 
-    // An edit says what it began from, so it could be used to guess.
-    for outsider in outsiders {
-      _ = outsider.post_call(Server.beetles.correct(id, 20, Edit.of("B", "A")))
-      _ = outsider.post_call(Server.trials.delete(Seen.of(bo.send(Server.trials.one(id)))))
-    }
-
     // This path is right in one world, and wrong in the other.
     bo.send(path_for(id, 20, "1a 2b"))
     bo.send(Server.attempts.withdraw(id, Seen.of(bo.send(Server.attempts.beetle(id, 20)))))
     bo.send(path_for(id, 20, "1b 3a"))
-    upload_and_reset(outsiders, id)
+    pry(outsiders, id, beetle: 20, guess: "B")
   })
 }
 
 test "before closing, nothing tells a volunteer whether they stopped on track" {
   set_time_limit(5m)
   two_worlds.run(play, worlds => {
-    ann = joined("ann")
-    id = started_forked_trial(ann)
-    (bo, _) = (volunteer_in(ann, id, "bo"), volunteer_in(ann, id, "zed"))
+    (ann, bo, id) = set_up()
     _ = worlds.secretly_either(
       owner: ann,
       outsiders: [copy bo],
@@ -80,18 +116,14 @@ test "before closing, nothing tells a volunteer whether they stopped on track" {
     // This path is stuck in one world, and astray in the other.
     bo.send(stopped_path_for(id, 20, "1a", 2, :neither_fits))
     _ = bo.send(Server.attempts.beetle(id, 20))
-    _ = bo.post_call(Server.beetles.correct(id, 20, Edit.of("B", "A")))
-    _ = bo.post_call(Server.trials.delete(Seen.of(bo.send(Server.trials.one(id)))))
-    upload_and_reset([bo], id)
+    pry([bo], id, beetle: 20, guess: "B")
   })
 }
 
 test "nothing tells a volunteer what the author called a figure's file" {
   set_time_limit(5m)
   two_worlds.run(play, worlds => {
-    ann = joined("ann")
-    id = trial_with_key(ann)
-    (bo, _) = (volunteer_in(ann, id, "bo"), volunteer_in(ann, id, "zed"))
+    (ann, bo, id) = set_up(is_draft: true)
     _ = worlds.secretly_either(
       owner: ann,
       outsiders: [copy bo],
@@ -101,9 +133,7 @@ test "nothing tells a volunteer what the author called a figure's file" {
 
     start_testing_now(ann, id)
     expect bo.get("/figures/{id}/1").status() == 200
-    _ = bo.post_call(Server.beetles.correct(id, 11, Edit.of("A", "B")))
-    _ = bo.post_call(Server.trials.delete(Seen.of(bo.send(Server.trials.one(id)))))
-    upload_and_reset([bo], id)
+    pry([bo], id, beetle: 11, guess: "A")
   })
 }
 
@@ -112,28 +142,26 @@ fn add_photographed_beetle(author: TestClient, id: Str, species: Species) -> Rep
   author.post_call(Server.beetles.add(id, 11, species))
 }
 
+// ## The paths
+
 test "before closing, nothing tells a volunteer that another has sent a path" {
   set_time_limit(5m)
   two_worlds.run(play, worlds => {
-    ann = joined("ann")
-    id = started_forked_trial(ann)
-    (bo, cy) = (volunteer_in(ann, id, "bo"), volunteer_in(ann, id, "cy"))
-    _ = volunteer_in(ann, id, "zed")
+    (ann, bo, id) = set_up()
+    cy = volunteer_in(ann, id, "cy")
     _ = worlds.secretly(owner: bo, outsiders: [copy cy], () => {
       bo.post_call(path_for(id, 12, "1a 2b", "It's shiny."))
     })
 
     cy.send(path_for(id, 12, "1b 3a"))
-    upload_and_reset([cy], id)
+    pry([cy], id)
   })
 }
 
 test "until she closes the trial, nothing tells the author which path was sent" {
   set_time_limit(5m)
-  two_worlds.run(play, except: ["POST /_calls/stages/close"], scene: worlds => {
-    ann = joined("ann")
-    id = started_forked_trial(ann)
-    (bo, _) = (volunteer_in(ann, id, "bo"), volunteer_in(ann, id, "zed"))
+  two_worlds.run(play, except: closing, scene: worlds => {
+    (ann, bo, id) = set_up()
     _ = worlds.secretly_either(
       owner: bo,
       outsiders: [copy ann],
@@ -141,22 +169,22 @@ test "until she closes the trial, nothing tells the author which path was sent" 
       () => bo.post_call(path_for(id, 12, "1b 3b? 4a")),
     )
 
+    // This changes which of the two paths is right.
     _ = ann.send(Server.beetles.correct(id, 12, Edit.of("B", "D")))
     ann.send(Server.loans.lend(id, [12], volunteer_named(ann, id, "bo").id))
-    upload_and_reset([ann], id)
+    pry([ann], id)
   })
 }
 
 test "before closing, nothing tells the author or another volunteer that a path stopped" {
   set_time_limit(5m)
-  two_worlds.run(play, except: ["POST /_calls/stages/close"], scene: worlds => {
-    ann = joined("ann")
-    id = started_forked_trial(ann)
-    (bo, cy) = (volunteer_in(ann, id, "bo"), volunteer_in(ann, id, "cy"))
-    _ = volunteer_in(ann, id, "zed")
+  two_worlds.run(play, except: closing, scene: worlds => {
+    (ann, bo, id) = set_up()
+    cy = volunteer_in(ann, id, "cy")
+    outsiders = [copy ann, copy cy]
     _ = worlds.secretly_either(
       owner: bo,
-      outsiders: [copy ann, copy cy],
+      outsiders: outsiders,
       () => bo.post_call(stopped_path_for(id, 11, "1a", 2, :missing_part, "No antennae.")),
       () => bo.post_call(path_for(id, 11, "1a 2a")),
     )
@@ -166,47 +194,40 @@ test "before closing, nothing tells the author or another volunteer that a path 
       _ = ann.post_call(Server.beetles.remove(id, Seen.of(beetle)))
     }
 
+    // This puts the stop off track.
     _ = ann.send(Server.beetles.correct(id, 11, Edit.of("A", "D")))
 
     // Cy comes back, so as to be a volunteer for the calls that follow.
-    for outsider in [copy ann, copy cy] { _ = outsider.post_call(leaving(id, 0)) }
+    for outsider in outsiders { _ = outsider.post_call(leaving(id, 0)) }
     join_by_link(ann, id, cy)
-    upload_and_reset([ann, cy], id)
+    pry(outsiders, id)
   })
 }
 
 test "after closing, nothing tells a volunteer whose path is whose" {
   set_time_limit(5m)
   two_worlds.run(play, worlds => {
-    ann = joined("ann")
-    id = started_forked_trial(ann)
-    (cy, bo, di, _) = (
-      volunteer_in(ann, id, "cy"),
-      volunteer_in(ann, id, "bo"),
-      volunteer_in(ann, id, "di"),
-      volunteer_in(ann, id, "zed"),
-    )
-
+    (ann, bo, id) = set_up()
+    (cy, di) = (volunteer_in(ann, id, "cy"), volunteer_in(ann, id, "di"))
     ann.send(Server.beetles.add(id, 15, "A"))
-    bo.send(path_for(id, 14, "1a 2b"))
+    cy.send(path_for(id, 14, "1a 2b"))
     _ = worlds.secretly_either(
       owner: ann,
-      outsiders: [copy bo],
-      () => send_two_sets_of_paths(id, cy, di),
-      () => send_two_sets_of_paths(id, di, cy),
+      outsiders: [copy cy],
+      () => send_two_sets_of_paths(id, bo, di),
+      () => send_two_sets_of_paths(id, di, bo),
     )
 
     ann.send(Server.stages.close(id))
-    for number in 11..=15 { _ = bo.send(Server.results.marked(id, :of_beetle(number))) }
-    for number in 1..=4 { _ = bo.send(Server.results.marked(id, :troubled_by(number))) }
-    _ = bo.post_call(Server.beetles.correct(id, 12, Edit.of("B", "A")))
-    upload_and_reset([bo], id)
+    for number in 11..=15 { _ = cy.send(Server.results.marked(id, :of_beetle(number))) }
+    for number in 1..=4 { _ = cy.send(Server.results.marked(id, :troubled_by(number))) }
+    pry([cy], id, beetle: 12, guess: "B")
   })
 }
 
 // If the order of any list came from who sent what, swapping these two people would change it.
 // Their paths differ by just a note for beetle 11, by just a doubt for 12, and by just the reason
-// for stopping for 15. Two of their confusions tie. The path for 14 is the same as Bo's, who joined
+// for stopping for 15. Two of their confusions tie. The path for 14 is the same as Cy's, who joined
 // between them.
 fn send_two_sets_of_paths(id: Str, one: TestClient, other: TestClient) -> Reply {
   one.send(path_for(id, 11, "1a 2b", "It's worn."))
@@ -219,16 +240,16 @@ fn send_two_sets_of_paths(id: Str, one: TestClient, other: TestClient) -> Reply 
   other.post_call(path_for(id, 14, "1a 2b"))
 }
 
+// ## A whole trial
+
 test "closing a trial of his own tells a volunteer nothing about one that's still in testing" {
   set_time_limit(5m)
   two_worlds.run(play, worlds => {
-    (ann, bo, _) = (joined("ann"), joined("bo"), joined("zed"))
-    (hers, his) = (started_forked_trial(ann), started_forked_trial(bo))
-    cy = volunteer_in(ann, hers, "cy")
-    join_by_link(ann, hers, bo)
-    join_by_link(bo, his, cy)
-
     // The two trials have the same key, the same beetle numbers and a volunteer in common.
+    (ann, bo, hers) = set_up()
+    his = started_forked_trial(bo)
+    cy = volunteer_in(ann, hers, "cy")
+    join_by_link(bo, his, cy)
     cy.send(path_for(his, 12, "1a 2a"))
     _ = worlds.secretly(owner: ann, outsiders: [copy bo], () => {
       _ = ann.send(Server.beetles.correct(hers, 12, Edit.of("B", "D")))
@@ -237,19 +258,17 @@ test "closing a trial of his own tells a volunteer nothing about one that's stil
 
     bo.send(Server.stages.close(his))
     _ = bo.send(Server.results.marked(his, :of_beetle(12)))
-    _ = bo.post_call(Server.trials.delete(Seen.of(bo.send(Server.trials.one(hers)))))
-    upload_and_reset([bo], hers)
+    pry([bo], hers, beetle: 12, guess: "B")
   })
 }
 
 test "nothing tells a stranger or an admin that a trial exists" {
   set_time_limit(5m)
   two_worlds.run(play, worlds => {
-    (ann, bo, _) = (joined("ann"), joined("bo"), joined("zed"))
-
-    // If a key's first appearance is inside the secret, even in a call that changes nothing,
-    // two_worlds loses step, and the worlds' random session tokens differ.
-    _ = started_forked_trial(ann)
+    // The secret has to be Ann's second trial. If a key's first appearance is inside the secret,
+    // even in a call that changes nothing, two_worlds loses step, and the worlds' random session
+    // tokens differ.
+    (ann, bo, _) = set_up()
     outsiders = [joined("mal"), signed_in("admin")]
     created = worlds.secretly(owner: bo, outsiders: outsiders, () => {
       id = trial_with_key(ann)
@@ -269,21 +288,18 @@ test "nothing tells a stranger or an admin that a trial exists" {
 
     hidden_id = created.text_at("id")
     for outsider in outsiders {
-      _ = outsider.post_call(Server.beetles.correct(hidden_id, 11, Edit.of("A", "B")))
       _ = outsider.post_call(leaving(hidden_id, 0, is_for_good: true))
     }
 
-    upload_and_reset(outsiders, hidden_id)
+    pry(outsiders, hidden_id)
   })
 }
 
 test "nothing tells someone who has left what became of the trial, though they hold a beetle" {
   set_time_limit(5m)
   two_worlds.run(play, worlds => {
-    ann = joined("ann")
-    id = started_forked_trial(ann)
-    (bo, cy) = (volunteer_in(ann, id, "bo"), volunteer_in(ann, id, "cy"))
-    _ = joined("zed")
+    (ann, bo, id) = set_up()
+    cy = volunteer_in(ann, id, "cy")
     ann.send(Server.loans.lend(id, [11], volunteer_named(ann, id, "bo").id))
     bo.send(path_for(id, 11, "1a 2a"))
     bo.send(leaving(id, 1))
@@ -296,10 +312,11 @@ test "nothing tells someone who has left what became of the trial, though they h
       ann.post_call(Server.stages.close(id))
     })
 
-    _ = bo.post_call(Server.beetles.correct(id, 11, Edit.of("A", "B")))
-    upload_and_reset([bo], id)
+    pry([bo], id)
   })
 }
+
+// ## Refusals
 
 test "a volunteer is refused everything that's the author's" {
   play(() => {
