@@ -2,14 +2,16 @@
 // report, and covers the numbers that no claim does, such as the doubts and each beetle's counts.
 import calls { Edit, Seen }
 import server/scenarios { TestClient, kill, start }
+import ../share/findings { BeetleResult, Confusion, QuestionResult, Report }
 import ../share/keys { Species, forked_key }
 import ../share/paths { Reason, Step, Stop, steps_of }
 import ./account { joined }
 import ./attempts { Answer }
 import ./beetles
+import ./entry { Entry }
 import ./helpers { join_by_link, leaving, refusal, started_forked_trial, volunteer_named }
 import ./main { play }
-import ./report { BeetleResult, Confusion, Entry, QuestionResult, Report }
+import ./report
 import ./results { MarkedAttempt }
 import ./stages
 import ./state { Attempt }

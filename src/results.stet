@@ -1,11 +1,14 @@
 // What a closed trial shows its author and its volunteers.
 import csv
 import server/backend { User }
+import ../share/findings { Report }
 import ../share/keys { Key, Species }
 import ../share/outcomes { Outcome }
 import ../share/paths { Step, Stop }
 import ./access
-import ./report { Entry, Report }
+import ./entry { Entry, score }
+import ./report
+import ./report_claims { has_confusions_of, has_rates_of, is_ranked }
 import ./scoring { Verdict, is_fair }
 import ./soundness
 import ./state { State }
@@ -27,12 +30,12 @@ pub data MarkedAttempt {
 export query summary(user: User, db: State, id: Text) -> Report {
   claim succeeds == access.is_revealed_to(db, user, id)
   claim if succeeds {
-    db.trials.row(id) is some(trial) and result.has_rates_of(trial.key, saved_entries(db, id))
+    db.trials.row(id) is some(trial) and has_rates_of(result, trial.key, saved_entries(db, id))
   }
 
-  claim if succeeds { result.is_ranked() }
+  claim if succeeds { is_ranked(result) }
   claim if succeeds {
-    db.trials.row(id) is some(trial) and result.has_confusions_of(trial.key, saved_entries(db, id))
+    db.trials.row(id) is some(trial) and has_confusions_of(result, trial.key, saved_entries(db, id))
   }
 
   key = access.trial(db, user, id, :see_results).key
@@ -116,7 +119,7 @@ fn mark(
   trial = access.trial(db, user, id, :see_results)
   all_entries = entries(db, user, id)
   var found = List<MarkedAttempt>()
-  for index, verdict in report.score(trial.key, all_entries).verdicts {
+  for index, verdict in score(trial.key, all_entries).verdicts {
     invariant trial.author_id == user.id or every shown in found { shown.is_nameless() }
 
     entry = all_entries[index]

@@ -4,12 +4,12 @@ import calls { CallError, Seen }
 import error
 import server/backend { User }
 import server/private_rows { Private }
+import ../share/findings { Report }
 import ../share/keys { Key, Species }
 import ./attempts { Answer, CodedBeetle }
 import ./beetles { Beetle }
 import ./figures { ListedFigure }
 import ./key_edits { EditableKey }
-import ./report { Report }
 import ./results { MarkedAttempt, Selection }
 import ./stages { Obstacles }
 import ./state { Attempt, State }

@@ -1,9 +1,9 @@
 // The whole key as a tree, which picks out the leads that were wrongly taken and the questions
 // where people got stuck.
+import ../../share/findings { QuestionResult }
 import ../../share/keys { Key }
-import ../../src/report { QuestionResult }
 import ./key_layout { Branch, Fork, Point, Tip }
-import ./rates { blamed, percent }
+import ./rates { percent }
 
 const row_height = 44.0
 const margin = 24
@@ -64,15 +64,15 @@ view ForkMark(id: Str, fork: Fork, result: QuestionResult, spacing: Int) {
     <a
       href="/trials/{id}/results/questions/{fork.number}"
       class="fork"
-      class.misleads={blamed(result) > 0}
+      class.misleads={result.blamed() > 0}
       class.untested={result.reached == 0}
       aria-label="Question {fork.number}: {result.wrong} of {result.reached} went wrong{also_stuck}"
     >
       <circle cx={x} cy={y} r="14"/>
       <text class="fork-number" x={x} y={y + 4.5}>"{fork.number}"</text>
-      if blamed(result) > 0 {
+      if result.blamed() > 0 {
         <text class="fork-rate" x={x + 20} y={if result.stuck > 0 { y - 2.0 } else { y + 4.5 }}>
-          {percent(blamed(result), result.reached)}
+          {percent(result.blamed(), result.reached)}
         </text>
       }
       if result.stuck > 0 {

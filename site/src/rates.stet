@@ -1,5 +1,4 @@
 // How a count out of a total is shown.
-import ../../src/report { QuestionResult }
 
 // It's rounded to the nearest whole number, but only all is 100% and only none is 0%.
 pub fn percent(count: Int, total: Int) -> Text {
@@ -7,9 +6,6 @@ pub fn percent(count: Int, total: Int) -> Text {
   nearest = (count * 200 + total) / (total * 2)
   "{if 0 < count < total { nearest.clamp(1, 99) } else { nearest }}%"
 }
-
-// A question's error rate is this many out of the attempts that reached it on track.
-pub fn blamed(result: QuestionResult) -> Int { result.wrong + result.stuck }
 
 // A rate from fewer attempts than this may well be chance.
 pub const enough_attempts = 5

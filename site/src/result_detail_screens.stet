@@ -1,13 +1,13 @@
 // The attempts behind one question's error rate, and those at one beetle.
+import ../../share/findings { QuestionResult }
 import ../../share/paths { Reason }
 import ../../src/key_edits
-import ../../src/report { QuestionResult }
 import ../../src/results { MarkedAttempt }
 import ../../src/trials
 import ./couplet { Couplet }
 import ./layout { Shell }
 import ./marked_attempts { MarkedAttempts }
-import ./rates { blamed, percent }
+import ./rates { percent }
 import ./trial_page { TrialPage }
 
 view QuestionResultScreen(
@@ -54,7 +54,7 @@ view QuestionResultScreen(
 
 view QuestionTotals(result: QuestionResult) {
   <dl class="stats">
-    <div><dt>"Error rate"</dt><dd>{percent(blamed(result), result.reached)}</dd></div>
+    <div><dt>"Error rate"</dt><dd>{percent(result.blamed(), result.reached)}</dd></div>
     <div><dt>"Reached it on track"</dt><dd>"{result.reached}"</dd></div>
     <div><dt>"Wrongly took {result.number}a"</dt><dd>"{result.wrong_by_a}"</dd></div>
     <div><dt>"Wrongly took {result.number}b"</dt><dd>"{result.wrong - result.wrong_by_a}"</dd></div>

@@ -1,14 +1,14 @@
 // What a closed trial found.
 import extra/data_table
+import ../../share/findings { BeetleResult, Confusion, QuestionResult, Report }
 import ../../share/keys { Key }
 import ../../src/key_edits
-import ../../src/report { BeetleResult, Confusion, QuestionResult, Report }
 import ../../src/results
 import ../../src/trials
 import ./couplet { Couplet }
 import ./key_map { KeyMap }
 import ./layout { Shell }
-import ./rates { Bar, blamed, enough_attempts, percent }
+import ./rates { Bar, enough_attempts, percent }
 import ./trial_page { TrialPage }
 
 const short_list_size = 5
@@ -77,10 +77,10 @@ view MisleadingQuestions(id: Str, current_key: Key, ranked: [QuestionResult]) {
           <div class="row">
             <a href="/trials/{id}/results/questions/{result.number}">"Question {result.number}"</a>
             if result.reached < enough_attempts { <span class="badge">"Few attempts"</span> }
-            <span class="count muted end">"{blamed(result)} of {result.reached}"</span>
-            <b class="rate">{percent(blamed(result), result.reached)}</b>
+            <span class="count muted end">"{result.blamed()} of {result.reached}"</span>
+            <b class="rate">{percent(result.blamed(), result.reached)}</b>
           </div>
-          <Bar count={blamed(result)} total={result.reached}/>
+          <Bar count={result.blamed()} total={result.reached}/>
           <p class="blame muted">
             "{result.wrong.with_noun("wrong turn", "wrong turns")} and {result.stuck} stuck"
           </p>
