@@ -1,6 +1,6 @@
 // What a closed trial found, as the server sends it and the page reads it.
 import fields
-import ./keys { Species }
+import ./keys { Side, Species }
 
 pub data Report {
   attempt_count: Int,
@@ -26,6 +26,11 @@ pub data QuestionResult {
 
 // A question's error rate is this many out of the attempts that reached it on track.
 pub fn QuestionResult.blamed(self) -> Int { @wrong + @stuck }
+
+// How many of the wrong turns took that lead.
+pub fn QuestionResult.wrong_by(self, side: Side) -> Int {
+  if side is :a { @wrong_by_a } else { @wrong - @wrong_by_a }
+}
 
 // Two species, and how often each was named as the other. `first` is the one mistaken more often.
 pub data Confusion {

@@ -1,6 +1,6 @@
 // What stands between a draft key and a finished one.
 import unicode
-import ./keys { Key, Question, Side, Species, Target, is_dash, is_joiner, tidy }
+import ./keys { Key, Question, Side, Species, Target, is_dash, is_joiner, lead_label, tidy }
 
 pub type Problem =
   | no_questions
@@ -14,10 +14,10 @@ pub type Problem =
 pub fn Problem.message(self) -> Text {
   match self {
     :no_questions => "The key has no questions yet."
-    :no_wording(number, side) => "Lead {number}{side.name} has no wording."
-    :goes_nowhere(number, side) => "Lead {number}{side.name} doesn't go anywhere yet."
+    :no_wording(number, side) => "Lead {lead_label(number, side)} has no wording."
+    :goes_nowhere(number, side) => "Lead {lead_label(number, side)} doesn't go anywhere yet."
     :missing_question(number, side, missing) =>
-      "Lead {number}{side.name} goes to question {missing}, which hasn't been written."
+      "Lead {lead_label(number, side)} goes to question {missing}, which hasn't been written."
     :leads_agree(number) => "Both leads of question {number} go to the same place."
     :never_reached(number) => "No lead goes to question {number}."
     :two_spellings(first, second) => "“{first}” is also spelled “{second}”."

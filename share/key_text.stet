@@ -1,6 +1,8 @@
 // A key as plain text, with a line for each lead, so that an author can paste her manuscript.
 import unicode
-import ./keys { Key, Lead, Question, Side, Species, Target, Wording, is_dash, max_questions, tidy }
+import ./keys {
+  Key, Lead, Question, Side, Species, Target, Wording, is_dash, lead_label, max_questions, tidy,
+}
 
 pub data Unreadable { line_number: Int, reason: Text }
 
@@ -11,7 +13,7 @@ pub fn write(key: Key) -> Text {
   for index, question in key.questions {
     for side in Side.all {
       lead = question.lead(side)
-      text.add("{index + 1}{side.name}. {lead.wording} → {write_target(lead.target)}\n")
+      text.add("{lead_label(index + 1, side)}. {lead.wording} → {write_target(lead.target)}\n")
     }
   }
 
@@ -58,7 +60,7 @@ pub fn parse(text: Str) -> Key {
 }
 
 fn parse_lead(line: Str, line_number: Int, number: Int, side: Side) -> Lead {
-  label = "{number}{side.name}"
+  label = lead_label(number, side)
   rest = strip_label(unicode.trim(line), number, side) else fail Unreadable {
     line_number,
     reason: "should be lead {label}, and begin with its number",

@@ -28,6 +28,9 @@ pub table Side.other(self) -> Side {
 
 pub proof fn other_side_differs(side: Side) { claim side.other() != side }
 
+// What a lead is called, such as "3b".
+pub fn lead_label(number: Int, side: Side) -> Text { "{number}{side.name}" }
+
 pub fn Question.lead(self, side: Side) -> read Lead {
   claim match side {
     :a => result == @a

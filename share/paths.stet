@@ -1,5 +1,5 @@
 // The path that a volunteer takes through a key.
-import ./keys { Key, Side, Species, Target }
+import ./keys { Key, Side, Species, Target, lead_label }
 
 pub data Step { question: Int, side: Side, is_unsure: Bool = false }
 
@@ -16,7 +16,7 @@ pub data Stop { question: Int, reason: Reason }
 
 pub type Note = Text where it.char_count() <= 1_000, "Keep the note to 1,000 characters."
 
-pub fn Step.label(self) -> Text { "{@question}{@side.name}" }
+pub fn Step.label(self) -> Text { lead_label(@question, @side) }
 
 // Writes steps as "1b 3a? 4b", where a question mark means that the volunteer was unsure.
 pub fn write(steps: [Step]) -> Text {

@@ -2,7 +2,7 @@
 import calls { Edit, Seen }
 import server/backend { User }
 import ../share/key_text
-import ../share/keys { Key, Lead, Question, Side, Wording, max_questions, tidy }
+import ../share/keys { Key, Lead, Question, Side, Wording, lead_label, max_questions, tidy }
 import ../share/question_fields { LeadFields, QuestionFields }
 import ./access
 import ./renumbering
@@ -158,7 +158,7 @@ fn read_question(number: Int, fields: QuestionFields) -> Question {
 }
 
 fn read_lead(number: Int, side: Side, fields: LeadFields) -> Lead {
-  label = "Lead {number}{side.name}"
+  label = "Lead {lead_label(number, side)}"
   wording = Wording.of(tidy(fields.wording)) else fail calls.invalid("{label} is too long.")
   if key_text.has_separator(tidy(fields.target)) {
     fail calls.invalid("{label} needs just a number or a species, with no dots or arrow.")

@@ -108,7 +108,20 @@ test "a question's screen leaves out the attempts that were already lost" {
     trial = forked_trial_with_ten_paths()
     tab = results_of(trial)
     tab.click("Question 3")
-    expect tab.texts(css(".stats dd")) == ["60%", "5", "3", "0", "0", "1"]
+    expect tab.texts(css(".stats > div > *")) == [
+      "Error rate",
+      "60%",
+      "Reached it on track",
+      "5",
+      "Wrongly took 3a",
+      "3",
+      "Wrongly took 3b",
+      "0",
+      "Stuck",
+      "0",
+      "Unsure",
+      "1",
+    ]
     expect tab.texts(css("[aria-label=Misled] .source"))
       == ["bo · No. 14", "cy · No. 14", "di · No. 14"]
     expect tab.texts(css("[aria-label=Unsure] .source")) == ["bo · No. 13"]

@@ -1,5 +1,5 @@
 // A key's questions, set as they are in print.
-import ../../share/keys { Question, Side, Target }
+import ../../share/keys { Question, Side, Target, lead_label }
 import ../../src/figures { ListedFigure }
 import ./citations { figures_beside }
 
@@ -10,7 +10,7 @@ pub view Couplet(number: Int, question: Question, draft_figures: [ListedFigure] 
       lead = question.lead(side)
       cited = figures_beside(lead.wording, draft_figures).map(figure => "{figure.number}")
       <div class="lead">
-        <span class="label">"{number}{side.name}"</span>
+        <span class="label">{lead_label(number, side)}</span>
         <span class="wording">{lead.wording}</span>
         <span class="target"><TargetName target={lead.target}/></span>
         if not cited.is_empty() {

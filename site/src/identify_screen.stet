@@ -6,7 +6,7 @@ import storage
 import widgets/dialog
 import widgets/shortcuts { Command, KeyCaps }
 import widgets/toasts
-import ../../share/keys { Key, Question, Side }
+import ../../share/keys { Key, Question, Side, lead_label }
 import ../../share/paths { Note, Reason, Step, Stop, ending, next_target }
 import ../../src/attempts { Answer, CodedBeetle }
 import ../../src/figures { ListedFigure }
@@ -144,7 +144,7 @@ view Choice(
         wording = question.lead(side).wording
         <div class="lead">
           <button class="plain choice" on.click={on.choose(side)}>
-            <b>"{number}{side.name}"</b>
+            <b>{lead_label(number, side)}</b>
             <span>{wording}</span>
           </button>
           <Gallery id={id} shown={figures_beside(wording, all_figures)}/>

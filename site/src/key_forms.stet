@@ -2,7 +2,7 @@
 import editing { Draft }
 import widgets/dialog
 import ../../share/key_text
-import ../../share/keys { Key, Question, tidy }
+import ../../share/keys { Key, Question, lead_label, tidy }
 import ../../share/question_fields { LeadFields, QuestionFields }
 import ../../src/key_edits { QuestionId }
 
@@ -19,8 +19,8 @@ pub view NewQuestionForm(id: Str, number: Int) {
       Window.focus("new-lead")
     }
   >
-    <LeadInputs label="{number}a" lead={edit @draft.a} id="new-lead"/>
-    <LeadInputs label="{number}b" lead={edit @draft.b}/>
+    <LeadInputs label={lead_label(number, :a)} lead={edit @draft.a} id="new-lead"/>
+    <LeadInputs label={lead_label(number, :b)} lead={edit @draft.b}/>
     <footer><button class="primary">"Add question {number}"</button></footer>
   </form>
 }
@@ -36,8 +36,8 @@ pub view QuestionEditor(id: Str, opened: QuestionId, question: Question, on.clos
       on.close()
     }
   >
-    <LeadInputs label="{opened.number}a" lead={edit @draft.a} autofocus/>
-    <LeadInputs label="{opened.number}b" lead={edit @draft.b}/>
+    <LeadInputs label={lead_label(opened.number, :a)} lead={edit @draft.a} autofocus/>
+    <LeadInputs label={lead_label(opened.number, :b)} lead={edit @draft.b}/>
     <footer>
       <button type="button" on.click={on.close()}>"Cancel"</button>
       <button class="primary">"Save"</button>

@@ -34,7 +34,7 @@ fn x_of(point: Point, spacing: Int) -> Int { margin + point.column * spacing }
 fn y_of(point: Point) -> F64 { (point.row + 0.5) * row_height }
 
 view BranchLine(branch: Branch, result: QuestionResult, spacing: Int) {
-  wrong = if branch.step.side is :a { result.wrong_by_a } else { result.wrong - result.wrong_by_a }
+  wrong = result.wrong_by(branch.step.side)
   (left, right, y) = (x_of(branch.from, spacing), x_of(branch.to, spacing), y_of(branch.to))
 
   <g class="branch" class.misleads={wrong > 0}>

@@ -1,5 +1,6 @@
 // The attempts behind one question's error rate, and those at one beetle.
 import ../../share/findings { QuestionResult }
+import ../../share/keys { Side, lead_label }
 import ../../share/paths { Reason }
 import ../../src/key_edits
 import ../../src/results { MarkedAttempt }
@@ -56,8 +57,12 @@ view QuestionTotals(result: QuestionResult) {
   <dl class="stats">
     <div><dt>"Error rate"</dt><dd>{percent(result.blamed(), result.reached)}</dd></div>
     <div><dt>"Reached it on track"</dt><dd>"{result.reached}"</dd></div>
-    <div><dt>"Wrongly took {result.number}a"</dt><dd>"{result.wrong_by_a}"</dd></div>
-    <div><dt>"Wrongly took {result.number}b"</dt><dd>"{result.wrong - result.wrong_by_a}"</dd></div>
+    for side in Side.all {
+      <div>
+        <dt>"Wrongly took {lead_label(result.number, side)}"</dt>
+        <dd>"{result.wrong_by(side)}"</dd>
+      </div>
+    }
     <div><dt>"Stuck"</dt><dd>"{result.stuck}"</dd></div>
     <div><dt>"Unsure"</dt><dd>"{result.unsure}"</dd></div>
   </dl>

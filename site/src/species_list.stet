@@ -1,7 +1,7 @@
 // The list in which an author can catch a slip that has become a species.
 import fields
 import extra/text_order
-import ../../share/keys { Key, Side, Species }
+import ../../share/keys { Key, Side, Species, lead_label }
 
 pub data ListedSpecies { name: Species, leads: Text, beetle_count: Int }
 
@@ -32,7 +32,7 @@ fn leads_ending_at(key: Key, name: Species) -> List<Text> {
   for index, question in key.questions {
     for side in Side.all {
       if question.lead(side).target is :species(ending) and ending == name {
-        labels.push("{index + 1}{side.name}")
+        labels.push(lead_label(index + 1, side))
       }
     }
   }
