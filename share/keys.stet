@@ -3,6 +3,7 @@
 import unicode
 
 pub const max_questions = 300
+pub const max_figure_number = 999
 
 pub type Wording = Text where it.char_count() <= 500, "Keep a lead to 500 characters."
 

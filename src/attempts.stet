@@ -7,7 +7,15 @@ import ../share/paths { Note, Step, Stop, is_path }
 import ./access
 import ./state { Attempt, State, opened }
 
+// The page's side of a saved `Attempt`. They're two types so that a field which is added to the
+// private row isn't sent to the page, or set by it, until it's added here too.
 pub data Answer { steps: List<Step>, note: Note = "", stop: Stop? = none }
+
+fn Answer.of(attempt: Attempt) -> Answer {
+  Answer { steps: attempt.steps, note: attempt.note, stop: attempt.stop }
+}
+
+fn Answer.to_attempt(self) -> Attempt { Attempt { steps: @steps, note: @note, stop: @stop } }
 
 // A beetle as a volunteer sees it, with their own answer if they've sent one.
 pub data CodedBeetle { key number: Int, is_lent_to_me: Bool, answer: Answer? }
@@ -24,11 +32,10 @@ export query beetle(user: User, db: State, id: Text, number: Int) -> CodedBeetle
 }
 
 fn coded_beetle(db: State, user: User, id: Str, number: Int) -> CodedBeetle {
-  attempt = access.own_attempt(db, user, id, number)
   CodedBeetle {
     number,
     is_lent_to_me: db.loans.get((id, number)) == user.id,
-    answer: attempt.map(it => Answer { steps: it.steps, note: it.note, stop: it.stop }),
+    answer: access.own_attempt(db, user, id, number).map(Answer.of),
   }
 }
 
@@ -63,8 +70,7 @@ export mutation submit(user: User, edit db: State, id: Text, number: Int, answer
     fail calls.invalid("Those answers don't follow the key from question 1 to {end}.")
   }
 
-  attempt = Attempt { steps: answer.steps, note: answer.note, stop: answer.stop }
-  db.attempts.insert((id, user.id, number), Private(user.id, attempt))
+  db.attempts.insert((id, user.id, number), Private(user.id, answer.to_attempt()))
 }
 
 export mutation withdraw(user: User, edit db: State, id: Text, seen: Seen<CodedBeetle>) {

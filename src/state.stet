@@ -6,7 +6,7 @@ import server/members
 import server/private_rows { Private, Reader }
 import server/saved_state
 import server/store
-import ../share/keys { Key, Species }
+import ../share/keys { Key, Species, max_figure_number }
 import ../share/paths { Note, Step, Stop }
 import ./roles { Role }
 import ./rules
@@ -57,7 +57,7 @@ pub TrialIndexes is store.Indexes<Text, Trial> {
   }
 }
 
-pub type FigureNumber = Int where 1 <= it <= 999, "Enter a number from 1 to 999."
+pub type FigureNumber = Int where 1 <= it <= max_figure_number, "Enter a number from 1 to 999."
 pub type Caption = Text where it.char_count() <= 200, "Keep the caption to 200 characters."
 
 pub data Figure { caption: Caption, file: SavedFile }
@@ -68,6 +68,7 @@ pub VolunteerIndexes is store.Indexes<(Text, Text), Moment> {
   fn add_keys(edit self, ids: (Text, Text), _joined_at: Moment) { @person.add(ids.1) }
 }
 
+// The page sends and reads this as an `attempts.Answer`, which says why.
 pub data Attempt { steps: List<Step>, note: Note = "", stop: Stop? = none }
 
 // A trial's id, a volunteer's id and a beetle's number. So a volunteer has one attempt at a beetle.

@@ -1,7 +1,7 @@
 // Finds the figures that a lead mentions, as in "(Fig. 3)", "figs 2a, 5" or "Figures 4–6".
 // README.md gives the rule.
 import unicode
-import ../../share/keys { is_dash }
+import ../../share/keys { is_dash, max_figure_number }
 import ../../src/figures { ListedFigure }
 
 // What the draft names under a lead, and volunteers then see beside it.
@@ -17,7 +17,7 @@ fn cited_figures(wording: Str) -> List<Int> {
     (suffix, after) = unicode.split_prefix_where(mention, unicode.is_letter)
     if suffix is "" | "s" | "ure" | "ures" {
       for (first, last) in list_at_start(skip(after, c => c is '.' | ' ')) {
-        for number in first..=min(last, 999) { numbers.add(number) }
+        for number in first..=min(last, max_figure_number) { numbers.add(number) }
       }
     }
 
@@ -113,4 +113,5 @@ expect cited_figures("Claw toothed (Fig. 3), 5 mm long") == [3]
 expect cited_figures("As in fig.12b, 5 mm long (Figure 2)") == [12, 2]
 expect cited_figures("Figs 2a, 5 & 7 and 2b; 3 spots") == [2, 5, 7]
 expect cited_figures("Margins raised (Figures 4–6, 9a-c)") == [4, 5, 6, 9]
+expect cited_figures("Figs 998–1000000000") == [998, 999]
 expect cited_figures("On figwort, in a configuration of 3 spots").is_empty()
