@@ -40,7 +40,7 @@ test "a volunteer keys out a beetle, changing their mind on the way" {
     choose(tab, "3b")
     tab.reload()
     choose(tab, "4a")
-    expect tab.texts(css(".outcome .species")) == ["D"]
+    expect tab.texts(css(".path-end .species")) == ["D"]
     tab.type("Note (optional)", "It's dusty.")
     tab.click("Send this path")
 
@@ -111,7 +111,7 @@ test "a volunteer thinks again about stopping, then stops, and later withdraws t
       == ["No. 1", "Stopped at question 2"]
 
     tab.click(css(".stopped"))
-    expect tab.texts(css(".outcome p, .trail b, blockquote"))
+    expect tab.texts(css(".path-end p, .trail b, blockquote"))
       == ["You stopped at question 2", "The part is missing or hidden", "1a", "No antennae."]
     tab.click("Withdraw this path")
     tab.click("Withdraw")
@@ -165,6 +165,20 @@ test "going back to an earlier question gives up the stop" {
     for pressed in ["a", "c"] { tab.press(pressed) }
     tab.click("Back to question 1")
     expect tab.is_visible("Question 1: which fits your beetle?")
+  })
+}
+
+test "a doubt outlasts a reload and thinking about a stop, but not a step or going back" {
+  play(() => {
+    ann = joined("ann")
+    id = started_even_trial(ann)
+    tab = volunteer_in(ann, id, "bo").open_tab("/trials/{id}/identify/1")
+    tab.click("I'm unsure about this one")
+    tab.reload()
+    for pressed in ["c", "backspace"] { tab.press(pressed) }
+    expect tab.is_checked("I'm unsure about this one")
+    tab.press(each("a", "backspace"))
+    expect not tab.is_checked("I'm unsure about this one")
   })
 }
 

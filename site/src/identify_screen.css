@@ -38,5 +38,5 @@
   .choice:hover { border-color: var(--primary) }
 }
 
-.outcome .species { font-size: 1.9rem }
-.outcome .reason { font-family: var(--serif); font-size: 1.35rem }
+.path-end .species { font-size: 1.9rem }
+.path-end .reason { font-family: var(--serif); font-size: 1.35rem }

@@ -2,12 +2,11 @@
 import calls
 import icons { Icon }
 import router
-import storage
 import widgets/dialog
 import widgets/shortcuts { Command, KeyCaps }
 import widgets/toasts
 import ../../share/keys { Key, Question, Side, lead_label }
-import ../../share/paths { Note, Reason, Step, Stop, ending, next_target }
+import ../../share/paths { Note, Reason, Step, Stop, ending }
 import ../../src/attempts { Answer, CodedBeetle }
 import ../../src/figures { ListedFigure }
 import ../../src/key_edits
@@ -16,71 +15,25 @@ import ./citations { figures_beside }
 import ./figure_views { Gallery }
 import ./layout { Shell }
 import ./trail { Trail }
-import ./walk
-
-type Move = choose(Side) | doubt | stop | go_back
-
-const commands: List<Command<Move>> = [
-  Command { id: :choose(:a), label: "Take lead a", keys: "a" },
-  Command { id: :choose(:b), label: "Take lead b", keys: "b" },
-  Command { id: :doubt, label: "I'm unsure", keys: "u" },
-  Command { id: :stop, label: "I can't answer this", keys: "c" },
-  Command { id: :go_back, label: "Go back a question", keys: "backspace" },
-]
+import ./walk { Move, unsent_path }
 
 view IdentifyScreen(id: Text, number: Int) at "/trials/{id}/identify/{number}" in Shell {
   live trial = await Server.trials.one(id)
   live current_key = await Server.key_edits.current(id)
   live all_figures = await Server.figures.list(id)
   live beetle = await Server.attempts.beetle(id, number)
-
-  // This survives a reload, but not a sign-out. In the address, it would stay in the browser's
-  // history for the next volunteer at a shared computer.
-  live unsent = storage.slot("path {id} {number}", Text(""), area: :session)
-  live steps = walk.read(@current_key, @unsent.value)
-  live next = next_target(@current_key, @steps)
   var is_unsure = false
-  var is_stopping = false
-  var listener = shortcuts.Listener()
-
-  // Someone who withdraws a path then starts again from the first question.
-  task forget_sent_steps {
-    run while @beetle.answer is not none
-
-    keep_steps([])
-  }
-
-  fn make(move: Move) {
-    if @beetle.answer is not none { return }
-    if @is_stopping {
-      if move is :go_back { @is_stopping = false }
-      return
-    }
-
-    match move {
-      :choose(side) => {
-        :question(question) = @next else return
-        keep_steps(@steps + [Step { question, side, is_unsure: @is_unsure }])
-      }
-      :doubt => @is_unsure = not @is_unsure
-      :stop => @is_stopping = @next is :question(_)
-      :go_back => keep_steps(@steps[..max(0, @steps.size - 1)])
-    }
-  }
-
-  fn keep_steps(kept: [Step]) {
-    @unsent.set(walk.write(kept))
-    @is_unsure = false
-    @is_stopping = false
-  }
+  live path = unsent_path(
+    id,
+    number,
+    @current_key,
+    is_sent: @beetle.answer is not none,
+    is_unsure: @is_unsure,
+    on.set_unsure: @is_unsure = value,
+  )
 
   <title>"Beetle {number} · {@trial.details.title}"</title>
-  <main
-    class="flow bench"
-    on.keydown={
-      if not event.repeat and @listener.press(event, commands) is some(move) { make(move) }
-    }
-  >
+  <Bench on.move={@path.make(value)}>
     <hgroup>
       <p><a href="/trials/{id}">"← {@trial.details.title}"</a></p>
       <h1>"Beetle {number}"</h1>
@@ -90,41 +43,72 @@ view IdentifyScreen(id: Text, number: Int) at "/trials/{id}/identify/{number}" i
     } else if @trial.stage is :closed {
       <p class="alert">"This trial has closed, so it takes no more paths."</p>
     } else {
-      if @next is :question(at) and @is_stopping {
-        <StopForm id={id} number={number} question={at} steps={@steps} on.back={make(:go_back)}/>
-      } else if @next is :question(at) and @current_key.question(at) is some(question) {
-        <Choice
-          key={at}
-          number={at}
-          question={question}
+      match @path.place {
+        :choosing(at) => if @current_key.question(at) is some(question) {
+          <Choice
+            key={at}
+            number={at}
+            question={question}
+            id={id}
+            all_figures={@all_figures}
+            is_unsure={edit @is_unsure}
+            on.move={@path.make(value)}
+          />
+        }
+        :stopping(at) => <StopForm
           id={id}
-          all_figures={@all_figures}
-          is_unsure={edit @is_unsure}
-          on.choose={make(:choose(value))}
-          on.stop={make(:stop)}
+          number={number}
+          question={at}
+          steps={@path.steps}
+          on.back={@path.make(:go_back)}
         />
-      } else if @next is :species(name) {
-        <SendForm id={id} number={number} species={name} steps={@steps}/>
+        :arrived(name) => <SendForm id={id} number={number} species={name} steps={@path.steps}/>
       }
-      if not @steps.is_empty() {
-        <section>
-          <h2>"Your path"</h2>
-          <Trail current_key={@current_key} steps={@steps}>
-            view after(at) {
-              <button
-                class="ghost small"
-                aria-label="Back to question {@steps[at].question}"
-                on.click={keep_steps(@steps[..at])}
-              >
-                <Icon name={icons.undo_2}/>
-                "Back to here"
-              </button>
-            }
-          </Trail>
-        </section>
+      if not @path.steps.is_empty() {
+        <PathSoFar current_key={@current_key} steps={@path.steps} on.move={@path.make(value)}/>
       }
     }
+  </Bench>
+}
+
+const commands: List<Command<Move>> = [
+  Command { id: :choose(:a), label: "Take lead a", keys: "a" },
+  Command { id: :choose(:b), label: "Take lead b", keys: "b" },
+  Command { id: :doubt, label: "I'm unsure", keys: "u" },
+  Command { id: :stop, label: "I can't answer this", keys: "c" },
+  Command { id: :go_back, label: "Go back a question", keys: "backspace" },
+]
+
+// The screen's frame, which turns each shortcut into a move.
+view Bench(children: view(), on.move: Move) {
+  var listener = shortcuts.Listener()
+
+  <main
+    class="flow bench"
+    on.keydown={
+      if not event.repeat and @listener.press(event, commands) is some(move) { on.move(move) }
+    }
+  >
+    children()
   </main>
+}
+
+view PathSoFar(current_key: Key, steps: [Step], on.move: Move) {
+  <section>
+    <h2>"Your path"</h2>
+    <Trail current_key={current_key} steps={steps}>
+      view after(at) {
+        <button
+          class="ghost small"
+          aria-label="Back to question {steps[at].question}"
+          on.click={on.move(:back_to(at))}
+        >
+          <Icon name={icons.undo_2}/>
+          "Back to here"
+        </button>
+      }
+    </Trail>
+  </section>
 }
 
 // Where each lead goes isn't shown, so that a likely name can't sway the choice.
@@ -134,8 +118,7 @@ view Choice(
   question: Question,
   all_figures: [ListedFigure],
   edit is_unsure: Bool,
-  on.choose: Side,
-  on.stop,
+  on.move: Move,
 ) {
   <div class="stack">
     <h2 tabindex="-1" autofocus>"Question {number}: which fits your beetle?"</h2>
@@ -143,7 +126,7 @@ view Choice(
       for side in Side.all {
         wording = question.lead(side).wording
         <div class="lead">
-          <button class="plain choice" on.click={on.choose(side)}>
+          <button class="plain choice" on.click={on.move(:choose(side))}>
             <b>{lead_label(number, side)}</b>
             <span>{wording}</span>
           </button>
@@ -153,7 +136,7 @@ view Choice(
     </div>
     <div class="row">
       <label><input type="checkbox" checked={edit @is_unsure}/>"I'm unsure about this one"</label>
-      <button on.click={on.stop()}>"I can't answer this"</button>
+      <button on.click={on.move(:stop)}>"I can't answer this"</button>
       <p class="muted end wide-only">
         <KeyCaps keys="a"/>
         " or "
@@ -182,7 +165,7 @@ view SendForm(id: Str, number: Int, species: Str, steps: List<Step>) {
   }
 
   <form class="card" on.submit={send(form)}>
-    <Outcome label="The key says that it's" species={species}/>
+    <PathEnd label="The key says that it's"><i class="species">{species}</i></PathEnd>
     <NoteField/>
     <div><button class="primary">"Send this path"</button></div>
   </form>
@@ -243,12 +226,13 @@ view SentAnswer(trial: Summary, current_key: Key, beetle: CodedBeetle, answer: A
 
   <div class="card stack">
     if answer.stop is some(stop) {
-      <div class="outcome" tabindex="-1" autofocus>
-        <p class="muted">"You stopped at question {stop.question}"</p>
+      <PathEnd label="You stopped at question {stop.question}">
         <p class="reason">{stop.reason.label}</p>
-      </div>
+      </PathEnd>
     } else {
-      <Outcome label="You keyed it out as" species={ending(current_key, answer.steps) else ""}/>
+      <PathEnd label="You keyed it out as">
+        <i class="species">{ending(current_key, answer.steps) else ""}</i>
+      </PathEnd>
     }
     if not answer.steps.is_empty() { <Trail current_key={current_key} steps={answer.steps}/> }
     if not answer.note.is_blank() { <blockquote class="written">{answer.note}</blockquote> }
@@ -258,9 +242,10 @@ view SentAnswer(trial: Summary, current_key: Key, beetle: CodedBeetle, answer: A
   </div>
 }
 
-view Outcome(label: Str, species: Str) {
-  <div class="outcome" tabindex="-1" autofocus>
+// Where a path ends, which is at a species or with a reason for stopping.
+view PathEnd(label: Str, children: view()) {
+  <div class="path-end" tabindex="-1" autofocus>
     <p class="muted">{label}</p>
-    <i class="species">{species}</i>
+    children()
   </div>
 }
