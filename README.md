@@ -165,9 +165,9 @@ Two rules are checked at each change instead of being proved. Only staff can set
 name, and an account starts only so many trials a day. The proved rules in src/rules.stet are
 checked then too, and each path is checked against the key again as it's scored.
 
-The limits on beetles and on a picture's size are only tested. So is it that an action is allowed,
-except where the lists above say so. An account's quota of uploads is left to Stet, and has no test
-here.
+Where the lists above only say who can't do something, it's only tested that the right people can.
+The limits on beetles and on a picture's size are only tested too. An account's quota of uploads is
+left to Stet, and has no test here.
 
 ## Limits
 ### Sizes
@@ -196,8 +196,8 @@ A lead's own letter is part of its label if it touches the number, as in "2A", "
 with a bracket and a full stop, as in `2(1).A small one`.
 
 A label's bracket is dropped only if it holds just the numbers of questions or leads, a dash, or
-nothing. Any other, such as "(♂)", "(1.5)" or "(3-4)", stays in the wording. After a space, a bracket
-is the label's only if the label's one full stop comes straight after it, as in "2 (1).".
+nothing. Any other, such as "(♂)", "(1.5)" or "(3-4)", stays in the wording. After a space, a
+bracket is the label's only if the label's one full stop comes straight after it, as in "2 (1).".
 
 ### Figures
 Volunteers see a figure beside each lead that cites it, by this rule:
