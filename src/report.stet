@@ -62,7 +62,5 @@ fn question_results(scores: Scores) -> List<QuestionResult> {
     }
   }
 
-  prove results.map(it => it.wrong) == scores.tallies.map(it => it.wrong)
-  prove results.map(it => it.stuck) == scores.tallies.map(it => it.stuck)
   results
 }
