@@ -290,4 +290,4 @@ these parts out:
 - It has no tree_view, since the map has to show the whole key at once, with labels on its branches.
   The map scrolls, where zoomable would shrink a long key until it couldn't be read.
 - It has no combobox, since a plain select of one key's species is short, and works well on a phone.
-- It doesn't use uploads, since a figure is sent one at a time, in a form with its number and caption.
+- It has no uploads, since a figure is sent one at a time, in a form with its number and caption.
